@@ -1,0 +1,36 @@
+// Currencies, and exact amounts of them.
+import decimal
+import messages
+
+// An ISO 4217 code in capitals, and how many decimal places its amounts have.
+pub type Currency { pub readonly code: Text, pub readonly places: decimal.Places }
+
+pub Currency is Shown, FromText {
+  fn text(self) -> Text { @code }
+
+  fn read(text: Str) -> Currency? {
+    if not messages.is_currency_code(text) { return none }
+    code = text.upper_ascii()
+    Currency { code, places: messages.decimal_places(code) }
+  }
+}
+
+// For a code that's written in the source.
+pub fn currency(code: Str) -> Currency {
+  Currency.read(code) else panic("a currency's code is three letters")
+}
+
+// `units` counts the currency's smallest unit, such as cents. A refund is negative.
+pub data Money { units: Int, currency: Currency }
+
+pub Money is Shown {
+  fn text(self) -> Text { "{decimal.text(@units, @currency.places)} {@currency}" }
+}
+
+// Returns none if there are more decimal places than the currency has, even if they're zeros, since
+// "60.000" is how many people write sixty thousand.
+pub fn Money.read(text: Str, currency: Currency) -> Money? {
+  // A spreadsheet writes an exponent when it has dropped some of a number's digits.
+  if text.has('e') or text.has('E') { return none }
+  Money { units: try decimal.read_entered(text, currency.places), currency }
+}
