@@ -1,0 +1,102 @@
+// Converts an amount at quoted rates. The arithmetic is exact, and only its result is rounded.
+import big
+import decimal
+import ./money { Currency, Money }
+
+// A positive number, with the digits that its provider gave: `units` / 10 ^ `places`.
+pub data Rate { units: RateUnits, places: decimal.Places }
+pub type RateUnits = Int where it >= 1
+
+pub Rate is Shown {
+  fn text(self) -> Text { decimal.text(@units, @places) }
+}
+
+// Returns none unless this is a positive number that a Rate can hold without rounding.
+pub fn Rate.read(text: Str) -> Rate? {
+  for places in 0..=18 {
+    if decimal.read(text, places) is some(units) {
+      return Rate { units: try RateUnits.of(units), places }
+    }
+  }
+
+  none
+}
+
+// One `base` buys `rate` of `counter`.
+pub data Quote { base: Currency, counter: Currency, rate: Rate }
+
+pub Quote is Shown {
+  fn text(self) -> Text { "1 {@base} = {@rate} {@counter}" }
+}
+
+// How quotes lead from the currency that was spent to the home currency.
+pub type Route =
+  | direct(Quote)                        // The spent currency is the quote's base.
+  | inverse(Quote)                       // The home currency is the quote's base.
+  | indirect(spent: Quote, home: Quote)  // A third currency is the base of both.
+
+spec fn ten_to(places: Int) -> Int { 10.power(places) }
+
+// Whether `rounded` is the whole number nearest to the fraction, with a tie going away from zero.
+spec fn is_nearest(rounded: Int, numerator: Int, denominator: Int) -> Bool {
+  excess = 2 * (rounded * denominator - numerator)
+  if numerator >= 0 {
+    -denominator < excess <= denominator
+  } else {
+    -denominator <= excess < denominator
+  }
+}
+
+// Whether `units` of `home` is what `spent` is worth by this route, to the nearest unit.
+pub spec fn is_worth(units: Int, home: Currency, spent: Money, route: Route) -> Bool {
+  top = spent.units * ten_to(home.places)
+  bottom = ten_to(spent.currency.places)
+  match route {
+    :direct(quote) => is_nearest(units, top * quote.rate.units, bottom * ten_to(quote.rate.places))
+    :inverse(quote) => is_nearest(units, top * ten_to(quote.rate.places), bottom * quote.rate.units)
+    :indirect(first, second) => is_nearest(
+      units,
+      top * ten_to(first.rate.places) * second.rate.units,
+      bottom * first.rate.units * ten_to(second.rate.places),
+    )
+  }
+}
+
+// Returns the amount in the smallest units of `home`, or none if that doesn't fit in an Int.
+pub fn convert(spent: Money, route: Route, home: Currency) -> Int? {
+  claim if result is some(units) { is_worth(units, home, spent, route) }
+
+  // An expense never turns into a refund, nor a refund into an expense.
+  claim if result is some(units) {
+    (spent.units > 0 or units <= 0) and (spent.units < 0 or units >= 0)
+  }
+
+  top = big.Integer.from_int(spent.units).mul_int(scale(home.places))
+  bottom = big.Integer.from_int(scale(spent.currency.places))
+  match route {
+    :direct(quote) =>
+      nearest(top.mul_int(quote.rate.units), bottom.mul_int(scale(quote.rate.places)))
+    :inverse(quote) =>
+      nearest(top.mul_int(scale(quote.rate.places)), bottom.mul_int(quote.rate.units))
+    :indirect(first, second) => nearest(
+      top.mul_int(scale(first.rate.places)).mul_int(second.rate.units),
+      bottom.mul_int(first.rate.units).mul_int(scale(second.rate.places)),
+    )
+  }
+}
+
+fn nearest(top: big.Integer, bottom: big.Integer) -> Int? {
+  proved require bottom.value() > 0
+  claim if result is some(rounded) { is_nearest(rounded, top.value(), bottom.value()) }
+  claim if result is some(rounded) {
+    (top.value() > 0 or rounded <= 0) and (top.value() < 0 or rounded >= 0)
+  }
+
+  (top.div_rounded(bottom, :half_up) else panic("the divisor is positive")).to_int()
+}
+
+fn scale(places: decimal.Places) -> Int {
+  claim result == ten_to(places)
+
+  10.pow(places)
+}
