@@ -1,6 +1,4 @@
-fn day(date: Str) -> time.DayNumber {
-  (time.Date.parse(date) else panic("that's a date")).day_number()
-}
+import ./fixtures { day }
 
 // Returns a line for each receipt, or else for each mistake, as of 2027-01-06.
 fn summary(text: Str) -> List<Text> {

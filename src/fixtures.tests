@@ -1,0 +1,21 @@
+// Helpers that several modules' tests share.
+import time
+import ./conversion { Rate }
+import ./history { History, Provider }
+import ./money { currency }
+
+pub fn day(date: Str) -> time.DayNumber {
+  (time.Date.parse(date) else panic("that's a date")).day_number()
+}
+
+// Each rate is written like "2026-12-04 JPY 163.2".
+pub fn history_of(provider: Provider, rates: [Str]) -> History {
+  var known = History.new(provider)
+  for line in rates {
+    words = line.words().list()
+    edit sheet = known.sheets.get_or_insert(day(words[0]), Map())
+    sheet[currency(words[1])] = Rate.read(words[2]) else panic("that's a rate")
+  }
+
+  known
+}
