@@ -2,7 +2,8 @@
 import time
 import ./conversion { Rate }
 import ./history { History, Provider }
-import ./money { currency }
+import ./money { Money, currency }
+import ./receipts { Receipt }
 
 pub fn day(date: Str) -> time.DayNumber {
   (time.Date.parse(date) else panic("that's a date")).day_number()
@@ -18,4 +19,13 @@ pub fn history_of(provider: Provider, rates: [Str]) -> History {
   }
 
   known
+}
+
+// Each receipt is written like "2026-12-05 18500 JPY". They're numbered as if below a header.
+pub fn receipts_of(lines: [Str]) -> List<Receipt> {
+  List.filled_by(lines.size, i => {
+    words = lines[i].words().list()
+    spent = Money.read(words[1], currency(words[2])) else panic("that's an amount")
+    Receipt { line: i + 2, day: day(words[0]), spent, description: "" }
+  })
 }

@@ -1,0 +1,44 @@
+import ./fixtures { history_of, receipts_of }
+import ./history { Provider }
+import ./money { currency }
+
+fn in_pounds(lines: [Str]) -> Statement {
+  first = history_of(:frankfurter, ["2026-12-04 JPY 160", "2026-12-04 GBP 0.8"])
+  second = history_of(:currency_data, [
+    "2026-12-05 JPY 150",
+    "2026-12-05 GBP 0.9",
+    "2026-12-05 VND 25000",
+    "2026-12-05 XAU 0.0004",
+    "2026-12-04 MAD 10",
+  ])
+  Statement(receipts_of(lines), Terms { home: currency("GBP"), max_gap: 4 }, first, second)
+}
+
+fn provider_of(line: Line) -> Provider? {
+  :converted(_, source) = line.outcome else return none
+  source.provider
+}
+
+test "the second provider only fills gaps, even if its rate is newer" {
+  made = in_pounds(["2026-12-05 1000 JPY", "2026-12-05 250000 VND", "2026-12-09 1000 JPY"])
+  expect made.lines.filter_map(provider_of) == [:frankfurter, :currency_data, :currency_data]
+  expect made.lines.filter_map(line => line.claimed()) == [500, 900, 600]
+}
+
+test "a leg from each provider isn't a rate" {
+  made = in_pounds(["2026-12-04 100 MAD", "2026-12-04 7 GBP"])
+  expect made.lines.map(line => line.outcome) == [:no_rate, :as_spent]
+  expect made.total == 700
+}
+
+test "the total adds the rounded lines" {
+  // Each is exactly half a penny.
+  expect in_pounds(["2026-12-04 1 JPY", "2026-12-04 1 JPY", "2026-12-04 1 JPY"]).total == 3
+}
+
+test "a total can be larger than any line, and a line that's too large is left out" {
+  largest = "2026-12-05 92233720368547758.07 GBP"
+  made = in_pounds([largest, largest, "2026-12-05 9000000000000000 XAU"])
+  expect made.total == i128(Int.max_value()) * 2
+  expect made.lines[2].outcome is :too_large(_)
+}
