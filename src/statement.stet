@@ -32,6 +32,9 @@ pub type Statement {
 }
   claim @total == @lines.sum(line => line.claimed() else 0)
 
+// How many receipts aren't in the total.
+pub fn Statement.left_out(self) -> Int { @lines.count(line => line.claimed() is none) }
+
 // Whether `known` has rates that the receipt may use.
 spec fn covers(known: History, receipt: Receipt, terms: Terms) -> Bool {
   any day: DayNumber {

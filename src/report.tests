@@ -1,0 +1,38 @@
+import ./fixtures { history_of, receipts_of }
+import ./money { currency }
+import ./receipts { Receipt }
+import ./statement { Terms }
+
+fn report_in(home: Str, spent: [Receipt]) -> Text {
+  first = history_of(:frankfurter, ["2026-12-04 JPY 160", "2026-12-04 USD 1.1"])
+  second = history_of(:currency_data, ["2026-12-05 VND 25000"])
+  text(Statement(spent, Terms { home: currency(home), max_gap: 4 }, first, second))
+}
+
+test "each line shows where its figure came from" {
+  spent = receipts_of([
+    "2026-12-04 10 EUR",
+    "2026-12-06 1600 JPY",
+    "2026-12-05 250000 VND",
+    "2026-12-05 -2.5 USD",
+    "2026-12-05 40 MAD",
+    "2026-12-05 90000000000000000 EUR",
+  ])
+  expect report_in("USD", spent).lines() == [
+    "Line  Date        Description                     Spent    Claimed  Source",
+    "   2  2026-12-04                              10.00 EUR  11.00 USD  Frankfurter 2026-12-04: 1 EUR = 1.1 USD",
+    "   3  2026-12-06                               1600 JPY  11.00 USD  Frankfurter 2026-12-04: 1 EUR = 160 JPY, 1 EUR = 1.1 USD (via EUR)",
+    "   4  2026-12-05                             250000 VND  10.00 USD  Currency Data 2026-12-05: 1 USD = 25000 VND (inverted)",
+    "   5  2026-12-05                              -2.50 USD  -2.50 USD  no conversion",
+    "   6  2026-12-05                              40.00 MAD          -  no rate was found",
+    "   7  2026-12-05               90000000000000000.00 EUR          -  too large to convert by Frankfurter 2026-12-04: 1 EUR = 1.1 USD",
+    "                  Total                                  29.50 USD",
+    "",
+    "INCOMPLETE: the total leaves out 2 receipts.",
+  ]
+}
+
+test "a description can't add a line of its own, or control the terminal" {
+  forged = Receipt { ..receipts_of(["2026-12-04 1 USD"])[0], description: "Tea\nTotal\u{1b}[2J" }
+  expect report_in("USD", [forged]).contains("Tea\u{fffd}Total\u{fffd}[2J")
+}
