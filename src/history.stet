@@ -2,6 +2,7 @@
 import time { DayNumber }
 import ./conversion { Quote, Rate, Route }
 import ./money { Currency, currency }
+import ./plan { Span }
 
 // A provider quotes everything against its base currency. Both began in January 1999.
 pub table Provider | title: Str      | base_code: Str | first_day: DayNumber {
@@ -12,7 +13,15 @@ pub table Provider | title: Str      | base_code: Str | first_day: DayNumber {
 // One day's rates: how much of each currency one unit of the base buys.
 pub type Sheet = Map<Currency, Rate>
 
-pub data History { provider: Provider, base: Currency, sheets: Map<DayNumber, Sheet> }
+// A request that failed, so that nothing is known of its days.
+pub data Unanswered { span: Span, reason: Text }
+
+pub data History {
+  provider: Provider,
+  base: Currency,
+  sheets: Map<DayNumber, Sheet>,
+  unanswered: List<Unanswered> = [],
+}
 
 pub fn History.new(provider: Provider) -> History {
   History { provider, base: currency(provider.base_code), sheets: Map() }

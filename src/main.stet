@@ -1,1 +1,71 @@
-fn main() {}
+// expenses FILE --to CURRENCY [--max-gap DAYS]
+import cli
+import client
+import io
+import system
+import time
+import ./frankfurter
+import ./history { History }
+import ./money { Currency }
+import ./receipts
+import ./report
+import ./statement { Statement, Terms }
+
+// Converts a file of receipts to one currency, at the rates of their dates.
+data Options {
+  file: cli.FileOrDash,  // CSV with the columns date, amount, currency and, optionally, description
+  to: Currency,          // the currency to claim in, such as GBP
+  max_gap: Size = 4,     // how many days older than its receipt a rate may be
+}
+
+Options is cli.Cli {
+  file as "FILE", to as "--to CURRENCY", max_gap as "--max-gap DAYS"
+}
+
+table Ending | exit_code: u8 {
+  complete   | 0
+  incomplete | 1
+  no_claim   | 2
+}
+
+fn run(options: Options) -> Ending {
+  first_service = frankfurter.configured()
+  today = time.date(Clock.now()).day_number()
+  spent = receipts.read_all(io.reader_or_stdin(options.file.path()).read_all(), today)
+
+  terms = Terms { home: options.to, max_gap: options.max_gap }
+  first = first_service.history_for(spent, terms, today)
+  warn_of_failures(first)
+
+  made = Statement(spent, terms, first, History.new(:currency_data))
+  io.write_stdout(report.text(made))
+  if made.left_out() > 0 { :incomplete } else { :complete }
+}
+
+fn warn_of_failures(known: History) {
+  for request in known.unanswered {
+    warn("{known.provider.title} gave no rates for {request.span}: {request.reason}")
+  }
+}
+
+fn warn(message: Str) { Log.line("expenses: {system.unquoted_line(message)}") }
+
+fn main() -> u8 {
+  options = cli.read<Options>("expenses") catch e { return cli.report(e) }
+
+  // The pool is quiet because `run` reports each failed request itself.
+  with Http = client.new_pool(quiet: true) {
+    ending = run(options) catch e {
+      match e {
+        receipts.InvalidFile(invalid) => for mistake in invalid.mistakes {
+          warn("line {mistake.line}: {mistake.problem}")
+        }
+        else => Log.line("expenses: {e}")
+      }
+
+      Ending.no_claim
+    }
+
+    ending.exit_code
+  }
+}

@@ -14,7 +14,10 @@ pub data InvalidFile { mistakes: List<Mistake> }
 const required_columns: [Str] = ["date", "amount", "currency"]
 
 // Reads CSV that has a header row. `today` is in UTC.
-pub fn read_all(text: Str, today: time.DayNumber) -> List<Receipt> {
+pub fn read_all(file: [u8], today: time.DayNumber) -> List<Receipt> {
+  // A byte in another encoding can only spoil a description, since the other cells have to be
+  // ASCII.
+  text = file.utf8_lossy()
   var receipts = List<Receipt>(), mistakes = List<Mistake>()
   {
     var rows = csv.named_reader(text, ',')

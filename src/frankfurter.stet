@@ -1,0 +1,45 @@
+// The first provider, which serves the European Central Bank's rates for each working day.
+import error
+import json { Json }
+import settings
+import time { DayNumber }
+import web
+import ./fetch
+import ./history { History, Provider }
+import ./plan { Span }
+import ./receipts { Receipt }
+import ./statement { Terms }
+
+// For a longer span, some versions of the service give weekly figures in place of daily ones.
+const max_days = 90
+
+pub type Frankfurter { api: web.Client }
+
+pub fn configured() -> Frankfurter {
+  url: Url = settings.url("FRANKFURTER_URL") else "https://api.frankfurter.dev/v1"
+  Frankfurter { api: fetch.client(url) }
+}
+
+pub fn Frankfurter.history_for(
+  self,
+  needing: [Receipt],
+  terms: Terms,
+  today: DayNumber,
+) -> History {
+  fetch.history_for(:frankfurter, max_days, needing, terms, today, span => @ask(span))
+}
+
+data Series is Json { base: Text, rates: fetch.Table }
+
+// This asks for the bank's own figures, since the service would round them for any other base. It
+// names no currencies, so that one which the service doesn't know can't spoil the request.
+fn Frankfurter.ask(self, span: Span) -> fetch.Reply {
+  first = time.Date.from_day_number(span.first)
+  last = time.Date.from_day_number(span.last)
+  series = @api.get_json<Series>("/{first}..{last}")
+  if series.base != Provider.frankfurter.base_code {
+    fail error.other("its rates are for another base currency")
+  }
+
+  fetch.Reply { rates: series.rates }
+}

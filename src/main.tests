@@ -1,0 +1,133 @@
+// These tests run the real main against fake providers, on a simulated network and clock. Each
+// begins on Monday 2027-03-01, at 09:00 UTC.
+import server/scenarios {
+  Behavior, CommandResult, FakeResponse, PeerRequest, Peers, peer_address, run_command, set_peer,
+  set_peer_behavior,
+}
+
+with scenarios
+
+// ## The fake providers
+
+// `asked` has a line for each request that was answered.
+shared type Providers { asked: List<Text> = [] }
+
+Providers is Peers {
+  fn respond(edit self, request: PeerRequest) -> FakeResponse {
+    ["GET", span] = request.route else return FakeResponse { status: 404 }
+    @asked.push("{request.peer} {span}")
+    (first, some(last)) = span.cut_text("..") else return FakeResponse { status: 404 }
+    frankfurter_reply(date_of(first), date_of(last), request.at)
+  }
+}
+
+with Peers = Providers {}
+
+fn date_of(text: Str) -> time.Date { time.Date.parse(text) else panic("that's a date") }
+
+// On each weekday, from 15:00, a euro buys 0.8 GBP, and 100 JPY plus the day of the month.
+fn frankfurter_reply(first: time.Date, last: time.Date, now: Moment) -> FakeResponse {
+  expect time.days_between(first, last) < 90 and last <= time.date(now)
+
+  // As the real service does, this starts on Friday if it's asked to start on a weekend.
+  start = first.plus_days(min(5 - first.weekday(), 0)) else panic("that's a date")
+  days =
+    start.through(last).filter(date => date.weekday() <= 5 and date.start_of_day() + 15h <= now)
+  rates = days.map(date => "\"{date}\":\{\"GBP\":0.8,\"JPY\":{100 + date.day}\}")
+  FakeResponse { body: "\{\"amount\":1.0,\"base\":\"EUR\",\"rates\":\{{rates.join(",")}\}\}" }
+}
+
+// ## Running the tool
+
+fn with_providers(scene: fn()) {
+  settings: [Str] = ["FRANKFURTER_URL={peer_address("frankfurter")}"]
+  scenarios.run(main, autostart: false, settings: settings, scene)
+}
+
+fn claim_for(rows: [Str], options: Str = "--to GBP") -> CommandResult {
+  run_command("- {options}", input: "date,amount,currency\n{rows.join("\n")}")
+}
+
+// ## Tests
+
+test "a trip takes one request, and a receipt in the home currency takes none" {
+  with_providers(() => {
+    scenarios.write_file(
+      "trip.csv",
+      """
+        date,amount,currency,description
+        2027-02-10,2200,JPY,Lunch
+        2027-02-07,10500,JPY,Hotel
+        2027-01-25,12.50,EUR,Taxi
+        2026-01-05,3,GBP,Bus
+        """,
+    )
+    run = run_command("trip.csv --to gbp")
+    expect run.stdout.lines() == [
+      "Line  Date        Description      Spent     Claimed  Source",
+      "   2  2027-02-10  Lunch         2200 JPY   16.00 GBP  Frankfurter 2027-02-10: 1 EUR = 110 JPY, 1 EUR = 0.8 GBP (via EUR)",
+      "   3  2027-02-07  Hotel        10500 JPY   80.00 GBP  Frankfurter 2027-02-05: 1 EUR = 105 JPY, 1 EUR = 0.8 GBP (via EUR)",
+      "   4  2027-01-25  Taxi         12.50 EUR   10.00 GBP  Frankfurter 2027-01-25: 1 EUR = 0.8 GBP",
+      "   5  2026-01-05  Bus           3.00 GBP    3.00 GBP  no conversion",
+      "                  Total                   109.00 GBP",
+    ]
+    expect run.exit_code == 0 and run.stderr == ""
+    expect Peers.asked == ["frankfurter 2027-01-21..2027-02-10"]
+  })
+}
+
+test "a rate from before the gap isn't used, even if the provider sends it" {
+  with_providers(() => {
+    run = claim_for(["2027-02-07,1,EUR"], "--to JPY --max-gap 1")
+    expect run.exit_code == 1 and run.stdout.contains("no rate was found")
+  })
+}
+
+test "a provider that fails is reported, and no figure is made up" {
+  with_providers(() => {
+    set_peer("frankfurter", each(:down, :stall, :drop, :status(404), :status(503)))
+    run = claim_for(["2027-02-10,1,EUR"])
+    expect run.exit_code == 1 and run.stdout.contains("INCOMPLETE")
+    expect run.stderr.starts_with(
+      "expenses: Frankfurter gave no rates for 2027-02-06 to 2027-02-10: "
+    )
+    expect run.stderr.lines().size == 1
+  })
+}
+
+test "a reply that makes no sense counts as a failure" {
+  with_providers(() => {
+    body = each(
+      "<html>",
+      `{"base":"EUR"}`,
+      `{"base":"USD","rates":{"2027-02-10":{"GBP":0.8}}}`,
+      `{"base":"EUR","rates":{"2027-02-10":{"GBP":0}}}`,
+      `{"base":"EUR","rates":{"2027-02-10":{"GBP":"high"}}}`,
+      `{"base":"EUR","rates":{"2027-02-10":{"GBP":0.8`,
+    )
+    set_peer_behavior("frankfurter", Behavior { body })
+    run = claim_for(["2027-02-10,1,EUR"])
+    expect run.exit_code == 1 and run.stderr.contains("Frankfurter gave no rates")
+  })
+}
+
+test "a null is a day without a quote, and other currencies' rates don't matter" {
+  with_providers(() => {
+    body = `{"base":"EUR","rates":{"2027-02-10":{"GBP":null},"2027-02-09":{"GBP":0.5,"ZWL":0}}}`
+    set_peer_behavior("frankfurter", Behavior { body })
+    expect claim_for(["2027-02-10,1,EUR"]).stdout.contains("2027-02-09: 1 EUR = 0.5 GBP")
+  })
+}
+
+test "a mistake in the file or the options stops the run before any request" {
+  with_providers(() => {
+    expect claim_for(["2027-02-10,1,EUR", "2028-02-10,1,EUR"])
+      == CommandResult { exit_code: 2, stderr: "expenses: line 3: 2028-02-10 is in the future\n" }
+    expect claim_for(
+      ["2027-02-10,1,EUR"],
+      each("", "--to pounds", "--to GBP --max-gap -1"),
+    ).exit_code == 2
+    expect run_command("missing.csv --to GBP").exit_code == 2
+    expect Peers.asked.is_empty()
+  })
+}
