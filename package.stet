@@ -3,5 +3,5 @@ stet 55 sha384:26ddffcae810c9e652173bd82c143449b901fbec22662ef3d37be99e9c436ea6b
 // All that this program may access. If its code needs more, stet check says what to add.
 limits src/main.stet
   may run nothing
-  may connect to $FRANKFURTER_URL, api.frankfurter.dev:443
+  may connect to $FRANKFURTER_URL, api.frankfurter.dev:443, $CURRENCY_DATA_URL with CURRENCY_DATA_KEY, api.apilayer.com:443 with CURRENCY_DATA_KEY
   may read $1

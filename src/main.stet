@@ -4,6 +4,7 @@ import client
 import io
 import system
 import time
+import ./currency_data
 import ./frankfurter
 import ./history { History }
 import ./money { Currency }
@@ -30,14 +31,17 @@ table Ending | exit_code: u8 {
 
 fn run(options: Options) -> Ending {
   first_service = frankfurter.configured()
+  second_service = currency_data.configured()
   today = time.date(Clock.now()).day_number()
   spent = receipts.read_all(io.reader_or_stdin(options.file.path()).read_all(), today)
 
   terms = Terms { home: options.to, max_gap: options.max_gap }
   first = first_service.history_for(spent, terms, today)
   warn_of_failures(first)
+  second = second_service.history_for(statement.gaps(spent, terms, first), terms, today)
+  warn_of_failures(second)
 
-  made = Statement(spent, terms, first, History.new(:currency_data))
+  made = Statement(spent, terms, first, second)
   io.write_stdout(report.text(made))
   if made.left_out() > 0 { :incomplete } else { :complete }
 }

@@ -9,15 +9,29 @@ with scenarios
 
 // ## The fake providers
 
+const key = "placeholder-key"
+
 // `asked` has a line for each request that was answered.
 shared type Providers { asked: List<Text> = [] }
 
 Providers is Peers {
   fn respond(edit self, request: PeerRequest) -> FakeResponse {
-    ["GET", span] = request.route else return FakeResponse { status: 404 }
-    @asked.push("{request.peer} {span}")
-    (first, some(last)) = span.cut_text("..") else return FakeResponse { status: 404 }
-    frankfurter_reply(date_of(first), date_of(last), request.at)
+    match (request.peer, request.route) {
+      ("frankfurter", ["GET", span]) => {
+        expect not request.header_text.contains(key)
+        (first, some(last)) = span.cut_text("..") else return FakeResponse { status: 404 }
+        @asked.push("frankfurter {span}")
+        frankfurter_reply(date_of(first), date_of(last), request.at)
+      }
+      ("currency-data", ["GET", "timeframe"]) => {
+        if request.header("apikey") != key { return FakeResponse { status: 401 } }
+        first = date_of(request.query["start_date"])
+        last = date_of(request.query["end_date"])
+        @asked.push("currency-data {first}..{last}")
+        currency_data_reply(first, last, request.at)
+      }
+      else => FakeResponse { status: 404 }
+    }
   }
 }
 
@@ -37,15 +51,34 @@ fn frankfurter_reply(first: time.Date, last: time.Date, now: Moment) -> FakeResp
   FakeResponse { body: "\{\"amount\":1.0,\"base\":\"EUR\",\"rates\":\{{rates.join(",")}\}\}" }
 }
 
+// On every day, a dollar buys 0.75 GBP, 0.9 EUR, 150 JPY, and 25,000 VND plus the day of the month.
+fn currency_data_reply(first: time.Date, last: time.Date, now: Moment) -> FakeResponse {
+  expect time.days_between(first, last) < 365 and last <= time.date(now)
+
+  steady = `"USDGBP":0.75,"USDEUR":0.9,"USDJPY":150`
+  quotes = first.through(last).map(date => "\"{date}\":\{{steady},\"USDVND\":{25_000 + date.day}\}")
+  FakeResponse { body: "\{\"success\":true,\"source\":\"USD\",\"quotes\":\{{quotes.join(",")}\}\}" }
+}
+
 // ## Running the tool
 
+// The second provider's key is only set by `claim_with_key`.
 fn with_providers(scene: fn()) {
-  settings: [Str] = ["FRANKFURTER_URL={peer_address("frankfurter")}"]
+  settings: [Str] = [
+    "FRANKFURTER_URL={peer_address("frankfurter")}",
+    "CURRENCY_DATA_URL={peer_address("currency-data")}",
+  ]
   scenarios.run(main, autostart: false, settings: settings, scene)
 }
 
+fn file_of(rows: [Str]) -> Text { "date,amount,currency\n{rows.join("\n")}" }
+
 fn claim_for(rows: [Str], options: Str = "--to GBP") -> CommandResult {
-  run_command("- {options}", input: "date,amount,currency\n{rows.join("\n")}")
+  run_command("- {options}", input: file_of(rows))
+}
+
+fn claim_with_key(rows: [Str], options: Str = "--to GBP") -> CommandResult {
+  run_command("CURRENCY_DATA_KEY={key} - {options}", input: file_of(rows))
 }
 
 // ## Tests
@@ -91,7 +124,9 @@ test "a provider that fails is reported, and no figure is made up" {
     expect run.stderr.starts_with(
       "expenses: Frankfurter gave no rates for 2027-02-06 to 2027-02-10: "
     )
-    expect run.stderr.lines().size == 1
+    expect run.stderr.lines()[1..] == [
+      "expenses: Currency Data gave no rates for 2027-02-06 to 2027-02-10: CURRENCY_DATA_KEY isn't set",
+    ]
   })
 }
 
@@ -129,5 +164,45 @@ test "a mistake in the file or the options stops the run before any request" {
     ).exit_code == 2
     expect run_command("missing.csv --to GBP").exit_code == 2
     expect Peers.asked.is_empty()
+  })
+}
+
+test "the second provider is asked only about the gaps" {
+  with_providers(() => {
+    expect claim_with_key(["2027-02-07,1,EUR"]).exit_code == 0
+    expect Peers.asked == ["frankfurter 2027-02-03..2027-02-07"]
+
+    run = claim_with_key(["2026-06-01,1,EUR", "2027-02-10,250100,VND", "2026-11-01,1,VND"])
+    expect run.exit_code == 0 and run.stderr == ""
+    expect run.stdout.contains("7.50 GBP")
+    expect run.stdout.contains("Currency Data 2027-02-10: 1 USD = 25010 VND, 1 USD = 0.75 GBP")
+    expect Peers.asked[1..].sorted() == [
+      "currency-data 2026-10-28..2027-02-10",
+      "frankfurter 2026-05-28..2026-06-01",
+      "frankfurter 2026-10-28..2026-11-01",
+      "frankfurter 2027-02-06..2027-02-10",
+    ]
+  })
+}
+
+test "the second provider's refusal is passed on, and the other lines still convert" {
+  with_providers(() => {
+    (body, reason) = each(
+      (`{"success":false,"error":{"code":104,"info":"Over quota"}}`, "Over quota"),
+      (`{"success":false}`, "gave no reason"),
+      (`{"success":true,"source":"USD"}`, "has no quotes"),
+      (`{"success":true,"source":"EUR","quotes":{}}`, "another base"),
+    )
+    set_peer_behavior("currency-data", Behavior { body })
+    run = claim_with_key(["2027-02-10,10,EUR", "2027-02-10,1,VND"])
+    expect run.exit_code == 1 and run.stderr.contains(reason)
+    expect run.stdout.contains("8.00 GBP") and run.stdout.contains("leaves out 1 receipt.")
+  })
+}
+
+test "a wrong key is reported, but not shown" {
+  with_providers(() => {
+    run = run_command("CURRENCY_DATA_KEY=mistyped - --to GBP", input: file_of(["2027-02-10,1,VND"]))
+    expect run.exit_code == 1 and run.stderr.contains("401") and not run.stderr.contains("mistyped")
   })
 }

@@ -43,6 +43,18 @@ spec fn covers(known: History, receipt: Receipt, terms: Terms) -> Bool {
   }
 }
 
+// Returns the foreign receipts that `known` has no usable rate for.
+pub fn gaps(receipts: [Receipt], terms: Terms, known: History) -> List<Receipt> {
+  receipts.filter(receipt => is_gap(receipt, terms, known))
+}
+
+fn is_gap(receipt: Receipt, terms: Terms, known: History) -> Bool {
+  claim result == (receipt.spent.currency != terms.home and not covers(known, receipt, terms))
+
+  receipt.spent.currency != terms.home
+    and known.find(receipt.spent.currency, terms.home, receipt.day, terms.max_gap) is none
+}
+
 // The rules for one line of a claim.
 spec fn is_right(line: Line, terms: Terms, first: History, second: History) -> Bool {
   receipt = line.receipt

@@ -1,0 +1,56 @@
+// The second provider, APILayer's Currency Data, which has more currencies but needs a key.
+import error
+import json { Json }
+import settings
+import time { DayNumber }
+import web
+import ./fetch
+import ./history { History, Provider }
+import ./plan { Span }
+import ./receipts { Receipt }
+import ./statement { Terms }
+
+// The longest span that the service allows.
+const max_days = 365
+
+// `api` is none if there's no key, which only matters if the first provider leaves a gap.
+pub type CurrencyData { api: web.Client? }
+
+pub fn configured() -> CurrencyData {
+  url: Url = settings.url("CURRENCY_DATA_URL") else "https://api.apilayer.com/currency_data"
+  if not settings.has("CURRENCY_DATA_KEY") { return CurrencyData { api: none } }
+  auth = web.header_from_env("apikey", "CURRENCY_DATA_KEY", url)
+  CurrencyData { api: web.Client { ..fetch.client(url), auth } }
+}
+
+pub fn CurrencyData.history_for(
+  self,
+  needing: [Receipt],
+  terms: Terms,
+  today: DayNumber,
+) -> History {
+  fetch.history_for(:currency_data, max_days, needing, terms, today, span => @ask(span))
+}
+
+// The service sends a refusal with status 200 too.
+data Timeframe is Json { success: Bool, quotes: fetch.Table?, source: Text?, error: Refusal? }
+data Refusal { code: Int, info: Text = "" }
+
+fn CurrencyData.ask(self, span: Span) -> fetch.Reply {
+  api = @api else fail error.other("CURRENCY_DATA_KEY isn't set")
+  first = time.Date.from_day_number(span.first)
+  last = time.Date.from_day_number(span.last)
+  base = Provider.currency_data.base_code
+  reply = api.get_json<Timeframe>("/timeframe?start_date={first}&end_date={last}&source={base}")
+
+  if reply.error is some(refusal) {
+    fail error.other("it refused with code {refusal.code}: {refusal.info}")
+  }
+
+  if not reply.success { fail error.other("it refused, and gave no reason") }
+  if reply.source != base { fail error.other("its rates are for another base currency") }
+  rates = reply.quotes else fail error.other("its reply has no quotes")
+
+  // A rate is named by both currencies, as in USDGBP.
+  fetch.Reply { rates, prefix: base }
+}
