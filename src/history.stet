@@ -4,10 +4,11 @@ import ./conversion { Quote, Rate, Route }
 import ./money { Currency, currency }
 import ./plan { Span }
 
-// A provider quotes everything against its base currency. Both began in January 1999.
-pub table Provider | title: Str      | base_code: Str | first_day: DayNumber {
-  frankfurter      | "Frankfurter"   | "EUR"          | 10_595
-  currency_data    | "Currency Data" | "USD"          | 10_592
+// A provider quotes everything against its base currency, and both began in January 1999. A live
+// provider's rate for a day keeps moving until that day ends, while the other's is published once.
+pub table Provider | title: Str      | base_code: Str | first_day: DayNumber | is_live: Bool {
+  frankfurter      | "Frankfurter"   | "EUR"          | 10_595               | false
+  currency_data    | "Currency Data" | "USD"          | 10_592               | true
 }
 
 // One day's rates: how much of each currency one unit of the base buys.
@@ -47,6 +48,8 @@ pub spec fn History.backs(self, source: Source, spent: Currency, home: Currency)
       and first.counter == spent
       and @gave(second, source.day)
       and second.counter == home
+      and spent != @base
+      and home != @base
   }
 }
 
@@ -69,7 +72,9 @@ pub fn History.find(
   require spent != home
 
   claim if result is some(source) { date - max_gap <= source.day <= date }
-  claim if result is some(source) { @backs(source, spent, home) }
+  claim if result is some(source) {
+    @backs(source, spent, home) and @links(source.day, spent, home)
+  }
 
   // No usable day is missed, and none is newer than the one that's chosen.
   claim every day: DayNumber {
@@ -97,4 +102,90 @@ fn route_in(sheet: Sheet, base: Currency, spent: Currency, home: Currency) -> Ro
 
 fn quote_in(sheet: Sheet, base: Currency, counter: Currency) -> Quote? {
   Quote { base, counter, rate: try sheet.get(counter) }
+}
+
+// Why a later run might find other rates.
+pub type Doubt = too_recent | unanswered
+
+// Whether a later run would get the same rates for this day, or again get none. A day is only over
+// once the next one has ended in UTC, since providers publish some hours late.
+pub spec fn History.is_settled(self, day: Int, today: DayNumber) -> Bool {
+  day < today - 1
+    and every request in @unanswered { not (request.span.first <= day <= request.span.last) }
+}
+
+// Returns why the days from `first` to `last` aren't all settled, or none if they are.
+pub fn History.doubt_about(self, first: Int, last: Int, today: DayNumber) -> Doubt? {
+  claim (result is none) == every day in first..last + 1 { @is_settled(day, today) }
+
+  // These name a day that isn't settled, for each kind of doubt.
+  prove every request in @unanswered {
+    if max(first, request.span.first) <= min(last, request.span.last) {
+      not @is_settled(max(first, request.span.first), today)
+    }
+  }
+
+  prove if last >= today - 1 { not @is_settled(last, today) }
+
+  if first > last { return none }
+  if @unanswered.any(request => max(first, request.span.first) <= min(last, request.span.last)) {
+    return :unanswered
+  }
+
+  if last >= today - 1 { :too_recent } else { none }
+}
+
+// Returns why the rates of `day` might not stay this provider's best for a receipt dated `date`.
+pub fn History.doubt_since(self, day: DayNumber, date: DayNumber, today: DayNumber) -> Doubt? {
+  @doubt_about(if @provider.is_live { day } else { day + 1 }, date, today)
+}
+
+// Whether `later` is what the same provider could say in a later run, about the days that a receipt
+// dated `date` may use. Settled days stay as they were, and so do published rates that aren't live.
+pub spec fn History.could_become(
+  self,
+  later: History,
+  date: DayNumber,
+  max_gap: Size,
+  today: DayNumber,
+) -> Bool {
+  later.provider == @provider and later.base == @base and every day: DayNumber {
+    if date - max_gap <= day <= date
+        and (@is_settled(day, today) or (@sheets.has(day) and not @provider.is_live)) {
+      identical(later.sheets.get(day), @sheets.get(day))
+    }
+  }
+}
+
+// A search that leaves no doubt has the same result in a later run.
+pub proof fn settled_search_repeats(
+  known: History,
+  later: History,
+  spent: Currency,
+  home: Currency,
+  date: DayNumber,
+  max_gap: Size,
+  today: DayNumber,
+) {
+  require spent != home, known.could_become(later, date, max_gap, today)
+
+  claim match known.find(spent, home, date, max_gap) {
+    some(source) => if known.doubt_since(source.day, date, today) is none {
+      later.find(spent, home, date, max_gap) == some(source)
+    }
+    none => if known.doubt_about(date - max_gap, date, today) is none {
+      later.find(spent, home, date, max_gap) is none
+    }
+  }
+
+  if later.find(spent, home, date, max_gap) is some(newer) {
+    prove if known.is_settled(newer.day, today) { known.links(newer.day, spent, home) }
+  }
+
+  if known.find(spent, home, date, max_gap) is some(source)
+      and known.doubt_since(source.day, date, today) is none {
+    prove identical(later.sheets.get(source.day), known.sheets.get(source.day))
+    prove later.links(source.day, spent, home)
+    prove later.find(spent, home, date, max_gap) is some(newer) and newer.day == source.day
+  }
 }

@@ -10,7 +10,7 @@ import ./history { History }
 import ./money { Currency }
 import ./receipts
 import ./report
-import ./statement { Statement, Terms }
+import ./statement { Statement, Status, Terms }
 
 // Converts a file of receipts to one currency, at the rates of their dates.
 data Options {
@@ -23,13 +23,15 @@ Options is cli.Cli {
   file as "FILE", to as "--to CURRENCY", max_gap as "--max-gap DAYS"
 }
 
-table Ending | exit_code: u8 {
-  complete   | 0
-  incomplete | 1
-  no_claim   | 2
+const no_claim_exit_code: u8 = 2
+
+table exit_code(status: Status) -> u8 {
+  :final       => 0
+  :incomplete  => 1
+  :provisional => 3
 }
 
-fn run(options: Options) -> Ending {
+fn run(options: Options) -> Status {
   first_service = frankfurter.configured()
   second_service = currency_data.configured()
   today = time.date(Clock.now()).day_number()
@@ -41,9 +43,9 @@ fn run(options: Options) -> Ending {
   second = second_service.history_for(statement.gaps(spent, terms, first), terms, today)
   warn_of_failures(second)
 
-  made = Statement(spent, terms, first, second)
+  made = Statement(spent, terms, first, second, today)
   io.write_stdout(report.text(made))
-  if made.left_out() > 0 { :incomplete } else { :complete }
+  made.status()
 }
 
 fn warn_of_failures(known: History) {
@@ -59,7 +61,7 @@ fn main() -> u8 {
 
   // The pool is quiet because `run` reports each failed request itself.
   with Http = client.new_pool(quiet: true) {
-    ending = run(options) catch e {
+    status = run(options) catch e {
       match e {
         receipts.InvalidFile(invalid) => for mistake in invalid.mistakes {
           warn("line {mistake.line}: {mistake.problem}")
@@ -67,9 +69,9 @@ fn main() -> u8 {
         else => Log.line("expenses: {e}")
       }
 
-      Ending.no_claim
+      return no_claim_exit_code
     }
 
-    ending.exit_code
+    exit_code(status)
   }
 }

@@ -97,12 +97,12 @@ test "a trip takes one request, and a receipt in the home currency takes none" {
     )
     run = run_command("trip.csv --to gbp")
     expect run.stdout.lines() == [
-      "Line  Date        Description      Spent     Claimed  Source",
-      "   2  2027-02-10  Lunch         2200 JPY   16.00 GBP  Frankfurter 2027-02-10: 1 EUR = 110 JPY, 1 EUR = 0.8 GBP (via EUR)",
-      "   3  2027-02-07  Hotel        10500 JPY   80.00 GBP  Frankfurter 2027-02-05: 1 EUR = 105 JPY, 1 EUR = 0.8 GBP (via EUR)",
-      "   4  2027-01-25  Taxi         12.50 EUR   10.00 GBP  Frankfurter 2027-01-25: 1 EUR = 0.8 GBP",
-      "   5  2026-01-05  Bus           3.00 GBP    3.00 GBP  no conversion",
-      "                  Total                   109.00 GBP",
+      "Line  Date        Description      Spent     Claimed  Status  Source",
+      "   2  2027-02-10  Lunch         2200 JPY   16.00 GBP  final   Frankfurter 2027-02-10: 1 EUR = 110 JPY, 1 EUR = 0.8 GBP (via EUR)",
+      "   3  2027-02-07  Hotel        10500 JPY   80.00 GBP  final   Frankfurter 2027-02-05: 1 EUR = 105 JPY, 1 EUR = 0.8 GBP (via EUR)",
+      "   4  2027-01-25  Taxi         12.50 EUR   10.00 GBP  final   Frankfurter 2027-01-25: 1 EUR = 0.8 GBP",
+      "   5  2026-01-05  Bus           3.00 GBP    3.00 GBP  final   no conversion",
+      "                  Total                   109.00 GBP  final",
     ]
     expect run.exit_code == 0 and run.stderr == ""
     expect Peers.asked == ["frankfurter 2027-01-21..2027-02-10"]
@@ -204,5 +204,27 @@ test "a wrong key is reported, but not shown" {
   with_providers(() => {
     run = run_command("CURRENCY_DATA_KEY=mistyped - --to GBP", input: file_of(["2027-02-10,1,VND"]))
     expect run.exit_code == 1 and run.stderr.contains("401") and not run.stderr.contains("mistyped")
+  })
+}
+
+test "this morning's receipt is provisional until today's rate is published" {
+  with_providers(() => {
+    morning = claim_for(["2027-03-01,1,EUR"], "--to JPY")
+    expect morning.exit_code == 3
+    expect morning.stdout.contains("126 JPY  provisional  Frankfurter 2027-02-26")
+
+    scenarios.wait(7h)
+    evening = claim_for(["2027-03-01,1,EUR"], "--to JPY")
+    expect evening.exit_code == 0
+    expect evening.stdout.contains("101 JPY  final   Frankfurter 2027-03-01")
+  })
+}
+
+test "while the first provider is down, the second stands in provisionally" {
+  with_providers(() => {
+    set_peer("frankfurter", :status(503))
+    run = claim_with_key(["2027-02-10,9,EUR"])
+    expect run.exit_code == 3 and run.stdout.contains("7.50 GBP  provisional  Currency Data")
+    expect run.stdout.contains("since a request for rates failed")
   })
 }

@@ -2,24 +2,47 @@
 import decimal
 import time
 import unicode
-import ./history { Source }
+import ./history { Doubt, Source }
 import ./money { Currency, Money }
 import ./statement { Line, Statement }
 
 pub fn text(made: Statement) -> Text {
   home = made.terms.home
-  var rows: List<List<Text>> = [["Line", "Date", "Description", "Spent", "Claimed", "Source"]]
+  var rows: List<List<Text>> = [
+    ["Line", "Date", "Description", "Spent", "Claimed", "Status", "Source"],
+  ]
   for line in made.lines { rows.push(row(line, home)) }
-  rows.push(["", "", "Total", "", "{decimal.text(made.total, home.places)} {home}"])
+  total = "{decimal.text(made.total, home.places)} {home}"
+  rows.push(["", "", "Total", "", total, made.status().name])
 
   var out = unicode.format_table(rows, [:right, :left, :left, :right, :right])
-  if made.left_out() > 0 {
-    out.add(
-      "\nINCOMPLETE: the total leaves out {made.left_out().with_noun("receipt", "receipts")}.\n"
-    )
+  remarks = remarks_on(made)
+  if not remarks.is_empty() { out.add("\n{remarks.join("\n")}\n") }
+  out
+}
+
+fn remarks_on(made: Statement) -> List<Text> {
+  var remarks = List<Text>()
+  left_out = made.lines.count(line => line.status() == :incomplete)
+  if left_out > 0 {
+    remarks.push("INCOMPLETE: the total leaves out {left_out.with_noun("receipt", "receipts")}.")
   }
 
-  out
+  for doubt in Doubt.all {
+    count = made.lines.count(line => line.doubt() == doubt)
+    if count > 0 {
+      remarks.push(
+        "PROVISIONAL: {count.with_noun("amount", "amounts")} may change, {reason(doubt)}."
+      )
+    }
+  }
+
+  remarks
+}
+
+table reason(doubt: Doubt) -> Str {
+  :too_recent => "since recent rates aren't settled. Run this again in a few days"
+  :unanswered => "since a request for rates failed. Run this again once it works"
 }
 
 fn row(line: Line, home: Currency) -> List<Text> {
@@ -27,13 +50,21 @@ fn row(line: Line, home: Currency) -> List<Text> {
   claimed = if line.claimed() is some(units) { "{Money { units, currency: home }}" } else { "-" }
   source = match line.outcome {
     :as_spent => "no conversion"
-    :converted(_, source) => describe(source)
+    :converted(_, source, _) => describe(source)
     :no_rate => "no rate was found"
     :too_large(source) => "too large to convert by {describe(source)}"
   }
 
   date = time.Date.from_day_number(receipt.day)
-  ["{receipt.line}", "{date}", receipt.description, "{receipt.spent}", claimed, source]
+  [
+    "{receipt.line}",
+    "{date}",
+    receipt.description,
+    "{receipt.spent}",
+    claimed,
+    line.status().name,
+    source,
+  ]
 }
 
 // Shows the quotes as the provider gave them, so that a reader can look them up.

@@ -1,4 +1,4 @@
-import ./fixtures { history_of, receipts_of }
+import ./fixtures { day, history_of, receipts_of }
 import ./money { currency }
 import ./receipts { Receipt }
 import ./statement { Terms }
@@ -6,7 +6,9 @@ import ./statement { Terms }
 fn report_in(home: Str, spent: [Receipt]) -> Text {
   first = history_of(:frankfurter, ["2026-12-04 JPY 160", "2026-12-04 USD 1.1"])
   second = history_of(:currency_data, ["2026-12-05 VND 25000"])
-  text(Statement(spent, Terms { home: currency(home), max_gap: 4 }, first, second))
+  text(
+    Statement(spent, Terms { home: currency(home), max_gap: 4 }, first, second, day("2026-12-07"))
+  )
 }
 
 test "each line shows where its figure came from" {
@@ -19,16 +21,17 @@ test "each line shows where its figure came from" {
     "2026-12-05 90000000000000000 EUR",
   ])
   expect report_in("USD", spent).lines() == [
-    "Line  Date        Description                     Spent    Claimed  Source",
-    "   2  2026-12-04                              10.00 EUR  11.00 USD  Frankfurter 2026-12-04: 1 EUR = 1.1 USD",
-    "   3  2026-12-06                               1600 JPY  11.00 USD  Frankfurter 2026-12-04: 1 EUR = 160 JPY, 1 EUR = 1.1 USD (via EUR)",
-    "   4  2026-12-05                             250000 VND  10.00 USD  Currency Data 2026-12-05: 1 USD = 25000 VND (inverted)",
-    "   5  2026-12-05                              -2.50 USD  -2.50 USD  no conversion",
-    "   6  2026-12-05                              40.00 MAD          -  no rate was found",
-    "   7  2026-12-05               90000000000000000.00 EUR          -  too large to convert by Frankfurter 2026-12-04: 1 EUR = 1.1 USD",
-    "                  Total                                  29.50 USD",
+    "Line  Date        Description                     Spent    Claimed  Status       Source",
+    "   2  2026-12-04                              10.00 EUR  11.00 USD  final        Frankfurter 2026-12-04: 1 EUR = 1.1 USD",
+    "   3  2026-12-06                               1600 JPY  11.00 USD  provisional  Frankfurter 2026-12-04: 1 EUR = 160 JPY, 1 EUR = 1.1 USD (via EUR)",
+    "   4  2026-12-05                             250000 VND  10.00 USD  final        Currency Data 2026-12-05: 1 USD = 25000 VND (inverted)",
+    "   5  2026-12-05                              -2.50 USD  -2.50 USD  final        no conversion",
+    "   6  2026-12-05                              40.00 MAD          -  incomplete   no rate was found",
+    "   7  2026-12-05               90000000000000000.00 EUR          -  incomplete   too large to convert by Frankfurter 2026-12-04: 1 EUR = 1.1 USD",
+    "                  Total                                  29.50 USD  incomplete",
     "",
     "INCOMPLETE: the total leaves out 2 receipts.",
+    "PROVISIONAL: 1 amount may change, since recent rates aren't settled. Run this again in a few days.",
   ]
 }
 

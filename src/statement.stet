@@ -1,7 +1,7 @@
 // The finished expense claim: a line for each receipt, and their total.
 import time { DayNumber }
 import ./conversion { convert, is_worth }
-import ./history { History, Source }
+import ./history { Doubt, History, Source }
 import ./money { Currency }
 import ./receipts { Receipt }
 
@@ -10,7 +10,7 @@ pub data Terms { home: Currency, max_gap: Size }
 
 pub type Outcome =
   | as_spent  // The receipt is already in the home currency.
-  | converted(units: Int, source: Source)
+  | converted(units: Int, source: Source, doubt: Doubt?)  // It's provisional if there's a doubt.
   | no_rate
   | too_large(Source)
 
@@ -20,9 +20,20 @@ pub data Line { receipt: Receipt, outcome: Outcome }
 pub fn Line.claimed(self) -> Int? {
   match @outcome {
     :as_spent => @receipt.spent.units
-    :converted(units, _) => units
+    :converted(units, _, _) => units
     :no_rate | :too_large(_) => none
   }
+}
+
+// Why the line is provisional, if it is.
+pub fn Line.doubt(self) -> Doubt? {
+  if @outcome is :converted(_, _, doubt) { doubt } else { none }
+}
+
+pub type Status = final | provisional | incomplete
+
+pub fn Line.status(self) -> Status {
+  if @claimed() is none { :incomplete } else if @doubt() is none { :final } else { :provisional }
 }
 
 pub type Statement {
@@ -32,8 +43,15 @@ pub type Statement {
 }
   claim @total == @lines.sum(line => line.claimed() else 0)
 
-// How many receipts aren't in the total.
-pub fn Statement.left_out(self) -> Int { @lines.count(line => line.claimed() is none) }
+// The status of its worst line.
+pub fn Statement.status(self) -> Status {
+  claim (result == :incomplete) == @lines.any(line => line.claimed() is none)
+  claim (result == :final)
+    == @lines.all(line => line.claimed() is not none and line.doubt() is none)
+
+  if @lines.any(line => line.status() == :incomplete) { return :incomplete }
+  if @lines.any(line => line.status() == :provisional) { :provisional } else { :final }
+}
 
 // Whether `known` has rates that the receipt may use.
 spec fn covers(known: History, receipt: Receipt, terms: Terms) -> Bool {
@@ -61,7 +79,7 @@ spec fn is_right(line: Line, terms: Terms, first: History, second: History) -> B
   spent = receipt.spent
   match line.outcome {
     :as_spent => spent.currency == terms.home
-    :converted(units, source) => spent.currency != terms.home
+    :converted(units, source, _) => spent.currency != terms.home
       and receipt.day - terms.max_gap <= source.day <= receipt.day
       and is_worth(units, terms.home, spent, source.route)
       and (first.backs(source, spent.currency, terms.home)
@@ -79,27 +97,86 @@ pub fn Statement.new(
   terms: Terms,
   first: History,
   second: History,
+  today: DayNumber,
 ) -> Statement {
   claim result.terms == terms and result.lines.size == receipts.size
   claim every i, line in result.lines { line.receipt == receipts[i] }
   claim every line in result.lines { is_right(line, terms, first, second) }
+  claim every i, line in result.lines { line == price(receipts[i], terms, first, second, today) }
 
-  lines = receipts.map(receipt => price(receipt, terms, first, second))
+  lines = receipts.map(receipt => price(receipt, terms, first, second, today))
   total = lines.sum(line => i128(line.claimed() else 0))
   Statement { terms, lines, total }
 }
 
-fn price(receipt: Receipt, terms: Terms, first: History, second: History) -> Line {
+fn price(
+  receipt: Receipt,
+  terms: Terms,
+  first: History,
+  second: History,
+  today: DayNumber,
+) -> Line {
   claim result.receipt == receipt
   claim is_right(result, terms, first, second)
 
   spent = receipt.spent
   if spent.currency == terms.home { return Line { receipt, outcome: :as_spent } }
 
-  source = first.find(spent.currency, terms.home, receipt.day, terms.max_gap)
-    else second.find(spent.currency, terms.home, receipt.day, terms.max_gap)
+  (source, doubt) = choose(receipt, terms, first, second, today)
     else return Line { receipt, outcome: :no_rate }
   units = convert(spent, source.route, terms.home)
     else return Line { receipt, outcome: :too_large(source) }
-  Line { receipt, outcome: :converted(units, source) }
+  Line { receipt, outcome: :converted(units, source, doubt) }
+}
+
+// Returns a foreign receipt's rates, and why a later run might choose others.
+fn choose(
+  receipt: Receipt,
+  terms: Terms,
+  first: History,
+  second: History,
+  today: DayNumber,
+) -> (Source, Doubt?)? {
+  spent = receipt.spent.currency
+  if first.find(spent, terms.home, receipt.day, terms.max_gap) is some(source) {
+    return (source, first.doubt_since(source.day, receipt.day, today))
+  }
+
+  // Any usable rate that the first provider comes up with would take this one's place.
+  source = try second.find(spent, terms.home, receipt.day, terms.max_gap)
+  doubt = first.doubt_about(receipt.day - terms.max_gap, receipt.day, today)
+    else second.doubt_since(source.day, receipt.day, today)
+  (source, doubt)
+}
+
+// A figure that's called final is the same in any later run that hears from the providers.
+pub proof fn final_figures_stay(
+  receipt: Receipt,
+  terms: Terms,
+  today: DayNumber,
+  first: History,
+  second: History,
+  later_day: DayNumber,
+  later_first: History,
+  later_second: History,
+) {
+  require first.could_become(later_first, receipt.day, terms.max_gap, today)
+  require second.could_become(later_second, receipt.day, terms.max_gap, today)
+
+  claim if price(receipt, terms, first, second, today).outcome is :converted(units, source, none) {
+    price(receipt, terms, later_first, later_second, later_day).outcome
+        is :converted(later_units, later_source, _)
+      and later_source == source
+      and later_units == units
+  }
+
+  spent = receipt.spent.currency
+  if spent != terms.home {
+    history.settled_search_repeats(
+      first, later_first, spent, terms.home, receipt.day, terms.max_gap, today,
+    )
+    history.settled_search_repeats(
+      second, later_second, spent, terms.home, receipt.day, terms.max_gap, today,
+    )
+  }
 }

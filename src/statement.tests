@@ -1,6 +1,9 @@
-import ./fixtures { history_of, receipts_of }
-import ./history { Provider }
+import ./fixtures { day, history_of, receipts_of }
+import ./history { Provider, Unanswered }
 import ./money { currency }
+import ./plan { Span }
+
+fn pounds() -> Terms { Terms { home: currency("GBP"), max_gap: 4 } }
 
 fn in_pounds(lines: [Str]) -> Statement {
   first = history_of(:frankfurter, ["2026-12-04 JPY 160", "2026-12-04 GBP 0.8"])
@@ -11,11 +14,11 @@ fn in_pounds(lines: [Str]) -> Statement {
     "2026-12-05 XAU 0.0004",
     "2026-12-04 MAD 10",
   ])
-  Statement(receipts_of(lines), Terms { home: currency("GBP"), max_gap: 4 }, first, second)
+  Statement(receipts_of(lines), pounds(), first, second, day("2027-01-06"))
 }
 
 fn provider_of(line: Line) -> Provider? {
-  :converted(_, source) = line.outcome else return none
+  :converted(_, source, _) = line.outcome else return none
   source.provider
 }
 
@@ -41,4 +44,42 @@ test "a total can be larger than any line, and a line that's too large is left o
   made = in_pounds([largest, largest, "2026-12-05 9000000000000000 XAU"])
   expect made.total == i128(Int.max_value()) * 2
   expect made.lines[2].outcome is :too_large(_)
+}
+
+// Both providers have rates for the 4th alone, and the request for `failed` went unanswered.
+fn doubt_on(receipt: Str, today: Str, failed: (Provider, Str)? = none) -> Doubt? {
+  var first = history_of(:frankfurter, ["2026-12-04 GBP 0.8"])
+  var second = history_of(:currency_data, ["2026-12-04 GBP 0.9", "2026-12-04 VND 25000"])
+  if failed is some((provider, date)) {
+    edit known = if provider == :frankfurter { first } else { second }
+    known.unanswered.push(Unanswered {
+      span: Span { first: day(date), last: day(date) },
+      reason: "",
+    })
+  }
+
+  line = Statement(receipts_of([receipt]), pounds(), first, second, day(today)).lines[0]
+  expect line.claimed() is not none
+  line.doubt()
+}
+
+test "an older rate is provisional until the day after the receipt's has ended" {
+  expect doubt_on("2026-12-07 1 EUR", each("2026-12-06", "2026-12-07", "2026-12-08")) == :too_recent
+  expect doubt_on("2026-12-07 1 EUR", "2026-12-09") is none
+}
+
+test "a rate of the receipt's own day is final at once, unless it's live" {
+  expect doubt_on("2026-12-04 1 EUR", "2026-12-04") is none
+  expect doubt_on("2026-12-04 1 VND", "2026-12-04") == :too_recent
+  expect doubt_on("2026-12-04 1 VND", "2026-12-06") is none
+}
+
+test "a failed request matters only if it could have given a better rate" {
+  today = "2027-01-06"
+  expect doubt_on("2026-12-06 1 EUR", today, (:frankfurter, "2026-12-05")) == :unanswered
+  expect doubt_on("2026-12-06 1 EUR", today, (:frankfurter, each("2026-12-03", "2026-12-07")))
+    is none
+  expect doubt_on("2026-12-06 1 VND", today, (:frankfurter, "2026-12-02")) == :unanswered
+  expect doubt_on("2026-12-06 1 VND", today, (:frankfurter, "2026-12-01")) is none
+  expect doubt_on("2026-12-06 1 VND", today, (:currency_data, "2026-12-06")) == :unanswered
 }
