@@ -228,3 +228,24 @@ test "while the first provider is down, the second stands in provisionally" {
     expect run.stdout.contains("since a request for rates failed")
   })
 }
+
+test "whatever fails, a line that's called final is the one that a good day gives" {
+  with_providers(() => {
+    // Frankfurter's first request ends on February 6, so two receipts depend on both requests.
+    rows: [Str] = [
+      "2026-11-13,10,EUR", "2027-02-08,1000,JPY", "2027-02-07,5,EUR", "2027-01-05,90000,VND",
+    ]
+    good = claim_with_key(rows)
+    expect good.exit_code == 0
+
+    set_peer("frankfurter", :flaky(60))
+    set_peer("currency-data", :flaky(60))
+    run = simulate(() => claim_with_key(rows))
+    good_lines = good.stdout.lines().map(line => line.words().list().join(" "))
+    for line in run.stdout.lines() {
+      if line.contains("final") { expect good_lines.has(line.words().list().join(" ")) }
+    }
+
+    if run.exit_code == 0 { expect run.stdout == good.stdout }
+  })
+}
