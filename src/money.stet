@@ -6,6 +6,8 @@ import messages
 pub type Currency { pub readonly code: Text, pub readonly places: decimal.Places }
 
 pub Currency is Shown, FromText {
+  misfit = "has to be three letters, like GBP"
+
   fn text(self) -> Text { @code }
 
   fn read(text: Str) -> Currency? {

@@ -56,7 +56,7 @@ fn read_row(row: csv.Reader, today: time.DayNumber) -> Receipt {
     else fail Mistake { line, problem: "the currency has to be three letters, like USD" }
   spent = Money.read(required_cell(row, "amount"), currency) else fail Mistake {
     line,
-    problem: "the amount has to be a plain number with at most {currency.places} decimal places",
+    problem: "the amount has to be a plain number with at most 18 digits and {currency.places} decimal places",
   }
 
   description = (row.get("description") else "").trim()

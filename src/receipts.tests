@@ -40,7 +40,7 @@ test "every mistake is reported with its line" {
     "2: the date has to be a real one, written like 2026-12-31",
     "4: 2027-01-08 is in the future",
     "5: the currency has to be three letters, like USD",
-    "6: the amount has to be a plain number with at most 0 decimal places",
+    "6: the amount has to be a plain number with at most 18 digits and 0 decimal places",
     "7: {csv.ErrorKind.wrong_cell_count.message()}",
   ]
 }
