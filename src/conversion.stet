@@ -62,9 +62,15 @@ pub spec fn is_worth(units: Int, home: Currency, spent: Money, route: Route) -> 
   }
 }
 
+// Whether what `spent` is worth by this route is too large for an Int.
+pub spec fn is_too_large(home: Currency, spent: Money, route: Route) -> Bool {
+  every units in Int.min_value()..=Int.max_value() { not is_worth(units, home, spent, route) }
+}
+
 // Returns the amount in the smallest units of `home`, or none if that doesn't fit in an Int.
 pub fn convert(spent: Money, route: Route, home: Currency) -> Int? {
   claim if result is some(units) { is_worth(units, home, spent, route) }
+  claim if result is none { is_too_large(home, spent, route) }
 
   // An expense never turns into a refund, nor a refund into an expense.
   claim if result is some(units) {
@@ -87,6 +93,12 @@ pub fn convert(spent: Money, route: Route, home: Currency) -> Int? {
 
 fn nearest(top: big.Integer, bottom: big.Integer) -> Int? {
   proved require bottom.value() > 0
+  claim if result is none {
+    every rounded in Int.min_value()..=Int.max_value() {
+      not is_nearest(rounded, top.value(), bottom.value())
+    }
+  }
+
   claim if result is some(rounded) { is_nearest(rounded, top.value(), bottom.value()) }
   claim if result is some(rounded) {
     (top.value() > 0 or rounded <= 0) and (top.value() < 0 or rounded >= 0)

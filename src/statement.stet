@@ -1,6 +1,6 @@
 // The finished expense claim: a line for each receipt, and their total.
 import time { DayNumber }
-import ./conversion { convert, is_worth }
+import ./conversion { convert, is_too_large, is_worth }
 import ./history { Doubt, History, Source }
 import ./money { Currency }
 import ./receipts { Receipt }
@@ -73,21 +73,37 @@ fn is_gap(receipt: Receipt, terms: Terms, known: History) -> Bool {
     and known.find(receipt.spent.currency, terms.home, receipt.day, terms.max_gap) is none
 }
 
+// Whether a foreign receipt may use these rates.
+spec fn may_use(
+  source: Source,
+  receipt: Receipt,
+  terms: Terms,
+  first: History,
+  second: History,
+) -> Bool {
+  spent = receipt.spent.currency
+  spent != terms.home
+    and receipt.day - terms.max_gap <= source.day <= receipt.day
+    and (first.backs(source, spent, terms.home)
+      or (second.backs(source, spent, terms.home) and not covers(first, receipt, terms)))
+}
+
 // The rules for one line of a claim.
 spec fn is_right(line: Line, terms: Terms, first: History, second: History) -> Bool {
   receipt = line.receipt
   spent = receipt.spent
   match line.outcome {
-    :as_spent => spent.currency == terms.home
-    :converted(units, source, _) => spent.currency != terms.home
-      and receipt.day - terms.max_gap <= source.day <= receipt.day
+    :as_spent => line.claimed() == some(spent.units) and spent.currency == terms.home
+    :converted(units, source, _) => line.claimed() == some(units)
+      and may_use(source, receipt, terms, first, second)
       and is_worth(units, terms.home, spent, source.route)
-      and (first.backs(source, spent.currency, terms.home)
-        or (second.backs(source, spent.currency, terms.home) and not covers(first, receipt, terms)))
-    :no_rate => spent.currency != terms.home
+    :no_rate => line.claimed() is none
+      and spent.currency != terms.home
       and not covers(first, receipt, terms)
       and not covers(second, receipt, terms)
-    :too_large(_) => spent.currency != terms.home
+    :too_large(source) => line.claimed() is none
+      and may_use(source, receipt, terms, first, second)
+      and is_too_large(terms.home, spent, source.route)
   }
 }
 
