@@ -21,3 +21,18 @@
 7. Each provider gets as few requests as can cover the days needed, and the second is only asked about gaps.
 
 ## Other rules
+- The file is comma-separated, with a header. Columns may be in any order and case, other columns and blank rows are
+  ignored, and a byte that isn't UTF-8 is shown as U+FFFD.
+- A mistake in the file stops the run before any request. All are listed, up to the first break in the CSV itself.
+- A receipt may be dated up to tomorrow in UTC, to allow for time zones. A later date is a mistake.
+- An amount has a point, no separators or exponent, and no more decimal places than ISO 4217 gives its currency. A
+  negative one is a refund. Any three letters are a currency, and an unknown one just gets no rate.
+- Half of a smallest unit is rounded away from zero, so a refund at the same rate cancels its expense.
+- The third currency is the provider's base, which is EUR for Frankfurter and USD for Currency Data. Neither has rates
+  from before 1999.
+- A line is provisional if a better rate could still come from yesterday or later (in UTC), or from a day whose request
+  failed. Frankfurter's rate for the receipt's own day is final at once, while Currency Data's moves during its day.
+- A request covers up to 90 days at Frankfurter and 365 at Currency Data, and is tried up to three times, for 15 s each.
+  One that fails is reported on standard error, and the run goes on.
+- A null rate is a day without a quote. A reply counts as failed if a rate for one of the needed currencies isn't a
+  positive number of at most 18 places that fits in 64 bits.
