@@ -118,14 +118,12 @@ pub spec fn History.is_settled(self, day: Int, today: DayNumber) -> Bool {
 pub fn History.doubt_about(self, first: Int, last: Int, today: DayNumber) -> Doubt? {
   claim (result is none) == every day in first..last + 1 { @is_settled(day, today) }
 
-  // These name a day that isn't settled, for each kind of doubt.
+  // This names a day that isn't settled, for a failed request that overlaps these days.
   prove every request in @unanswered {
     if max(first, request.span.first) <= min(last, request.span.last) {
       not @is_settled(max(first, request.span.first), today)
     }
   }
-
-  prove if last >= today - 1 { not @is_settled(last, today) }
 
   if first > last { return none }
   if @unanswered.any(request => max(first, request.span.first) <= min(last, request.span.last)) {
@@ -176,16 +174,5 @@ pub proof fn settled_search_repeats(
     none => if known.doubt_about(date - max_gap, date, today) is none {
       later.find(spent, home, date, max_gap) is none
     }
-  }
-
-  if later.find(spent, home, date, max_gap) is some(newer) {
-    prove if known.is_settled(newer.day, today) { known.links(newer.day, spent, home) }
-  }
-
-  if known.find(spent, home, date, max_gap) is some(source)
-      and known.doubt_since(source.day, date, today) is none {
-    prove identical(later.sheets.get(source.day), known.sheets.get(source.day))
-    prove later.links(source.day, spent, home)
-    prove later.find(spent, home, date, max_gap) is some(newer) and newer.day == source.day
   }
 }
