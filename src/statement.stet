@@ -179,6 +179,11 @@ pub proof fn final_figures_stay(
   require first.could_become(later_first, receipt.day, terms.max_gap, today)
   require second.could_become(later_second, receipt.day, terms.max_gap, today)
 
+  claim if price(receipt, terms, first, second, today).status() == :final {
+    price(receipt, terms, later_first, later_second, later_day).claimed()
+      == price(receipt, terms, first, second, today).claimed()
+  }
+
   claim if price(receipt, terms, first, second, today).outcome is :converted(units, source, none) {
     price(receipt, terms, later_first, later_second, later_day).outcome
         is :converted(later_units, later_source, _)
