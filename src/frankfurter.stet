@@ -4,6 +4,7 @@ import json { Json }
 import settings
 import time { DayNumber }
 import web
+import ./conversion { Rate }
 import ./fetch
 import ./history { History, Provider }
 import ./plan { Span }
@@ -29,7 +30,8 @@ pub fn Frankfurter.history_for(
   fetch.history_for(:frankfurter, max_days, needing, terms, today, span => @ask(span))
 }
 
-data Series is Json { base: Text, rates: fetch.Table }
+// The rates say what `amount` of `base` buys. The amount is 1 if it's left out.
+data Series is Json { amount: json.RawJson?, base: Text, rates: fetch.Table }
 
 // This asks for the bank's own figures, since the service would round them for any other base. It
 // names no currencies, so that one which the service doesn't know can't spoil the request.
@@ -39,6 +41,10 @@ fn Frankfurter.ask(self, span: Span) -> fetch.Reply {
   series = @api.get_json<Series>("/{first}..{last}")
   if series.base != Provider.frankfurter.base_code {
     fail error.other("its rates are for another base currency")
+  }
+
+  if series.amount is some(amount) and Rate.read(amount.text()) != Rate { units: 1, places: 0 } {
+    fail error.other("its rates aren't for 1 {Provider.frankfurter.base_code}")
   }
 
   fetch.Reply { rates: series.rates }

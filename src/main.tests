@@ -146,6 +146,26 @@ test "a reply that makes no sense counts as a failure" {
   })
 }
 
+test "Frankfurter's rates are only used if they're for one euro" {
+  with_providers(() => {
+    (amount, is_one) = each(
+      ("1", true),
+      ("1.0", true),
+      ("100", false),
+      ("0.1", false),
+      ("-1", false),
+      ("null", false),
+      ("1.0000000000000000001", false),
+    )
+    body = `{"amount":AMOUNT,"base":"EUR","rates":{"2026-12-03":{"GBP":84.0}}}`
+    set_peer_behavior("frankfurter", Behavior { body: body.replace("AMOUNT", amount) })
+    run = claim_for(["2026-12-03,100,EUR"])
+    expect run.stdout.contains("8400.00 GBP") == is_one
+    expect run.stderr.contains("its rates aren't for 1 EUR") == not is_one
+    expect run.exit_code == if is_one { 0 } else { 1 }
+  })
+}
+
 test "a null is a day without a quote, and other currencies' rates don't matter" {
   with_providers(() => {
     body = `{"base":"EUR","rates":{"2027-02-10":{"GBP":null},"2027-02-09":{"GBP":0.5,"ZWL":0}}}`
