@@ -61,6 +61,19 @@ pub spec fn History.links(self, day: DayNumber, spent: Currency, home: Currency)
     and (home == @base or sheet.has(home))
 }
 
+// Whether these are the provider's newest rates for the two currencies, up to `date`.
+pub spec fn History.is_newest(
+  self,
+  source: Source,
+  spent: Currency,
+  home: Currency,
+  date: DayNumber,
+) -> Bool {
+  @backs(source, spent, home) and @links(source.day, spent, home) and every day: DayNumber {
+    if source.day < day <= date { not @links(day, spent, home) }
+  }
+}
+
 // Returns the newest rates that a receipt dated `date` may use.
 pub fn History.find(
   self,

@@ -61,20 +61,30 @@ spec fn covers(known: History, receipt: Receipt, terms: Terms) -> Bool {
   }
 }
 
+// Whether the receipt needs rates, and `known` has none that it may use.
+spec fn falls_through(receipt: Receipt, terms: Terms, known: History) -> Bool {
+  receipt.spent.currency != terms.home and not covers(known, receipt, terms)
+}
+
 // Returns the foreign receipts that `known` has no usable rate for.
 pub fn gaps(receipts: [Receipt], terms: Terms, known: History) -> List<Receipt> {
+  claim every receipt: Receipt {
+    result.has(receipt) == (receipts.has(receipt) and falls_through(receipt, terms, known))
+  }
+
   receipts.filter(receipt => is_gap(receipt, terms, known))
 }
 
 fn is_gap(receipt: Receipt, terms: Terms, known: History) -> Bool {
-  claim result == (receipt.spent.currency != terms.home and not covers(known, receipt, terms))
+  claim result == falls_through(receipt, terms, known)
 
   receipt.spent.currency != terms.home
     and known.find(receipt.spent.currency, terms.home, receipt.day, terms.max_gap) is none
 }
 
-// Whether a foreign receipt may use these rates.
-spec fn may_use(
+// Whether these are the rates for a foreign receipt: the newest within the gap, from the first
+// provider that has any.
+spec fn is_best(
   source: Source,
   receipt: Receipt,
   terms: Terms,
@@ -84,8 +94,11 @@ spec fn may_use(
   spent = receipt.spent.currency
   spent != terms.home
     and receipt.day - terms.max_gap <= source.day <= receipt.day
-    and (first.backs(source, spent, terms.home)
-      or (second.backs(source, spent, terms.home) and not covers(first, receipt, terms)))
+    and if covers(first, receipt, terms) {
+      first.is_newest(source, spent, terms.home, receipt.day)
+    } else {
+      second.is_newest(source, spent, terms.home, receipt.day)
+    }
 }
 
 // The rules for one line of a claim.
@@ -95,14 +108,14 @@ spec fn is_right(line: Line, terms: Terms, first: History, second: History) -> B
   match line.outcome {
     :as_spent => line.claimed() == some(spent.units) and spent.currency == terms.home
     :converted(units, source, _) => line.claimed() == some(units)
-      and may_use(source, receipt, terms, first, second)
+      and is_best(source, receipt, terms, first, second)
       and is_worth(units, terms.home, spent, source.route)
     :no_rate => line.claimed() is none
       and spent.currency != terms.home
       and not covers(first, receipt, terms)
       and not covers(second, receipt, terms)
     :too_large(source) => line.claimed() is none
-      and may_use(source, receipt, terms, first, second)
+      and is_best(source, receipt, terms, first, second)
       and is_too_large(terms.home, spent, source.route)
   }
 }
