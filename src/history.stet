@@ -123,13 +123,18 @@ pub type Doubt = too_recent | unanswered
 // Whether a later run would get the same rates for this day, or again get none. A day is only over
 // once the next one has ended in UTC, since providers publish some hours late.
 pub spec fn History.is_settled(self, day: Int, today: DayNumber) -> Bool {
-  day < today - 1
-    and every request in @unanswered { not (request.span.first <= day <= request.span.last) }
+  day < today - 1 and not @failed_on(day)
+}
+
+pub spec fn History.failed_on(self, day: Int) -> Bool {
+  any request in @unanswered { request.span.first <= day <= request.span.last }
 }
 
 // Returns why the days from `first` to `last` aren't all settled, or none if they are.
 pub fn History.doubt_about(self, first: Int, last: Int, today: DayNumber) -> Doubt? {
   claim (result is none) == every day in first..last + 1 { @is_settled(day, today) }
+  claim if result == some(:too_recent) { last >= today - 1 }
+  claim if result == some(:unanswered) { not @unanswered.is_empty() }
 
   // This names a day that isn't settled, for a failed request that overlaps these days.
   prove every request in @unanswered {

@@ -120,6 +120,52 @@ spec fn is_right(line: Line, terms: Terms, first: History, second: History) -> B
   }
 }
 
+// Whether nothing could change or replace these rates. That takes every day that would be preferred
+// to theirs, and their own day too if its rates are live.
+spec fn is_beyond_doubt(
+  source: Source,
+  receipt: Receipt,
+  terms: Terms,
+  first: History,
+  second: History,
+  today: DayNumber,
+) -> Bool {
+  is_from_first = covers(first, receipt, terms)
+  every day in receipt.day - terms.max_gap..receipt.day + 1 {
+    could_change = day > source.day or (day == source.day and source.provider.is_live)
+    if is_from_first {
+      not could_change or first.is_settled(day, today)
+    } else {
+      first.is_settled(day, today) and (not could_change or second.is_settled(day, today))
+    }
+  }
+}
+
+// The rules for a line's status, and for the reason that's given if it's provisional.
+spec fn has_right_status(
+  line: Line,
+  terms: Terms,
+  first: History,
+  second: History,
+  today: DayNumber,
+) -> Bool {
+  match line.outcome {
+    :as_spent => line.status() == :final
+    :no_rate | :too_large(_) => line.status() == :incomplete
+    :converted(_, source, _) => if is_beyond_doubt(
+      source, line.receipt, terms, first, second, today,
+    ) {
+      line.status() == :final and line.doubt() is none
+    } else {
+      line.status() == :provisional and match line.doubt() {
+        some(:too_recent) => line.receipt.day >= today - 1
+        some(:unanswered) => not (first.unanswered.is_empty() and second.unanswered.is_empty())
+        none => false
+      }
+    }
+  }
+}
+
 // Uses the second provider only where the first has no rate that the receipt may use.
 pub fn Statement.new(
   receipts: [Receipt],
@@ -131,7 +177,15 @@ pub fn Statement.new(
   claim result.terms == terms and result.lines.size == receipts.size
   claim every i, line in result.lines { line.receipt == receipts[i] }
   claim every line in result.lines { is_right(line, terms, first, second) }
+  claim every line in result.lines { has_right_status(line, terms, first, second, today) }
   claim every i, line in result.lines { line == price(receipts[i], terms, first, second, today) }
+
+  // Nobody is kept waiting. Unless a request failed, a receipt from before yesterday is done with.
+  claim if first.unanswered.is_empty() and second.unanswered.is_empty() {
+    every line in result.lines {
+      line.receipt.day >= today - 1 or line.status() != :provisional
+    }
+  }
 
   lines = receipts.map(receipt => price(receipt, terms, first, second, today))
   total = lines.sum(line => i128(line.claimed() else 0))
@@ -147,6 +201,7 @@ fn price(
 ) -> Line {
   claim result.receipt == receipt
   claim is_right(result, terms, first, second)
+  claim has_right_status(result, terms, first, second, today)
 
   spent = receipt.spent
   if spent.currency == terms.home { return Line { receipt, outcome: :as_spent } }
