@@ -9,7 +9,7 @@ import ./history { History, Provider, Sheet, Unanswered }
 import ./money { Currency }
 import ./plan { Span }
 import ./receipts { Receipt }
-import ./statement { Terms }
+import ./statement { Terms, was_asked_about }
 
 // Asking for rates changes nothing, so a request that fails can simply be made again.
 pub fn client(url: Url) -> web.Client {
@@ -35,30 +35,66 @@ pub fn history_for(
   today: DayNumber,
   ask: concurrent fn(Span) -> Reply fails error.Error,
 ) -> History {
+  claim result.provider == provider
+  claim every receipt in needing {
+    receipt.spent.currency == terms.home or was_asked_about(result, receipt, terms, today)
+  }
+
   foreign = needing.filter(receipt => receipt.spent.currency != terms.home)
   var wanted = Set.of(foreign.map(receipt => receipt.spent.currency))
   wanted.add(terms.home)
 
   available = Span { first: provider.first_day, last: today }
   spans = plan.requests(foreign.map(receipt => receipt.day), terms.max_gap, available, max_days)
-  answers = tasks.map(spans, max_tasks: max_requests_at_once, span => {
-    Answer.sheets(read_sheets(ask(span), span, wanted)) catch e {
-      Answer.failed(Unanswered { span, reason: e.operator_message() })
-    }
-  })
+  answers = tasks.map(spans, max_tasks: max_requests_at_once, span => answer_for(span, wanted, ask))
+  prove every i, span in spans { answers[i].span == span }
+  gather(provider, wanted, answers)
+}
+
+data Answer { span: Span, outcome: Outcome }
+type Outcome = sheets(Map<DayNumber, Sheet>) | failed(Text)
+
+fn answer_for(
+  span: Span,
+  wanted: Set<Currency>,
+  ask: concurrent fn(Span) -> Reply fails error.Error,
+) -> Answer {
+  claim result.span == span
+
+  outcome = Outcome.sheets(read_sheets(ask(span), span, wanted)) catch e {
+    Outcome.failed(e.operator_message())
+  }
+
+  Answer { span, outcome }
+}
+
+fn gather(provider: Provider, wanted: Set<Currency>, take answers: List<Answer>) -> History {
+  claim result.provider == provider
+  claim every currency in wanted { result.kept.has(currency) }
+  claim every answer in old answers { records(result, answer.span) }
 
   var known = History.new(provider)
-  for answer in take answers {
-    match take answer {
-      :sheets(sheets) => for day, sheet in sheets { known.sheets[day] = sheet }
-      :failed(request) => known.unanswered.push(request)
+  known.kept = proof_only(wanted.keys())
+  for at, answer in take answers {
+    invariant known.provider == provider and known.kept == wanted.keys()
+    invariant every done in (old answers)[..at] { records(known, done.span) }
+
+    span = answer.span
+    match take answer.outcome {
+      :sheets(sheets) => {
+        for day, sheet in sheets { known.sheets[day] = sheet }
+        known.answered = proof_only(known.answered + [span])
+      }
+      :failed(reason) => known.unanswered.push(Unanswered { span, reason })
     }
   }
 
   known
 }
 
-type Answer = sheets(Map<DayNumber, Sheet>) | failed(Unanswered)
+spec fn records(known: History, span: Span) -> Bool {
+  known.answered.has(span) or any request in known.unanswered { request.span == span }
+}
 
 fn read_sheets(reply: Reply, span: Span, wanted: Set<Currency>) -> Map<DayNumber, Sheet> {
   var sheets = Map<DayNumber, Sheet>()

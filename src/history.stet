@@ -22,6 +22,11 @@ pub data History {
   base: Currency,
   sheets: Map<DayNumber, Sheet>,
   unanswered: List<Unanswered> = [],
+
+  // The requests that worked, and the currencies whose rates were kept from them. Outside these, a
+  // rate that's missing from `sheets` may well exist.
+  answered: ProofOnly<List<Span>> = proof_only([]),
+  kept: ProofOnly<List<Currency>> = proof_only([]),
 }
 
 pub fn History.new(provider: Provider) -> History {
@@ -123,15 +128,28 @@ pub type Doubt = too_recent | unanswered
 // Whether a later run would get the same rates for this day, or again get none. A day is only over
 // once the next one has ended in UTC, since providers publish some hours late.
 pub spec fn History.is_settled(self, day: Int, today: DayNumber) -> Bool {
-  day < today - 1 and not @failed_on(day)
+  day < today - 1 and not @failed_on(day) and (day < @provider.first_day or @answered_on(day))
+}
+
+pub spec fn History.answered_on(self, day: Int) -> Bool {
+  any span in @answered { span.first <= day <= span.last }
 }
 
 pub spec fn History.failed_on(self, day: Int) -> Bool {
   any request in @unanswered { request.span.first <= day <= request.span.last }
 }
 
+// Whether a request was made for each day from `first` to `last` that could have rates by now.
+pub spec fn History.was_asked(self, first: Int, last: Int, today: DayNumber) -> Bool {
+  every day in first..last + 1 {
+    if @provider.first_day <= day <= today { @answered_on(day) or @failed_on(day) }
+  }
+}
+
 // Returns why the days from `first` to `last` aren't all settled, or none if they are.
 pub fn History.doubt_about(self, first: Int, last: Int, today: DayNumber) -> Doubt? {
+  proved require @was_asked(first, last, today)
+
   claim (result is none) == every day in first..last + 1 { @is_settled(day, today) }
   claim if result == some(:too_recent) { last >= today - 1 }
   claim if result == some(:unanswered) { not @unanswered.is_empty() }
@@ -153,6 +171,8 @@ pub fn History.doubt_about(self, first: Int, last: Int, today: DayNumber) -> Dou
 
 // Returns why the rates of `day` might not stay this provider's best for a receipt dated `date`.
 pub fn History.doubt_since(self, day: DayNumber, date: DayNumber, today: DayNumber) -> Doubt? {
+  proved require @was_asked(day, date, today)
+
   @doubt_about(if @provider.is_live { day } else { day + 1 }, date, today)
 }
 
@@ -184,6 +204,7 @@ pub proof fn settled_search_repeats(
   today: DayNumber,
 ) {
   require spent != home, known.could_become(later, date, max_gap, today)
+  require known.was_asked(date - max_gap, date, today)
 
   claim match known.find(spent, home, date, max_gap) {
     some(source) => if known.doubt_since(source.day, date, today) is none {

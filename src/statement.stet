@@ -82,6 +82,32 @@ fn is_gap(receipt: Receipt, terms: Terms, known: History) -> Bool {
     and known.find(receipt.spent.currency, terms.home, receipt.day, terms.max_gap) is none
 }
 
+// Whether the provider was asked about every day that the receipt may use, and the rates for both
+// of its currencies were kept.
+pub spec fn was_asked_about(
+  known: History,
+  receipt: Receipt,
+  terms: Terms,
+  today: DayNumber,
+) -> Bool {
+  known.was_asked(receipt.day - terms.max_gap, receipt.day, today)
+    and known.kept.has(receipt.spent.currency)
+    and known.kept.has(terms.home)
+}
+
+// Whether the first provider was asked about the receipt, and the second too if that left a gap.
+spec fn was_looked_up(
+  receipt: Receipt,
+  terms: Terms,
+  first: History,
+  second: History,
+  today: DayNumber,
+) -> Bool {
+  receipt.spent.currency == terms.home
+    or (was_asked_about(first, receipt, terms, today)
+      and (covers(first, receipt, terms) or was_asked_about(second, receipt, terms, today)))
+}
+
 // Whether these are the rates for a foreign receipt: the newest within the gap, from the first
 // provider that has any.
 spec fn is_best(
@@ -174,6 +200,9 @@ pub fn Statement.new(
   second: History,
   today: DayNumber,
 ) -> Statement {
+  proved require first.provider == :frankfurter and second.provider == :currency_data
+  proved require every receipt in receipts { was_looked_up(receipt, terms, first, second, today) }
+
   claim result.terms == terms and result.lines.size == receipts.size
   claim every i, line in result.lines { line.receipt == receipts[i] }
   claim every line in result.lines { is_right(line, terms, first, second) }
@@ -199,6 +228,8 @@ fn price(
   second: History,
   today: DayNumber,
 ) -> Line {
+  proved require was_looked_up(receipt, terms, first, second, today)
+
   claim result.receipt == receipt
   claim is_right(result, terms, first, second)
   claim has_right_status(result, terms, first, second, today)
@@ -221,6 +252,8 @@ fn choose(
   second: History,
   today: DayNumber,
 ) -> (Source, Doubt?)? {
+  proved require was_looked_up(receipt, terms, first, second, today)
+
   spent = receipt.spent.currency
   if first.find(spent, terms.home, receipt.day, terms.max_gap) is some(source) {
     return (source, first.doubt_since(source.day, receipt.day, today))
@@ -244,6 +277,8 @@ pub proof fn final_figures_stay(
   later_first: History,
   later_second: History,
 ) {
+  require was_looked_up(receipt, terms, first, second, today)
+  require was_looked_up(receipt, terms, later_first, later_second, later_day)
   require first.could_become(later_first, receipt.day, terms.max_gap, today)
   require second.could_become(later_second, receipt.day, terms.max_gap, today)
 
@@ -264,8 +299,10 @@ pub proof fn final_figures_stay(
     history.settled_search_repeats(
       first, later_first, spent, terms.home, receipt.day, terms.max_gap, today,
     )
-    history.settled_search_repeats(
-      second, later_second, spent, terms.home, receipt.day, terms.max_gap, today,
-    )
+    if not covers(first, receipt, terms) {
+      history.settled_search_repeats(
+        second, later_second, spent, terms.home, receipt.day, terms.max_gap, today,
+      )
+    }
   }
 }
