@@ -13,6 +13,8 @@ pub Rate is Shown {
 
 // Returns none unless this is a positive number that a Rate can hold without rounding.
 pub fn Rate.read(text: Str) -> Rate? {
+  claim if result is some(rate) { decimal.read(text, rate.places) == some(rate.units) }
+
   for places in 0..=18 {
     if decimal.read(text, places) is some(units) {
       return Rate { units: try RateUnits.of(units), places }

@@ -8,6 +8,7 @@ import ./fetch
 import ./history { History, Provider }
 import ./plan { Span }
 import ./receipts { Receipt }
+import ./replies
 import ./statement { Terms }
 
 // The longest span that the service allows.
@@ -33,10 +34,10 @@ pub fn CurrencyData.history_for(
 }
 
 // The service sends a refusal with status 200 too.
-data Timeframe is Json { success: Bool, quotes: fetch.Table?, source: Text?, error: Refusal? }
+data Timeframe is Json { success: Bool, quotes: replies.Table?, source: Text?, error: Refusal? }
 data Refusal { code: Int, info: Text = "" }
 
-fn CurrencyData.ask(self, span: Span) -> fetch.Reply {
+fn CurrencyData.ask(self, span: Span) -> replies.Reply {
   api = @api else fail error.other("CURRENCY_DATA_KEY isn't set")
   first = time.Date.from_day_number(span.first)
   last = time.Date.from_day_number(span.last)
@@ -52,5 +53,5 @@ fn CurrencyData.ask(self, span: Span) -> fetch.Reply {
   rates = reply.quotes else fail error.other("its reply has no quotes")
 
   // A rate is named by both currencies, as in USDGBP.
-  fetch.Reply { rates, prefix: base }
+  replies.Reply { rates, prefix: base }
 }

@@ -1,14 +1,13 @@
-// What both providers' clients share: making the planned requests, and reading their rates.
+// What both providers' clients share: making the planned requests, and gathering their rates.
 import error
-import json
 import tasks
 import time { DayNumber }
 import web
-import ./conversion { Rate }
-import ./history { History, Provider, Sheet, Unanswered }
+import ./history { History, Provider, Published, Sheet, Unanswered }
 import ./money { Currency }
 import ./plan { Span }
 import ./receipts { Receipt }
+import ./replies { Reply, is_excerpt, read_sheets }
 import ./statement { Terms, was_asked_about }
 
 // Asking for rates changes nothing, so a request that fails can simply be made again.
@@ -16,12 +15,6 @@ pub fn client(url: Url) -> web.Client {
   retry = web.Retry { max_attempts: 3, statuses: [429, 500, 502, 503, 504] }
   web.Client { site: web.site(url), timeout: 15s, retry }
 }
-
-// Each date's rates by name. They stay as they were written, since a float would round them.
-pub type Table = Map<time.Date, Map<Text, json.RawJson>>
-
-// The rates of a currency are named by its code, after `prefix`.
-pub data Reply { rates: Table, prefix: Text = "" }
 
 const max_requests_at_once = 4
 
@@ -40,6 +33,13 @@ pub fn history_for(
     receipt.spent.currency == terms.home or was_asked_about(result, receipt, terms, today)
   }
 
+  // If the provider tells the truth, nothing that was asked for is lost, changed or made up.
+  claim every published: Published {
+    if every request(span, _) returned reply { reply.is_true(span, published) } {
+      result.is_part_of(published)
+    }
+  }
+
   foreign = needing.filter(receipt => receipt.spent.currency != terms.home)
   var wanted = Set.of(foreign.map(receipt => receipt.spent.currency))
   wanted.add(terms.home)
@@ -48,11 +48,21 @@ pub fn history_for(
   spans = plan.requests(foreign.map(receipt => receipt.day), terms.max_gap, available, max_days)
   answers = tasks.map(spans, max_tasks: max_requests_at_once, span => answer_for(span, wanted, ask))
   prove every i, span in spans { answers[i].span == span }
+  prove every published: Published {
+    if every request(span, _) returned reply { reply.is_true(span, published) } {
+      every answer in answers { answer.is_part_of(published, wanted) }
+    }
+  }
+
   gather(provider, wanted, answers)
 }
 
 data Answer { span: Span, outcome: Outcome }
 type Outcome = sheets(Map<DayNumber, Sheet>) | failed(Text)
+
+spec fn Answer.is_part_of(self, published: Published, wanted: Set<Currency>) -> Bool {
+  if @outcome is :sheets(sheets) { is_excerpt(sheets, published, @span, wanted) } else { true }
+}
 
 fn answer_for(
   span: Span,
@@ -60,29 +70,50 @@ fn answer_for(
   ask: concurrent fn(Span) -> Reply fails error.Error,
 ) -> Answer {
   claim result.span == span
+  claim if result.outcome is :sheets(_) {
+    any request(asked, _) returned reply {
+      asked == span and every published: Published {
+        if reply.is_true(span, published) { result.is_part_of(published, wanted) }
+      }
+    }
+  }
 
-  outcome = Outcome.sheets(read_sheets(ask(span), span, wanted)) catch e {
+  outcome = Outcome.sheets(read_sheets(request(span, ask), span, wanted)) catch e {
     Outcome.failed(e.operator_message())
   }
 
   Answer { span, outcome }
 }
 
+// Every request is made here, since a claim can't name the calls of a parameter.
+fn request(span: Span, ask: concurrent fn(Span) -> Reply fails error.Error) -> Reply { ask(span) }
+
+// Puts the answers together, whether they worked or not.
 fn gather(provider: Provider, wanted: Set<Currency>, take answers: List<Answer>) -> History {
   claim result.provider == provider
   claim every currency in wanted { result.kept.has(currency) }
   claim every answer in old answers { records(result, answer.span) }
+  claim every published: Published {
+    if every answer in old answers { answer.is_part_of(published, wanted) } {
+      result.is_part_of(published)
+    }
+  }
 
   var known = History.new(provider)
   known.kept = proof_only(wanted.keys())
   for at, answer in take answers {
     invariant known.provider == provider and known.kept == wanted.keys()
     invariant every done in (old answers)[..at] { records(known, done.span) }
+    invariant every published: Published {
+      if every done in old answers { done.is_part_of(published, wanted) } {
+        known.is_part_of(published)
+      }
+    }
 
     span = answer.span
     match take answer.outcome {
       :sheets(sheets) => {
-        for day, sheet in sheets { known.sheets[day] = sheet }
+        add_sheets(edit known.sheets, sheets)
         known.answered = proof_only(known.answered + [span])
       }
       :failed(reason) => known.unanswered.push(Unanswered { span, reason })
@@ -92,27 +123,14 @@ fn gather(provider: Provider, wanted: Set<Currency>, take answers: List<Answer>)
   known
 }
 
-spec fn records(known: History, span: Span) -> Bool {
-  known.answered.has(span) or any request in known.unanswered { request.span == span }
-}
-
-fn read_sheets(reply: Reply, span: Span, wanted: Set<Currency>) -> Map<DayNumber, Sheet> {
-  var sheets = Map<DayNumber, Sheet>()
-  for date, rates in reply.rates {
-    // Frankfurter adds the last working day before a span that starts on a holiday.
-    if not span.has(date.day_number()) { continue }
-
-    var sheet: Sheet = Map()
-    for name, written in rates {
-      code = name.strip_prefix(reply.prefix) else continue
-      counter = Currency.read(code) else continue
-      if not wanted.has(counter) or written.text() == "null" { continue }
-      sheet[counter] = Rate.read(written.text())
-        else fail error.other("its rate for {counter.code} on {date} isn't a usable number")
-    }
-
-    sheets[date.day_number()] = sheet
+fn add_sheets(edit all: Map<DayNumber, Sheet>, more: Map<DayNumber, Sheet>) {
+  claim every day: DayNumber {
+    identical(all.get(day), if more.has(day) { more.get(day) } else { (old all).get(day) })
   }
 
-  sheets
+  for day, sheet in more { all[day] = sheet }
+}
+
+spec fn records(known: History, span: Span) -> Bool {
+  known.answered.has(span) or any failure in known.unanswered { failure.span == span }
 }

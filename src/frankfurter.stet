@@ -9,6 +9,7 @@ import ./fetch
 import ./history { History, Provider }
 import ./plan { Span }
 import ./receipts { Receipt }
+import ./replies
 import ./statement { Terms }
 
 // For a longer span, some versions of the service give weekly figures in place of daily ones.
@@ -31,11 +32,11 @@ pub fn Frankfurter.history_for(
 }
 
 // The rates say what `amount` of `base` buys. The amount is 1 if it's left out.
-data Series is Json { amount: json.RawJson?, base: Text, rates: fetch.Table }
+data Series is Json { amount: json.RawJson?, base: Text, rates: replies.Table }
 
 // This asks for the bank's own figures, since the service would round them for any other base. It
 // names no currencies, so that one which the service doesn't know can't spoil the request.
-fn Frankfurter.ask(self, span: Span) -> fetch.Reply {
+fn Frankfurter.ask(self, span: Span) -> replies.Reply {
   first = time.Date.from_day_number(span.first)
   last = time.Date.from_day_number(span.last)
   series = @api.get_json<Series>("/{first}..{last}")
@@ -47,5 +48,5 @@ fn Frankfurter.ask(self, span: Span) -> fetch.Reply {
     fail error.other("its rates aren't for 1 {Provider.frankfurter.base_code}")
   }
 
-  fetch.Reply { rates: series.rates }
+  replies.Reply { rates: series.rates }
 }

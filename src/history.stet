@@ -33,6 +33,27 @@ pub fn History.new(provider: Provider) -> History {
   History { provider, base: currency(provider.base_code), sheets: Map() }
 }
 
+// All that a provider has published by some time, for every day and currency.
+pub type Published = Map<DayNumber, Sheet>
+
+pub spec fn rate_in(sheets: Map<DayNumber, Sheet>, day: DayNumber, counter: Currency) -> Rate? {
+  (try sheets.get(day)).get(counter)
+}
+
+// Whether this has just the published rates for the answered days and the kept currencies.
+pub spec fn History.is_part_of(self, published: Published) -> Bool {
+  every day: DayNumber {
+    every counter: Currency {
+      rate_in(@sheets, day, counter)
+        == if @answered_on(day) and @kept.has(counter) {
+          rate_in(published, day, counter)
+        } else {
+          none
+        }
+    }
+  }
+}
+
 // Where a converted amount came from.
 pub data Source { provider: Provider, day: DayNumber, route: Route }
 
