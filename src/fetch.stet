@@ -28,7 +28,7 @@ pub fn history_for(
   today: DayNumber,
   ask: concurrent fn(Span) -> Reply fails error.Error,
 ) -> History {
-  claim result.provider == provider
+  claim result.is_from(provider, today)
   claim every receipt in needing {
     receipt.spent.currency == terms.home or was_asked_about(result, receipt, terms, today)
   }
@@ -90,7 +90,11 @@ fn request(span: Span, ask: concurrent fn(Span) -> Reply fails error.Error) -> R
 
 // Puts the answers together, whether they worked or not.
 fn gather(provider: Provider, wanted: Set<Currency>, take answers: List<Answer>) -> History {
-  claim result.provider == provider
+  claim result.provider == provider and result.base == History.new(provider).base
+  claim every span in result.answered {
+    any answer in old answers { answer.span == span }
+  }
+
   claim every currency in wanted { result.kept.has(currency) }
   claim every answer in old answers { records(result, answer.span) }
   claim every published: Published {
@@ -103,6 +107,10 @@ fn gather(provider: Provider, wanted: Set<Currency>, take answers: List<Answer>)
   known.kept = proof_only(wanted.keys())
   for at, answer in take answers {
     invariant known.provider == provider and known.kept == wanted.keys()
+    invariant every span in known.answered {
+      any done in old answers { done.span == span }
+    }
+
     invariant every done in (old answers)[..at] { records(known, done.span) }
     invariant every published: Published {
       if every done in old answers { done.is_part_of(published, wanted) } {

@@ -167,6 +167,13 @@ pub spec fn History.was_asked(self, first: Int, last: Int, today: DayNumber) -> 
   }
 }
 
+// Whether this is from that provider, in a run that was made on `today`.
+pub spec fn History.is_from(self, provider: Provider, today: DayNumber) -> Bool {
+  @provider == provider
+    and @base == currency(provider.base_code)
+    and every span in @answered { span.last <= today }
+}
+
 // Returns why the days from `first` to `last` aren't all settled, or none if they are.
 pub fn History.doubt_about(self, first: Int, last: Int, today: DayNumber) -> Doubt? {
   proved require @was_asked(first, last, today)
@@ -195,44 +202,4 @@ pub fn History.doubt_since(self, day: DayNumber, date: DayNumber, today: DayNumb
   proved require @was_asked(day, date, today)
 
   @doubt_about(if @provider.is_live { day } else { day + 1 }, date, today)
-}
-
-// Whether `later` is what the same provider could say in a later run, about the days that a receipt
-// dated `date` may use. Settled days stay as they were, and so do published rates that aren't live.
-pub spec fn History.could_become(
-  self,
-  later: History,
-  date: DayNumber,
-  max_gap: Size,
-  today: DayNumber,
-) -> Bool {
-  later.provider == @provider and later.base == @base and every day: DayNumber {
-    if date - max_gap <= day <= date
-        and (@is_settled(day, today) or (@sheets.has(day) and not @provider.is_live)) {
-      identical(later.sheets.get(day), @sheets.get(day))
-    }
-  }
-}
-
-// A search that leaves no doubt has the same result in a later run.
-pub proof fn settled_search_repeats(
-  known: History,
-  later: History,
-  spent: Currency,
-  home: Currency,
-  date: DayNumber,
-  max_gap: Size,
-  today: DayNumber,
-) {
-  require spent != home, known.could_become(later, date, max_gap, today)
-  require known.was_asked(date - max_gap, date, today)
-
-  claim match known.find(spent, home, date, max_gap) {
-    some(source) => if known.doubt_since(source.day, date, today) is none {
-      later.find(spent, home, date, max_gap) == some(source)
-    }
-    none => if known.doubt_about(date - max_gap, date, today) is none {
-      later.find(spent, home, date, max_gap) is none
-    }
-  }
 }

@@ -1,7 +1,9 @@
 // The finished expense claim: a line for each receipt, and their total.
+part later_runs
+
 import time { DayNumber }
 import ./conversion { convert, is_too_large, is_worth }
-import ./history { Doubt, History, Source }
+import ./history { Doubt, History, Provider, Published, Source, rate_in }
 import ./money { Currency }
 import ./receipts { Receipt }
 
@@ -200,7 +202,7 @@ pub fn Statement.new(
   second: History,
   today: DayNumber,
 ) -> Statement {
-  proved require first.provider == :frankfurter and second.provider == :currency_data
+  proved require first.is_from(:frankfurter, today) and second.is_from(:currency_data, today)
   proved require every receipt in receipts { was_looked_up(receipt, terms, first, second, today) }
 
   claim result.terms == terms and result.lines.size == receipts.size
@@ -264,45 +266,4 @@ fn choose(
   doubt = first.doubt_about(receipt.day - terms.max_gap, receipt.day, today)
     else second.doubt_since(source.day, receipt.day, today)
   (source, doubt)
-}
-
-// A figure that's called final is the same in any later run that hears from the providers.
-pub proof fn final_figures_stay(
-  receipt: Receipt,
-  terms: Terms,
-  today: DayNumber,
-  first: History,
-  second: History,
-  later_day: DayNumber,
-  later_first: History,
-  later_second: History,
-) {
-  require was_looked_up(receipt, terms, first, second, today)
-  require was_looked_up(receipt, terms, later_first, later_second, later_day)
-  require first.could_become(later_first, receipt.day, terms.max_gap, today)
-  require second.could_become(later_second, receipt.day, terms.max_gap, today)
-
-  claim if price(receipt, terms, first, second, today).status() == :final {
-    price(receipt, terms, later_first, later_second, later_day).claimed()
-      == price(receipt, terms, first, second, today).claimed()
-  }
-
-  claim if price(receipt, terms, first, second, today).outcome is :converted(units, source, none) {
-    price(receipt, terms, later_first, later_second, later_day).outcome
-        is :converted(later_units, later_source, _)
-      and later_source == source
-      and later_units == units
-  }
-
-  spent = receipt.spent.currency
-  if spent != terms.home {
-    history.settled_search_repeats(
-      first, later_first, spent, terms.home, receipt.day, terms.max_gap, today,
-    )
-    if not covers(first, receipt, terms) {
-      history.settled_search_repeats(
-        second, later_second, spent, terms.home, receipt.day, terms.max_gap, today,
-      )
-    }
-  }
 }

@@ -1,0 +1,147 @@
+// The proof that a final figure stays. It assumes things about the providers, and nothing about
+// what either run asks them.
+part of statement
+
+// What one run got from a provider, and all that the provider had published by then.
+pub spec data Visit { known: History, published: Published, today: DayNumber }
+
+// `fetch.history_for` claims this of what it returns, if the provider's replies are true.
+spec fn Visit.is_to(self, provider: Provider) -> Bool {
+  @known.is_from(provider, @today) and @known.is_part_of(@published)
+}
+
+// What's assumed of a provider between two visits: it publishes a day's rates by the end of the
+// next day, and only a live rate is ever revised, up to that time.
+spec fn behaves(provider: Provider, then: Visit, later: Visit) -> Bool {
+  then.is_to(provider)
+    and later.is_to(provider)
+    and then.today <= later.today
+    and every day: DayNumber {
+      every counter: Currency {
+        rate = rate_in(then.published, day, counter)
+        if day < then.today - 1 or (rate is not none and not provider.is_live) {
+          rate_in(later.published, day, counter) == rate
+        }
+      }
+    }
+}
+
+// A figure that's called final stays, when the same expense is claimed `again`. The two files may
+// have any other receipts, and any of the first run's requests may have failed.
+pub proof fn final_figures_stay(
+  receipt: Receipt,
+  again: Receipt,
+  terms: Terms,
+  first: Visit,
+  second: Visit,
+  later_first: Visit,
+  later_second: Visit,
+) {
+  require again.day == receipt.day and again.spent == receipt.spent
+  require first.today == second.today and later_first.today == later_second.today
+  require behaves(:frankfurter, first, later_first), behaves(:currency_data, second, later_second)
+
+  // Every run meets these, since `Statement.new` requires them.
+  require was_looked_up(receipt, terms, first.known, second.known, first.today)
+  require was_looked_up(again, terms, later_first.known, later_second.known, later_first.today)
+
+  spec line = price(receipt, terms, first.known, second.known, first.today)
+  spec later_line = price(again, terms, later_first.known, later_second.known, later_first.today)
+
+  // Whatever fails in the later run, it can't call another figure final.
+  claim if line.status() == :final and later_line.status() == :final {
+    later_line.outcome == line.outcome and later_line.claimed() == line.claimed()
+  }
+
+  // If nothing fails, the line is still final.
+  claim if later_first.known.unanswered.is_empty() and later_second.known.unanswered.is_empty() {
+    line.status() != :final or later_line.status() == :final
+  }
+
+  if receipt.spent.currency == terms.home { return }
+  search_repeats(:frankfurter, first, later_first, receipt, terms)
+  if not covers(first.known, receipt, terms) and not covers(later_first.known, again, terms) {
+    search_repeats(:currency_data, second, later_second, receipt, terms)
+  }
+}
+
+// A search that leaves no doubt has the same result later, unless the request for its day fails.
+proof fn search_repeats(
+  provider: Provider,
+  then: Visit,
+  later: Visit,
+  receipt: Receipt,
+  terms: Terms,
+) {
+  require behaves(provider, then, later), receipt.spent.currency != terms.home
+  require was_asked_about(then.known, receipt, terms, then.today)
+  require was_asked_about(later.known, receipt, terms, later.today)
+
+  spec spent = receipt.spent.currency
+  spec found = then.known.find(spent, terms.home, receipt.day, terms.max_gap)
+  spec found_later = later.known.find(spent, terms.home, receipt.day, terms.max_gap)
+
+  claim if found is some(source)
+      and then.known.doubt_since(source.day, receipt.day, then.today) is none {
+    found_later == found
+      or (later.known.failed_on(source.day)
+        and (found_later is none or found_later is some(older) and older.day < source.day))
+  }
+
+  claim if found is none
+      and then.known.doubt_about(receipt.day - terms.max_gap, receipt.day, then.today) is none {
+    found_later is none
+  }
+
+  claim every day in receipt.day - terms.max_gap..receipt.day + 1 {
+    if then.known.is_settled(day, then.today) and not later.known.failed_on(day) {
+      later.known.is_settled(day, later.today)
+    }
+  }
+
+  if found is some(source) {
+    day_repeats(provider, then, later, receipt, terms, source.day)
+  }
+
+  if found_later is some(source) {
+    day_repeats(provider, then, later, receipt, terms, source.day)
+  }
+}
+
+// Both runs see the same rates for a day that the first could rely on, if both are answered.
+proof fn day_repeats(
+  provider: Provider,
+  then: Visit,
+  later: Visit,
+  receipt: Receipt,
+  terms: Terms,
+  day: DayNumber,
+) {
+  require behaves(provider, then, later), receipt.spent.currency != terms.home
+  require was_asked_about(then.known, receipt, terms, then.today)
+  require was_asked_about(later.known, receipt, terms, later.today)
+  require receipt.day - terms.max_gap <= day <= receipt.day, day >= provider.first_day
+
+  spec spent = receipt.spent.currency
+  spec is_linked = then.known.links(day, spent, terms.home)
+  spec is_linked_later = later.known.links(day, spent, terms.home)
+  spec is_firm = then.known.is_settled(day, then.today) or (is_linked and not provider.is_live)
+
+  claim if is_firm and is_linked { is_linked_later or later.known.failed_on(day) }
+  claim if is_firm and is_linked_later {
+    is_linked and every counter in [spent, terms.home] {
+      counter == then.known.base
+        or rate_in(later.known.sheets, day, counter) == rate_in(then.known.sheets, day, counter)
+    }
+  }
+
+  prove every counter in [spent, terms.home] {
+    rate_in(then.known.sheets, day, counter)
+      == if then.known.answered_on(day) { rate_in(then.published, day, counter) } else { none }
+  }
+
+  prove every counter in [spent, terms.home] {
+    rate_in(later.known.sheets, day, counter)
+      == if later.known.answered_on(day) { rate_in(later.published, day, counter) } else { none }
+  }
+}
