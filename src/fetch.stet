@@ -33,6 +33,11 @@ pub fn history_for(
     receipt.spent.currency == terms.home or was_asked_about(result, receipt, terms, today)
   }
 
+  // The requests are those of the shortest plan, and there's just one call for each.
+  spec planned = plan_for(provider, max_days, needing, terms, today)
+  claim before request(span, _) { planned.has(span) }
+  claim if succeeds { request.calls.size == planned.size }
+
   // If the provider tells the truth, nothing that was asked for is lost, changed or made up.
   claim every published: Published {
     if every request(span, _) returned reply { reply.is_true(span, published) } {
@@ -40,21 +45,77 @@ pub fn history_for(
     }
   }
 
-  foreign = needing.filter(receipt => receipt.spent.currency != terms.home)
-  var wanted = Set.of(foreign.map(receipt => receipt.spent.currency))
-  wanted.add(terms.home)
-
-  available = Span { first: provider.first_day, last: today }
-  spans = plan.requests(foreign.map(receipt => receipt.day), terms.max_gap, available, max_days)
+  wanted = currencies_for(needing, terms)
+  spans = plan_for(provider, max_days, needing, terms, today)
   answers = tasks.map(spans, max_tasks: max_requests_at_once, span => answer_for(span, wanted, ask))
   prove every i, span in spans { answers[i].span == span }
+  prove every answer in answers { answer.span.last <= today }
   prove every published: Published {
     if every request(span, _) returned reply { reply.is_true(span, published) } {
       every answer in answers { answer.is_part_of(published, wanted) }
     }
   }
 
-  gather(provider, wanted, answers)
+  known = gather(provider, wanted, answers)
+  prove every span in spans { records(known, span) }
+  prove every span in spans {
+    every day in span.first..span.last + 1 { known.answered_on(day) or known.failed_on(day) }
+  }
+
+  prove every receipt in needing {
+    receipt.spent.currency == terms.home
+      or known.was_asked(receipt.day - terms.max_gap, receipt.day, today)
+  }
+
+  known
+}
+
+fn currencies_for(needing: [Receipt], terms: Terms) -> Set<Currency> {
+  claim result.has(terms.home) and every receipt in needing { result.has(receipt.spent.currency) }
+
+  var wanted = Set.of(needing.map(receipt => receipt.spent.currency))
+  wanted.add(terms.home)
+  wanted
+}
+
+fn plan_for(
+  provider: Provider,
+  max_days: Size,
+  needing: [Receipt],
+  terms: Terms,
+  today: DayNumber,
+) -> List<Span> {
+  claim every receipt in needing {
+    every day in max(receipt.day - terms.max_gap, provider.first_day)..min(receipt.day, today) + 1 {
+      receipt.spent.currency == terms.home or any span in result { span.first <= day <= span.last }
+    }
+  }
+
+  claim every span in result { span.last <= today and span.last - span.first < max_days }
+
+  // Each request begins and ends on a day that a foreign receipt could use, and no plan is shorter.
+  spec dates =
+    needing.filter(receipt => receipt.spent.currency != terms.home).map(receipt => receipt.day)
+  claim every span in result {
+    plan.is_needed(span.first, dates, terms.max_gap)
+      and plan.is_needed(span.last, dates, terms.max_gap)
+  }
+
+  claim every other: List<Span> {
+    if plan.is_enough(
+      other,
+      dates,
+      terms.max_gap,
+      Span { first: provider.first_day, last: today },
+      max_days,
+    ) {
+      result.size <= other.size
+    }
+  }
+
+  foreign = needing.filter(receipt => receipt.spent.currency != terms.home)
+  available = Span { first: provider.first_day, last: today }
+  plan.requests(foreign.map(receipt => receipt.day), terms.max_gap, available, max_days)
 }
 
 data Answer { span: Span, outcome: Outcome }
@@ -70,6 +131,7 @@ fn answer_for(
   ask: concurrent fn(Span) -> Reply fails error.Error,
 ) -> Answer {
   claim result.span == span
+  claim request.calls.size == 1
   claim if result.outcome is :sheets(_) {
     any request(asked, _) returned reply {
       asked == span and every published: Published {

@@ -5,6 +5,7 @@ import io
 import system
 import time
 import ./currency_data
+import ./fetch
 import ./frankfurter
 import ./history { History }
 import ./money { Currency }
@@ -32,6 +33,22 @@ table exit_code(status: Status) -> u8 {
 }
 
 fn run(options: Options) -> Status {
+  // The second provider is only asked about the receipts that the first left without a rate.
+  claim before fetch.history_for(provider, _, needing, _, _, _) {
+    provider == :frankfurter or any statement.gaps(_, _, known) returned gaps {
+      gaps == needing
+        and any fetch.history_for(_, _, _, _, _, _) returned first { identical(first, known) }
+    }
+  }
+
+  // The claim is made from the file's receipts, the options and just what was fetched.
+  claim before Statement.new(spent, terms, first, second, _) {
+    terms == Terms { home: options.to, max_gap: options.max_gap }
+      and (any receipts.read_all(_, _) returned read { read == spent })
+      and (any fetch.history_for(_, _, _, _, _, _) returned known { identical(known, first) })
+      and (any fetch.history_for(_, _, _, _, _, _) returned known { identical(known, second) })
+  }
+
   first_service = frankfurter.configured()
   second_service = currency_data.configured()
   today = time.date(Clock.now()).day_number()
