@@ -1,63 +1,90 @@
 #!/usr/bin/env python3
-# Runs the built program on 100,000 receipts from ten years, over real sockets, and compares every
-# line with a plain model in exact fractions. The providers' days and currencies have random holes.
+# Runs the built program over real sockets, and compares what it prints and what it asks for with a
+# plain model in exact fractions. There's one run of 100,000 receipts from ten years, and many small
+# ones around today. The providers' days and currencies have random holes, and some requests fail.
+import collections
 import datetime
 import http.server
 import json
 import math
 import os
 import random
+import re
 import subprocess
 import threading
-import urllib.parse
+from decimal import Decimal
 from fractions import Fraction
 
 RECEIPTS = int(os.environ.get("RECEIPTS", 100_000))
 PLACES = {"EUR": 2, "USD": 2, "GBP": 2, "JPY": 0, "KWD": 3, "VND": 0}
-DAY = datetime.timedelta(days=1)
-DAYS = [datetime.date(2015, 1, 1) + DAY * i for i in range(3650)]
 rng = random.Random(1)
 
-
-def sheets(days, codes):
-    def rate():
-        return rng.randrange(1, 10**7) / 10 ** rng.randrange(1, 9)
-
-    return {day: {code: rate() for code in codes if rng.random() < 0.7} for day in days}
+# A day is a count from today, so yesterday is -1, and the cases are the same on any date.
+today = None
 
 
-# Each provider's name, base, rates and longest request, in the order of preference.
-FIRST = ("Frankfurter", "EUR", sheets([d for d in DAYS if d.weekday() < 5], ["USD", "GBP", "JPY"]), 90)
-SECOND = ("Currency Data", "USD", sheets(DAYS, ["EUR", "GBP", "JPY", "KWD", "VND"]), 365)
-asked = []
+def utc_date():
+    return datetime.datetime.now(datetime.timezone.utc).date()
 
 
-class Providers(http.server.BaseHTTPRequestHandler):
+def date_of(day):
+    return today + datetime.timedelta(days=day)
+
+
+class Provider:
+    def __init__(self, name, base, codes, max_days, is_live):
+        self.name, self.base, self.codes, self.max_days, self.is_live = name, base, codes, max_days, is_live
+
+    def publish(self, days, outages):
+        """Makes up rates for these days. A request fails if it includes one of the outages."""
+
+        def rate():
+            return rng.randrange(1, 10**7) / 10 ** rng.randrange(1, 9)
+
+        self.sheets = {day: {code: rate() for code in self.codes if rng.random() < 0.7} for day in days}
+        self.outages = outages
+
+    def forget_requests(self):
+        self.asked, self.failed, self.failed_days = [], [], set()
+
+    def answer(self, first, last, prefix):
+        """Returns the rates by date, or None if the request is to fail."""
+        first, last = ((datetime.date.fromisoformat(date) - today).days for date in (first, last))
+        self.asked.append((first, last))
+        if any(first <= day <= last for day in self.outages):
+            self.failed.append((first, last))
+            self.failed_days.update(range(first, last + 1))
+            return None
+
+        # The day before is sent too, and has to be ignored.
+        return {
+            str(date_of(day)): {prefix + code: rate for code, rate in self.sheets[day].items()}
+            for day in range(first - 1, last + 1)
+            if day in self.sheets
+        }
+
+
+FIRST = Provider("Frankfurter", "EUR", ["USD", "GBP", "JPY"], 90, is_live=False)
+SECOND = Provider("Currency Data", "USD", ["EUR", "GBP", "JPY", "KWD", "VND"], 365, is_live=True)
+
+
+class Handler(http.server.BaseHTTPRequestHandler):
+    # A request may only name its dates, and only the second provider gets the key.
     def do_GET(self):
-        url = urllib.parse.urlparse(self.path)
-        if url.path == "/second/timeframe":
+        date = r"(\d{4}-\d\d-\d\d)"
+        if span := re.fullmatch(rf"/second/timeframe\?start_date={date}&end_date={date}&source=USD", self.path):
             assert self.headers["apikey"] == "placeholder-key"
-            query = dict(urllib.parse.parse_qsl(url.query))
-            quotes = self.rates(SECOND, "USD", query["start_date"], query["end_date"])
-            reply = {"success": True, "source": "USD", "quotes": quotes}
+            quotes = SECOND.answer(*span.groups(), "USD")
+            status, reply = 200, {"success": quotes is not None, "source": "USD", "quotes": quotes}
         else:
-            reply = {"base": "EUR", "rates": self.rates(FIRST, "", *url.path.removeprefix("/first/").split(".."))}
+            assert "placeholder-key" not in str(self.headers)
+            rates = FIRST.answer(*re.fullmatch(rf"/first/{date}\.\.{date}", self.path).groups(), "")
+            status, reply = 404 if rates is None else 200, {"amount": 1.0, "base": "EUR", "rates": rates}
         body = json.dumps(reply).encode()
-        self.send_response(200)
+        self.send_response(status)
         self.send_header("Content-Length", str(len(body)))
         self.end_headers()
         self.wfile.write(body)
-
-    def rates(self, provider, prefix, first, last):
-        name, _, by_day, max_days = provider
-        first, last = map(datetime.date.fromisoformat, (first, last))
-        assert (last - first).days < max_days
-        asked.append(name)
-        return {
-            str(day): {prefix + code: rate for code, rate in sheet.items()}
-            for day, sheet in by_day.items()
-            if first <= day <= last
-        }
 
     def log_message(self, *_):
         pass
@@ -65,53 +92,135 @@ class Providers(http.server.BaseHTTPRequestHandler):
 
 def amount(units, code):
     whole, part = divmod(abs(units), 10 ** PLACES[code])
-    return "-" * (units < 0) + str(whole) + (f".{part:0{PLACES[code]}}" if PLACES[code] else "")
+    return "-" * (units < 0) + str(whole) + (f".{part:0{PLACES[code]}}" if PLACES[code] else "") + f" {code}"
+
+
+def quotes_text(base, sheet, code, home):
+    def quote(counter):
+        return f"1 {base} = {Decimal(str(sheet[counter])).normalize():f} {counter}"
+
+    if code == base:
+        return quote(home)
+    if home == base:
+        return f"{quote(code)} (inverted)"
+    return f"{quote(code)}, {quote(home)} (via {base})"
+
+
+# `doubts` has the reasons why a later run could give another figure.
+Line = collections.namedtuple("Line", "claimed provider source doubts")
 
 
 def model(date, units, code, home, gap):
-    """Returns the claimed units, or None, and the start of the line's source."""
+    """Tries each provider's days in the order of preference, and notes any that could yet differ."""
     if code == home:
-        return units, "no conversion"
-    for name, base, by_day, _ in (FIRST, SECOND):
-        for day in (date - DAY * age for age in range(gap + 1)):
-            sheet = {**by_day.get(day, {}), base: 1}
-            if code in sheet and home in sheet:
+        return Line(units, None, "no conversion", set())
+    doubts = set()
+    for provider in (FIRST, SECOND):
+        for day in range(date, date - gap - 1, -1):
+            sheet = {**provider.sheets.get(day, {}), provider.base: 1}
+            is_usable = code in sheet and home in sheet and day not in provider.failed_days
+            if day in provider.failed_days:
+                doubts.add("a request for rates failed")
+            if day >= -1 and (provider.is_live or not is_usable):
+                doubts.add("recent rates aren't settled")
+            if is_usable:
                 spent = Fraction(abs(units), 10 ** PLACES[code])
                 exact = spent / Fraction(str(sheet[code])) * Fraction(str(sheet[home])) * 10 ** PLACES[home]
                 rounded = math.floor(exact + Fraction(1, 2))
-                return (rounded if units > 0 else -rounded), f"{name} {day}:"
-    return None, "no rate was found"
+                source = f"{provider.name} {date_of(day)}: {quotes_text(provider.base, sheet, code, home)}"
+                return Line(rounded if units > 0 else -rounded, provider, source, doubts)
+    return Line(None, None, "no rate was found", set())
 
 
-def check(count, home, gap):
-    receipts = [(rng.choice(DAYS), rng.randrange(-10**4, 10**6), rng.choice(list(PLACES))) for _ in range(count)]
-    with open("receipts.csv", "w") as file:
-        file.write("date,amount,currency\n")
-        file.writelines(f"{date},{amount(units, code)},{code}\n" for date, units, code in receipts)
+def status_of(line):
+    return "incomplete" if line.claimed is None else "provisional" if line.doubts else "final"
 
-    asked.clear()
-    command = [os.environ["PROGRAM"], "receipts.csv", "--to", home, "--max-gap", str(gap)]
-    run = subprocess.run(command, env={**os.environ, **settings}, capture_output=True, text=True, timeout=100)
-    assert run.stderr == "", run.stderr
-    lines = [" ".join(line.split()) for line in run.stdout.splitlines()]
 
-    total, status = 0, "final"
-    for number, (date, units, code) in enumerate(receipts, 2):
-        claimed, source = model(date, units, code, home, gap)
-        if claimed is None:
-            figure, status = "- incomplete", "incomplete"
+def check_requests(provider, dates, gap):
+    needed = {day for date in set(dates) for day in range(date - gap, min(date, 0) + 1)}
+    asked = [day for first, last in provider.asked for day in range(first, last + 1)]
+    assert needed <= set(asked) and len(asked) == len(set(asked)), (provider.name, provider.asked)
+    for first, last in provider.asked:
+        assert first in needed and last in needed and last - first < provider.max_days, (provider.name, first, last)
+
+    # The program plans from the oldest day, and this counts from the newest.
+    fewest = 0
+    while needed:
+        newest, fewest = max(needed), fewest + 1
+        needed = {day for day in needed if day <= newest - provider.max_days}
+    assert len(provider.asked) == fewest, (provider.name, provider.asked, fewest)
+
+
+def check_remarks(remarks, lines):
+    statuses = collections.Counter(map(status_of, lines))
+    counts = collections.Counter()
+    for remark in filter(None, remarks):
+        if found := re.fullmatch(r"INCOMPLETE: the total leaves out ([\d,]+) receipts?\.", remark):
+            counts["incomplete"] += int(found[1].replace(",", ""))
         else:
-            figure, total = f"{amount(claimed, home)} {home} final", total + claimed
-        expected = f"{number} {date} {amount(units, code)} {code} {figure} {source}"
-        assert lines[number - 1].startswith(expected), (lines[number - 1], expected)
-
-    assert lines[count + 1] == f"Total {amount(total, home)} {home} {status}", lines[count + 1]
-    assert run.returncode == {"final": 0, "incomplete": 1}[status], run.returncode
-    for name, _, _, max_days in (FIRST, SECOND):
-        assert asked.count(name) <= math.ceil((len(DAYS) + gap) / max_days), asked
+            found = re.fullmatch(r"PROVISIONAL: ([\d,]+) amounts? may change, since (.*?)\. Run this .*", remark)
+            count = int(found[1].replace(",", ""))
+            assert count <= sum(found[2] in line.doubts for line in lines), remark
+            counts["provisional"] += count
+    assert all(counts[status] == statuses[status] for status in ("incomplete", "provisional")), remarks
 
 
-server = http.server.ThreadingHTTPServer(("127.0.0.1", int(os.environ["PORT"])), Providers)
+def run_program(receipts, home, gap):
+    global today
+    while True:
+        today = utc_date()
+        FIRST.forget_requests()
+        SECOND.forget_requests()
+        with open("receipts.csv", "w") as file:
+            file.write("date,amount,currency\n")
+            file.writelines(f"{date_of(day)},{amount(units, code).replace(' ', ',')}\n" for day, units, code in receipts)
+        command = [os.environ["PROGRAM"], "receipts.csv", "--to", home, "--max-gap", str(gap)]
+        run = subprocess.run(command, env={**os.environ, **settings}, capture_output=True, text=True, timeout=100)
+
+        # If midnight has passed, there's no telling which day the program saw.
+        if utc_date() == today:
+            return run
+
+
+seen = set()
+
+
+def check(count, days, home, gap, outages=0):
+    """Claims for `count` receipts from the last `days` days or tomorrow."""
+    past = range(-days - gap, 1)
+    closed = rng.randrange(6)
+    FIRST.publish([day for day in past if day % 7 not in (closed, closed + 1)], rng.sample(past, rng.randint(0, outages)))
+    SECOND.publish(past, rng.sample(past, rng.randint(0, outages)))
+    receipts = [(rng.randint(-days, 1), rng.randrange(-10**4, 10**6), rng.choice(list(PLACES))) for _ in range(count)]
+    run = run_program(receipts, home, gap)
+
+    printed = [" ".join(line.split()) for line in run.stdout.splitlines()]
+    lines = [model(*receipt, home, gap) for receipt in receipts]
+    for number, ((day, units, code), line) in enumerate(zip(receipts, lines), 2):
+        claimed = "-" if line.claimed is None else amount(line.claimed, home)
+        expected = f"{number} {date_of(day)} {amount(units, code)} {claimed} {status_of(line)} {line.source}"
+        assert printed[number - 1] == expected, (printed[number - 1], expected)
+        seen.add((line.provider, len(line.doubts), day >= -1))
+
+    status = max(map(status_of, lines), key=["final", "provisional", "incomplete"].index)
+    total = sum(line.claimed or 0 for line in lines)
+    assert printed[count + 1] == f"Total {amount(total, home)} {status}", printed[count + 1]
+    assert run.returncode == {"final": 0, "incomplete": 1, "provisional": 3}[status], run.returncode
+    seen.add(status)
+    check_remarks(printed[count + 2 :], lines)
+
+    assert [warning.split(": ")[1] for warning in run.stderr.splitlines()] == [
+        f"{provider.name} gave no rates for {date_of(first)} to {date_of(last)}"
+        for provider in (FIRST, SECOND)
+        for first, last in sorted(provider.failed)
+    ], run.stderr
+
+    foreign = [(day, line) for (day, _, code), line in zip(receipts, lines) if code != home]
+    check_requests(FIRST, [day for day, _ in foreign], gap)
+    check_requests(SECOND, [day for day, line in foreign if line.provider is not FIRST], gap)
+
+
+server = http.server.ThreadingHTTPServer(("127.0.0.1", int(os.environ["PORT"])), Handler)
 threading.Thread(target=server.serve_forever, daemon=True).start()
 url = f"http://127.0.0.1:{server.server_port}"
 settings = {
@@ -120,6 +229,18 @@ settings = {
     "CURRENCY_DATA_KEY": "placeholder-key",
 }
 
-check(RECEIPTS, "GBP", 4)
+check(RECEIPTS, 3650, "GBP", 4)
 for home, gap in [("EUR", 0), ("USD", 1), ("JPY", 2), ("KWD", 100)]:
-    check(2_000, home, gap)
+    check(2_000, 3650, home, gap)
+    check(2_000, 3650, home, gap, outages=8)
+
+# With few receipts, a request too many or too few shows. Those of the last days may be provisional.
+for _ in range(300):
+    count, days = rng.randint(1, 12), rng.choice([3, 8, 200, 1000])
+    check(count, days, rng.choice(list(PLACES)), rng.choice([0, 1, 2, 4, 30, 120]), outages=rng.choice([0, 0, 2]))
+
+# The runs have to have met each status, and each provider's rates with and without each doubt.
+wanted = {"final", "provisional", "incomplete", (FIRST, 0, True), (SECOND, 2, True)}
+for provider in (FIRST, SECOND):
+    wanted |= {(provider, 0, False), (provider, 1, False), (provider, 1, True)}
+assert wanted <= seen, wanted - seen
