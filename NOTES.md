@@ -35,5 +35,5 @@
 - A request covers up to 90 days at Frankfurter and 365 at Currency Data, and is tried up to three times, for 15 s each.
   One that fails is reported on standard error, and the run goes on.
 - A null rate is a day without a quote. A reply counts as failed if a rate for one of the needed currencies isn't a
-  positive number of at most 18 places that fits in 64 bits. So does one whose rates are for another base, or for an
-  `amount` of it other than 1.
+  positive number of at most 18 places that fits in 64 bits. So does one that has two rates for it on one day, or whose
+  rates are for another base, or for an `amount` of the base other than 1.

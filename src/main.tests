@@ -269,3 +269,63 @@ test "whatever fails, a line that's called final is the one that a good day give
     if run.exit_code == 0 { expect run.stdout == good.stdout }
   })
 }
+
+// A printed row, without its line number or padding.
+fn figure_in(run: CommandResult, row: Size) -> Text {
+  run.stdout.lines()[row].words().list()[1..].join(" ")
+}
+
+test "a final line stays in a later run, whose file has other gaps" {
+  with_providers(() => {
+    date = each("2027-02-26", "2027-02-27", "2027-02-28", "2027-03-01", "2027-03-02")
+    row = "{date},1000,{each("JPY", "VND")}"
+    var settled: Text? = none
+
+    // Each run asks the second provider about other days and currencies, or about none.
+    for other in ["2027-02-20,1,VND", "2027-02-20,1,EUR", "2026-01-05,1,USD", "2027-02-25,1,GBP"] {
+      for pause in [7h, 17h] {
+        figure = figure_in(claim_with_key([other, row]), 2)
+        if settled is some(earlier) { expect figure == earlier }
+        if figure.contains(" final ") { settled = figure }
+        scenarios.wait(pause)
+      }
+    }
+
+    expect settled is not none
+  })
+}
+
+test "a request is tried three times, and no more" {
+  with_providers(() => {
+    set_peer("frankfurter", :status(each(429, 500, 502, 503, 504)))
+    start = scenarios.checkpoint()
+    expect claim_for(["2027-02-10,1,EUR"]).exit_code == 1
+    expect start.outgoing_calls("GET").size == 3
+  })
+}
+
+test "no provider is asked about days before its rates begin" {
+  with_providers(() => {
+    run = claim_with_key(["1998-12-31,1,EUR", "1999-01-02,9,EUR", "1999-01-04,10,EUR"])
+    expect figure_in(run, 1) == "1998-12-31 1.00 EUR - incomplete no rate was found"
+    expect figure_in(run, 2)
+      .starts_with("1999-01-02 9.00 EUR 7.50 GBP final Currency Data 1999-01-02")
+    expect figure_in(run, 3)
+      .starts_with("1999-01-04 10.00 EUR 8.00 GBP final Frankfurter 1999-01-04")
+    expect Peers.asked
+      == ["frankfurter 1999-01-04..1999-01-04", "currency-data 1999-01-01..1999-01-02"]
+  })
+}
+
+test "a reply that gives two rates for one currency and day counts as a failure" {
+  with_providers(() => {
+    body = each(
+      `{"base":"EUR","rates":{"2027-02-10":{"GBP":0.8,"GBP":8}}}`,
+      `{"base":"EUR","rates":{"2027-02-10":{"GBP":0.8},"2027-02-10":{"GBP":8}}}`,
+      `{"base":"EUR","rates":{"2027-02-10":{"GBP":0.8,"gbp":8}}}`,
+    )
+    set_peer_behavior("frankfurter", Behavior { body })
+    run = claim_for(["2027-02-10,1,EUR"])
+    expect run.exit_code == 1 and run.stderr.contains("Frankfurter gave no rates")
+  })
+}

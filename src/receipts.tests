@@ -45,6 +45,11 @@ test "every mistake is reported with its line" {
   ]
 }
 
+test "a byte that isn't UTF-8 only spoils its own description" {
+  file = concat(["date,amount,currency,description\n2026-12-01,1,EUR,caf", [0xe9]])
+  expect read_all(file, day("2027-01-06")).map(receipt => receipt.description) == ["caf\u{fffd}"]
+}
+
 test "any rows are read or refused, without a panic" (rows: Text) {
   _ = summary("date,amount,currency\n{rows}")
 }

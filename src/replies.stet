@@ -25,13 +25,21 @@ spec fn Reply.lists(self, day: DayNumber, counter: Currency, rate: Rate) -> Bool
   }
 }
 
-// Whether the reply has something other than a rate or a null for one of these currencies.
+// Whether the reply has two rates for one of these currencies, or something that's neither a rate
+// nor a null.
 spec fn Reply.is_garbled_on(self, day: DayNumber, wanted: Set<Currency>) -> Bool {
   @rates.get(time.Date.from_day_number(day)) is some(named) and any name, written in named {
     @currency_named(name) is some(counter)
       and wanted.has(counter)
-      and Rate.read(written.text()) is none
-      and written.text() != "null"
+      and if Rate.read(written.text()) is none {
+        written.text() != "null"
+      } else {
+        any other, text in named {
+          other != name
+            and @currency_named(other) == some(counter)
+            and Rate.read(text.text()) is not none
+        }
+      }
   }
 }
 
@@ -119,9 +127,39 @@ fn read_sheet(reply: Reply, day: DayNumber, wanted: Set<Currency>) -> Sheet {
       }
     }
 
+    invariant every counter, rate in sheet {
+      wanted.has(counter) and any done, text in named {
+        not _rest.has(done)
+          and reply.currency_named(done) == some(counter)
+          and Rate.read(text.text()) == some(rate)
+      }
+    }
+
+    invariant every done, text in named {
+      if not _rest.has(done)
+          and reply.currency_named(done) is some(counter)
+          and wanted.has(counter) {
+        if Rate.read(text.text()) is none {
+          text.text() == "null"
+        } else {
+          every other, more in named {
+            _rest.has(other)
+              or other == done
+              or reply.currency_named(other) != some(counter)
+              or Rate.read(more.text()) is none
+          }
+        }
+      }
+    }
+
     counter = reply.currency_named(name) else continue
     if not wanted.has(counter) { continue }
     if Rate.read(written.text()) is some(rate) {
+      // JSON's reader refuses a repeated name, but not GBP beside gbp.
+      if sheet.has(counter) {
+        fail error.other("it has two rates for {counter.code} on {date}")
+      }
+
       sheet[counter] = rate
     } else if written.text() != "null" {
       fail error.other("its rate for {counter.code} on {date} isn't a usable number")
