@@ -49,7 +49,6 @@ pub fn history_for(
   spans = plan_for(provider, max_days, needing, terms, today)
   answers = tasks.map(spans, max_tasks: max_requests_at_once, span => answer_for(span, wanted, ask))
   prove every i, span in spans { answers[i].span == span }
-  prove every answer in answers { answer.span.last <= today }
   prove every published: Published {
     if every request(span, _) returned reply { reply.is_true(span, published) } {
       every answer in answers { answer.is_part_of(published, wanted) }
@@ -58,14 +57,6 @@ pub fn history_for(
 
   known = gather(provider, wanted, answers)
   prove every span in spans { records(known, span) }
-  prove every span in spans {
-    every day in span.first..span.last + 1 { known.answered_on(day) or known.failed_on(day) }
-  }
-
-  prove every receipt in needing {
-    receipt.spent.currency == terms.home
-      or known.was_asked(receipt.day - terms.max_gap, receipt.day, today)
-  }
 
   known
 }

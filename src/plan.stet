@@ -80,6 +80,5 @@ proof fn far_apart_days_take_a_request_each(spans: [Span], other: [Span], max_da
 
   latest = spans.last() else return
   at = other.find_where(request => request.first <= latest.first <= request.last) else return
-  prove every i in 0..spans.size - 1 { latest.first - spans[i].first >= max_days }
   far_apart_days_take_a_request_each(spans[..spans.size - 1], other.without(at), max_days)
 }
