@@ -33,11 +33,18 @@ table exit_code(status: Status) -> u8 {
 }
 
 fn run(options: Options) -> Status {
-  // The second provider is only asked about the receipts that the first left without a rate.
-  claim before fetch.history_for(provider, _, needing, _, _, _) {
-    provider == :frankfurter or any statement.gaps(_, _, known) returned gaps {
-      gaps == needing
-        and any fetch.history_for(_, _, _, _, _, _) returned first { identical(first, known) }
+  // Each provider gets one plan. The first's is for the file, and the second's for the receipts
+  // that the first left without a rate.
+  claim fetch.history_for.calls.size <= 2
+  claim before fetch.history_for(provider, _, needing, terms, _, _) {
+    terms == Terms { home: options.to, max_gap: options.max_gap } and match provider {
+      :frankfurter => any receipts.read_all(_, _) returned read { read == needing }
+      :currency_data => any statement.gaps(_, same, known) returned gaps {
+        gaps == needing
+          and same == terms
+          and known.provider == :frankfurter
+          and any fetch.history_for(_, _, _, _, _, _) returned first { identical(first, known) }
+      }
     }
   }
 

@@ -267,3 +267,26 @@ fn choose(
     else second.doubt_since(source.day, receipt.day, today)
   (source, doubt)
 }
+
+// Nobody is told that there's no rate when a provider has one, unless the request for it failed.
+pub proof fn no_rate_is_overlooked(
+  receipt: Receipt,
+  terms: Terms,
+  first: History,
+  second: History,
+  today: DayNumber,
+  known: History,
+  published: Published,
+) {
+  require was_looked_up(receipt, terms, first, second, today)
+  require identical(known, first) or identical(known, second), known.is_part_of(published)
+
+  claim if price(receipt, terms, first, second, today).outcome is :no_rate {
+    every day: DayNumber {
+      if receipt.day - terms.max_gap <= day <= min(receipt.day, today)
+          and not known.failed_on(day) {
+        not History { ..known, sheets: published }.links(day, receipt.spent.currency, terms.home)
+      }
+    }
+  }
+}
