@@ -29,20 +29,44 @@ Build it with `stet build`, which writes tmp/main. Then, with a file such as thi
   made no claim, as after a mistake in the file or the options.
 
 ## What's proved
-For any receipts, and any rates that were read from the providers:
-- No rate is from after its receipt's date, or older than the gap. A provider's newest usable day is the one chosen.
-- Both legs of a conversion are quotes from the one provider and day that the line names. The second provider's are only
-  used if the first gave none that would do.
+The proofs begin with the receipts that were read and the replies that were decoded, and end with the finished claim,
+before it's laid out as text. They cover the runs that finish, and don't rule out a panic.
+
+**What's asked and kept**
+- The first provider is asked about every day that a foreign receipt could use, from its own first day up to today. The
+  second is asked about every such day for each receipt that the first can't price, and for no other receipt.
+- Each request begins and ends on such a day, and no plan that covers them has fewer requests. A retry isn't counted.
+- If the replies give just what a provider has published, then the run has just those rates for the days that were
+  answered and the receipts' currencies. So "no rate was found" means that neither provider has published one that the
+  receipt may use, except perhaps on a day whose request failed.
+
+**Each line, and the total**
+- No rate is from after its receipt's date, or older than the gap. A line has the newest usable day of the first
+  provider, and only if there's none, the newest of the second.
+- Both legs of a conversion are quotes from the one provider and day that the line names.
 - Each amount is the exact conversion, rounded once to the nearest smallest unit, and the total is the sum of those.
 - Every receipt gets a line. It's only left out of the total if it has no usable rate or its amount wouldn't fit in
   64 bits, and the claim's status is then incomplete.
-- A final figure is the same in a later run, provided that the providers answer, publish by the end of the next day and
-  don't revise their rates.
-- The planned requests cover every day that the given dates could use, and each starts on a needed day that's too far
-  from the last one's start to share a request, so no plan is shorter.
+
+**Final and provisional**
+- A converted line is final just when every day that could change it was answered and is before yesterday. So unless a
+  request failed, no receipt from before yesterday is provisional.
+- A later run with the same `--to` and `--max-gap` never calls another figure or source final for a receipt whose line
+  was final, whatever else is in its file and whichever requests fail. If none fails, the line is final again. This
+  assumes that replies give just what's published, that a day's rates are published by the end of the next day in UTC,
+  and that none is revised, except Currency Data's up to that time. It's proved of any two runs that keep the rules
+  above.
 
 ## What's only tested
-Reading the file and the replies, each currency's decimal places, passing the right dates to the planner, making the
-requests and recording their failures, the printed text and the exit codes. The whole command runs against fake
-providers with injected faults, and test/against_model.py compares 100,000 lines of the built program's with a model in
-exact fractions. Nothing has been run against the real providers.
+- Reading the file and the options, and each currency's decimal places.
+- Turning a range of days into an HTTP request, retrying it, and not counting a good reply as failed.
+- Decoding a reply's JSON, and telling which currency a name stands for.
+- Each provider's base, first day and longest request.
+- The printed text, the warnings and the exit codes.
+
+A reply's base and `amount` are checked as it arrives, and those checks are only tested too.
+
+The whole command runs against fake providers with injected faults, and again as simulated days pass.
+test/against_model.py compares the built program with a model in exact fractions, on one file of 100,000 receipts and
+some 300 smaller ones, with recent dates and failed requests. It checks each line's amount, status and quotes, the total,
+the warnings, the exit code and the days that were asked for. Nothing has been run against the real providers.
