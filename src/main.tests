@@ -329,3 +329,18 @@ test "a reply that gives two rates for one currency and day counts as a failure"
     expect run.exit_code == 1 and run.stderr.contains("Frankfurter gave no rates")
   })
 }
+
+test "ditto marks don't hide a receipt in the description above it" {
+  with_providers(() => {
+    file = """
+      date,amount,currency,description
+      2026-12-01,100,EUR,Taxi
+      2026-12-02,200,EUR,"
+      2026-12-03,300,EUR,"
+      """
+    run = run_command("- --to GBP", input: file)
+    expect run.exit_code == 2 and run.stdout == ""
+    expect run.stderr
+      == "expenses: line 3: a quotation mark joins this line to the receipt on line 4\n"
+  })
+}
