@@ -1,3 +1,4 @@
+import decimal
 import ./fixtures { day }
 
 // Returns a line for each receipt, or else for each mistake, as of 2027-01-06.
@@ -52,4 +53,80 @@ test "a byte that isn't UTF-8 only spoils its own description" {
 
 test "any rows are read or refused, without a panic" (rows: Text) {
   _ = summary("date,amount,currency\n{rows}")
+}
+
+// ## Generated files
+
+type Column = date | amount | currency | description | note
+
+// Columns are written in the order of their ranks.
+fn columns_by(ranks: [u8; 5]) -> List<Column> { Column.all.sorted_by(column => ranks[Int(column)]) }
+
+type DaysAgo = Int where 0 <= it <= 400
+data Entry { days_ago: DaysAgo, units: i32, is_yen: Bool, description: Remark, note: Remark }
+
+// What people write in a free cell.
+table Remark | words: Str {
+  empty      | ""
+  plain      | "Taxi"
+  ditto      | `"`
+  opening    | `"Grand Hotel`
+  inches     | `Pizza 12"`
+  quoted     | `"Tea, cake"`
+  stay       | "\"Hotel\n2026-12-01, Rio\n2, spa\""
+}
+
+fn Entry.day(self) -> time.DayNumber { day("2027-01-06") - @days_ago }
+
+fn Entry.spent(self) -> Money {
+  Money { units: @units, currency: money.currency(if @is_yen { "JPY" } else { "EUR" }) }
+}
+
+fn Entry.cell(self, column: Column) -> Text {
+  match column {
+    :date => "{time.Date.from_day_number(@day())}"
+    :amount => decimal.text(@units, @spent().currency.places)
+    :currency => @spent().currency.code
+    :description => @description.words
+    :note => @note.words
+  }
+}
+
+fn expect_receipts(receipts: [Receipt], entries: [Entry]) {
+  expect receipts.map(receipt => (receipt.day, receipt.spent))
+    == entries.map(entry => (entry.day(), entry.spent()))
+}
+
+// A long file would nearly always have a quotation mark that gets it refused.
+type FewEntries = List<Entry> where it.size <= 3
+
+test "a file that's typed by hand gives just the receipts that were typed, or is refused" (
+  entries: FewEntries,
+  ranks: [u8; 5],
+  note_heading: Remark,
+) {
+  left_out = each(Column.description, Column.note)
+  columns = columns_by(ranks).filter(column => column != left_out)
+  header = columns.map(column => if column == :note { note_heading.words } else { column.name })
+  var file = header.join(",")
+  for entry in entries {
+    file.add("\n{columns.map(column => entry.cell(column)).join(",")}")
+  }
+
+  receipts = read_all(file, day("2027-01-06")) catch _ { return }
+  expect_receipts(receipts, entries)
+}
+
+test "a file that's quoted properly gives all of its receipts and descriptions" (
+  entries: List<Entry>,
+  ranks: [u8; 5],
+) {
+  columns = columns_by(ranks)
+  var file = csv.Writer.for_programs(',')
+  file.write_row(columns.map(column => "{column.name}"))
+  for entry in entries { file.write_row(columns.map(column => entry.cell(column))) }
+
+  receipts = read_all(file.take_text(), day("2027-01-06"))
+  expect_receipts(receipts, entries)
+  for at, entry in entries { expect receipts[at].description == entry.description.words }
 }
