@@ -24,6 +24,8 @@
 - The file is comma-separated, with a header. Columns may be in any order and case, other columns and blank rows are
   ignored, and a byte that isn't UTF-8 is shown as U+FFFD.
 - A mistake in the file stops the run before any request. All are listed, up to the first break in the CSV itself.
+- A quoted cell may have several lines. But it's a mistake if two lines of one row each have a date, a number and three
+  letters between commas, or one line of the header does. That's how ditto marks or a stray `"` would hide a receipt.
 - A receipt may be dated up to tomorrow in UTC, to allow for time zones. A later date is a mistake.
 - An amount has a point, no separators or exponent, and no more decimal places than ISO 4217 gives its currency. A
   negative one is a refund. Any three letters are a currency, and an unknown one just gets no rate.

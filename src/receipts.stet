@@ -21,6 +21,10 @@ pub fn read_all(file: [u8], today: time.DayNumber) -> List<Receipt> {
   var receipts = List<Receipt>(), mistakes = List<Mistake>()
   {
     var rows = csv.named_reader(text, ',')
+    check_for_hidden_receipt(rows.names, rows.line, expected: 0) catch mistake {
+      mistakes.push(mistake)
+    }
+
     rows.rename_columns(name => name.trim().lower_ascii())
     for column in required_columns {
       if not rows.names.any(name => name == column) {
@@ -45,6 +49,8 @@ pub fn read_all(file: [u8], today: time.DayNumber) -> List<Receipt> {
 }
 
 fn read_row(row: csv.Reader, today: time.DayNumber) -> Receipt {
+  check_for_hidden_receipt(row.row, row.line, expected: 1)
+
   line = row.line
   date = time.Date.parse(required_cell(row, "date"))
     else fail Mistake { line, problem: "the date has to be a real one, written like 2026-12-31" }
@@ -65,4 +71,27 @@ fn read_row(row: csv.Reader, today: time.DayNumber) -> Receipt {
 
 fn required_cell(row: csv.Reader, column: Str) -> Str {
   (row.get(column) else panic("the header was checked for this column")).trim()
+}
+
+// A cell that begins with a quotation mark runs on to the next one, even on a later line. So two
+// ditto marks are valid CSV, and make one row of several receipts.
+fn check_for_hidden_receipt(cells: [Text], line: Int, expected: Size) {
+  if not cells.any(cell => cell.has('\n')) { return }
+
+  var found = 0
+  for offset, text in cells.join(",").lines() {
+    if looks_like_receipt(text) { found += 1 }
+    if found > expected {
+      problem = "a quotation mark joins this line to the receipt on line {line + offset}"
+      fail Mistake { line, problem }
+    }
+  }
+}
+
+// The order doesn't matter, since a comma in a description moves the cells after it.
+fn looks_like_receipt(line: Str) -> Bool {
+  cells = line.split(',').map(cell => cell.trim())
+  cells.any(cell => time.Date.parse(cell) is not none)
+    and cells.any(cell => cell.to_float() is not none)
+    and cells.any(cell => Currency.read(cell) is not none)
 }

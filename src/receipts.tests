@@ -46,6 +46,17 @@ test "every mistake is reported with its line" {
   ]
 }
 
+test "a receipt between two quotation marks is a mistake, wherever they are" {
+  (text, line) = each(
+    ("description,date,amount,currency\n\",2026-12-01,1,EUR\n\",2026-12-02,2,EUR", 2),
+    ("date,description,amount,currency\r\n2026-12-01,\",1,EUR\r\n2026-12-02,\",2,EUR", 2),
+    ("date,amount,currency,note\n2026-12-01,1,EUR,\"Inn\n2026-12-02, -2.5, usd,Pizza 12\"", 2),
+    ("date,amount,currency,\"note\n\n2026-12-02,2,EUR,Pizza 12\"", 1),
+    ("date,amount,currency,\"\n\n2026-12-02,2,EUR,\"", 1),
+  )
+  expect summary(text) == ["{line}: a quotation mark joins this line to the receipt on line 3"]
+}
+
 test "a byte that isn't UTF-8 only spoils its own description" {
   file = concat(["date,amount,currency,description\n2026-12-01,1,EUR,caf", [0xe9]])
   expect read_all(file, day("2027-01-06")).map(receipt => receipt.description) == ["caf\u{fffd}"]
