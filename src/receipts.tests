@@ -27,6 +27,21 @@ test "descriptions and receipts are optional, but the other columns aren't" {
   expect summary("").size == 3
 }
 
+test "blank rows and other columns are ignored" {
+  (text, line) = each(
+    ("date,amount,currency\n2026-12-01,1,EUR\n ", 2),
+    ("date,amount,currency\n,\n2026-12-01,1,EUR", 3),
+    (",,\ndate,amount,currency\n2026-12-01,1,EUR", 3),
+    ("date,amount,currency,VAT,VAT\n2026-12-01,1,EUR,20%,0.17", 2),
+    ("date,amount,currency, , \n2026-12-01,1,EUR,,", 2),
+  )
+  expect summary(text) == ["{line} 2026-12-01 1.00 EUR "]
+}
+
+test "a mistake in the header is reported with the header's line" {
+  expect summary("\n\ndate,cost,currency") == ["3: the header has no column named amount"]
+}
+
 test "every mistake is reported with its line" {
   text = """
     date,amount,currency
