@@ -42,6 +42,18 @@ test "a mistake in the header is reported with the header's line" {
   expect summary("\n\ndate,cost,currency") == ["3: the header has no column named amount"]
 }
 
+test "a column that's read can't be there twice" {
+  name = each("date", "Amount", " currency", "DESCRIPTION")
+  expect summary("date,amount,currency,description,{name}\n2026-12-01,1,EUR,Taxi,2")
+    == ["1: {csv.ErrorKind.duplicate_column.message()}"]
+}
+
+test "a receipt has to have a cell for each column" {
+  row = each("2026-12-01,EUR,1", "2026-12-01,EUR,1,250.00,", "Total")
+  expect summary("date,currency,amount,note\n{row}")
+    == ["2: {csv.ErrorKind.wrong_cell_count.message()}"]
+}
+
 test "every mistake is reported with its line" {
   text = """
     date,amount,currency
@@ -155,4 +167,48 @@ test "a file that's quoted properly gives all of its receipts and descriptions" 
   receipts = read_all(file.take_text(), day("2027-01-06"))
   expect_receipts(receipts, entries)
   for at, entry in entries { expect receipts[at].description == entry.description.words }
+}
+
+table Filler | words: Str {
+  empty      | ""
+  spaces     | " \t"
+  upper      | "VAT"
+  lower      | "vat"
+}
+
+type Width = Int where 1 <= it <= 8
+
+// What a file may have besides its receipts.
+type Extra =
+  | blank_row(at: u8, width: Width, has_spaces: Bool)
+  | column(at: u8, heading: Filler, cell: Filler)
+
+test "blank rows and other columns change nothing but the line numbers" (
+  entries: FewEntries,
+  ranks: [u8; 5],
+  extras: List<Extra>,
+) {
+  columns = columns_by(ranks).filter(column => column is :date | :amount | :currency)
+  var rows: List<List<Text>> = [columns.map(column => "{column.name}")]
+  for entry in entries { rows.push(columns.map(column => entry.cell(column))) }
+
+  for extra in extras {
+    :column(at, heading, cell) = extra else continue
+    place = Int(at) % (rows[0].size + 1)
+    for i in 0..rows.size {
+      rows[i].insert(place, if i == 0 { heading.words } else { cell.words })
+    }
+  }
+
+  for extra in extras {
+    :blank_row(at, width, has_spaces) = extra else continue
+    blank: Text = if has_spaces { " " } else { "" }
+    rows.insert(Int(at) % (rows.size + 1), List.filled(width, blank))
+  }
+
+  receipts = read_all(rows.map(row => row.join(",")).join("\n"), day("2027-01-06"))
+  expect_receipts(receipts, entries)
+  for at, entry in entries {
+    expect columns.all(column => rows[receipts[at].line - 1].has(entry.cell(column)))
+  }
 }
