@@ -22,7 +22,8 @@
 
 ## Other rules
 - The file is comma-separated, with a header. Columns may be in any order and case, other columns and blank rows are
-  ignored, and a byte that isn't UTF-8 is shown as U+FFFD.
+  ignored, and a byte that isn't UTF-8 is shown as U+FFFD. A column that's read can't be there twice, and a receipt has
+  to have as many cells as the header.
 - A mistake in the file stops the run before any request. All are listed, up to the first break in the CSV itself.
 - A quoted cell may have several lines. But it's a mistake if two lines of one row each have a date, a number and three
   letters between commas, or one line of the header does. That's how ditto marks or a stray `"` would hide a receipt.

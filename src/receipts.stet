@@ -12,65 +12,96 @@ pub data Mistake { line: Int, problem: Text }
 pub data InvalidFile { mistakes: List<Mistake> }
 
 const required_columns: [Str] = ["date", "amount", "currency"]
+const description_column = "description"
+
+// The columns' names, trimmed and in lower case. `csv.named_reader` would keep these, but it
+// refuses a blank row of another width, and a repeated name even in columns that aren't read.
+data Header { names: List<Text> }
 
 // Reads CSV that has a header row. `today` is in UTC.
 pub fn read_all(file: [u8], today: time.DayNumber) -> List<Receipt> {
   // A byte in another encoding can only spoil a description, since the other cells have to be
   // ASCII.
   text = file.utf8_lossy()
-  var receipts = List<Receipt>(), mistakes = List<Mistake>()
+  var rows = csv.reader(text, ','), receipts = List<Receipt>(), mistakes = List<Mistake>()
   {
-    var rows = csv.named_reader(text, ',')
-    check_for_hidden_receipt(rows.names, rows.line, expected: 0) catch mistake {
-      mistakes.push(mistake)
-    }
-
-    rows.rename_columns(name => name.trim().lower_ascii())
-    for column in required_columns {
-      if not rows.names.any(name => name == column) {
-        mistakes.push(Mistake { line: 1, problem: "the header has no column named {column}" })
-      }
-    }
-
-    has_columns = mistakes.is_empty()
-    while has_columns and rows.next() {
-      if rows.row.all(cell => cell.is_blank()) { continue }
-      receipts.push(read_row(rows, today) catch mistake {
+    header = read_header(edit rows)
+    while next_filled_row(edit rows) {
+      receipts.push(read_row(rows, header, today) catch mistake {
         mistakes.push(mistake)
         continue
       })
     }
-  } catch e {
-    mistakes.push(Mistake { line: e.line, problem: "{e.kind.message()}" })
+  } catch csv.ParseError(e) {
+    mistakes.push(csv_mistake(e.line, e.kind))
   }
 
   if not mistakes.is_empty() { fail InvalidFile { mistakes } }
   receipts
 }
 
-fn read_row(row: csv.Reader, today: time.DayNumber) -> Receipt {
-  check_for_hidden_receipt(row.row, row.line, expected: 1)
+fn csv_mistake(line: Int, kind: csv.ErrorKind) -> Mistake {
+  Mistake { line, problem: "{kind.message()}" }
+}
 
-  line = row.line
-  date = time.Date.parse(required_cell(row, "date"))
+// Moves past any blank rows, and returns false if the file ends first.
+fn next_filled_row(edit rows: csv.Reader) -> Bool {
+  while rows.next() {
+    if not rows.row.all(cell => cell.is_blank()) { return true }
+  }
+
+  false
+}
+
+fn read_header(edit rows: csv.Reader) -> Header {
+  (cells, line) = if next_filled_row(edit rows) { (rows.row, rows.line) } else { (List<Text>(), 1) }
+  var mistakes = List<Mistake>()
+  check_for_hidden_receipt(cells, line, expected: 0) catch mistake { mistakes.push(mistake) }
+
+  names = cells.map(cell => cell.trim().lower_ascii())
+  for column in required_columns {
+    if not names.any(name => name == column) {
+      mistakes.push(Mistake { line, problem: "the header has no column named {column}" })
+    }
+  }
+
+  used = names.filter(name => required_columns.has(name) or name == description_column)
+  if Set.of(used).size < used.size { mistakes.push(csv_mistake(line, :duplicate_column)) }
+
+  if not mistakes.is_empty() { fail InvalidFile { mistakes } }
+  Header { names }
+}
+
+fn read_row(rows: csv.Reader, header: Header, today: time.DayNumber) -> Receipt {
+  cells = rows.row
+  line = rows.line
+  check_for_hidden_receipt(cells, line, expected: 1)
+  if cells.size != header.names.size { fail csv_mistake(line, :wrong_cell_count) }
+
+  date = time.Date.parse(header.required_cell(cells, "date"))
     else fail Mistake { line, problem: "the date has to be a real one, written like 2026-12-31" }
 
   // East of Greenwich it may already be tomorrow.
   if date.day_number() > today + 1 { fail Mistake { line, problem: "{date} is in the future" } }
 
-  currency = Currency.read(required_cell(row, "currency"))
+  currency = Currency.read(header.required_cell(cells, "currency"))
     else fail Mistake { line, problem: "the currency has to be three letters, like USD" }
-  spent = Money.read(required_cell(row, "amount"), currency) else fail Mistake {
+  spent = Money.read(header.required_cell(cells, "amount"), currency) else fail Mistake {
     line,
     problem: "the amount has to be a plain number with at most 18 digits and {currency.places} decimal places",
   }
 
-  description = (row.get("description") else "").trim()
+  description = header.cell(cells, description_column) else ""
   Receipt { line, day: date.day_number(), spent, description }
 }
 
-fn required_cell(row: csv.Reader, column: Str) -> Str {
-  (row.get(column) else panic("the header was checked for this column")).trim()
+// Returns none if the file has no such column.
+fn Header.cell(self, cells: [Text], column: Str) -> Str? {
+  cells[try @names.find_where(name => name == column)].trim()
+}
+
+fn Header.required_cell(self, cells: [Text], column: Str) -> Str {
+  @cell(cells, column) else panic("the header was checked for this column")
 }
 
 // A cell that begins with a quotation mark runs on to the next one, even on a later line. So two
