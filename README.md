@@ -38,7 +38,7 @@ before it's laid out as text. They cover the runs that finish, and don't rule ou
 - Each request begins and ends on such a day, and no plan that covers them has fewer requests. A retry isn't counted.
 - If the replies give just what a provider has published, then the run has just those rates for the days that were
   answered and the receipts' currencies. So "no rate was found" means that neither provider has published one that the
-  receipt may use, except perhaps on a day whose request failed.
+  receipt may use, except perhaps on a day whose request failed. With no key, all of Currency Data's fail.
 
 **Each line, and the total**
 - No rate is from after its receipt's date, or older than the gap. A line has the newest usable day of the first
@@ -58,10 +58,11 @@ before it's laid out as text. They cover the runs that finish, and don't rule ou
   above.
 
 ## What's only tested
-- Reading the file and the options, and each currency's decimal places.
+- Finding every receipt in the file, reading the options, and each currency's decimal places.
+- Taking today's date from the clock. If that's ahead, a provisional figure can be called final.
 - Turning a range of days into an HTTP request, retrying it, and not counting a good reply as failed.
 - Decoding a reply's JSON, and telling which currency a name stands for.
-- Each provider's base, first day and longest request.
+- Each provider's base, first day and longest request, and that Frankfurter's rate is final as soon as it's published.
 - The printed text, the warnings and the exit codes.
 
 A reply's base and `amount` are checked as it arrives, and those checks are only tested too.
