@@ -8,7 +8,17 @@
   receipt takes the first provider's Friday rate, even if the second has one for Saturday. That needs fewer requests.
 - **How long is the allowed gap?** 4 calendar days unless `--max-gap` says otherwise, which covers Easter's closing.
 - **What is provisional?** A figure that a later run could change, because a rate may not be published yet or because a
-  request failed. A provider that publishes more than a day late, or revises a rate, isn't noticed.
+  request failed. A provider that revises a rate isn't noticed, since no run remembers another.
+- **Should a missing weekday make a figure provisional?** Here it's taken for a holiday. So if Frankfurter is over a day
+  late, or its reply leaves days out, an older rate or Currency Data's is called final, and a later run may differ. The
+  alternative is to build in the bank's holidays, and doubt any other weekday that has no rates.
+- **Should the claim say why there's no rate?** It says "no rate was found" for an unknown currency, a failed request
+  and a rate that isn't out yet. Only standard error tells of a failure. The claim could say when to run it again.
+- **How much should the reader suspect?** Under `date,currency,amount,description`, the row `2026-12-01,EUR,1,250.00` is
+  1 EUR, described as "250.00". And a receipt between two stray quotation marks becomes part of a description if it also
+  has a mistake, such as the date 3/12/2026. Refusing numbers as descriptions, and cells of several lines, would stop
+  these, but would refuse some good files too.
+- **Is a repeated row a second expense?** Here it is, as two bus fares would be, and there's no warning.
 
 ## Rules that must always hold
 1. A receipt never uses a rate from after its date, or one that's older than the allowed gap.
