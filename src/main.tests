@@ -344,3 +344,48 @@ test "ditto marks don't hide a receipt in the description above it" {
       == "expenses: line 3: a quotation mark joins this line to the receipt on line 4\n"
   })
 }
+
+// ## Missing days
+
+// From now on, Frankfurter's reply has just these days, each with its rates in JSON.
+fn frankfurter_has(days: [(Str, Str)]) {
+  body = "\{\"base\":\"EUR\",\"rates\":{table_of(days)}\}"
+  set_peer_behavior("frankfurter", Behavior { body })
+}
+
+fn table_of(days: [(Str, Str)]) -> Text {
+  "\{{days.map(((date, rates)) => "\"{date}\":{rates}").join(",")}\}"
+}
+
+const pound_only = `{"GBP":0.8}`
+
+test "an older rate is provisional while a newer day is due and missing" {
+  with_providers(() => {
+    frankfurter_has([("2026-11-30", pound_only), ("2026-12-01", pound_only)])
+    start = scenarios.checkpoint()
+    early = claim_with_key(["2026-12-03,100,EUR"])
+    expect early.exit_code == 3 and figure_in(early, 1).contains("80.00 GBP provisional")
+    expect early.stderr
+      == "expenses: Frankfurter gave no rates for 2026-12-02, 2026-12-03: they're due, but missing\n"
+    expect start.outgoing_calls("GET").size == 1
+
+    frankfurter_has([
+      ("2026-11-30", pound_only),
+      ("2026-12-01", pound_only),
+      ("2026-12-03", `{"GBP":0.9}`),
+    ])
+    late = claim_with_key(["2026-12-03,100,EUR"])
+    expect late.exit_code == 0 and figure_in(late, 1).contains("90.00 GBP final")
+    expect late.stderr
+      == "expenses: Frankfurter gave no rates for 2026-12-02: they're due, but missing\n"
+  })
+}
+
+test "Easter's closing leaves no day missing" {
+  with_providers(() => {
+    frankfurter_has([("2026-04-02", pound_only)])
+    run = claim_for(["2026-04-06,100,EUR"])
+    expect figure_in(run, 1).contains("80.00 GBP final")
+    expect run.exit_code == 0 and run.stderr == ""
+  })
+}
