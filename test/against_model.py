@@ -4,6 +4,7 @@
 # ones around today. The providers' days and currencies have random holes, and some requests fail.
 import collections
 import datetime
+import functools
 import http.server
 import json
 import math
@@ -19,33 +20,60 @@ RECEIPTS = int(os.environ.get("RECEIPTS", 100_000))
 PLACES = {"EUR": 2, "USD": 2, "GBP": 2, "JPY": 0, "KWD": 3, "VND": 0}
 rng = random.Random(1)
 
-# A day is a count from today, so yesterday is -1, and the cases are the same on any date.
-today = None
-
 
 def utc_date():
     return datetime.datetime.now(datetime.timezone.utc).date()
+
+
+# A day is a count from today, so yesterday is -1. Only weekends and holidays vary with the date.
+today = utc_date()
 
 
 def date_of(day):
     return today + datetime.timedelta(days=day)
 
 
+@functools.cache
+def easter(year):
+    """By Gauss's method, which isn't the program's. Its constants hold from 1900 to 2099."""
+    moon = (19 * (year % 19) + 24) % 30
+    sunday = (2 * (year % 4) + 4 * (year % 7) + 6 * moon + 5) % 7
+    is_week_late = moon >= 28 and sunday == 6
+    return datetime.date(year, 3, 22) + datetime.timedelta(days=moon + sunday - 7 * is_week_late)
+
+
+def is_bank_open(date):
+    return not (
+        date.isoweekday() in (6, 7)
+        or (date.month, date.day) in [(1, 1), (5, 1), (12, 25), (12, 26)]
+        or (date - easter(date.year)).days in (-2, 1)
+        or str(date) in ("1999-12-31", "2001-12-31")
+    )
+
+
 class Provider:
-    def __init__(self, name, base, codes, max_days, is_live):
-        self.name, self.base, self.codes, self.max_days, self.is_live = name, base, codes, max_days, is_live
+    def __init__(self, name, base, codes, max_days, is_live, is_due):
+        self.name, self.base, self.codes, self.max_days = name, base, codes, max_days
+        self.is_live, self.is_due = is_live, is_due
 
     def publish(self, days, outages):
-        """Makes up rates for these days. A request fails if it includes one of the outages."""
+        """Makes up rates for most of these days. A request fails if it includes one of the outages."""
 
         def rate():
             return rng.randrange(1, 10**7) / 10 ** rng.randrange(1, 9)
 
-        self.sheets = {day: {code: rate() for code in self.codes if rng.random() < 0.7} for day in days}
-        self.outages = outages
+        loss, works_holidays = rng.choice([0, 0.05, 0.3]), rng.random() < 0.3
+        self.sheets, self.blanks, self.outages = {}, {}, outages
+        for day in days:
+            sheet = {code: rate() for code in self.codes if rng.random() < 0.7}
+            is_out = rng.random() >= loss and (works_holidays or self.is_due(date_of(day)))
+            self.sheets[day] = sheet if is_out else {}
+
+            # How the day is sent if it has no rates. None leaves it out.
+            self.blanks[day] = rng.choice([None, {}, dict.fromkeys(self.codes)])
 
     def forget_requests(self):
-        self.asked, self.failed, self.failed_days = [], [], set()
+        self.asked, self.failed, self.missing, self.failed_days = [], [], [], set()
 
     def answer(self, first, last, prefix):
         """Returns the rates by date, or None if the request is to fail."""
@@ -56,16 +84,23 @@ class Provider:
             self.failed_days.update(range(first, last + 1))
             return None
 
+        # A missing day counts as one whose request failed.
+        for day in range(first, last + 1):
+            if day < -1 and self.is_due(date_of(day)) and not self.sheets[day]:
+                self.missing.append(day)
+                self.failed_days.add(day)
+
         # The day before is sent too, and has to be ignored.
         return {
-            str(date_of(day)): {prefix + code: rate for code, rate in self.sheets[day].items()}
+            str(date_of(day)): sent and {prefix + code: rate for code, rate in sent.items()}
             for day in range(first - 1, last + 1)
-            if day in self.sheets
+            if (sent := self.sheets.get(day) or self.blanks.get(day)) is not None
         }
 
 
-FIRST = Provider("Frankfurter", "EUR", ["USD", "GBP", "JPY"], 90, is_live=False)
-SECOND = Provider("Currency Data", "USD", ["EUR", "GBP", "JPY", "KWD", "VND"], 365, is_live=True)
+# No receipt is in CHF.
+FIRST = Provider("Frankfurter", "EUR", ["USD", "GBP", "JPY", "CHF"], 90, is_live=False, is_due=is_bank_open)
+SECOND = Provider("Currency Data", "USD", ["EUR", "GBP", "JPY", "KWD", "VND", "CHF"], 365, is_live=True, is_due=lambda _: True)
 
 
 class Handler(http.server.BaseHTTPRequestHandler):
@@ -165,6 +200,20 @@ def check_remarks(remarks, lines):
     assert all(counts[status] == statuses[status] for status in ("incomplete", "provisional")), remarks
 
 
+def check_warnings(warnings):
+    """They name each request that failed and each day that's missing, once."""
+    named = []
+    for warning in warnings:
+        name, days = re.match(r"expenses: (.*?) gave no rates for (.*?): ", warning).groups()
+        named += [(name, each) for each in days.split(", ")]
+
+    expected = []
+    for provider in (FIRST, SECOND):
+        expected += [(provider.name, f"{date_of(first)} to {date_of(last)}") for first, last in sorted(provider.failed)]
+        expected += [(provider.name, str(date_of(day))) for day in sorted(provider.missing)]
+    assert named == expected, warnings
+
+
 def run_program(receipts, home, gap):
     global today
     while True:
@@ -188,8 +237,7 @@ seen = set()
 def check(count, days, home, gap, outages=0):
     """Claims for `count` receipts from the last `days` days or tomorrow."""
     past = range(-days - gap, 1)
-    closed = rng.randrange(6)
-    FIRST.publish([day for day in past if day % 7 not in (closed, closed + 1)], rng.sample(past, rng.randint(0, outages)))
+    FIRST.publish(past, rng.sample(past, rng.randint(0, outages)))
     SECOND.publish(past, rng.sample(past, rng.randint(0, outages)))
     receipts = [(rng.randint(-days, 1), rng.randrange(-10**4, 10**6), rng.choice(list(PLACES))) for _ in range(count)]
     run = run_program(receipts, home, gap)
@@ -208,12 +256,7 @@ def check(count, days, home, gap, outages=0):
     assert run.returncode == {"final": 0, "incomplete": 1, "provisional": 3}[status], run.returncode
     seen.add(status)
     check_remarks(printed[count + 2 :], lines)
-
-    assert [warning.split(": ")[1] for warning in run.stderr.splitlines()] == [
-        f"{provider.name} gave no rates for {date_of(first)} to {date_of(last)}"
-        for provider in (FIRST, SECOND)
-        for first, last in sorted(provider.failed)
-    ], run.stderr
+    check_warnings(run.stderr.splitlines())
 
     foreign = [(day, line) for (day, _, code), line in zip(receipts, lines) if code != home]
     check_requests(FIRST, [day for day, _ in foreign], gap)
