@@ -1,5 +1,6 @@
 // The rates that one provider gave, and the search among them for a receipt's.
 import time { DayNumber }
+import ./bank_days
 import ./conversion { Quote, Rate, Route }
 import ./money { Currency, currency }
 import ./plan { Span }
@@ -9,6 +10,14 @@ import ./plan { Span }
 pub table Provider | title: Str      | base_code: Str | first_day: DayNumber | is_live: Bool {
   frankfurter      | "Frankfurter"   | "EUR"          | 10_595               | false
   currency_data    | "Currency Data" | "USD"          | 10_592               | true
+}
+
+// Whether the provider is meant to publish rates for this day.
+pub fn Provider.is_due(self, day: DayNumber) -> Bool {
+  match self {
+    :frankfurter => bank_days.is_open(day)
+    :currency_data => true
+  }
 }
 
 // One day's rates: how much of each currency one unit of the base buys.
@@ -38,6 +47,10 @@ pub type Published = Map<DayNumber, Sheet>
 
 pub spec fn rate_in(sheets: Map<DayNumber, Sheet>, day: DayNumber, counter: Currency) -> Rate? {
   (try sheets.get(day)).get(counter)
+}
+
+pub spec fn has_rates(published: Published, day: DayNumber) -> Bool {
+  any counter: Currency { rate_in(published, day, counter) is not none }
 }
 
 // Whether this has just the published rates for the answered days and the kept currencies.

@@ -10,8 +10,14 @@ spec fn Visit.is_to(self, provider: Provider) -> Bool {
   @known.is_from(provider, @today) and @known.is_part_of(@published)
 }
 
-// What's assumed of a provider between two visits: it publishes a day's rates by the end of the
-// next day, and only a live rate is ever revised, up to that time.
+// Whether the provider has finished with this day. It may be late with a whole day that's due, for
+// any length of time. It finishes any other by the end of the next day.
+spec fn Visit.is_done_with(self, day: DayNumber) -> Bool {
+  day < @today - 1 and (has_rates(@published, day) or not @known.provider.is_due(day))
+}
+
+// What's assumed of a provider between two visits: a day that it has finished with stays as it is,
+// and only a live rate is revised before that.
 spec fn behaves(provider: Provider, then: Visit, later: Visit) -> Bool {
   then.is_to(provider)
     and later.is_to(provider)
@@ -19,7 +25,7 @@ spec fn behaves(provider: Provider, then: Visit, later: Visit) -> Bool {
     and every day: DayNumber {
       every counter: Currency {
         rate = rate_in(then.published, day, counter)
-        if day < then.today - 1 or (rate is not none and not provider.is_live) {
+        if then.is_done_with(day) or (rate is not none and not provider.is_live) {
           rate_in(later.published, day, counter) == rate
         }
       }

@@ -3,7 +3,7 @@ part later_runs
 
 import time { DayNumber }
 import ./conversion { convert, is_too_large, is_worth }
-import ./history { Doubt, History, Provider, Published, Source, rate_in }
+import ./history { Doubt, History, Provider, Published, Source, has_rates, rate_in }
 import ./money { Currency }
 import ./receipts { Receipt }
 
