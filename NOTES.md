@@ -9,9 +9,6 @@
 - **How long is the allowed gap?** 4 calendar days unless `--max-gap` says otherwise, which covers Easter's closing.
 - **What is provisional?** A figure that a later run could change, because a rate may not be published yet or because a
   request failed. A provider that revises a rate isn't noticed, since no run remembers another.
-- **Should a missing weekday make a figure provisional?** Here it's taken for a holiday. So if Frankfurter is over a day
-  late, or its reply leaves days out, an older rate or Currency Data's is called final, and a later run may differ. The
-  alternative is to build in the bank's holidays, and doubt any other weekday that has no rates.
 - **Should the claim say why there's no rate?** It says "no rate was found" for an unknown currency, a failed request
   and a rate that isn't out yet. Only standard error tells of a failure. The claim could say when to run it again.
 - **How much should the reader suspect?** Under `date,currency,amount,description`, the row `2026-12-01,EUR,1,250.00` is
@@ -27,7 +24,8 @@
 3. Each line is the exact conversion at the rates shown, rounded once to the nearest smallest unit.
 4. The total equals the sum of the rounded lines exactly.
 5. No receipt is dropped or guessed at. One with no usable rate is shown, and the claim says that it's incomplete.
-6. A figure that a later run could change is marked provisional.
+6. A figure that a later run could change is marked provisional. So none is final while a day that could change it is
+   due and missing. A weekend or holiday at Frankfurter never counts as missing.
 7. Each provider gets as few requests as can cover the days needed, and the second is only asked about gaps.
 
 ## Other rules
@@ -47,6 +45,9 @@
   failed. Frankfurter's rate for the receipt's own day is final at once, while Currency Data's moves during its day.
 - A request covers up to 90 days at Frankfurter and 365 at Currency Data, and is tried up to three times, for 15 s each.
   One that fails is reported on standard error, and the run goes on.
+- A missing day (see README.md) counts as one whose request failed, in the PROVISIONAL sentence too. It isn't asked for
+  again. Standard error names each one, a month to a line, even if it can't change any figure.
 - A null rate is a day without a quote. A reply counts as failed if a rate for one of the needed currencies isn't a
   positive number of at most 18 places that fits in 64 bits. So does one that has two rates for it on one day, or whose
   rates are for another base, or for an `amount` of the base other than 1.
+  For another currency, such a number is ignored, and doesn't keep its day from being missing.

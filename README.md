@@ -28,6 +28,12 @@ Build it with `stet build`, which writes tmp/main. Then, with a file such as thi
 - It exits with 0 if every figure is final, 3 if some are provisional, 1 if a receipt couldn't be converted, and 2 if it
   made no claim, as after a mistake in the file or the options.
 
+## Missing days
+Frankfurter's rates are due from Monday to Friday, except on January 1, Good Friday, Easter Monday (Western), May 1,
+December 25 and 26, and December 31 of 1999 and 2001. Currency Data's are due every day. A due day before yesterday is
+*missing* if it was asked for and the reply has no rate for it in any currency. Standard error names it, and the lines
+that it could change are provisional. The reply's other days are still used.
+
 ## What's proved
 The proofs begin with the receipts that were read and the replies that were decoded, and end with the finished claim,
 before it's laid out as text. They cover the runs that finish, and don't rule out a panic.
@@ -39,6 +45,7 @@ before it's laid out as text. They cover the runs that finish, and don't rule ou
 - If the replies give just what a provider has published, then the run has just those rates for the days that were
   answered and the receipts' currencies. So "no rate was found" means that neither provider has published one that the
   receipt may use, except perhaps on a day whose request failed. With no key, all of Currency Data's fail.
+- On the same condition, the days that are taken as missing are just those described above.
 
 **Each line, and the total**
 - No rate is from after its receipt's date, or older than the gap. A line has the newest usable day of the first
@@ -49,13 +56,13 @@ before it's laid out as text. They cover the runs that finish, and don't rule ou
   64 bits, and the claim's status is then incomplete.
 
 **Final and provisional**
-- A converted line is final just when every day that could change it was answered and is before yesterday. So unless a
-  request failed, no receipt from before yesterday is provisional.
+- A converted line is final just when every day that could change it was answered, isn't missing and is before
+  yesterday. So unless a request failed or a day is missing, no receipt from before yesterday is provisional.
 - A later run with the same `--to` and `--max-gap` never calls another figure or source final for a receipt whose line
   was final, whatever else is in its file and whichever requests fail. If none fails, the line is final again. This
-  assumes that replies give just what's published, that a day's rates are published by the end of the next day in UTC,
-  and that none is revised, except Currency Data's up to that time. It's proved of any two runs that keep the rules
-  above.
+  assumes that replies give just what's published, and that no rate is added or revised after the end of the next day in
+  UTC, except that a whole due day may come at any later time. Before then, only Currency Data may revise one. It's
+  proved of any two runs that keep the rules above.
 
 ## What's only tested
 - Finding every receipt in the file, reading the options, and each currency's decimal places.
@@ -63,11 +70,14 @@ before it's laid out as text. They cover the runs that finish, and don't rule ou
 - Turning a range of days into an HTTP request, retrying it, and not counting a good reply as failed.
 - Decoding a reply's JSON, and telling which currency a name stands for.
 - Each provider's base, first day and longest request, and that Frankfurter's rate is final as soon as it's published.
+- Which days are due: weekends, the holidays and the date of Easter.
 - The printed text, the warnings and the exit codes.
 
 A reply's base and `amount` are checked as it arrives, and those checks are only tested too.
 
 The whole command runs against fake providers with injected faults, and again as simulated days pass.
 test/against_model.py compares the built program with a model in exact fractions, on one file of 100,000 receipts and
-some 300 smaller ones, with recent dates and failed requests. It checks each line's amount, status and quotes, the total,
-the warnings, the exit code and the days that were asked for. Nothing has been run against the real providers.
+some 300 smaller ones, with recent dates, missing days and failed requests. It checks each line's amount, status and
+source, the total, the warnings, the exit code and the days that were asked for.
+
+Nothing has been run against the real providers.

@@ -41,7 +41,7 @@ pub fn history_for(
   // If the provider tells the truth, nothing that was asked for is lost, changed or made up.
   claim every published: Published {
     if every request(span, _) returned reply { reply.is_true(span, published) } {
-      result.is_part_of(published)
+      result.is_part_of(published) and result.knows_what_is_missing(published, today)
     }
   }
 
@@ -55,9 +55,10 @@ pub fn history_for(
     }
   }
 
-  known = gather(provider, wanted, answers)
+  var known = gather(provider, wanted, answers)
   prove every span in spans { records(known, span) }
 
+  known.missing = known.find_missing_days(today)
   known
 }
 
@@ -175,7 +176,7 @@ fn gather(provider: Provider, wanted: Set<Currency>, take answers: List<Answer>)
     match take answer.outcome {
       :sheets(sheets) => {
         add_sheets(edit known.sheets, sheets)
-        known.answered = proof_only(known.answered + [span])
+        known.answered.push(span)
       }
       :failed(reason) => known.unanswered.push(Unanswered { span, reason })
     }

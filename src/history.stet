@@ -14,7 +14,7 @@ pub table Provider | title: Str      | base_code: Str | first_day: DayNumber | i
 
 // Whether the provider is meant to publish rates for this day.
 pub fn Provider.is_due(self, day: DayNumber) -> Bool {
-  match self {
+  day >= @first_day and match self {
     :frankfurter => bank_days.is_open(day)
     :currency_data => true
   }
@@ -32,9 +32,14 @@ pub data History {
   sheets: Map<DayNumber, Sheet>,
   unanswered: List<Unanswered> = [],
 
+  // The due days before yesterday for which a reply had no rates at all. Each counts as one whose
+  // request failed.
+  missing: List<DayNumber> = [],
+
   // The requests that worked, and the currencies whose rates were kept from them. Outside these, a
-  // rate that's missing from `sheets` may well exist.
-  answered: ProofOnly<List<Span>> = proof_only([]),
+  // rate that's missing from `sheets` may well exist. A day whose rates were all for other
+  // currencies has an empty sheet.
+  answered: List<Span> = [],
   kept: ProofOnly<List<Currency>> = proof_only([]),
 }
 
@@ -56,15 +61,43 @@ pub spec fn has_rates(published: Published, day: DayNumber) -> Bool {
 // Whether this has just the published rates for the answered days and the kept currencies.
 pub spec fn History.is_part_of(self, published: Published) -> Bool {
   every day: DayNumber {
-    every counter: Currency {
-      rate_in(@sheets, day, counter)
-        == if @answered_on(day) and @kept.has(counter) {
-          rate_in(published, day, counter)
-        } else {
-          none
-        }
+    @sheets.has(day) == (@answered_on(day) and has_rates(published, day))
+      and every counter: Currency {
+        rate_in(@sheets, day, counter)
+          == if @answered_on(day) and @kept.has(counter) {
+            rate_in(published, day, counter)
+          } else {
+            none
+          }
+      }
+  }
+}
+
+// Whether the missing days are just the answered ones that are overdue, with nothing published.
+pub spec fn History.knows_what_is_missing(self, published: Published, today: DayNumber) -> Bool {
+  every day: DayNumber {
+    @missing.has(day)
+      == (@answered_on(day)
+        and day < today - 1
+        and @provider.is_due(day)
+        and not has_rates(published, day))
+  }
+}
+
+pub fn History.find_missing_days(self, today: DayNumber) -> List<DayNumber> {
+  claim every day: DayNumber {
+    result.has(day)
+      == (@answered_on(day) and day < today - 1 and @provider.is_due(day) and not @sheets.has(day))
+  }
+
+  var days = List<DayNumber>()
+  for span in @answered {
+    for day in span.first..span.last + 1 {
+      if day < today - 1 and @provider.is_due(day) and not @sheets.has(day) { days.push(day) }
     }
   }
+
+  days
 }
 
 // Where a converted amount came from.
@@ -170,7 +203,15 @@ pub spec fn History.answered_on(self, day: Int) -> Bool {
 }
 
 pub spec fn History.failed_on(self, day: Int) -> Bool {
-  any request in @unanswered { request.span.first <= day <= request.span.last }
+  @is_missing(day) or any request in @unanswered { request.span.first <= day <= request.span.last }
+}
+
+pub spec fn History.is_missing(self, day: Int) -> Bool {
+  any absent in @missing { absent == day }
+}
+
+pub spec fn History.has_failures(self) -> Bool {
+  not @unanswered.is_empty() or not @missing.is_empty()
 }
 
 // Whether a request was made for each day from `first` to `last` that could have rates by now.
@@ -193,7 +234,7 @@ pub fn History.doubt_about(self, first: Int, last: Int, today: DayNumber) -> Dou
 
   claim (result is none) == every day in first..last + 1 { @is_settled(day, today) }
   claim if result == some(:too_recent) { last >= today - 1 }
-  claim if result == some(:unanswered) { not @unanswered.is_empty() }
+  claim if result == some(:unanswered) { @has_failures() }
 
   // This names a day that isn't settled, for a failed request that overlaps these days.
   prove every request in @unanswered {
@@ -203,6 +244,7 @@ pub fn History.doubt_about(self, first: Int, last: Int, today: DayNumber) -> Dou
   }
 
   if first > last { return none }
+  if @missing.any(day => first <= day <= last) { return :unanswered }
   if @unanswered.any(request => max(first, request.span.first) <= min(last, request.span.last)) {
     return :unanswered
   }

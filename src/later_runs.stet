@@ -7,7 +7,9 @@ pub spec data Visit { known: History, published: Published, today: DayNumber }
 
 // `fetch.history_for` claims this of what it returns, if the provider's replies are true.
 spec fn Visit.is_to(self, provider: Provider) -> Bool {
-  @known.is_from(provider, @today) and @known.is_part_of(@published)
+  @known.is_from(provider, @today)
+    and @known.is_part_of(@published)
+    and @known.knows_what_is_missing(@published, @today)
 }
 
 // Whether the provider has finished with this day. It may be late with a whole day that's due, for
@@ -59,7 +61,7 @@ pub proof fn final_figures_stay(
     later_line.outcome == line.outcome and later_line.claimed() == line.claimed()
   }
 
-  // If nothing fails, the line is still final.
+  // If no request fails, the line is still final, whichever days are missing.
   claim if later_first.known.unanswered.is_empty() and later_second.known.unanswered.is_empty() {
     line.status() != :final or later_line.status() == :final
   }
@@ -105,6 +107,13 @@ proof fn search_repeats(
     }
   }
 
+  // No day that the first run relied on goes missing.
+  claim every day in later.known.missing { not then.known.is_settled(day, then.today) }
+  claim if found is some(source)
+      and then.known.doubt_since(source.day, receipt.day, then.today) is none {
+    not later.known.is_missing(source.day)
+  }
+
   if found is some(source) {
     day_repeats(provider, then, later, receipt, terms, source.day)
   }
@@ -134,6 +143,7 @@ proof fn day_repeats(
   spec is_firm = then.known.is_settled(day, then.today) or (is_linked and not provider.is_live)
 
   claim if is_firm and is_linked { is_linked_later or later.known.failed_on(day) }
+  claim if is_firm and is_linked { not later.known.is_missing(day) }
   claim if is_firm and is_linked_later {
     is_linked and every counter in [spent, terms.home] {
       counter == then.known.base

@@ -76,6 +76,13 @@ fn warn_of_failures(known: History) {
   for request in known.unanswered {
     warn("{known.provider.title} gave no rates for {request.span}: {request.reason}")
   }
+
+  // Each month has its own line, since a very long one would be cut short.
+  dates = known.missing.map(day => time.Date.from_day_number(day))
+  for month in dates.chunks_by(date => (date.year, date.month)) {
+    days = month.map(date => "{date}").join(", ")
+    warn("{known.provider.title} gave no rates for {days}: they're due, but missing")
+  }
 }
 
 fn warn(message: Str) { Log.line("expenses: {system.unquoted_line(message)}") }

@@ -389,3 +389,30 @@ test "Easter's closing leaves no day missing" {
     expect run.exit_code == 0 and run.stderr == ""
   })
 }
+
+test "a day is missing unless it has a rate, which may be for any currency" {
+  with_providers(() => {
+    (rates, is_missing) = each(
+      ("\{\}", true),
+      (`{"GBP":null,"CHF":null}`, true),
+      (`{"CHF":0,"SEK":"closed","count":30}`, true),
+      (`{"GBP":null,"CHF":0.9}`, false),
+    )
+    frankfurter_has([("2026-12-02", pound_only), ("2026-12-03", rates)])
+    run = claim_for(["2026-12-03,100,EUR", "2026-12-02,100,EUR"])
+    expect run.exit_code == if is_missing { 3 } else { 0 }
+    expect run.stderr.contains("2026-12-03") == is_missing
+    expect figure_in(run, 2).contains("80.00 GBP final")
+  })
+}
+
+test "a day isn't missing until it's before yesterday" {
+  with_providers(() => {
+    frankfurter_has([("2027-02-26", pound_only)])
+    for is_missing in [false, false, true] {
+      run = claim_for(["2027-03-01,100,EUR"], "--to GBP --max-gap 3")
+      expect run.exit_code == 3 and run.stderr.contains("2027-03-01") == is_missing
+      scenarios.wait(24h)
+    }
+  })
+}

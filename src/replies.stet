@@ -3,7 +3,7 @@ import error
 import json
 import time { DayNumber }
 import ./conversion { Rate }
-import ./history { Published, Sheet, rate_in }
+import ./history { Published, Sheet, has_rates, rate_in }
 import ./money { Currency }
 import ./plan { Span }
 
@@ -64,7 +64,7 @@ pub spec fn is_excerpt(
   wanted: Set<Currency>,
 ) -> Bool {
   (every day, _ in sheets { span.has(day) }) and every day: DayNumber {
-    every counter: Currency {
+    sheets.has(day) == (span.has(day) and has_rates(published, day)) and every counter: Currency {
       is_wanted = span.has(day) and wanted.has(counter)
       rate_in(sheets, day, counter)
         == if is_wanted { rate_in(published, day, counter) } else { none }
@@ -88,7 +88,7 @@ pub fn read_sheets(reply: Reply, span: Span, wanted: Set<Currency>) -> Map<DayNu
     invariant every published: Published {
       if reply.is_true(span, published) {
         every done in span.first..day {
-          every counter: Currency {
+          sheets.has(done) == has_rates(published, done) and every counter: Currency {
             rate_in(sheets, done, counter)
               == if wanted.has(counter) { rate_in(published, done, counter) } else { none }
           }
@@ -97,10 +97,22 @@ pub fn read_sheets(reply: Reply, span: Span, wanted: Set<Currency>) -> Map<DayNu
     }
 
     sheet = read_sheet(reply, day, wanted)
-    if not sheet.is_empty() { sheets[day] = sheet }
+    if reply.has_rates_on(day) { sheets[day] = sheet }
   }
 
   sheets
+}
+
+// Whether the day has a rate for any currency, wanted or not.
+fn Reply.has_rates_on(self, day: DayNumber) -> Bool {
+  claim result == any counter: Currency {
+    any rate: Rate { @lists(day, counter, rate) }
+  }
+
+  named = @rates.get(time.Date.from_day_number(day)) else return false
+  named.any(
+    (name, written) => @currency_named(name) is not none and Rate.read(written.text()) is not none
+  )
 }
 
 fn read_sheet(reply: Reply, day: DayNumber, wanted: Set<Currency>) -> Sheet {

@@ -187,7 +187,7 @@ spec fn has_right_status(
     } else {
       line.status() == :provisional and match line.doubt() {
         some(:too_recent) => line.receipt.day >= today - 1
-        some(:unanswered) => not (first.unanswered.is_empty() and second.unanswered.is_empty())
+        some(:unanswered) => first.has_failures() or second.has_failures()
         none => false
       }
     }
@@ -211,8 +211,8 @@ pub fn Statement.new(
   claim every line in result.lines { has_right_status(line, terms, first, second, today) }
   claim every i, line in result.lines { line == price(receipts[i], terms, first, second, today) }
 
-  // Nobody is kept waiting. Unless a request failed, a receipt from before yesterday is done with.
-  claim if first.unanswered.is_empty() and second.unanswered.is_empty() {
+  // Nobody is kept waiting. Unless a provider failed, a receipt from before yesterday is done with.
+  claim if not first.has_failures() and not second.has_failures() {
     every line in result.lines {
       line.receipt.day >= today - 1 or line.status() != :provisional
     }
