@@ -138,6 +138,7 @@ test "a reply that makes no sense counts as a failure" {
       `{"base":"USD","rates":{"2027-02-10":{"GBP":0.8}}}`,
       `{"base":"EUR","rates":{"2027-02-10":{"GBP":0}}}`,
       `{"base":"EUR","rates":{"2027-02-10":{"GBP":"high"}}}`,
+      `{"base":"EUR","rates":{"2027-02-10":{"GBP":0.8},"2027-02-09":[0.8]}}`,
       `{"base":"EUR","rates":{"2027-02-10":{"GBP":0.8`,
     )
     set_peer_behavior("frankfurter", Behavior { body })
@@ -414,5 +415,24 @@ test "a day isn't missing until it's before yesterday" {
       expect run.exit_code == 3 and run.stderr.contains("2027-03-01") == is_missing
       scenarios.wait(24h)
     }
+  })
+}
+
+test "a day sent as [] has no rates, and the reply's other days are used" {
+  with_providers(() => {
+    dates: [Str] = ["2026-11-29", "2026-11-30", "2026-12-01", "2026-12-03"]
+    quotes = dates.map(date => (date, `{"USDVND":25000,"USDEUR":0.9}`[..])) + [("2026-12-02", "[]")]
+    body = "\{\"success\":true,\"source\":\"USD\",\"quotes\":{table_of(quotes)}\}"
+    set_peer_behavior("currency-data", Behavior { body })
+
+    // Frankfurter might yet have the dong on a day that it has sent no rates for.
+    (wednesday, status) = each((pound_only, "final"), ("[ ]", "provisional"), ("", "provisional"))
+    var days = dates[1..].map(date => (date, pound_only))
+    if wednesday != "" { days.push(("2026-12-02", wednesday)) }
+    frankfurter_has(days)
+
+    run = claim_with_key(["2026-12-03,250000,VND"], "--to EUR")
+    expect figure_in(run, 1).contains("9.00 EUR {status} Currency Data 2026-12-03")
+    expect run.stderr.contains("Currency Data gave no rates for 2026-12-02: they're due")
   })
 }
