@@ -70,7 +70,7 @@ class Provider:
             self.sheets[day] = sheet if is_out else {}
 
             # How the day is sent if it has no rates. None leaves it out.
-            self.blanks[day] = rng.choice([None, {}, dict.fromkeys(self.codes)])
+            self.blanks[day] = rng.choice([None, {}, [], dict.fromkeys(self.codes)])
 
     def forget_requests(self):
         self.asked, self.failed, self.missing, self.failed_days = [], [], [], set()
