@@ -1,17 +1,29 @@
 // Reads the rates in a provider's reply.
 import error
-import json
+import json { Json }
 import time { DayNumber }
 import ./conversion { Rate }
 import ./history { Published, Sheet, has_rates, rate_in }
 import ./money { Currency }
 import ./plan { Span }
 
-// Each date's rates by name. They stay as they were written, since a float would round them.
-pub type Table = Map<time.Date, Map<Text, json.RawJson>>
+pub type Table = Map<time.Date, Day>
+
+// Some servers write an empty object as `[]`.
+pub type Day = named(NamedRates) | empty(EmptyList)
+pub Day is Json { tag = :untagged }
+pub type EmptyList = List<json.RawJson> where it.is_empty(), "must be an object or []"
+
+// They stay as they were written, since a float would round them.
+pub type NamedRates = Map<Text, json.RawJson>
 
 // The rates of a currency are named by its code, after `prefix`.
 pub data Reply { rates: Table, prefix: Text = "" }
+
+fn Reply.named_on(self, day: DayNumber) -> read NamedRates? {
+  some(:named(named)) = @rates.get(time.Date.from_day_number(day)) else return none
+  named
+}
 
 // The currency that a reply's name stands for, if any.
 fn Reply.currency_named(self, name: Str) -> Currency? {
@@ -20,7 +32,7 @@ fn Reply.currency_named(self, name: Str) -> Currency? {
 
 // Whether the reply gives this rate.
 spec fn Reply.lists(self, day: DayNumber, counter: Currency, rate: Rate) -> Bool {
-  @rates.get(time.Date.from_day_number(day)) is some(named) and any name, written in named {
+  @named_on(day) is some(named) and any name, written in named {
     @currency_named(name) == some(counter) and Rate.read(written.text()) == some(rate)
   }
 }
@@ -28,7 +40,7 @@ spec fn Reply.lists(self, day: DayNumber, counter: Currency, rate: Rate) -> Bool
 // Whether the reply has two rates for one of these currencies, or something that's neither a rate
 // nor a null.
 spec fn Reply.is_garbled_on(self, day: DayNumber, wanted: Set<Currency>) -> Bool {
-  @rates.get(time.Date.from_day_number(day)) is some(named) and any name, written in named {
+  @named_on(day) is some(named) and any name, written in named {
     @currency_named(name) is some(counter)
       and wanted.has(counter)
       and if Rate.read(written.text()) is none {
@@ -109,7 +121,7 @@ fn Reply.has_rates_on(self, day: DayNumber) -> Bool {
     any rate: Rate { @lists(day, counter, rate) }
   }
 
-  named = @rates.get(time.Date.from_day_number(day)) else return false
+  named = @named_on(day) else return false
   named.any(
     (name, written) => @currency_named(name) is not none and Rate.read(written.text()) is not none
   )
@@ -129,7 +141,7 @@ fn read_sheet(reply: Reply, day: DayNumber, wanted: Set<Currency>) -> Sheet {
 
   date = time.Date.from_day_number(day)
   var sheet: Sheet = Map()
-  named = reply.rates.get(date) else return sheet
+  named = reply.named_on(day) else return sheet
   for name, written in named {
     invariant every done, text in named {
       if not _rest.has(done)
