@@ -436,3 +436,40 @@ test "a day sent as [] has no rates, and the reply's other days are used" {
     expect run.stderr.contains("Currency Data gave no rates for 2026-12-02: they're due")
   })
 }
+
+// ## Split amounts
+
+fn claim_described(rows: [Str], home: Str) -> CommandResult {
+  run_command("- --to {home}", input: "date,currency,amount,description\n{rows.join("\n")}\n")
+}
+
+test "an amount that a thousands comma may have split is a mistake" {
+  with_providers(() => {
+    problem = "a comma may have split the amount. Remove it, or add a word to the description"
+    expect claim_described(["2024-03-04,EUR,1,250.00"], "EUR")
+      == CommandResult { exit_code: 2, stderr: "expenses: line 2: {problem}\n" }
+    expect claim_described(["2024-03-04,JPY,900,Lunch", "2024-03-05,JPY,-18,500"], "JPY")
+      == CommandResult { exit_code: 2, stderr: "expenses: line 3: {problem}\n" }
+  })
+}
+
+test "other numbers can be descriptions, and a repeated row is a second expense" {
+  with_providers(() => {
+    rows: [Str] = [
+      "2024-03-04,EUR,12.00,101",
+      "2024-03-04,EUR,3,101 bus",
+      "2024-03-04,EUR,3,101 bus",
+      "2024-03-05,EUR,40,4711",
+    ]
+    run = claim_described(rows, "EUR")
+    expect run.stdout.lines() == [
+      "Line  Date        Description      Spent    Claimed  Status  Source",
+      "   2  2024-03-04  101          12.00 EUR  12.00 EUR  final   no conversion",
+      "   3  2024-03-04  101 bus       3.00 EUR   3.00 EUR  final   no conversion",
+      "   4  2024-03-04  101 bus       3.00 EUR   3.00 EUR  final   no conversion",
+      "   5  2024-03-05  4711         40.00 EUR  40.00 EUR  final   no conversion",
+      "                  Total                   58.00 EUR  final",
+    ]
+    expect run.exit_code == 0 and run.stderr == ""
+  })
+}
