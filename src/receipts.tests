@@ -212,3 +212,53 @@ test "blank rows and other columns change nothing but the line numbers" (
     expect columns.all(column => rows[receipts[at].line - 1].has(entry.cell(column)))
   }
 }
+
+// ## Amounts with commas
+
+type Thousands = Int where 1 <= it <= 999
+type Group = Int where 0 <= it <= 999
+
+test "an amount that's typed with a comma never runs on into the description" (
+  thousands: Thousands,
+  group: Group,
+  ranks: [u8; 5],
+) {
+  typed =
+    "{each("", "-", "+")}{thousands},{each("", " ")}{group.zero_pad(3)}{each("", ".5", ".00")}"
+  entry = Entry { days_ago: 0, units: 0, is_yen: false, description: :empty, note: :plain }
+  columns = columns_by(ranks).filter(column => column != :description)
+  header = columns.map(column => if column == :amount { "amount,description" } else { column.name })
+  row = columns.map(column => if column == :amount { typed } else { entry.cell(column) })
+
+  found = summary("{header.join(",")}\n{row.join(",")}")
+  expect found.size == 1 and found[0].starts_with("2: a comma may have split the amount")
+}
+
+test "no other amount and description are suspected, in any order of columns" (ranks: [u8; 5]) {
+  (amount, could_begin) =
+    each(("7", true), ("-123", true), ("1234", false), ("1.5", false), ("12.", false))
+  (description, could_end) = each(
+    ("250", true),
+    ("250.125", true),
+    ("25", false),
+    ("2500", false),
+    ("2.5", false),
+    ("-25", false),
+    ("-250", false),
+    ("250.", false),
+    ("250.5 km", false),
+    ("250.0.1", false),
+  )
+  columns = columns_by(ranks)
+  header = columns.map(column => column.name).join(",")
+  row = columns.map(column => match column {
+    :date => "2026-12-01"
+    :amount => amount
+    :currency => "EUR"
+    :description => description
+    :note => "250"
+  })
+
+  is_suspect = could_begin and could_end and header.contains("amount,description")
+  expect summary("{header}\n{row.join(",")}")[0].starts_with("2 2026-12-01") == not is_suspect
+}
