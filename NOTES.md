@@ -11,10 +11,6 @@
   request failed. A provider that revises a rate isn't noticed, since no run remembers another.
 - **Should the claim say why there's no rate?** It says "no rate was found" for an unknown currency, a failed request
   and a rate that isn't out yet. Only standard error tells of a failure. The claim could say when to run it again.
-- **How much should the reader suspect?** Under `date,currency,amount,description`, the row `2026-12-01,EUR,1,250.00` is
-  1 EUR, described as "250.00". And a receipt between two stray quotation marks becomes part of a description if it also
-  has a mistake, such as the date 3/12/2026. Refusing numbers as descriptions, and cells of several lines, would stop
-  these, but would refuse some good files too.
 - **Is a repeated row a second expense?** Here it is, as two bus fares would be, and there's no warning.
 
 ## Rules that must always hold
@@ -35,6 +31,7 @@
 - A mistake in the file stops the run before any request. All are listed, up to the first break in the CSV itself.
 - A quoted cell may have several lines. But it's a mistake if two lines of one row each have a date, a number and three
   letters between commas, or one line of the header does. That's how ditto marks or a stray `"` would hide a receipt.
+- Spaces and quotation marks around the two cells don't keep an amount from being suspected of a split (see README.md).
 - A receipt may be dated up to tomorrow in UTC, to allow for time zones. A later date is a mistake.
 - An amount has a point, no separators or exponent, and no more decimal places than ISO 4217 gives its currency. A
   negative one is a refund. Any three letters are a currency, and an unknown one just gets no rate.

@@ -34,6 +34,13 @@ December 25 and 26, and December 31 of 1999 and 2001. Currency Data's are due ev
 *missing* if it was asked for and the reply has no rate for it in any currency. Standard error names it, and the lines
 that it could change are provisional. The reply's other days are still used.
 
+## Limits
+- Write amounts with no thousands comma. A row such as `2026-12-01,EUR,1,250.00` is refused if the description's column
+  comes straight after the amount's, the amount is one to three digits with or without a sign, and the description is
+  exactly three digits, with or without decimal places. Nothing else is suspected, so an amount that runs on into a
+  column that's ignored is read short, if the row still has the right number of cells.
+- A receipt that has a mistake, and also lies between stray quotation marks, goes unnoticed.
+
 ## What's proved
 The proofs begin with the receipts that were read and the replies that were decoded, and end with the finished claim,
 before it's laid out as text. They cover the runs that finish, and don't rule out a panic.
@@ -65,7 +72,7 @@ before it's laid out as text. They cover the runs that finish, and don't rule ou
   proved of any two runs that keep the rules above.
 
 ## What's only tested
-- Finding every receipt in the file, reading the options, and each currency's decimal places.
+- Finding every receipt in the file, refusing a split amount, reading the options, and each currency's decimal places.
 - Taking today's date from the clock. If that's ahead, a provisional figure can be called final.
 - Turning a range of days into an HTTP request, retrying it, and not counting a good reply as failed.
 - Decoding a reply's JSON, and telling which currency a name stands for.

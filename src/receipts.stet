@@ -86,6 +86,7 @@ fn read_row(rows: csv.Reader, header: Header, today: time.DayNumber) -> Receipt 
 
   currency = Currency.read(header.required_cell(cells, "currency"))
     else fail Mistake { line, problem: "the currency has to be three letters, like USD" }
+  check_for_split_amount(cells, header, line)
   spent = Money.read(header.required_cell(cells, "amount"), currency) else fail Mistake {
     line,
     problem: "the amount has to be a plain number with at most 18 digits and {currency.places} decimal places",
@@ -102,6 +103,32 @@ fn Header.cell(self, cells: [Text], column: Str) -> Str? {
 
 fn Header.required_cell(self, cells: [Text], column: Str) -> Str {
   @cell(cells, column) else panic("the header was checked for this column")
+}
+
+// If a row leaves off its description, then 1,250.00 fills that cell too, and the width is right.
+fn check_for_split_amount(cells: [Text], header: Header, line: Int) {
+  for at in 1..cells.size {
+    if header.names[at - 1] == "amount"
+        and header.names[at] == "description"
+        and could_be_one_number(cells[at - 1].trim(), cells[at].trim()) {
+      problem = "a comma may have split the amount. Remove it, or add a word to the description"
+      fail Mistake { line, problem }
+    }
+  }
+}
+
+fn could_be_one_number(before_comma: Str, after_comma: Str) -> Bool {
+  thousands = before_comma.strip_prefix("-") else before_comma.trim_prefix("+")
+  (group, places) = after_comma.cut('.')
+  is_digits(thousands)
+    and thousands.size <= 3
+    and is_digits(group)
+    and group.size == 3
+    and if places is some(digits) { is_digits(digits) } else { true }
+}
+
+fn is_digits(text: Str) -> Bool {
+  not text.is_empty() and text.bytes.all(byte => byte.is_digit())
 }
 
 // A cell that begins with a quotation mark runs on to the next one, even on a later line. So two
