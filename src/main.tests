@@ -473,3 +473,15 @@ test "other numbers can be descriptions, and a repeated row is a second expense"
     expect run.exit_code == 0 and run.stderr == ""
   })
 }
+
+// ## The key
+
+test "a refusal that quotes the key is reported with its code, and without the key" {
+  with_providers(() => {
+    body = `{"success":false,"error":{"code":101,"info":"KEY is not a valid key"}}`
+    set_peer_behavior("currency-data", Behavior { body: body.replace("KEY", key) })
+    run = claim_with_key(["2026-12-03,250000,VND"], "--to EUR")
+    expect run.exit_code == 1 and run.stderr.contains("it refused with code 101")
+    expect not run.stderr.contains(key) and not run.stdout.contains(key)
+  })
+}
