@@ -1,5 +1,6 @@
 // These tests run the real main against fake providers, on a simulated network and clock. Each
 // begins on Monday 2027-03-01, at 09:00 UTC.
+import json
 import server/scenarios {
   Behavior, CommandResult, FakeResponse, PeerRequest, Peers, peer_address, run_command, set_peer,
   set_peer_behavior,
@@ -484,4 +485,29 @@ test "a refusal that quotes the key is reported with its code, and without the k
     expect run.exit_code == 1 and run.stderr.contains("it refused with code 101")
     expect not run.stderr.contains(key) and not run.stdout.contains(key)
   })
+}
+
+// The key could come back in part, or encoded, so it isn't enough to look for it in the output.
+test "what's printed doesn't depend on any free text in a reply" (echo: Text) {
+  with_providers(() => {
+    (status, body) = each(
+      (200, `{"success":false,"error":{"code":101,"type":ECHO,"info":ECHO}}`),
+      (200, `{"success":false,"error":{"code":999,"info":ECHO}}`),
+      (401, `{"success":false,"message":ECHO,"error":{"code":101,"info":ECHO}}`),
+      (302, `ECHO`),
+      (200, `{"success":false,"error":{"code":ECHO}}`),
+      (200, `{"success":true,"source":ECHO,ECHO:1}`),
+      (200, `{"success":true,"source":"USD","quotes":{ECHO:{}}}`),
+      (200, `{"success":true,"source":"USD","quotes":{"2026-12-03":[ECHO]}}`),
+      (200, `{"success":true,"source":"USD","quotes":{"2026-12-03":{ECHO:1,ECHO:2}}}`),
+      (200, `{"success":true,"source":"USD","quotes":{"2026-12-03":{"USDVND":ECHO}}}`),
+    )
+    expect claim_answered_by(status, body, "{key}{echo}") == claim_answered_by(status, body, "-")
+  })
+}
+
+fn claim_answered_by(status: Int, body: Str, echo: Str) -> CommandResult {
+  behavior = Behavior { response: :status(status), body: body.replace("ECHO", json.quote(echo)) }
+  set_peer_behavior("currency-data", behavior)
+  claim_with_key(["2026-12-03,250000,VND"])
 }
