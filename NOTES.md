@@ -23,6 +23,7 @@
 6. A figure that a later run could change is marked provisional. So none is final while a day that could change it is
    due and missing. A weekend or holiday at Frankfurter never counts as missing.
 7. Each provider gets as few requests as can cover the days needed, and the second is only asked about gaps.
+8. The key is never printed.
 
 ## Other rules
 - The file is comma-separated, with a header. Columns may be in any order and case, other columns and blank rows are

@@ -25,6 +25,8 @@ Build it with `stet build`, which writes tmp/main. Then, with a file such as thi
 - `--max-gap DAYS` sets how much older than its receipt a rate may be, which is 4 days by default. A file named `-` is
   standard input.
 - The key is only needed if there are gaps. `FRANKFURTER_URL` and `CURRENCY_DATA_URL` replace the providers' addresses.
+- The key is never printed. If Currency Data refuses, standard error has its code, and what that means if it's a common
+  one. Its own words are left out, since they may quote the key.
 - It exits with 0 if every figure is final, 3 if some are provisional, 1 if a receipt couldn't be converted, and 2 if it
   made no claim, as after a mistake in the file or the options.
 
@@ -78,7 +80,7 @@ before it's laid out as text. They cover the runs that finish, and don't rule ou
 - Decoding a reply's JSON, and telling which currency a name stands for.
 - Each provider's base, first day and longest request, and that Frankfurter's rate is final as soon as it's published.
 - Which days are due: weekends, the holidays and the date of Easter.
-- The printed text, the warnings and the exit codes.
+- The printed text, the warnings and the exit codes, and that no free text from a reply, such as the key, is printed.
 
 A reply's base and `amount` are checked as it arrives, and those checks are only tested too.
 

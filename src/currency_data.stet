@@ -35,7 +35,23 @@ pub fn CurrencyData.history_for(
 
 // The service sends a refusal with status 200 too.
 data Timeframe is Json { success: Bool, quotes: replies.Table?, source: Text?, error: Refusal? }
-data Refusal { code: Int, info: Text = "" }
+
+// Its words are left unread, since they may quote the key in any form. The program can't look for
+// it there, as its limits only let it send the key.
+data Refusal { code: Int }
+
+table meaning_of(code: Int) -> LogLine? {
+  101  => "the key isn't valid"
+  102  => "the account isn't active"
+  104  => "the account is over its quota"
+  105  => "the account's plan doesn't cover this request"
+  else => none
+}
+
+fn Refusal.message(self) -> LogLine {
+  meaning = meaning_of(@code) else return "it refused with code {@code}"
+  "it refused with code {@code}: {meaning}"
+}
 
 fn CurrencyData.ask(self, span: Span) -> replies.Reply {
   api = @api else fail error.other("CURRENCY_DATA_KEY isn't set")
@@ -44,10 +60,7 @@ fn CurrencyData.ask(self, span: Span) -> replies.Reply {
   base = Provider.currency_data.base_code
   reply = api.get_json<Timeframe>("/timeframe?start_date={first}&end_date={last}&source={base}")
 
-  if reply.error is some(refusal) {
-    fail error.other("it refused with code {refusal.code}: {refusal.info}")
-  }
-
+  if reply.error is some(refusal) { fail error.other(refusal.message()) }
   if not reply.success { fail error.other("it refused, and gave no reason") }
   if reply.source != base { fail error.other("its rates are for another base currency") }
   rates = reply.quotes else fail error.other("its reply has no quotes")

@@ -210,7 +210,11 @@ test "the second provider is asked only about the gaps" {
 test "the second provider's refusal is passed on, and the other lines still convert" {
   with_providers(() => {
     (body, reason) = each(
-      (`{"success":false,"error":{"code":104,"info":"Over quota"}}`, "Over quota"),
+      (
+        `{"success":false,"error":{"code":104,"info":"Over quota"}}`,
+        "104: the account is over its quota\n",
+      ),
+      (`{"success":false,"error":{"code":999,"info":"Try later"}}`, "it refused with code 999\n"),
       (`{"success":false}`, "gave no reason"),
       (`{"success":true,"source":"USD"}`, "has no quotes"),
       (`{"success":true,"source":"EUR","quotes":{}}`, "another base"),
