@@ -9,8 +9,6 @@
 - **How long is the allowed gap?** 4 calendar days unless `--max-gap` says otherwise, which covers Easter's closing.
 - **What is provisional?** A figure that a later run could change, because a rate may not be published yet or because a
   request failed. A provider that revises a rate isn't noticed, since no run remembers another.
-- **Should the claim say why there's no rate?** It says "no rate was found" for an unknown currency, a failed request
-  and a rate that isn't out yet. Only standard error tells of a failure. The claim could say when to run it again.
 - **Is a repeated row a second expense?** Here it is, as two bus fares would be, and there's no warning.
 
 ## Rules that must always hold
@@ -24,6 +22,7 @@
    due and missing. A weekend or holiday at Frankfurter never counts as missing.
 7. Each provider gets as few requests as can cover the days needed, and the second is only asked about gaps.
 8. The key is never printed.
+9. The reason given for having no rate is true.
 
 ## Other rules
 - The file is comma-separated, with a header. Columns may be in any order and case, other columns and blank rows are
@@ -45,6 +44,8 @@
   One that fails is reported on standard error, and the run goes on.
 - A missing day (see README.md) counts as one whose request failed, in the PROVISIONAL sentence too. It isn't asked for
   again. Standard error names each one, a month to a line, even if it can't change any figure.
+- A provider that can't be reached has failed. With no key, nothing is sent to Currency Data, so it hasn't failed, though
+  standard error names the days that it would have been asked about.
 - A null rate is a day without a quote. A day sent as `[]` has no rates, like `{}`, but any other list fails its request.
 - A reply counts as failed if a rate for one of the needed currencies isn't a positive number of at most 18 places that
   fits in 64 bits. So does one that has two rates for it on one day, or whose rates are for another base, or for an
