@@ -36,6 +36,16 @@ December 25 and 26, and December 31 of 1999 and 2001. Currency Data's are due ev
 *missing* if it was asked for and the reply has no rate for it in any currency. Standard error names it, and the lines
 that it could change are provisional. The reply's other days are still used.
 
+## When there's no rate
+The line is incomplete, and gives the first of these that applies:
+
+| It says | When |
+|-|-|
+| `no rate, since a provider failed` | A day that the receipt may use is missing, or was in a request that was sent and failed. |
+| `no rate without CURRENCY_DATA_KEY` | Currency Data would have been asked about such a day, but there's no key. |
+| `no rate yet` | The receipt is dated yesterday or later. |
+| `no rate is published from USD to EUR` | Neither provider has one for any day that the receipt may use. |
+
 ## Limits
 - Write amounts with no thousands comma. A row such as `2026-12-01,EUR,1,250.00` is refused if the description's column
   comes straight after the amount's, the amount is one to three digits with or without a sign, and the description is
@@ -52,8 +62,8 @@ before it's laid out as text. They cover the runs that finish, and don't rule ou
   second is asked about every such day for each receipt that the first can't price, and for no other receipt.
 - Each request begins and ends on such a day, and no plan that covers them has fewer requests. A retry isn't counted.
 - If the replies give just what a provider has published, then the run has just those rates for the days that were
-  answered and the receipts' currencies. So "no rate was found" means that neither provider has published one that the
-  receipt may use, except perhaps on a day whose request failed. With no key, all of Currency Data's fail.
+  answered and the receipts' currencies. So a line only has no rate if neither provider has published one that the
+  receipt may use, except perhaps on a day whose request failed, or wasn't sent for lack of a key.
 - On the same condition, the days that are taken as missing are just those described above.
 
 **Each line, and the total**
@@ -73,10 +83,16 @@ before it's laid out as text. They cover the runs that finish, and don't rule ou
   UTC, except that a whole due day may come at any later time. Before then, only Currency Data may revise one. It's
   proved of any two runs that keep the rules above.
 
+**Why there's no rate**
+- The reason is the first in the table above that applies.
+- On the assumptions just above, "no rate is published" is only said if neither provider has one that the receipt may
+  use, and no later run with the same `--to` and `--max-gap` finds one.
+
 ## What's only tested
 - Finding every receipt in the file, refusing a split amount, reading the options, and each currency's decimal places.
 - Taking today's date from the clock. If that's ahead, a provisional figure can be called final.
 - Turning a range of days into an HTTP request, retrying it, and not counting a good reply as failed.
+- Telling a request that failed from one that wasn't sent for lack of a key.
 - Decoding a reply's JSON, and telling which currency a name stands for.
 - Each provider's base, first day and longest request, and that Frankfurter's rate is final as soon as it's published.
 - Which days are due: weekends, the holidays and the date of Easter.

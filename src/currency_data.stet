@@ -54,7 +54,7 @@ fn Refusal.message(self) -> LogLine {
 }
 
 fn CurrencyData.ask(self, span: Span) -> replies.Reply {
-  api = @api else fail error.other("CURRENCY_DATA_KEY isn't set")
+  api = @api else fail fetch.NoKey {}
   first = time.Date.from_day_number(span.first)
   last = time.Date.from_day_number(span.last)
   base = Provider.currency_data.base_code

@@ -3,7 +3,7 @@ import error
 import tasks
 import time { DayNumber }
 import web
-import ./history { History, Provider, Published, Sheet, Unanswered }
+import ./history { History, Provider, Published, Reason, Sheet, Unanswered }
 import ./money { Currency }
 import ./plan { Span }
 import ./receipts { Receipt }
@@ -18,6 +18,9 @@ pub fn client(url: Url) -> web.Client {
 
 const max_requests_at_once = 4
 
+// The request wasn't sent, since the provider needs a key and there's none.
+pub data NoKey {}
+
 // Gets the rates that these receipts could use, by calling `ask` for at most `max_days` at a time.
 // A request that fails is recorded in the result, and doesn't stop the others.
 pub fn history_for(
@@ -26,7 +29,7 @@ pub fn history_for(
   needing: [Receipt],
   terms: Terms,
   today: DayNumber,
-  ask: concurrent fn(Span) -> Reply fails error.Error,
+  ask: concurrent fn(Span) -> Reply fails error.Error | NoKey,
 ) -> History {
   claim result.is_from(provider, today)
   claim every receipt in needing {
@@ -111,7 +114,7 @@ fn plan_for(
 }
 
 data Answer { span: Span, outcome: Outcome }
-type Outcome = sheets(Map<DayNumber, Sheet>) | failed(Text)
+type Outcome = sheets(Map<DayNumber, Sheet>) | unanswered(Reason)
 
 spec fn Answer.is_part_of(self, published: Published, wanted: Set<Currency>) -> Bool {
   if @outcome is :sheets(sheets) { is_excerpt(sheets, published, @span, wanted) } else { true }
@@ -120,7 +123,7 @@ spec fn Answer.is_part_of(self, published: Published, wanted: Set<Currency>) -> 
 fn answer_for(
   span: Span,
   wanted: Set<Currency>,
-  ask: concurrent fn(Span) -> Reply fails error.Error,
+  ask: concurrent fn(Span) -> Reply fails error.Error | NoKey,
 ) -> Answer {
   claim result.span == span
   claim request.calls.size == 1
@@ -133,14 +136,19 @@ fn answer_for(
   }
 
   outcome = Outcome.sheets(read_sheets(request(span, ask), span, wanted)) catch e {
-    Outcome.failed(e.operator_message())
+    Outcome.unanswered(match e {
+      error.Error(failure) => :failed(failure.operator_message())
+      NoKey(_) => :no_key
+    })
   }
 
   Answer { span, outcome }
 }
 
 // Every request is made here, since a claim can't name the calls of a parameter.
-fn request(span: Span, ask: concurrent fn(Span) -> Reply fails error.Error) -> Reply { ask(span) }
+fn request(span: Span, ask: concurrent fn(Span) -> Reply fails error.Error | NoKey) -> Reply {
+  ask(span)
+}
 
 // Puts the answers together, whether they worked or not.
 fn gather(provider: Provider, wanted: Set<Currency>, take answers: List<Answer>) -> History {
@@ -178,7 +186,7 @@ fn gather(provider: Provider, wanted: Set<Currency>, take answers: List<Answer>)
         add_sheets(edit known.sheets, sheets)
         known.answered.push(span)
       }
-      :failed(reason) => known.unanswered.push(Unanswered { span, reason })
+      :unanswered(reason) => known.unanswered.push(Unanswered { span, reason })
     }
   }
 

@@ -23,8 +23,9 @@ pub fn Provider.is_due(self, day: DayNumber) -> Bool {
 // One day's rates: how much of each currency one unit of the base buys.
 pub type Sheet = Map<Currency, Rate>
 
-// A request that failed, so that nothing is known of its days.
-pub data Unanswered { span: Span, reason: Text }
+// A request that failed or couldn't be sent, so that nothing is known of its days.
+pub data Unanswered { span: Span, reason: Reason }
+pub type Reason = failed(Text) | no_key
 
 pub data History {
   provider: Provider,
@@ -206,6 +207,19 @@ pub spec fn History.failed_on(self, day: Int) -> Bool {
   @is_missing(day) or any request in @unanswered { request.span.first <= day <= request.span.last }
 }
 
+// A failed day is the provider's fault, or else it wasn't asked about for lack of a key.
+pub spec fn History.broke_on(self, day: Int) -> Bool {
+  @is_missing(day) or any request in @unanswered {
+    request.reason is :failed(_) and request.span.first <= day <= request.span.last
+  }
+}
+
+pub spec fn History.lacked_key_on(self, day: Int) -> Bool {
+  any request in @unanswered {
+    request.reason is :no_key and request.span.first <= day <= request.span.last
+  }
+}
+
 pub spec fn History.is_missing(self, day: Int) -> Bool {
   any absent in @missing { absent == day }
 }
@@ -228,6 +242,36 @@ pub spec fn History.is_from(self, provider: Provider, today: DayNumber) -> Bool 
     and every span in @answered { span.last <= today }
 }
 
+// Whether one of these days is missing, or was in a request that was sent and failed.
+pub fn History.broke_during(self, first: Int, last: Int) -> Bool {
+  claim result == any day in first..last + 1 { @broke_on(day) }
+
+  // This names such a day, for a request that overlaps these.
+  prove every request in @unanswered {
+    if request.reason is :failed(_) and request.span.overlaps(first, last) {
+      @broke_on(max(first, request.span.first))
+    }
+  }
+
+  @missing.any(day => first <= day <= last)
+    or @unanswered.any(
+      request => request.reason is :failed(_) and request.span.overlaps(first, last)
+    )
+}
+
+// Whether one of these days would have been asked about, had there been a key.
+pub fn History.lacked_key_during(self, first: Int, last: Int) -> Bool {
+  claim result == any day in first..last + 1 { @lacked_key_on(day) }
+
+  prove every request in @unanswered {
+    if request.reason is :no_key and request.span.overlaps(first, last) {
+      @lacked_key_on(max(first, request.span.first))
+    }
+  }
+
+  @unanswered.any(request => request.reason is :no_key and request.span.overlaps(first, last))
+}
+
 // Returns why the days from `first` to `last` aren't all settled, or none if they are.
 pub fn History.doubt_about(self, first: Int, last: Int, today: DayNumber) -> Doubt? {
   proved require @was_asked(first, last, today)
@@ -236,19 +280,8 @@ pub fn History.doubt_about(self, first: Int, last: Int, today: DayNumber) -> Dou
   claim if result == some(:too_recent) { last >= today - 1 }
   claim if result == some(:unanswered) { @has_failures() }
 
-  // This names a day that isn't settled, for a failed request that overlaps these days.
-  prove every request in @unanswered {
-    if max(first, request.span.first) <= min(last, request.span.last) {
-      not @is_settled(max(first, request.span.first), today)
-    }
-  }
-
   if first > last { return none }
-  if @missing.any(day => first <= day <= last) { return :unanswered }
-  if @unanswered.any(request => max(first, request.span.first) <= min(last, request.span.last)) {
-    return :unanswered
-  }
-
+  if @broke_during(first, last) or @lacked_key_during(first, last) { return :unanswered }
   if last >= today - 1 { :too_recent } else { none }
 }
 

@@ -66,6 +66,9 @@ pub proof fn final_figures_stay(
     line.status() != :final or later_line.status() == :final
   }
 
+  // Nobody who's told that no rate is published would have got one by waiting.
+  claim if line.outcome is :no_rate(:unpublished) { later_line.outcome is :no_rate(_) }
+
   if receipt.spent.currency == terms.home { return }
   search_repeats(:frankfurter, first, later_first, receipt, terms)
   if not covers(first.known, receipt, terms) and not covers(later_first.known, again, terms) {

@@ -74,7 +74,12 @@ fn run(options: Options) -> Status {
 
 fn warn_of_failures(known: History) {
   for request in known.unanswered {
-    warn("{known.provider.title} gave no rates for {request.span}: {request.reason}")
+    reason = match request.reason {
+      :failed(message) => message
+      :no_key => "CURRENCY_DATA_KEY isn't set"
+    }
+
+    warn("{known.provider.title} gave no rates for {request.span}: {reason}")
   }
 
   // Each month has its own line, since a very long one would be cut short.

@@ -113,7 +113,7 @@ test "a trip takes one request, and a receipt in the home currency takes none" {
 test "a rate from before the gap isn't used, even if the provider sends it" {
   with_providers(() => {
     run = claim_for(["2027-02-07,1,EUR"], "--to JPY --max-gap 1")
-    expect run.exit_code == 1 and run.stdout.contains("no rate was found")
+    expect run.exit_code == 1 and run.stdout.contains("no rate without CURRENCY_DATA_KEY")
   })
 }
 
@@ -313,7 +313,8 @@ test "a request is tried three times, and no more" {
 test "no provider is asked about days before its rates begin" {
   with_providers(() => {
     run = claim_with_key(["1998-12-31,1,EUR", "1999-01-02,9,EUR", "1999-01-04,10,EUR"])
-    expect figure_in(run, 1) == "1998-12-31 1.00 EUR - incomplete no rate was found"
+    expect figure_in(run, 1)
+      == "1998-12-31 1.00 EUR - incomplete no rate is published from EUR to GBP"
     expect figure_in(run, 2)
       .starts_with("1999-01-02 9.00 EUR 7.50 GBP final Currency Data 1999-01-02")
     expect figure_in(run, 3)
@@ -487,6 +488,7 @@ test "a refusal that quotes the key is reported with its code, and without the k
     set_peer_behavior("currency-data", Behavior { body: body.replace("KEY", key) })
     run = claim_with_key(["2026-12-03,250000,VND"], "--to EUR")
     expect run.exit_code == 1 and run.stderr.contains("it refused with code 101")
+    expect figure_in(run, 1).ends_with("incomplete no rate, since a provider failed")
     expect not run.stderr.contains(key) and not run.stdout.contains(key)
   })
 }
@@ -514,4 +516,51 @@ fn claim_answered_by(status: Int, body: Str, echo: Str) -> CommandResult {
   behavior = Behavior { response: :status(status), body: body.replace("ECHO", json.quote(echo)) }
   set_peer_behavior("currency-data", behavior)
   claim_with_key(["2026-12-03,250000,VND"])
+}
+
+// ## Why there's no rate
+
+// The reason that's given in a claim whose one receipt has no rate.
+fn reason_in(run: CommandResult) -> Text {
+  expect run.exit_code == 1
+    and run.stdout.ends_with("INCOMPLETE: the total leaves out 1 receipt.\n")
+  figure_in(run, 1).cut_text(" - incomplete ").1 else panic("the line is incomplete")
+}
+
+test "the key is blamed only if Currency Data would have been asked, and nothing failed" {
+  with_providers(() => {
+    expect reason_in(claim_for([each("2026-12-03,250000,VND", "2027-03-02,1,VND")], "--to EUR"))
+      == "no rate without CURRENCY_DATA_KEY"
+
+    frankfurter_has([("2026-12-03", pound_only)])
+    expect reason_in(claim_for(["2026-12-03,1,VND"])) == "no rate, since a provider failed"
+
+    set_peer("frankfurter", :down)
+    expect reason_in(claim_for(["2026-12-03,1,VND"])) == "no rate, since a provider failed"
+  })
+}
+
+test "a rate may yet come for a receipt from yesterday or later" {
+  with_providers(() => {
+    expect reason_in(claim_for(["2027-03-02,250000,VND"], "--to EUR --max-gap 0")) == "no rate yet"
+    expect reason_in(claim_with_key(["2027-03-02,250000,VND"], "--to EUR --max-gap 0"))
+      == "no rate yet"
+    expect reason_in(claim_with_key(["2027-02-28,1,MAD"])) == "no rate yet"
+    expect reason_in(claim_with_key(["2027-02-27,1,MAD"])) == "no rate is published from MAD to GBP"
+  })
+}
+
+test "a key wouldn't help a receipt from before the providers began" {
+  with_providers(() => {
+    run = claim_for(["1998-06-01,100,USD", "2024-03-04,5,EUR"], "--to EUR")
+    expect run.stdout.lines() == [
+      "Line  Date        Description       Spent   Claimed  Status      Source",
+      "   2  1998-06-01               100.00 USD         -  incomplete  no rate is published from USD to EUR",
+      "   3  2024-03-04                 5.00 EUR  5.00 EUR  final       no conversion",
+      "                  Total                    5.00 EUR  incomplete",
+      "",
+      "INCOMPLETE: the total leaves out 1 receipt.",
+    ]
+    expect run.exit_code == 1 and run.stderr == ""
+  })
 }

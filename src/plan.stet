@@ -6,6 +6,8 @@ pub data Span { first: DayNumber, last: DayNumber }
 
 pub fn Span.has(self, day: Int) -> Bool { @first <= day <= @last }
 
+pub fn Span.overlaps(self, first: Int, last: Int) -> Bool { max(first, @first) <= min(last, @last) }
+
 pub Span is Shown {
   fn text(self) -> Text {
     "{time.Date.from_day_number(@first)} to {time.Date.from_day_number(@last)}"

@@ -51,7 +51,10 @@ fn row(line: Line, home: Currency) -> List<Text> {
   source = match line.outcome {
     :as_spent => "no conversion"
     :converted(_, source, _) => describe(source)
-    :no_rate => "no rate was found"
+    :no_rate(:provider_failed) => "no rate, since a provider failed"
+    :no_rate(:no_key) => "no rate without CURRENCY_DATA_KEY"
+    :no_rate(:not_yet) => "no rate yet"
+    :no_rate(:unpublished) => "no rate is published from {receipt.spent.currency} to {home}"
     :too_large(source) => "too large to convert by {describe(source)}"
   }
 

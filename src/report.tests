@@ -26,7 +26,7 @@ test "each line shows where its figure came from" {
     "   3  2026-12-06                               1600 JPY  11.00 USD  provisional  Frankfurter 2026-12-04: 1 EUR = 160 JPY, 1 EUR = 1.1 USD (via EUR)",
     "   4  2026-12-05                             250000 VND  10.00 USD  final        Currency Data 2026-12-05: 1 USD = 25000 VND (inverted)",
     "   5  2026-12-05                              -2.50 USD  -2.50 USD  final        no conversion",
-    "   6  2026-12-05                              40.00 MAD          -  incomplete   no rate was found",
+    "   6  2026-12-05                              40.00 MAD          -  incomplete   no rate is published from MAD to USD",
     "   7  2026-12-05               90000000000000000.00 EUR          -  incomplete   too large to convert by Frankfurter 2026-12-04: 1 EUR = 1.1 USD",
     "                  Total                                  29.50 USD  incomplete",
     "",

@@ -13,8 +13,10 @@ pub data Terms { home: Currency, max_gap: Size }
 pub type Outcome =
   | as_spent  // The receipt is already in the home currency.
   | converted(units: Int, source: Source, doubt: Doubt?)  // It's provisional if there's a doubt.
-  | no_rate
+  | no_rate(WhyNoRate)
   | too_large(Source)
+
+pub type WhyNoRate = provider_failed | no_key | not_yet | unpublished
 
 pub data Line { receipt: Receipt, outcome: Outcome }
 
@@ -23,7 +25,7 @@ pub fn Line.claimed(self) -> Int? {
   match @outcome {
     :as_spent => @receipt.spent.units
     :converted(units, _, _) => units
-    :no_rate | :too_large(_) => none
+    :no_rate(_) | :too_large(_) => none
   }
 }
 
@@ -138,7 +140,7 @@ spec fn is_right(line: Line, terms: Terms, first: History, second: History) -> B
     :converted(units, source, _) => line.claimed() == some(units)
       and is_best(source, receipt, terms, first, second)
       and is_worth(units, terms.home, spent, source.route)
-    :no_rate => line.claimed() is none
+    :no_rate(_) => line.claimed() is none
       and spent.currency != terms.home
       and not covers(first, receipt, terms)
       and not covers(second, receipt, terms)
@@ -169,7 +171,32 @@ spec fn is_beyond_doubt(
   }
 }
 
-// The rules for a line's status, and for the reason that's given if it's provisional.
+// Whether this reason for having no rate applies, and none before it does.
+spec fn is_first_true_reason(
+  why: WhyNoRate,
+  receipt: Receipt,
+  terms: Terms,
+  first: History,
+  second: History,
+  today: DayNumber,
+) -> Bool {
+  oldest = receipt.day - terms.max_gap
+  broke = any day in oldest..receipt.day + 1 { first.broke_on(day) or second.broke_on(day) }
+  lacked_key = any day in oldest..receipt.day + 1 {
+    first.lacked_key_on(day) or second.lacked_key_on(day)
+  }
+
+  match why {
+    :provider_failed => broke
+    :no_key => lacked_key and not broke
+    :not_yet => receipt.day >= today - 1 and not broke and not lacked_key
+    :unpublished => every day in oldest..receipt.day + 1 {
+      first.is_settled(day, today) and second.is_settled(day, today)
+    }
+  }
+}
+
+// The rules for a line's status, and for the reason that's given if it isn't final.
 spec fn has_right_status(
   line: Line,
   terms: Terms,
@@ -179,7 +206,9 @@ spec fn has_right_status(
 ) -> Bool {
   match line.outcome {
     :as_spent => line.status() == :final
-    :no_rate | :too_large(_) => line.status() == :incomplete
+    :no_rate(why) => line.status() == :incomplete
+      and is_first_true_reason(why, line.receipt, terms, first, second, today)
+    :too_large(_) => line.status() == :incomplete
     :converted(_, source, _) => if is_beyond_doubt(
       source, line.receipt, terms, first, second, today,
     ) {
@@ -239,8 +268,11 @@ fn price(
   spent = receipt.spent
   if spent.currency == terms.home { return Line { receipt, outcome: :as_spent } }
 
-  (source, doubt) = choose(receipt, terms, first, second, today)
-    else return Line { receipt, outcome: :no_rate }
+  (source, doubt) = choose(receipt, terms, first, second, today) else return Line {
+    receipt,
+    outcome: :no_rate(why_no_rate(receipt, terms, first, second, today)),
+  }
+
   units = convert(spent, source.route, terms.home)
     else return Line { receipt, outcome: :too_large(source) }
   Line { receipt, outcome: :converted(units, source, doubt) }
@@ -268,6 +300,30 @@ fn choose(
   (source, doubt)
 }
 
+fn why_no_rate(
+  receipt: Receipt,
+  terms: Terms,
+  first: History,
+  second: History,
+  today: DayNumber,
+) -> WhyNoRate {
+  proved require was_asked_about(first, receipt, terms, today)
+  proved require was_asked_about(second, receipt, terms, today)
+
+  claim is_first_true_reason(result, receipt, terms, first, second, today)
+
+  (oldest, newest) = (receipt.day - terms.max_gap, receipt.day)
+  if first.broke_during(oldest, newest) or second.broke_during(oldest, newest) {
+    :provider_failed
+  } else if first.lacked_key_during(oldest, newest) or second.lacked_key_during(oldest, newest) {
+    :no_key
+  } else if receipt.day >= today - 1 {
+    :not_yet
+  } else {
+    :unpublished
+  }
+}
+
 // Nobody is told that there's no rate when a provider has one, unless the request for it failed.
 pub proof fn no_rate_is_overlooked(
   receipt: Receipt,
@@ -281,12 +337,17 @@ pub proof fn no_rate_is_overlooked(
   require was_looked_up(receipt, terms, first, second, today)
   require identical(known, first) or identical(known, second), known.is_part_of(published)
 
-  claim if price(receipt, terms, first, second, today).outcome is :no_rate {
+  claim if price(receipt, terms, first, second, today).outcome is :no_rate(_) {
     every day: DayNumber {
       if receipt.day - terms.max_gap <= day <= min(receipt.day, today)
           and not known.failed_on(day) {
         not History { ..known, sheets: published }.links(day, receipt.spent.currency, terms.home)
       }
     }
+  }
+
+  // There's no such exception for someone who's told that none is published.
+  claim if price(receipt, terms, first, second, today).outcome is :no_rate(:unpublished) {
+    not covers(History { ..known, sheets: published }, receipt, terms)
   }
 }

@@ -30,7 +30,7 @@ test "the second provider only fills gaps, even if its rate is newer" {
 
 test "a leg from each provider isn't a rate" {
   made = in_pounds(["2026-12-04 100 MAD", "2026-12-04 7 GBP"])
-  expect made.lines.map(line => line.outcome) == [:no_rate, :as_spent]
+  expect made.lines.map(line => line.outcome) == [:no_rate(:unpublished), :as_spent]
   expect made.total == 700
 }
 
@@ -54,7 +54,7 @@ fn doubt_on(receipt: Str, today: Str, failed: (Provider, Str)? = none) -> Doubt?
     edit known = if provider == :frankfurter { first } else { second }
     known.unanswered.push(Unanswered {
       span: Span { first: day(date), last: day(date) },
-      reason: "",
+      reason: :failed(""),
     })
   }
 

@@ -164,7 +164,9 @@ def model(date, units, code, home, gap):
                 rounded = math.floor(exact + Fraction(1, 2))
                 source = f"{provider.name} {date_of(day)}: {quotes_text(provider.base, sheet, code, home)}"
                 return Line(rounded if units > 0 else -rounded, provider, source, doubts)
-    return Line(None, None, "no rate was found", set())
+    if "a request for rates failed" in doubts:
+        return Line(None, None, "no rate, since a provider failed", set())
+    return Line(None, None, "no rate yet" if date >= -1 else f"no rate is published from {code} to {home}", set())
 
 
 def status_of(line):
