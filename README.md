@@ -102,7 +102,7 @@ A reply's base and `amount` are checked as it arrives, and those checks are only
 
 The whole command runs against fake providers with injected faults, and again as simulated days pass.
 test/against_model.py compares the built program with a model in exact fractions, on one file of 100,000 receipts and
-some 300 smaller ones, with recent dates, missing days and failed requests. It checks each line's amount, status and
-source, the total, the warnings, the exit code and the days that were asked for.
+some 400 smaller ones, with recent dates, missing days, failed requests and no key. It checks each line's amount, status
+and source, the total, the warnings, the exit code and the days that were asked for.
 
 Nothing has been run against the real providers.

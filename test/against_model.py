@@ -33,6 +33,10 @@ def date_of(day):
     return today + datetime.timedelta(days=day)
 
 
+def day_of(text):
+    return (datetime.date.fromisoformat(text) - today).days
+
+
 @functools.cache
 def easter(year):
     """By Gauss's method, which isn't the program's. Its constants hold from 1900 to 2099."""
@@ -77,7 +81,7 @@ class Provider:
 
     def answer(self, first, last, prefix):
         """Returns the rates by date, or None if the request is to fail."""
-        first, last = ((datetime.date.fromisoformat(date) - today).days for date in (first, last))
+        first, last = day_of(first), day_of(last)
         self.asked.append((first, last))
         if any(first <= day <= last for day in self.outages):
             self.failed.append((first, last))
@@ -145,12 +149,12 @@ def quotes_text(base, sheet, code, home):
 Line = collections.namedtuple("Line", "claimed provider source doubts")
 
 
-def model(date, units, code, home, gap):
+def model(date, units, code, home, gap, has_key):
     """Tries each provider's days in the order of preference, and notes any that could yet differ."""
     if code == home:
         return Line(units, None, "no conversion", set())
     doubts = set()
-    for provider in (FIRST, SECOND):
+    for provider in (FIRST, SECOND) if has_key else (FIRST,):
         for day in range(date, date - gap - 1, -1):
             sheet = {**provider.sheets.get(day, {}), provider.base: 1}
             is_usable = code in sheet and home in sheet and day not in provider.failed_days
@@ -166,6 +170,8 @@ def model(date, units, code, home, gap):
                 return Line(rounded if units > 0 else -rounded, provider, source, doubts)
     if "a request for rates failed" in doubts:
         return Line(None, None, "no rate, since a provider failed", set())
+    if not has_key and date - gap <= 0:
+        return Line(None, None, "no rate without CURRENCY_DATA_KEY", set())
     return Line(None, None, "no rate yet" if date >= -1 else f"no rate is published from {code} to {home}", set())
 
 
@@ -216,7 +222,7 @@ def check_warnings(warnings):
     assert named == expected, warnings
 
 
-def run_program(receipts, home, gap):
+def run_program(receipts, home, gap, has_key):
     global today
     while True:
         today = utc_date()
@@ -226,7 +232,8 @@ def run_program(receipts, home, gap):
             file.write("date,amount,currency\n")
             file.writelines(f"{date_of(day)},{amount(units, code).replace(' ', ',')}\n" for day, units, code in receipts)
         command = [os.environ["PROGRAM"], "receipts.csv", "--to", home, "--max-gap", str(gap)]
-        run = subprocess.run(command, env={**os.environ, **settings}, capture_output=True, text=True, timeout=100)
+        env = {**os.environ, **settings, "CURRENCY_DATA_KEY": "placeholder-key" if has_key else ""}
+        run = subprocess.run(command, env=env, capture_output=True, text=True, timeout=100)
 
         # If midnight has passed, there's no telling which day the program saw.
         if utc_date() == today:
@@ -236,21 +243,23 @@ def run_program(receipts, home, gap):
 seen = set()
 
 
-def check(count, days, home, gap, outages=0):
+def check(count, days, home, gap, outages=0, has_key=True):
     """Claims for `count` receipts from the last `days` days or tomorrow."""
     past = range(-days - gap, 1)
     FIRST.publish(past, rng.sample(past, rng.randint(0, outages)))
     SECOND.publish(past, rng.sample(past, rng.randint(0, outages)))
     receipts = [(rng.randint(-days, 1), rng.randrange(-10**4, 10**6), rng.choice(list(PLACES))) for _ in range(count)]
-    run = run_program(receipts, home, gap)
+    run = run_program(receipts, home, gap, has_key)
 
     printed = [" ".join(line.split()) for line in run.stdout.splitlines()]
-    lines = [model(*receipt, home, gap) for receipt in receipts]
+    lines = [model(*receipt, home, gap, has_key) for receipt in receipts]
     for number, ((day, units, code), line) in enumerate(zip(receipts, lines), 2):
         claimed = "-" if line.claimed is None else amount(line.claimed, home)
         expected = f"{number} {date_of(day)} {amount(units, code)} {claimed} {status_of(line)} {line.source}"
         assert printed[number - 1] == expected, (printed[number - 1], expected)
         seen.add((line.provider, len(line.doubts), day >= -1))
+        if line.claimed is None:
+            seen.add(line.source.split(" from ")[0])
 
     status = max(map(status_of, lines), key=["final", "provisional", "incomplete"].index)
     total = sum(line.claimed or 0 for line in lines)
@@ -258,6 +267,12 @@ def check(count, days, home, gap, outages=0):
     assert run.returncode == {"final": 0, "incomplete": 1, "provisional": 3}[status], run.returncode
     seen.add(status)
     check_remarks(printed[count + 2 :], lines)
+
+    # With no key nothing is sent, and the warnings have to name what would have been.
+    if not has_key:
+        assert not SECOND.asked, SECOND.asked
+        unsent = re.findall(r"for (\S+) to (\S+): CURRENCY_DATA_KEY isn't set", run.stderr)
+        SECOND.asked = SECOND.failed = [(day_of(first), day_of(last)) for first, last in unsent]
     check_warnings(run.stderr.splitlines())
 
     foreign = [(day, line) for (day, _, code), line in zip(receipts, lines) if code != home]
@@ -271,7 +286,6 @@ url = f"http://127.0.0.1:{server.server_port}"
 settings = {
     "FRANKFURTER_URL": f"{url}/first",
     "CURRENCY_DATA_URL": f"{url}/second",
-    "CURRENCY_DATA_KEY": "placeholder-key",
 }
 
 check(RECEIPTS, 3650, "GBP", 4)
@@ -280,12 +294,14 @@ for home, gap in [("EUR", 0), ("USD", 1), ("JPY", 2), ("KWD", 100)]:
     check(2_000, 3650, home, gap, outages=8)
 
 # With few receipts, a request too many or too few shows. Those of the last days may be provisional.
-for _ in range(300):
+for has_key in [True] * 300 + [False] * 100:
     count, days = rng.randint(1, 12), rng.choice([3, 8, 200, 1000])
-    check(count, days, rng.choice(list(PLACES)), rng.choice([0, 1, 2, 4, 30, 120]), outages=rng.choice([0, 0, 2]))
+    home, gap = rng.choice(list(PLACES)), rng.choice([0, 1, 2, 4, 30, 120])
+    check(count, days, home, gap, outages=rng.choice([0, 0, 2]), has_key=has_key)
 
-# The runs have to have met each status, and each provider's rates with and without each doubt.
+# The runs have to have met each status and reason, and each provider's rates with and without each doubt.
 wanted = {"final", "provisional", "incomplete", (FIRST, 0, True), (SECOND, 2, True)}
+wanted |= {"no rate, since a provider failed", "no rate without CURRENCY_DATA_KEY", "no rate yet", "no rate is published"}
 for provider in (FIRST, SECOND):
     wanted |= {(provider, 0, False), (provider, 1, False), (provider, 1, True)}
 assert wanted <= seen, wanted - seen
