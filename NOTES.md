@@ -1,15 +1,7 @@
 # Notes
 
 ## Open questions about the spec
-- **Which providers?** The spec names none. The first is Frankfurter (the European Central Bank's rates, with no key),
-  and the second is APILayer's Currency Data (many more currencies, with a key). They were written from memory of their
-  public APIs, with no network, so try each once before relying on it.
-- **What is a gap?** Here it's a receipt for which the first provider has no rate within the allowed days. So a Saturday
-  receipt takes the first provider's Friday rate, even if the second has one for Saturday. That needs fewer requests.
-- **How long is the allowed gap?** 4 calendar days unless `--max-gap` says otherwise, which covers Easter's closing.
-- **What is provisional?** A figure that a later run could change, because a rate may not be published yet or because a
-  request failed. A provider that revises a rate isn't noticed, since no run remembers another.
-- **Is a repeated row a second expense?** Here it is, as two bus fares would be, and there's no warning.
+None.
 
 ## Rules that must always hold
 1. A receipt never uses a rate from after its date, or one that's older than the allowed gap.
@@ -25,6 +17,8 @@
 9. The reason given for having no rate is true.
 
 ## Other rules
+- A gap is a receipt for which Frankfurter has no rate within the allowed calendar days. So a Saturday receipt takes
+  Frankfurter's Friday rate, even if Currency Data has one for Saturday.
 - The file is comma-separated, with a header. Columns may be in any order and case, other columns and blank rows are
   ignored, and a byte that isn't UTF-8 is shown as U+FFFD. A column that's read can't be there twice, and a receipt has
   to have as many cells as the header.

@@ -52,6 +52,8 @@ The line is incomplete, and gives the first of these that applies:
   exactly three digits, with or without decimal places. Nothing else is suspected, so an amount that runs on into a
   column that's ignored is read short, if the row still has the right number of cells.
 - A receipt that has a mistake, and also lies between stray quotation marks, goes unnoticed.
+- A repeated row is a second expense, with no warning.
+- A revised rate goes unnoticed, since no run remembers another.
 
 ## What's proved
 The proofs begin with the receipts that were read and the replies that were decoded, and end with the finished claim,
@@ -105,4 +107,5 @@ test/against_model.py compares the built program with a model in exact fractions
 some 400 smaller ones, with recent dates, missing days, failed requests and no key. It checks each line's amount, status
 and source, the total, the warnings, the exit code and the days that were asked for.
 
-Nothing has been run against the real providers.
+Nothing has been run against the real providers. Their clients, and the meanings of Currency Data's codes, were written
+from memory of the public APIs, so try each once before relying on it.
