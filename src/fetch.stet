@@ -7,7 +7,7 @@ import ./history { History, Provider, Published, Reason, Sheet, Unanswered }
 import ./money { Currency }
 import ./plan { Span }
 import ./receipts { Receipt }
-import ./replies { Reply, is_excerpt, read_sheets }
+import ./replies { Reply, are_blank_days, is_excerpt, read_sheets }
 import ./statement { Terms, was_asked_about }
 
 // Asking for rates changes nothing, so a request that fails can simply be made again.
@@ -58,10 +58,9 @@ pub fn history_for(
     }
   }
 
-  var known = gather(provider, wanted, answers)
+  known = gather(provider, wanted, answers, today)
   prove every span in spans { records(known, span) }
 
-  known.missing = known.find_missing_days(today)
   known
 }
 
@@ -114,10 +113,14 @@ fn plan_for(
 }
 
 data Answer { span: Span, outcome: Outcome }
-type Outcome = sheets(Map<DayNumber, Sheet>) | unanswered(Reason)
+
+type Outcome =
+  | sheets(sheets: Map<DayNumber, Sheet>, blank_days: List<DayNumber>)
+  | unanswered(Reason)
 
 spec fn Answer.is_part_of(self, published: Published, wanted: Set<Currency>) -> Bool {
-  if @outcome is :sheets(sheets) { is_excerpt(sheets, published, @span, wanted) } else { true }
+  :sheets(sheets, blank_days) = @outcome else return true
+  is_excerpt(sheets, published, @span, wanted) and are_blank_days(blank_days, published, @span)
 }
 
 fn answer_for(
@@ -127,7 +130,7 @@ fn answer_for(
 ) -> Answer {
   claim result.span == span
   claim request.calls.size == 1
-  claim if result.outcome is :sheets(_) {
+  claim if result.outcome is :sheets(_, _) {
     any request(asked, _) returned reply {
       asked == span and every published: Published {
         if reply.is_true(span, published) { result.is_part_of(published, wanted) }
@@ -135,7 +138,10 @@ fn answer_for(
     }
   }
 
-  outcome = Outcome.sheets(read_sheets(request(span, ask), span, wanted)) catch e {
+  outcome = {
+    reply = request(span, ask)
+    Outcome.sheets(read_sheets(reply, span, wanted), reply.blank_days(span))
+  } catch e {
     Outcome.unanswered(match e {
       error.Error(failure) => :failed(failure.operator_message())
       NoKey(_) => :no_key
@@ -151,7 +157,12 @@ fn request(span: Span, ask: concurrent fn(Span) -> Reply fails error.Error | NoK
 }
 
 // Puts the answers together, whether they worked or not.
-fn gather(provider: Provider, wanted: Set<Currency>, take answers: List<Answer>) -> History {
+fn gather(
+  provider: Provider,
+  wanted: Set<Currency>,
+  take answers: List<Answer>,
+  today: DayNumber,
+) -> History {
   claim result.provider == provider and result.base == History.new(provider).base
   claim every span in result.answered {
     any answer in old answers { answer.span == span }
@@ -161,7 +172,7 @@ fn gather(provider: Provider, wanted: Set<Currency>, take answers: List<Answer>)
   claim every answer in old answers { records(result, answer.span) }
   claim every published: Published {
     if every answer in old answers { answer.is_part_of(published, wanted) } {
-      result.is_part_of(published)
+      result.is_part_of(published) and result.knows_what_is_missing(published, today)
     }
   }
 
@@ -176,21 +187,56 @@ fn gather(provider: Provider, wanted: Set<Currency>, take answers: List<Answer>)
     invariant every done in (old answers)[..at] { records(known, done.span) }
     invariant every published: Published {
       if every done in old answers { done.is_part_of(published, wanted) } {
-        known.is_part_of(published)
+        known.is_part_of(published) and known.knows_what_is_missing(published, today)
       }
     }
 
     span = answer.span
     match take answer.outcome {
-      :sheets(sheets) => {
-        add_sheets(edit known.sheets, sheets)
-        known.answered.push(span)
-      }
+      :sheets(sheets, blank_days) => add_reply(edit known, span, sheets, blank_days, today)
       :unanswered(reason) => known.unanswered.push(Unanswered { span, reason })
     }
   }
 
   known
+}
+
+fn add_reply(
+  edit known: History,
+  span: Span,
+  sheets: Map<DayNumber, Sheet>,
+  blank_days: [DayNumber],
+  today: DayNumber,
+) {
+  claim every published: Published {
+    every wanted: Set<Currency> {
+      if known.kept == wanted.keys()
+          and (old known).is_part_of(published)
+          and is_excerpt(sheets, published, span, wanted) {
+        known.is_part_of(published)
+      }
+    }
+  }
+
+  claim every published: Published {
+    if (old known).knows_what_is_missing(published, today)
+        and are_blank_days(blank_days, published, span) {
+      known.knows_what_is_missing(published, today)
+    }
+  }
+
+  add_sheets(edit known.sheets, sheets)
+  known.missing += blank_days.filter(day => day < today - 1 and known.provider.is_due(day))
+  known.answered = proof_only(known.answered + [span])
+  prove every day: DayNumber {
+    known.answered_on(day) == ((old known).answered_on(day) or span.has(day))
+  }
+
+  prove every day: DayNumber {
+    known.missing.has(day)
+      == ((old known).missing.has(day)
+        or (blank_days.has(day) and day < today - 1 and known.provider.is_due(day)))
+  }
 }
 
 fn add_sheets(edit all: Map<DayNumber, Sheet>, more: Map<DayNumber, Sheet>) {

@@ -38,9 +38,8 @@ pub data History {
   missing: List<DayNumber> = [],
 
   // The requests that worked, and the currencies whose rates were kept from them. Outside these, a
-  // rate that's missing from `sheets` may well exist. A day whose rates were all for other
-  // currencies has an empty sheet.
-  answered: List<Span> = [],
+  // rate that's missing from `sheets` may well exist.
+  answered: ProofOnly<List<Span>> = proof_only([]),
   kept: ProofOnly<List<Currency>> = proof_only([]),
 }
 
@@ -62,15 +61,14 @@ pub spec fn has_rates(published: Published, day: DayNumber) -> Bool {
 // Whether this has just the published rates for the answered days and the kept currencies.
 pub spec fn History.is_part_of(self, published: Published) -> Bool {
   every day: DayNumber {
-    @sheets.has(day) == (@answered_on(day) and has_rates(published, day))
-      and every counter: Currency {
-        rate_in(@sheets, day, counter)
-          == if @answered_on(day) and @kept.has(counter) {
-            rate_in(published, day, counter)
-          } else {
-            none
-          }
-      }
+    every counter: Currency {
+      rate_in(@sheets, day, counter)
+        == if @answered_on(day) and @kept.has(counter) {
+          rate_in(published, day, counter)
+        } else {
+          none
+        }
+    }
   }
 }
 
@@ -83,22 +81,6 @@ pub spec fn History.knows_what_is_missing(self, published: Published, today: Day
         and @provider.is_due(day)
         and not has_rates(published, day))
   }
-}
-
-pub fn History.find_missing_days(self, today: DayNumber) -> List<DayNumber> {
-  claim every day: DayNumber {
-    result.has(day)
-      == (@answered_on(day) and day < today - 1 and @provider.is_due(day) and not @sheets.has(day))
-  }
-
-  var days = List<DayNumber>()
-  for span in @answered {
-    for day in span.first..span.last + 1 {
-      if day < today - 1 and @provider.is_due(day) and not @sheets.has(day) { days.push(day) }
-    }
-  }
-
-  days
 }
 
 // Where a converted amount came from.

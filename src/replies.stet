@@ -76,7 +76,7 @@ pub spec fn is_excerpt(
   wanted: Set<Currency>,
 ) -> Bool {
   (every day, _ in sheets { span.has(day) }) and every day: DayNumber {
-    sheets.has(day) == (span.has(day) and has_rates(published, day)) and every counter: Currency {
+    every counter: Currency {
       is_wanted = span.has(day) and wanted.has(counter)
       rate_in(sheets, day, counter)
         == if is_wanted { rate_in(published, day, counter) } else { none }
@@ -100,7 +100,7 @@ pub fn read_sheets(reply: Reply, span: Span, wanted: Set<Currency>) -> Map<DayNu
     invariant every published: Published {
       if reply.is_true(span, published) {
         every done in span.first..day {
-          sheets.has(done) == has_rates(published, done) and every counter: Currency {
+          every counter: Currency {
             rate_in(sheets, done, counter)
               == if wanted.has(counter) { rate_in(published, done, counter) } else { none }
           }
@@ -109,22 +109,10 @@ pub fn read_sheets(reply: Reply, span: Span, wanted: Set<Currency>) -> Map<DayNu
     }
 
     sheet = read_sheet(reply, day, wanted)
-    if reply.has_rates_on(day) { sheets[day] = sheet }
+    if not sheet.is_empty() { sheets[day] = sheet }
   }
 
   sheets
-}
-
-// Whether the day has a rate for any currency, wanted or not.
-fn Reply.has_rates_on(self, day: DayNumber) -> Bool {
-  claim result == any counter: Currency {
-    any rate: Rate { @lists(day, counter, rate) }
-  }
-
-  named = @named_on(day) else return false
-  named.any(
-    (name, written) => @currency_named(name) is not none and Rate.read(written.text()) is not none
-  )
 }
 
 fn read_sheet(reply: Reply, day: DayNumber, wanted: Set<Currency>) -> Sheet {
@@ -191,4 +179,44 @@ fn read_sheet(reply: Reply, day: DayNumber, wanted: Set<Currency>) -> Sheet {
   }
 
   sheet
+}
+
+// Whether these are just the days of `span` for which nothing is published.
+pub spec fn are_blank_days(days: [DayNumber], published: Published, span: Span) -> Bool {
+  every day: DayNumber {
+    days.has(day) == (span.has(day) and not has_rates(published, day))
+  }
+}
+
+pub fn Reply.blank_days(self, span: Span) -> List<DayNumber> {
+  claim every published: Published {
+    if @is_true(span, published) { are_blank_days(result, published, span) }
+  }
+
+  var days = List<DayNumber>()
+  for day in span.first..span.last + 1 {
+    invariant every published: Published {
+      if @is_true(span, published) {
+        every done: DayNumber {
+          days.has(done) == (span.first <= done < day and not has_rates(published, done))
+        }
+      }
+    }
+
+    if not @has_rates_on(day) { days.push(day) }
+  }
+
+  days
+}
+
+// Whether the day has a rate for any currency, wanted or not.
+fn Reply.has_rates_on(self, day: DayNumber) -> Bool {
+  claim result == any counter: Currency {
+    any rate: Rate { @lists(day, counter, rate) }
+  }
+
+  named = @named_on(day) else return false
+  named.any(
+    (name, written) => @currency_named(name) is not none and Rate.read(written.text()) is not none
+  )
 }
