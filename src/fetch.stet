@@ -59,6 +59,8 @@ pub fn history_for(
   }
 
   known = gather(provider, wanted, answers, today)
+
+  // Every planned request is on record, whether or not it worked.
   prove every span in spans { records(known, span) }
 
   known
@@ -179,12 +181,13 @@ fn gather(
   var known = History.new(provider)
   known.kept = proof_only(wanted.keys())
   for at, answer in take answers {
-    invariant known.provider == provider and known.kept == wanted.keys()
     invariant every span in known.answered {
       any done in old answers { done.span == span }
     }
 
     invariant every done in (old answers)[..at] { records(known, done.span) }
+
+    // True answers keep the history true, one at a time.
     invariant every published: Published {
       if every done in old answers { done.is_part_of(published, wanted) } {
         known.is_part_of(published) and known.knows_what_is_missing(published, today)
