@@ -38,9 +38,9 @@ None.
   One that fails is reported on standard error, and the run goes on.
 - A missing day (see README.md) counts as one whose request failed, in the PROVISIONAL sentence too. It isn't asked for
   again. Standard error names each one, a month to a line, even if it can't change any figure.
-- A provider that can't be reached has failed. With no key, nothing is sent to Currency Data, so it hasn't failed, though
-  standard error names the days that it would have been asked about.
-- A null rate is a day without a quote. A day sent as `[]` has no rates, like `{}`, but any other list fails its request.
+- A provider that can't be reached has failed. With no key, nothing is sent to Currency Data, so it hasn't failed,
+  though standard error names the days that it would have been asked about.
+- A null rate is a day without a quote. A day sent as `[]` has no rates, like `{}`. Any other list fails its request.
 - A reply counts as failed if a rate for one of the needed currencies isn't a positive number of at most 18 places that
   fits in 64 bits. So does one that has two rates for it on one day, or whose rates are for another base, or for an
   `amount` of the base other than 1. Another currency's unusable rate doesn't keep its day from being missing.

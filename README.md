@@ -65,7 +65,7 @@ before it's laid out as text. They cover the runs that finish, and don't rule ou
 - Each request begins and ends on such a day, and no plan that covers them has fewer requests. A retry isn't counted.
 - If the replies give just what a provider has published, then the run has just those rates for the days that were
   answered and the receipts' currencies. So a line only has no rate if neither provider has published one that the
-  receipt may use, except perhaps on a day whose request failed, or wasn't sent for lack of a key.
+  receipt may use, except perhaps on a day that's missing, or whose request failed or wasn't sent.
 - On the same condition, the days that are taken as missing are just those described above.
 
 **Each line, and the total**
@@ -82,7 +82,7 @@ before it's laid out as text. They cover the runs that finish, and don't rule ou
 - A later run with the same `--to` and `--max-gap` never calls another figure or source final for a receipt whose line
   was final, whatever else is in its file and whichever requests fail. If none fails, the line is final again. This
   assumes that replies give just what's published, and that no rate is added or revised after the end of the next day in
-  UTC, except that a whole due day may come at any later time. Before then, only Currency Data may revise one. It's
+  UTC, and only Currency Data's is revised before then. A due day with no rates yet may come at any later time. It's
   proved of any two runs that keep the rules above.
 
 **Why there's no rate**
