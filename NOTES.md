@@ -7,17 +7,23 @@ None.
 1. A receipt never uses a rate from after its date, or one that's older than the allowed gap.
 2. Both legs of an indirect conversion come from one provider and one day, and the claim shows that provider, that day
    and those rates.
-3. Each line is the exact conversion at the rates shown, rounded once to the nearest smallest unit.
+3. Each converted figure is exact at the rates shown, and rounded once to the nearest smallest unit. A limit has its
+   percentage added before that.
 4. The total equals the sum of the rounded lines exactly.
 5. No receipt is dropped or guessed at. One with no usable rate is shown, and the claim says that it's incomplete.
 6. A figure that a later run could change is marked provisional. So none is final while a day that could change it is
-   due and missing. A weekend or holiday at Frankfurter never counts as missing.
-7. Each provider gets as few requests as can cover the days needed, and the second is only asked about gaps.
+   due and missing. A weekend or holiday at Frankfurter never counts as missing. A final line, charged or not, stays as
+   it is in a later run with the same options.
+7. Each provider gets as few requests as can cover the days needed, and the second is only asked about gaps. With no
+   limit, a charged receipt's own currency needs no rates.
 8. The key is never printed.
 9. The reason given for having no rate is true.
+10. A charged line that's in the total claims its charge, or its limit if that's lower, and nothing else.
+11. A receipt with no charge claims its own amount, and never has a limit. So `--max-markup` changes neither the claim
+    nor the requests for a file with no charges.
 
 ## Other rules
-- A gap is a receipt for which Frankfurter has no rate within the allowed calendar days. So a Saturday receipt takes
+- A gap is a needed conversion for which Frankfurter has no rate within the allowed calendar days. So a Saturday receipt takes
   Frankfurter's Friday rate, even if Currency Data has one for Saturday.
 - The file is comma-separated, with a header. Columns may be in any order and case, other columns and blank rows are
   ignored, and a byte that isn't UTF-8 is shown as U+FFFD. A column that's read can't be there twice, and a receipt has
@@ -29,11 +35,16 @@ None.
 - A receipt may be dated up to tomorrow in UTC, to allow for time zones. A later date is a mistake.
 - An amount has a point, no separators or exponent, and no more decimal places than ISO 4217 gives its currency. A
   negative one is a refund. Any three letters are a currency, and an unknown one just gets no rate.
+- A charge and a percentage are written like an amount, so `--max-markup 2.500` and `--max-markup 1e1` are refused.
+- A converted figure is too large if it doesn't fit in 64 bits, which for a limit is judged with the percentage added. A
+  limit that needs no conversion is never too large.
 - Half of a smallest unit is rounded away from zero, so a refund at the same rate cancels its expense.
 - The third currency is the provider's base, which is EUR for Frankfurter and USD for Currency Data. Neither has rates
   from before 1999.
 - A line is provisional if a better rate could still come from yesterday or later (in UTC), or from a day whose request
   failed. Frankfurter's rate for the receipt's own day is final at once, while Currency Data's moves during its day.
+- The PROVISIONAL sentences count a line once, under a failed request if either of its conversions would be counted
+  there by itself. An incomplete line isn't counted there or in the CUT remark, but a provisional one that's cut is in both.
 - A request covers up to 90 days at Frankfurter and 365 at Currency Data, and is tried up to three times, for 15 s each.
   One that fails is reported on standard error, and the run goes on.
 - A missing day (see README.md) counts as one whose request failed, in the PROVISIONAL sentence too. It isn't asked for
