@@ -7,9 +7,8 @@ import web
 import ./fetch
 import ./history { History, Provider }
 import ./plan { Span }
-import ./receipts { Receipt }
 import ./replies
-import ./statement { Terms }
+import ./statement { Amount, Terms }
 
 // The longest span that the service allows.
 const max_days = 365
@@ -26,7 +25,7 @@ pub fn configured() -> CurrencyData {
 
 pub fn CurrencyData.history_for(
   self,
-  needing: [Receipt],
+  needing: [Amount],
   terms: Terms,
   today: DayNumber,
 ) -> History {

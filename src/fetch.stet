@@ -6,9 +6,8 @@ import web
 import ./history { History, Provider, Published, Reason, Sheet, Unanswered }
 import ./money { Currency }
 import ./plan { Span }
-import ./receipts { Receipt }
 import ./replies { Reply, are_blank_days, is_excerpt, read_sheets }
-import ./statement { Terms, was_asked_about }
+import ./statement { Amount, Terms, was_asked_about }
 
 // Asking for rates changes nothing, so a request that fails can simply be made again.
 pub fn client(url: Url) -> web.Client {
@@ -21,19 +20,19 @@ const max_requests_at_once = 4
 // The request wasn't sent, since the provider needs a key and there's none.
 pub data NoKey {}
 
-// Gets the rates that these receipts could use, by calling `ask` for at most `max_days` at a time.
+// Gets the rates that these amounts could use, by calling `ask` for at most `max_days` at a time.
 // A request that fails is recorded in the result, and doesn't stop the others.
 pub fn history_for(
   provider: Provider,
   max_days: Size,
-  needing: [Receipt],
+  needing: [Amount],
   terms: Terms,
   today: DayNumber,
   ask: concurrent fn(Span) -> Reply fails error.Error | NoKey,
 ) -> History {
   claim result.is_from(provider, today)
-  claim every receipt in needing {
-    receipt.spent.currency == terms.home or was_asked_about(result, receipt, terms, today)
+  claim every amount in needing {
+    amount.money.currency == terms.home or was_asked_about(result, amount, terms, today)
   }
 
   // The requests are those of the shortest plan, and there's just one call for each.
@@ -66,10 +65,10 @@ pub fn history_for(
   known
 }
 
-fn currencies_for(needing: [Receipt], terms: Terms) -> Set<Currency> {
-  claim result.has(terms.home) and every receipt in needing { result.has(receipt.spent.currency) }
+fn currencies_for(needing: [Amount], terms: Terms) -> Set<Currency> {
+  claim result.has(terms.home) and every amount in needing { result.has(amount.money.currency) }
 
-  var wanted = Set.of(needing.map(receipt => receipt.spent.currency))
+  var wanted = Set.of(needing.map(amount => amount.money.currency))
   wanted.add(terms.home)
   wanted
 }
@@ -77,21 +76,21 @@ fn currencies_for(needing: [Receipt], terms: Terms) -> Set<Currency> {
 fn plan_for(
   provider: Provider,
   max_days: Size,
-  needing: [Receipt],
+  needing: [Amount],
   terms: Terms,
   today: DayNumber,
 ) -> List<Span> {
-  claim every receipt in needing {
-    every day in max(receipt.day - terms.max_gap, provider.first_day)..min(receipt.day, today) + 1 {
-      receipt.spent.currency == terms.home or any span in result { span.first <= day <= span.last }
+  claim every amount in needing {
+    every day in max(amount.day - terms.max_gap, provider.first_day)..min(amount.day, today) + 1 {
+      amount.money.currency == terms.home or any span in result { span.first <= day <= span.last }
     }
   }
 
   claim every span in result { span.last <= today and span.last - span.first < max_days }
 
-  // Each request begins and ends on a day that a foreign receipt could use, and no plan is shorter.
+  // Each request begins and ends on a day that a foreign amount could use, and no plan is shorter.
   spec dates =
-    needing.filter(receipt => receipt.spent.currency != terms.home).map(receipt => receipt.day)
+    needing.filter(amount => amount.money.currency != terms.home).map(amount => amount.day)
   claim every span in result {
     plan.is_needed(span.first, dates, terms.max_gap)
       and plan.is_needed(span.last, dates, terms.max_gap)
@@ -109,9 +108,9 @@ fn plan_for(
     }
   }
 
-  foreign = needing.filter(receipt => receipt.spent.currency != terms.home)
+  foreign = needing.filter(amount => amount.money.currency != terms.home)
   available = Span { first: provider.first_day, last: today }
-  plan.requests(foreign.map(receipt => receipt.day), terms.max_gap, available, max_days)
+  plan.requests(foreign.map(amount => amount.day), terms.max_gap, available, max_days)
 }
 
 data Answer { span: Span, outcome: Outcome }

@@ -8,9 +8,8 @@ import ./conversion { Rate }
 import ./fetch
 import ./history { History, Provider }
 import ./plan { Span }
-import ./receipts { Receipt }
 import ./replies
-import ./statement { Terms }
+import ./statement { Amount, Terms }
 
 // For a longer span, some versions of the service give weekly figures in place of daily ones.
 const max_days = 90
@@ -22,12 +21,7 @@ pub fn configured() -> Frankfurter {
   Frankfurter { api: fetch.client(url) }
 }
 
-pub fn Frankfurter.history_for(
-  self,
-  needing: [Receipt],
-  terms: Terms,
-  today: DayNumber,
-) -> History {
+pub fn Frankfurter.history_for(self, needing: [Amount], terms: Terms, today: DayNumber) -> History {
   fetch.history_for(:frankfurter, max_days, needing, terms, today, span => @ask(span))
 }
 

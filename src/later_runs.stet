@@ -34,9 +34,9 @@ spec fn behaves(provider: Provider, then: Visit, later: Visit) -> Bool {
     }
 }
 
-// A figure that's called final stays, when the same expense is claimed `again`. The two files may
+// A line that's called final stays, when the same expense is claimed `again`. The two files may
 // have any other receipts, and any of the first run's requests may have failed.
-pub proof fn final_figures_stay(
+pub proof fn final_lines_stay(
   receipt: Receipt,
   again: Receipt,
   terms: Terms,
@@ -50,15 +50,21 @@ pub proof fn final_figures_stay(
   require behaves(:frankfurter, first, later_first), behaves(:currency_data, second, later_second)
 
   // Every run meets these, since `Statement.new` requires them.
-  require was_looked_up(receipt, terms, first.known, second.known, first.today)
-  require was_looked_up(again, terms, later_first.known, later_second.known, later_first.today)
+  require was_looked_up(cost_of(receipt), terms, first.known, second.known, first.today)
+  require was_looked_up(
+    cost_of(again),
+    terms,
+    later_first.known,
+    later_second.known,
+    later_first.today,
+  )
 
-  spec line = price(receipt, terms, first.known, second.known, first.today)
-  spec later_line = price(again, terms, later_first.known, later_second.known, later_first.today)
+  spec line = line_for(receipt, terms, first.known, second.known, first.today)
+  spec later_line = line_for(again, terms, later_first.known, later_second.known, later_first.today)
 
   // Whatever fails in the later run, it can't call another figure final.
   claim if line.status() == :final and later_line.status() == :final {
-    later_line.outcome == line.outcome and later_line.claimed() == line.claimed()
+    later_line.cost == line.cost and later_line.claimed() == line.claimed()
   }
 
   // If no request fails, the line is still final, whichever days are missing.
@@ -67,12 +73,41 @@ pub proof fn final_figures_stay(
   }
 
   // Nobody who's told that no rate is published would have got one by waiting.
-  claim if line.outcome is :no_rate(:unpublished) { later_line.outcome is :no_rate(_) }
+  claim if line.cost is :no_rate(:unpublished) { later_line.cost is :no_rate(_) }
 
-  if receipt.spent.currency == terms.home { return }
-  search_repeats(:frankfurter, first, later_first, receipt, terms)
-  if not covers(first.known, receipt, terms) and not covers(later_first.known, again, terms) {
-    search_repeats(:currency_data, second, later_second, receipt, terms)
+  final_figures_stay(cost_of(receipt), terms, first, second, later_first, later_second)
+}
+
+spec fn Outcome.is_final(self) -> Bool { @units() is not none and @doubt() is none }
+
+// The same holds of each amount that's valued.
+proof fn final_figures_stay(
+  amount: Amount,
+  terms: Terms,
+  first: Visit,
+  second: Visit,
+  later_first: Visit,
+  later_second: Visit,
+) {
+  require first.today == second.today and later_first.today == later_second.today
+  require behaves(:frankfurter, first, later_first), behaves(:currency_data, second, later_second)
+  require was_looked_up(amount, terms, first.known, second.known, first.today)
+  require was_looked_up(amount, terms, later_first.known, later_second.known, later_first.today)
+
+  spec figure = price(amount, terms, first.known, second.known, first.today)
+  spec later_figure = price(amount, terms, later_first.known, later_second.known, later_first.today)
+
+  claim if figure.is_final() and later_figure.is_final() { later_figure == figure }
+  claim if later_first.known.unanswered.is_empty() and later_second.known.unanswered.is_empty() {
+    not figure.is_final() or later_figure.is_final()
+  }
+
+  claim if figure is :no_rate(:unpublished) { later_figure is :no_rate(_) }
+
+  if amount.money.currency == terms.home { return }
+  search_repeats(:frankfurter, first, later_first, amount, terms)
+  if not covers(first.known, amount, terms) and not covers(later_first.known, amount, terms) {
+    search_repeats(:currency_data, second, later_second, amount, terms)
   }
 }
 
@@ -81,30 +116,30 @@ proof fn search_repeats(
   provider: Provider,
   then: Visit,
   later: Visit,
-  receipt: Receipt,
+  amount: Amount,
   terms: Terms,
 ) {
-  require behaves(provider, then, later), receipt.spent.currency != terms.home
-  require was_asked_about(then.known, receipt, terms, then.today)
-  require was_asked_about(later.known, receipt, terms, later.today)
+  require behaves(provider, then, later), amount.money.currency != terms.home
+  require was_asked_about(then.known, amount, terms, then.today)
+  require was_asked_about(later.known, amount, terms, later.today)
 
-  spec spent = receipt.spent.currency
-  spec found = then.known.find(spent, terms.home, receipt.day, terms.max_gap)
-  spec found_later = later.known.find(spent, terms.home, receipt.day, terms.max_gap)
+  spec spent = amount.money.currency
+  spec found = then.known.find(spent, terms.home, amount.day, terms.max_gap)
+  spec found_later = later.known.find(spent, terms.home, amount.day, terms.max_gap)
 
   claim if found is some(source)
-      and then.known.doubt_since(source.day, receipt.day, then.today) is none {
+      and then.known.doubt_since(source.day, amount.day, then.today) is none {
     found_later == found
       or (later.known.failed_on(source.day)
         and (found_later is none or found_later is some(older) and older.day < source.day))
   }
 
   claim if found is none
-      and then.known.doubt_about(receipt.day - terms.max_gap, receipt.day, then.today) is none {
+      and then.known.doubt_about(amount.day - terms.max_gap, amount.day, then.today) is none {
     found_later is none
   }
 
-  claim every day in receipt.day - terms.max_gap..receipt.day + 1 {
+  claim every day in amount.day - terms.max_gap..amount.day + 1 {
     if then.known.is_settled(day, then.today) and not later.known.failed_on(day) {
       later.known.is_settled(day, later.today)
     }
@@ -113,16 +148,16 @@ proof fn search_repeats(
   // No day that the first run relied on goes missing.
   claim every day in later.known.missing { not then.known.is_settled(day, then.today) }
   claim if found is some(source)
-      and then.known.doubt_since(source.day, receipt.day, then.today) is none {
+      and then.known.doubt_since(source.day, amount.day, then.today) is none {
     not later.known.is_missing(source.day)
   }
 
   if found is some(source) {
-    day_repeats(provider, then, later, receipt, terms, source.day)
+    day_repeats(provider, then, later, amount, terms, source.day)
   }
 
   if found_later is some(source) {
-    day_repeats(provider, then, later, receipt, terms, source.day)
+    day_repeats(provider, then, later, amount, terms, source.day)
   }
 }
 
@@ -131,16 +166,16 @@ proof fn day_repeats(
   provider: Provider,
   then: Visit,
   later: Visit,
-  receipt: Receipt,
+  amount: Amount,
   terms: Terms,
   day: DayNumber,
 ) {
-  require behaves(provider, then, later), receipt.spent.currency != terms.home
-  require was_asked_about(then.known, receipt, terms, then.today)
-  require was_asked_about(later.known, receipt, terms, later.today)
-  require receipt.day - terms.max_gap <= day <= receipt.day, day >= provider.first_day
+  require behaves(provider, then, later), amount.money.currency != terms.home
+  require was_asked_about(then.known, amount, terms, then.today)
+  require was_asked_about(later.known, amount, terms, later.today)
+  require amount.day - terms.max_gap <= day <= amount.day, day >= provider.first_day
 
-  spec spent = receipt.spent.currency
+  spec spent = amount.money.currency
   spec is_linked = then.known.links(day, spent, terms.home)
   spec is_linked_later = later.known.links(day, spent, terms.home)
   spec is_firm = then.known.is_settled(day, then.today) or (is_linked and not provider.is_live)

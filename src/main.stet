@@ -33,12 +33,14 @@ table exit_code(status: Status) -> u8 {
 }
 
 fn run(options: Options) -> Status {
-  // Each provider gets one plan. The first's is for the file, and the second's for the receipts
+  // Each provider gets one plan. The first's is for the file, and the second's for the amounts
   // that the first left without a rate.
   claim fetch.history_for.calls.size <= 2
   claim before fetch.history_for(provider, _, needing, terms, _, _) {
     terms == Terms { home: options.to, max_gap: options.max_gap } and match provider {
-      :frankfurter => any receipts.read_all(_, _) returned read { read == needing }
+      :frankfurter => any receipts.read_all(_, _) returned read {
+        needing == statement.amounts_in(read)
+      }
       :currency_data => any statement.gaps(_, same, known) returned gaps {
         gaps == needing
           and same == terms
@@ -62,9 +64,10 @@ fn run(options: Options) -> Status {
   spent = receipts.read_all(io.reader_or_stdin(options.file.path()).read_all(), today)
 
   terms = Terms { home: options.to, max_gap: options.max_gap }
-  first = first_service.history_for(spent, terms, today)
+  amounts = statement.amounts_in(spent)
+  first = first_service.history_for(amounts, terms, today)
   warn_of_failures(first)
-  second = second_service.history_for(statement.gaps(spent, terms, first), terms, today)
+  second = second_service.history_for(statement.gaps(amounts, terms, first), terms, today)
   warn_of_failures(second)
 
   made = Statement(spent, terms, first, second, today)

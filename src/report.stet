@@ -48,8 +48,8 @@ table reason(doubt: Doubt) -> Str {
 fn row(line: Line, home: Currency) -> List<Text> {
   receipt = line.receipt
   claimed = if line.claimed() is some(units) { "{Money { units, currency: home }}" } else { "-" }
-  source = match line.outcome {
-    :as_spent => "no conversion"
+  source = match line.cost {
+    :unconverted(_) => "no conversion"
     :converted(_, source, _) => describe(source)
     :no_rate(:provider_failed) => "no rate, since a provider failed"
     :no_rate(:no_key) => "no rate without CURRENCY_DATA_KEY"

@@ -4,35 +4,42 @@ part later_runs
 import time { DayNumber }
 import ./conversion { convert, is_too_large, is_worth }
 import ./history { Doubt, History, Provider, Published, Source, has_rates, rate_in }
-import ./money { Currency }
+import ./money { Currency, Money }
 import ./receipts { Receipt }
 
 // A rate may be up to `max_gap` calendar days older than its receipt.
 pub data Terms { home: Currency, max_gap: Size }
 
+// Money to be valued in the home currency, at the rates of its receipt's day.
+pub data Amount { day: DayNumber, money: Money }
+
+// What an amount is worth, in the home currency's smallest units, or why that isn't known.
 pub type Outcome =
-  | as_spent  // The receipt is already in the home currency.
+  | unconverted(units: Int)  // The amount is already in the home currency.
   | converted(units: Int, source: Source, doubt: Doubt?)  // It's provisional if there's a doubt.
   | no_rate(WhyNoRate)
   | too_large(Source)
 
 pub type WhyNoRate = provider_failed | no_key | not_yet | unpublished
 
-pub data Line { receipt: Receipt, outcome: Outcome }
-
-// What the line adds to the total, in the home currency's smallest units.
-pub fn Line.claimed(self) -> Int? {
-  match @outcome {
-    :as_spent => @receipt.spent.units
-    :converted(units, _, _) => units
+pub fn Outcome.units(self) -> Int? {
+  match self {
+    :unconverted(units) | :converted(units, _, _) => units
     :no_rate(_) | :too_large(_) => none
   }
 }
 
-// Why the line is provisional, if it is.
-pub fn Line.doubt(self) -> Doubt? {
-  if @outcome is :converted(_, _, doubt) { doubt } else { none }
+fn Outcome.doubt(self) -> Doubt? {
+  if self is :converted(_, _, doubt) { doubt } else { none }
 }
+
+pub data Line { receipt: Receipt, cost: Outcome }
+
+// What the line adds to the total, in the home currency's smallest units.
+pub fn Line.claimed(self) -> Int? { @cost.units() }
+
+// Why the line is provisional, if it is.
+pub fn Line.doubt(self) -> Doubt? { @cost.doubt() }
 
 pub type Status = final | provisional | incomplete
 
@@ -57,96 +64,107 @@ pub fn Statement.status(self) -> Status {
   if @lines.any(line => line.status() == :provisional) { :provisional } else { :final }
 }
 
-// Whether `known` has rates that the receipt may use.
-spec fn covers(known: History, receipt: Receipt, terms: Terms) -> Bool {
+fn cost_of(receipt: Receipt) -> Amount { Amount { day: receipt.day, money: receipt.spent } }
+
+// Returns the amounts that a claim for these receipts has to value.
+pub fn amounts_in(receipts: [Receipt]) -> List<Amount> { receipts.map(cost_of) }
+
+// Whether `known` has rates that the amount may use.
+spec fn covers(known: History, amount: Amount, terms: Terms) -> Bool {
   any day: DayNumber {
-    receipt.day - terms.max_gap <= day <= receipt.day
-      and known.links(day, receipt.spent.currency, terms.home)
+    amount.day - terms.max_gap <= day <= amount.day
+      and known.links(day, amount.money.currency, terms.home)
   }
 }
 
-// Whether the receipt needs rates, and `known` has none that it may use.
-spec fn falls_through(receipt: Receipt, terms: Terms, known: History) -> Bool {
-  receipt.spent.currency != terms.home and not covers(known, receipt, terms)
+// Whether the amount needs rates, and `known` has none that it may use.
+spec fn falls_through(amount: Amount, terms: Terms, known: History) -> Bool {
+  amount.money.currency != terms.home and not covers(known, amount, terms)
 }
 
-// Returns the foreign receipts that `known` has no usable rate for.
-pub fn gaps(receipts: [Receipt], terms: Terms, known: History) -> List<Receipt> {
-  claim every receipt: Receipt {
-    result.has(receipt) == (receipts.has(receipt) and falls_through(receipt, terms, known))
+// Returns the foreign amounts that `known` has no usable rate for.
+pub fn gaps(amounts: [Amount], terms: Terms, known: History) -> List<Amount> {
+  claim every amount: Amount {
+    result.has(amount) == (amounts.has(amount) and falls_through(amount, terms, known))
   }
 
-  receipts.filter(receipt => is_gap(receipt, terms, known))
+  amounts.filter(amount => is_gap(amount, terms, known))
 }
 
-fn is_gap(receipt: Receipt, terms: Terms, known: History) -> Bool {
-  claim result == falls_through(receipt, terms, known)
+fn is_gap(amount: Amount, terms: Terms, known: History) -> Bool {
+  claim result == falls_through(amount, terms, known)
 
-  receipt.spent.currency != terms.home
-    and known.find(receipt.spent.currency, terms.home, receipt.day, terms.max_gap) is none
+  amount.money.currency != terms.home
+    and known.find(amount.money.currency, terms.home, amount.day, terms.max_gap) is none
 }
 
-// Whether the provider was asked about every day that the receipt may use, and the rates for both
+// Whether the provider was asked about every day that the amount may use, and the rates for both
 // of its currencies were kept.
 pub spec fn was_asked_about(
   known: History,
-  receipt: Receipt,
+  amount: Amount,
   terms: Terms,
   today: DayNumber,
 ) -> Bool {
-  known.was_asked(receipt.day - terms.max_gap, receipt.day, today)
-    and known.kept.has(receipt.spent.currency)
+  known.was_asked(amount.day - terms.max_gap, amount.day, today)
+    and known.kept.has(amount.money.currency)
     and known.kept.has(terms.home)
 }
 
-// Whether the first provider was asked about the receipt, and the second too if that left a gap.
+// Whether the first provider was asked about the amount, and the second too if that left a gap.
 spec fn was_looked_up(
-  receipt: Receipt,
+  amount: Amount,
   terms: Terms,
   first: History,
   second: History,
   today: DayNumber,
 ) -> Bool {
-  receipt.spent.currency == terms.home
-    or (was_asked_about(first, receipt, terms, today)
-      and (covers(first, receipt, terms) or was_asked_about(second, receipt, terms, today)))
+  amount.money.currency == terms.home
+    or (was_asked_about(first, amount, terms, today)
+      and (covers(first, amount, terms) or was_asked_about(second, amount, terms, today)))
 }
 
-// Whether these are the rates for a foreign receipt: the newest within the gap, from the first
+// Whether these are the rates for a foreign amount: the newest within the gap, from the first
 // provider that has any.
 spec fn is_best(
   source: Source,
-  receipt: Receipt,
+  amount: Amount,
   terms: Terms,
   first: History,
   second: History,
 ) -> Bool {
-  spent = receipt.spent.currency
+  spent = amount.money.currency
   spent != terms.home
-    and receipt.day - terms.max_gap <= source.day <= receipt.day
-    and if covers(first, receipt, terms) {
-      first.is_newest(source, spent, terms.home, receipt.day)
+    and amount.day - terms.max_gap <= source.day <= amount.day
+    and if covers(first, amount, terms) {
+      first.is_newest(source, spent, terms.home, amount.day)
     } else {
-      second.is_newest(source, spent, terms.home, receipt.day)
+      second.is_newest(source, spent, terms.home, amount.day)
     }
 }
 
-// The rules for one line of a claim.
-spec fn is_right(line: Line, terms: Terms, first: History, second: History) -> Bool {
-  receipt = line.receipt
-  spent = receipt.spent
-  match line.outcome {
-    :as_spent => line.claimed() == some(spent.units) and spent.currency == terms.home
-    :converted(units, source, _) => line.claimed() == some(units)
-      and is_best(source, receipt, terms, first, second)
-      and is_worth(units, terms.home, spent, source.route)
-    :no_rate(_) => line.claimed() is none
-      and spent.currency != terms.home
-      and not covers(first, receipt, terms)
-      and not covers(second, receipt, terms)
-    :too_large(source) => line.claimed() is none
-      and is_best(source, receipt, terms, first, second)
-      and is_too_large(terms.home, spent, source.route)
+// The rules for valuing one amount.
+spec fn is_right(
+  outcome: Outcome,
+  amount: Amount,
+  terms: Terms,
+  first: History,
+  second: History,
+) -> Bool {
+  match outcome {
+    :unconverted(units) => outcome.units() == some(units)
+      and units == amount.money.units
+      and amount.money.currency == terms.home
+    :converted(units, source, _) => outcome.units() == some(units)
+      and is_best(source, amount, terms, first, second)
+      and is_worth(units, terms.home, amount.money, source.route)
+    :no_rate(_) => outcome.units() is none
+      and amount.money.currency != terms.home
+      and not covers(first, amount, terms)
+      and not covers(second, amount, terms)
+    :too_large(source) => outcome.units() is none
+      and is_best(source, amount, terms, first, second)
+      and is_too_large(terms.home, amount.money, source.route)
   }
 }
 
@@ -154,14 +172,14 @@ spec fn is_right(line: Line, terms: Terms, first: History, second: History) -> B
 // to theirs, and their own day too if its rates are live.
 spec fn is_beyond_doubt(
   source: Source,
-  receipt: Receipt,
+  amount: Amount,
   terms: Terms,
   first: History,
   second: History,
   today: DayNumber,
 ) -> Bool {
-  is_from_first = covers(first, receipt, terms)
-  every day in receipt.day - terms.max_gap..receipt.day + 1 {
+  is_from_first = covers(first, amount, terms)
+  every day in amount.day - terms.max_gap..amount.day + 1 {
     could_change = day > source.day or (day == source.day and source.provider.is_live)
     if is_from_first {
       not could_change or first.is_settled(day, today)
@@ -174,53 +192,60 @@ spec fn is_beyond_doubt(
 // Whether this reason for having no rate applies, and none before it does.
 spec fn is_first_true_reason(
   why: WhyNoRate,
-  receipt: Receipt,
+  amount: Amount,
   terms: Terms,
   first: History,
   second: History,
   today: DayNumber,
 ) -> Bool {
-  oldest = receipt.day - terms.max_gap
-  broke = any day in oldest..receipt.day + 1 { first.broke_on(day) or second.broke_on(day) }
-  lacked_key = any day in oldest..receipt.day + 1 {
+  oldest = amount.day - terms.max_gap
+  broke = any day in oldest..amount.day + 1 { first.broke_on(day) or second.broke_on(day) }
+  lacked_key = any day in oldest..amount.day + 1 {
     first.lacked_key_on(day) or second.lacked_key_on(day)
   }
 
   match why {
     :provider_failed => broke
     :no_key => lacked_key and not broke
-    :not_yet => receipt.day >= today - 1 and not broke and not lacked_key
-    :unpublished => every day in oldest..receipt.day + 1 {
+    :not_yet => amount.day >= today - 1 and not broke and not lacked_key
+    :unpublished => every day in oldest..amount.day + 1 {
       first.is_settled(day, today) and second.is_settled(day, today)
     }
   }
 }
 
-// The rules for a line's status, and for the reason that's given if it isn't final.
-spec fn has_right_status(
-  line: Line,
+// The rules for whether an amount's value may change, and for the reason that's given if it may or
+// there's none.
+spec fn has_right_reason(
+  outcome: Outcome,
+  amount: Amount,
   terms: Terms,
   first: History,
   second: History,
   today: DayNumber,
 ) -> Bool {
-  match line.outcome {
-    :as_spent => line.status() == :final
-    :no_rate(why) => line.status() == :incomplete
-      and is_first_true_reason(why, line.receipt, terms, first, second, today)
-    :too_large(_) => line.status() == :incomplete
-    :converted(_, source, _) => if is_beyond_doubt(
-      source, line.receipt, terms, first, second, today,
-    ) {
-      line.status() == :final and line.doubt() is none
+  match outcome {
+    :unconverted(_) | :too_large(_) => outcome.doubt() is none
+    :no_rate(why) =>
+      outcome.doubt() is none and is_first_true_reason(why, amount, terms, first, second, today)
+    :converted(_, source, _) => if is_beyond_doubt(source, amount, terms, first, second, today) {
+      outcome.doubt() is none
     } else {
-      line.status() == :provisional and match line.doubt() {
-        some(:too_recent) => line.receipt.day >= today - 1
+      match outcome.doubt() {
+        some(:too_recent) => amount.day >= today - 1
         some(:unanswered) => first.has_failures() or second.has_failures()
         none => false
       }
     }
   }
+}
+
+// The rules for what a line claims and its status, given its cost.
+spec fn follows_from_outcomes(line: Line) -> Bool {
+  line.claimed() == line.cost.units()
+    and line.doubt() == line.cost.doubt()
+    and (line.status() == :incomplete) == (line.claimed() is none)
+    and (line.status() == :provisional) == (line.doubt() is not none)
 }
 
 // Uses the second provider only where the first has no rate that the receipt may use.
@@ -232,13 +257,19 @@ pub fn Statement.new(
   today: DayNumber,
 ) -> Statement {
   proved require first.is_from(:frankfurter, today) and second.is_from(:currency_data, today)
-  proved require every receipt in receipts { was_looked_up(receipt, terms, first, second, today) }
+  proved require every receipt in receipts {
+    was_looked_up(cost_of(receipt), terms, first, second, today)
+  }
 
   claim result.terms == terms and result.lines.size == receipts.size
   claim every i, line in result.lines { line.receipt == receipts[i] }
-  claim every line in result.lines { is_right(line, terms, first, second) }
-  claim every line in result.lines { has_right_status(line, terms, first, second, today) }
-  claim every i, line in result.lines { line == price(receipts[i], terms, first, second, today) }
+  claim every line in result.lines {
+    is_right(line.cost, cost_of(line.receipt), terms, first, second)
+      and has_right_reason(line.cost, cost_of(line.receipt), terms, first, second, today)
+  }
+
+  claim every line in result.lines { follows_from_outcomes(line) }
+  claim every i, line in result.lines { line == line_for(receipts[i], terms, first, second, today) }
 
   // Nobody is kept waiting. Unless a provider failed, a receipt from before yesterday is done with.
   claim if not first.has_failures() and not second.has_failures() {
@@ -247,77 +278,83 @@ pub fn Statement.new(
     }
   }
 
-  lines = receipts.map(receipt => price(receipt, terms, first, second, today))
+  lines = receipts.map(receipt => line_for(receipt, terms, first, second, today))
   total = lines.sum(line => i128(line.claimed() else 0))
   Statement { terms, lines, total }
 }
 
-fn price(
+fn line_for(
   receipt: Receipt,
   terms: Terms,
   first: History,
   second: History,
   today: DayNumber,
 ) -> Line {
-  proved require was_looked_up(receipt, terms, first, second, today)
+  proved require was_looked_up(cost_of(receipt), terms, first, second, today)
 
-  claim result.receipt == receipt
-  claim is_right(result, terms, first, second)
-  claim has_right_status(result, terms, first, second, today)
-
-  spent = receipt.spent
-  if spent.currency == terms.home { return Line { receipt, outcome: :as_spent } }
-
-  (source, doubt) = choose(receipt, terms, first, second, today) else return Line {
-    receipt,
-    outcome: :no_rate(why_no_rate(receipt, terms, first, second, today)),
-  }
-
-  units = convert(spent, source.route, terms.home)
-    else return Line { receipt, outcome: :too_large(source) }
-  Line { receipt, outcome: :converted(units, source, doubt) }
+  Line { receipt, cost: price(cost_of(receipt), terms, first, second, today) }
 }
 
-// Returns a foreign receipt's rates, and why a later run might choose others.
+fn price(
+  amount: Amount,
+  terms: Terms,
+  first: History,
+  second: History,
+  today: DayNumber,
+) -> Outcome {
+  proved require was_looked_up(amount, terms, first, second, today)
+
+  claim is_right(result, amount, terms, first, second)
+  claim has_right_reason(result, amount, terms, first, second, today)
+
+  if amount.money.currency == terms.home { return :unconverted(amount.money.units) }
+
+  (source, doubt) = choose(amount, terms, first, second, today)
+    else return :no_rate(why_no_rate(amount, terms, first, second, today))
+  units = convert(amount.money, source.route, terms.home) else return :too_large(source)
+  :converted(units, source, doubt)
+}
+
+// Returns a foreign amount's rates, and why a later run might choose others.
 fn choose(
-  receipt: Receipt,
+  amount: Amount,
   terms: Terms,
   first: History,
   second: History,
   today: DayNumber,
 ) -> (Source, Doubt?)? {
-  proved require was_looked_up(receipt, terms, first, second, today)
+  proved require was_looked_up(amount, terms, first, second, today)
 
-  spent = receipt.spent.currency
-  if first.find(spent, terms.home, receipt.day, terms.max_gap) is some(source) {
-    return (source, first.doubt_since(source.day, receipt.day, today))
+  spent = amount.money.currency
+  if first.find(spent, terms.home, amount.day, terms.max_gap) is some(source) {
+    return (source, first.doubt_since(source.day, amount.day, today))
   }
 
   // Any usable rate that the first provider comes up with would take this one's place.
-  source = try second.find(spent, terms.home, receipt.day, terms.max_gap)
-  doubt = first.doubt_about(receipt.day - terms.max_gap, receipt.day, today)
-    else second.doubt_since(source.day, receipt.day, today)
+  source = try second.find(spent, terms.home, amount.day, terms.max_gap)
+  doubt = first.doubt_about(amount.day - terms.max_gap, amount.day, today)
+    else second.doubt_since(source.day, amount.day, today)
   (source, doubt)
 }
 
 fn why_no_rate(
-  receipt: Receipt,
+  amount: Amount,
   terms: Terms,
   first: History,
   second: History,
   today: DayNumber,
 ) -> WhyNoRate {
-  proved require was_asked_about(first, receipt, terms, today)
-  proved require was_asked_about(second, receipt, terms, today)
+  proved require was_asked_about(first, amount, terms, today)
+  proved require was_asked_about(second, amount, terms, today)
 
-  claim is_first_true_reason(result, receipt, terms, first, second, today)
+  claim is_first_true_reason(result, amount, terms, first, second, today)
 
-  (oldest, newest) = (receipt.day - terms.max_gap, receipt.day)
+  (oldest, newest) = (amount.day - terms.max_gap, amount.day)
   if first.broke_during(oldest, newest) or second.broke_during(oldest, newest) {
     :provider_failed
   } else if first.lacked_key_during(oldest, newest) or second.lacked_key_during(oldest, newest) {
     :no_key
-  } else if receipt.day >= today - 1 {
+  } else if amount.day >= today - 1 {
     :not_yet
   } else {
     :unpublished
@@ -326,7 +363,7 @@ fn why_no_rate(
 
 // Nobody is told that there's no rate when a provider has one, unless the request for it failed.
 pub proof fn no_rate_is_overlooked(
-  receipt: Receipt,
+  amount: Amount,
   terms: Terms,
   first: History,
   second: History,
@@ -334,20 +371,19 @@ pub proof fn no_rate_is_overlooked(
   known: History,
   published: Published,
 ) {
-  require was_looked_up(receipt, terms, first, second, today)
+  require was_looked_up(amount, terms, first, second, today)
   require identical(known, first) or identical(known, second), known.is_part_of(published)
 
-  claim if price(receipt, terms, first, second, today).outcome is :no_rate(_) {
+  claim if price(amount, terms, first, second, today) is :no_rate(_) {
     every day: DayNumber {
-      if receipt.day - terms.max_gap <= day <= min(receipt.day, today)
-          and not known.failed_on(day) {
-        not History { ..known, sheets: published }.links(day, receipt.spent.currency, terms.home)
+      if amount.day - terms.max_gap <= day <= min(amount.day, today) and not known.failed_on(day) {
+        not History { ..known, sheets: published }.links(day, amount.money.currency, terms.home)
       }
     }
   }
 
   // There's no such exception for someone who's told that none is published.
-  claim if price(receipt, terms, first, second, today).outcome is :no_rate(:unpublished) {
-    not covers(History { ..known, sheets: published }, receipt, terms)
+  claim if price(amount, terms, first, second, today) is :no_rate(:unpublished) {
+    not covers(History { ..known, sheets: published }, amount, terms)
   }
 }

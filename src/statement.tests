@@ -18,7 +18,7 @@ fn in_pounds(lines: [Str]) -> Statement {
 }
 
 fn provider_of(line: Line) -> Provider? {
-  :converted(_, source, _) = line.outcome else return none
+  :converted(_, source, _) = line.cost else return none
   source.provider
 }
 
@@ -30,7 +30,7 @@ test "the second provider only fills gaps, even if its rate is newer" {
 
 test "a leg from each provider isn't a rate" {
   made = in_pounds(["2026-12-04 100 MAD", "2026-12-04 7 GBP"])
-  expect made.lines.map(line => line.outcome) == [:no_rate(:unpublished), :as_spent]
+  expect made.lines.map(line => line.cost) == [:no_rate(:unpublished), :unconverted(700)]
   expect made.total == 700
 }
 
@@ -43,7 +43,7 @@ test "a total can be larger than any line, and a line that's too large is left o
   largest = "2026-12-05 92233720368547758.07 GBP"
   made = in_pounds([largest, largest, "2026-12-05 9000000000000000 XAU"])
   expect made.total == i128(Int.max_value()) * 2
-  expect made.lines[2].outcome is :too_large(_)
+  expect made.lines[2].cost is :too_large(_)
 }
 
 // Both providers have rates for the 4th alone, and the request for `failed` went unanswered.
