@@ -21,11 +21,17 @@ pub fn history_of(provider: Provider, rates: [Str]) -> History {
   known
 }
 
-// Each receipt is written like "2026-12-05 18500 JPY". They're numbered as if below a header.
+// Each receipt is written like "2026-12-05 18500 JPY", and may go on with a charge, as in
+// "98.71 GBP". They're numbered as if below a header.
 pub fn receipts_of(lines: [Str]) -> List<Receipt> {
   List.filled_by(lines.size, i => {
     words = lines[i].words().list()
-    spent = Money.read(words[1], currency(words[2])) else panic("that's an amount")
-    Receipt { line: i + 2, day: day(words[0]), spent, description: "" }
+    spent = money_of(words[1], words[2])
+    charged: Money? = if words.size > 3 { money_of(words[3], words[4]) } else { none }
+    Receipt { line: i + 2, day: day(words[0]), spent, charged, description: "" }
   })
+}
+
+fn money_of(amount: Str, code: Str) -> Money {
+  Money.read(amount, currency(code)) else panic("that's an amount")
 }

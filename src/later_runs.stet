@@ -46,6 +46,7 @@ pub proof fn final_lines_stay(
   later_second: Visit,
 ) {
   require again.day == receipt.day and again.spent == receipt.spent
+  require again.charged == receipt.charged
   require first.today == second.today and later_first.today == later_second.today
   require behaves(:frankfurter, first, later_first), behaves(:currency_data, second, later_second)
 

@@ -13,11 +13,13 @@ import ./receipts
 import ./report
 import ./statement { Statement, Status, Terms }
 
-// Converts a file of receipts to one currency, at the rates of their dates.
+// Converts a file of receipts to one currency, at the rates of their dates. If a receipt's
+// `charged` cell says what it really cost, as in 98.71 GBP, that's claimed in place of its amount.
 data Options {
-  file: cli.FileOrDash,  // CSV with the columns date, amount, currency and, optionally, description
-  to: Currency,          // the currency to claim in, such as GBP
-  max_gap: Size = 4,     // how many days older than its receipt a rate may be
+  // CSV with the columns date, amount, currency and, optionally, description and charged
+  file: cli.FileOrDash,
+  to: Currency,       // the currency to claim in, such as GBP
+  max_gap: Size = 4,  // how many days older than its receipt a rate may be
 }
 
 Options is cli.Cli {

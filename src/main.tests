@@ -564,3 +564,83 @@ test "a key wouldn't help a receipt from before the providers began" {
     expect run.exit_code == 1 and run.stderr == ""
   })
 }
+
+// ## Charges
+
+fn charged_file(rows: [Str]) -> Text {
+  "date,amount,currency,description,charged\n{rows.join("\n")}\n"
+}
+
+fn claim_charged(rows: [Str], options: Str = "") -> CommandResult {
+  run_command("CURRENCY_DATA_KEY={key} - --to GBP {options}", input: charged_file(rows))
+}
+
+// From now on, both providers have the same rates on each day up to 2026-12-03, a Thursday.
+fn set_steady_rates(frankfurter_lacks: Str = "") {
+  dates: [Str] = ["2026-11-29", "2026-11-30", "2026-12-01", "2026-12-02", "2026-12-03"]
+  open = dates[1..].filter(date => date != frankfurter_lacks)
+  frankfurter_has(open.map(date => (date, `{"JPY":160,"USD":1.25,"GBP":0.8}`[..])))
+  quotes = dates.map(date => (date, `{"USDVND":25000,"USDGBP":0.64}`[..]))
+  body = "\{\"success\":true,\"source\":\"USD\",\"quotes\":{table_of(quotes)}\}"
+  set_peer_behavior("currency-data", Behavior { body }, optional: true)
+}
+
+const dollar_rates = "Frankfurter 2026-12-03: 1 EUR = 1.25 USD, 1 EUR = 0.8 GBP (via EUR)"
+
+test "a charge in the home currency is claimed as it is, with no request" {
+  with_providers(() => {
+    run = claim_charged([
+      "2024-03-04,18500,JPY,Hotel,98.71 GBP",
+      "2024-03-05,450000,VND,Dinner, 14.2 gbp ",
+      "2024-03-06,35,GBP,Train,",
+      "2024-03-08,-18500,JPY,Refund,-92.05 GBP",
+    ])
+    expect run.stdout.lines() == [
+      "Line  Date        Description       Spent     Claimed  Status  Source",
+      "   2  2024-03-04  Hotel         18500 JPY   98.71 GBP  final   charged 98.71 GBP",
+      "   3  2024-03-05  Dinner       450000 VND   14.20 GBP  final   charged 14.20 GBP",
+      "   4  2024-03-06  Train         35.00 GBP   35.00 GBP  final   no conversion",
+      "   5  2024-03-08  Refund       -18500 JPY  -92.05 GBP  final   charged -92.05 GBP",
+      "                  Total                     55.86 GBP  final",
+    ]
+    expect run.exit_code == 0 and run.stderr == ""
+
+    hotel = claim_charged(["2026-12-03,18501,JPY,,98.71 GBP"])
+    expect figure_in(hotel, 1) == "2026-12-03 18501 JPY 98.71 GBP final charged 98.71 GBP"
+    expect Peers.asked.is_empty()
+  })
+}
+
+test "a charge in another currency is converted, and the receipt's own needs no rate" {
+  with_providers(() => {
+    set_steady_rates()
+    start = scenarios.checkpoint()
+    run = claim_charged(["2026-12-03,450000,VND,,18.00 USD"])
+    expect figure_in(run, 1)
+      == "2026-12-03 450000 VND 11.52 GBP final charged 18.00 USD at {dollar_rates}"
+    expect run.exit_code == 0 and start.outgoing_calls("GET").size == 1
+  })
+}
+
+test "a bad rate for a charged receipt's own currency doesn't spoil the reply" {
+  with_providers(() => {
+    frankfurter_has([("2026-12-03", `{"JPY":0,"USD":1.25,"GBP":0.8}`)])
+    run = claim_charged(["2026-12-03,2300,JPY,,18.00 USD"], "--max-gap 0")
+    expect run.exit_code == 0 and run.stderr == ""
+  })
+}
+
+test "a bare number or a charge of the other sign is listed as a mistake" {
+  with_providers(() => {
+    expect claim_charged(["2024-03-04,35,GBP,Train,36.05"]) == CommandResult {
+      exit_code: 2,
+      stderr: "expenses: line 2: what was charged has to be an amount, one space and a currency, like 98.71 GBP\n",
+    }
+
+    rows: [Str] = ["2024-03-04,35,GBP,Train,36.05 GBP", "2024-03-08,-35,GBP,Refund,34.00 GBP"]
+    expect claim_charged(rows) == CommandResult {
+      exit_code: 2,
+      stderr: "expenses: line 3: what was charged and the amount have to be both positive, both negative or both zero\n",
+    }
+  })
+}

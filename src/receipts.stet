@@ -3,8 +3,13 @@ import csv
 import time
 import ./money { Currency, Money }
 
-// `line` is where the receipt starts in its file.
-pub data Receipt { line: Int, day: time.DayNumber, spent: Money, description: Text }
+pub data Receipt {
+  line: Int,  // where it starts in its file
+  day: time.DayNumber,
+  spent: Money,
+  charged: Money?,  // what it really cost, as on a card statement
+  description: Text,
+}
 
 pub data Mistake { line: Int, problem: Text }
 
@@ -12,7 +17,7 @@ pub data Mistake { line: Int, problem: Text }
 pub data InvalidFile { mistakes: List<Mistake> }
 
 const required_columns: [Str] = ["date", "amount", "currency"]
-const description_column = "description"
+const optional_columns: [Str] = ["description", "charged"]
 
 // The columns' names, trimmed and in lower case. `csv.named_reader` would keep these, but it
 // refuses a blank row of another width, and a repeated name even in columns that aren't read.
@@ -65,7 +70,7 @@ fn read_header(edit rows: csv.Reader) -> Header {
     }
   }
 
-  used = names.filter(name => required_columns.has(name) or name == description_column)
+  used = names.filter(name => required_columns.has(name) or optional_columns.has(name))
   if Set.of(used).size < used.size { mistakes.push(csv_mistake(line, :duplicate_column)) }
 
   if not mistakes.is_empty() { fail InvalidFile { mistakes } }
@@ -87,13 +92,40 @@ fn read_row(rows: csv.Reader, header: Header, today: time.DayNumber) -> Receipt 
   currency = Currency.read(header.required_cell(cells, "currency"))
     else fail Mistake { line, problem: "the currency has to be three letters, like USD" }
   check_for_split_amount(cells, header, line)
-  spent = Money.read(header.required_cell(cells, "amount"), currency) else fail Mistake {
-    line,
-    problem: "the amount has to be a plain number with at most 18 digits and {currency.places} decimal places",
+  spent = Money.read(header.required_cell(cells, "amount"), currency)
+    else fail Mistake { line, problem: "the amount {amount_rule(currency)}" }
+
+  charged = read_charge(header.cell(cells, "charged") else "", spent, line)
+  description = header.cell(cells, "description") else ""
+  Receipt { line, day: date.day_number(), spent, charged, description }
+}
+
+// Reads a cell such as "98.71 GBP". An empty one means that there's no charge.
+fn read_charge(cell: Str, spent: Money, line: Int) -> Money? {
+  // An expense is never claimed as a refund, nor a refund as an expense.
+  claim if succeeds and result is some(charged) {
+    (charged.units > 0) == (spent.units > 0) and (charged.units < 0) == (spent.units < 0)
   }
 
-  description = header.cell(cells, description_column) else ""
-  Receipt { line, day: date.day_number(), spent, description }
+  if cell.is_empty() { return none }
+  (amount, code) = cell.cut(' ')
+  currency = Currency.read(code else "") else fail Mistake {
+    line,
+    problem: "what was charged has to be an amount, one space and a currency, like 98.71 GBP",
+  }
+
+  charged = Money.read(amount, currency)
+    else fail Mistake { line, problem: "what was charged {amount_rule(currency)}" }
+  if charged.units.sign() != spent.units.sign() {
+    problem = "what was charged and the amount have to be both positive, both negative or both zero"
+    fail Mistake { line, problem }
+  }
+
+  charged
+}
+
+fn amount_rule(currency: Currency) -> Text {
+  "has to be a plain number with at most 18 digits and {currency.places} decimal places"
 }
 
 // Returns none if the file has no such column.

@@ -262,3 +262,50 @@ test "no other amount and description are suspected, in any order of columns" (r
   is_suspect = could_begin and could_end and header.contains("amount,description")
   expect summary("{header}\n{row.join(",")}")[0].starts_with("2 2026-12-01") == not is_suspect
 }
+
+// ## Charges
+
+// Returns the receipt's charge, or else its mistake.
+fn charge_in(amount: Str, cell: Str) -> Text? {
+  file = "date, Charged ,amount,currency\n2026-12-01,{cell},{amount},EUR"
+  receipts = read_all(file, day("2027-01-06")) catch e { return e.mistakes[0].problem }
+  "{try receipts[0].charged}"
+}
+
+test charge_in {
+  "10", "98.71 GBP"  => "98.71 GBP"
+  "10", " 14.2 gbp " => "14.20 GBP"
+  "10", "+1600 JPY"  => "1600 JPY"
+  "10", "3.125 KWD"  => "3.125 KWD"
+  "-10", "-8 GBP"    => "-8.00 GBP"
+  "0", "-0.00 GBP"   => "0.00 GBP"
+  "10", ""           => none
+  "10", " \t"        => none
+}
+
+test "a charge is an amount, one space and a currency" {
+  cell = each("36.05", "GBP", "36.05GBP", "36.05  GBP", "36.05\tGBP", "GBP 36.05", "3 GBP x", "-")
+  expect charge_in("10", cell)
+    == "what was charged has to be an amount, one space and a currency, like 98.71 GBP"
+}
+
+test "a charge's amount follows the rules of its own currency" {
+  cell = each("1.5 JPY", "100.0 JPY", "1e3 JPY", "\"1,600 JPY\"", "9223372036854775808 JPY")
+  expect charge_in("10", cell)
+    == "what was charged has to be a plain number with at most 18 digits and 0 decimal places"
+}
+
+test "a charge has the sign of its receipt's amount" {
+  (amount, charge) = (each(-1, 0, 1), each(-1, 0, 1))
+  expect charge_in("{amount}", "{charge} JPY")
+    == if amount == charge {
+      "{charge} JPY"
+    } else {
+      "what was charged and the amount have to be both positive, both negative or both zero"
+    }
+}
+
+test "the column of charges can't be there twice" {
+  expect summary("date,amount,currency,charged,CHARGED\n2026-12-01,1,EUR,1 GBP,2 GBP")
+    == ["1: {csv.ErrorKind.duplicate_column.message()}"]
+}

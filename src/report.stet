@@ -4,7 +4,7 @@ import time
 import unicode
 import ./history { Doubt, Source }
 import ./money { Currency, Money }
-import ./statement { Line, Statement }
+import ./statement { Amount, Line, Outcome, Statement, cost_of }
 
 pub fn text(made: Statement) -> Text {
   home = made.terms.home
@@ -48,16 +48,6 @@ table reason(doubt: Doubt) -> Str {
 fn row(line: Line, home: Currency) -> List<Text> {
   receipt = line.receipt
   claimed = if line.claimed() is some(units) { "{Money { units, currency: home }}" } else { "-" }
-  source = match line.cost {
-    :unconverted(_) => "no conversion"
-    :converted(_, source, _) => describe(source)
-    :no_rate(:provider_failed) => "no rate, since a provider failed"
-    :no_rate(:no_key) => "no rate without CURRENCY_DATA_KEY"
-    :no_rate(:not_yet) => "no rate yet"
-    :no_rate(:unpublished) => "no rate is published from {receipt.spent.currency} to {home}"
-    :too_large(source) => "too large to convert by {describe(source)}"
-  }
-
   date = time.Date.from_day_number(receipt.day)
   [
     "{receipt.line}",
@@ -66,8 +56,32 @@ fn row(line: Line, home: Currency) -> List<Text> {
     "{receipt.spent}",
     claimed,
     line.status().name,
-    source,
+    explain(line, home),
   ]
+}
+
+fn explain(line: Line, home: Currency) -> Text {
+  cost = origin(line.cost, cost_of(line.receipt), home)
+  charged = line.receipt.charged else return cost
+  if line.cost.units() is none { return "charged {charged}; {cost}" }
+  "charged {charged}{at_rates(line.cost)}"
+}
+
+// Where the amount's value came from, or why it has none.
+fn origin(outcome: Outcome, amount: Amount, home: Currency) -> Text {
+  match outcome {
+    :unconverted(_) => "no conversion"
+    :converted(_, source, _) => describe(source)
+    :no_rate(:provider_failed) => "no rate, since a provider failed"
+    :no_rate(:no_key) => "no rate without CURRENCY_DATA_KEY"
+    :no_rate(:not_yet) => "no rate yet"
+    :no_rate(:unpublished) => "no rate is published from {amount.money.currency} to {home}"
+    :too_large(source) => "too large to convert by {describe(source)}"
+  }
+}
+
+fn at_rates(outcome: Outcome) -> Text {
+  if outcome is :converted(_, source, _) { " at {describe(source)}" } else { "" }
 }
 
 // Shows the quotes as the provider gave them, so that a reader can look them up.

@@ -39,3 +39,24 @@ test "a description can't add a line of its own, or control the terminal" {
   forged = Receipt { ..receipts_of(["2026-12-04 1 USD"])[0], description: "Tea\nTotal\u{1b}[2J" }
   expect report_in("USD", [forged]).contains("Tea\u{fffd}Total\u{fffd}[2J")
 }
+
+// A printed row, from its claimed amount on, without padding.
+fn figures_in(report: Str) -> List<Text> {
+  rows = report.lines()[1..].filter(row => row.contains("2026-"))
+  rows.map(row => row.words().list()[4..].join(" "))
+}
+
+test "a charge is shown with its rates, or with why it has none" {
+  spent = receipts_of([
+    "2026-12-04 40 MAD 4.12 USD",
+    "2026-12-06 4 USD 1600 JPY",
+    "2026-12-05 4 USD 40 MAD",
+    "2026-12-05 4 USD 90000000000000000 EUR",
+  ])
+  expect figures_in(report_in("USD", spent)) == [
+    "4.12 USD final charged 4.12 USD",
+    "11.00 USD provisional charged 1600 JPY at Frankfurter 2026-12-04: 1 EUR = 160 JPY, 1 EUR = 1.1 USD (via EUR)",
+    "- incomplete charged 40.00 MAD; no rate is published from MAD to USD",
+    "- incomplete charged 90000000000000000.00 EUR; too large to convert by Frankfurter 2026-12-04: 1 EUR = 1.1 USD",
+  ]
+}

@@ -64,7 +64,17 @@ pub fn Statement.status(self) -> Status {
   if @lines.any(line => line.status() == :provisional) { :provisional } else { :final }
 }
 
-fn cost_of(receipt: Receipt) -> Amount { Amount { day: receipt.day, money: receipt.spent } }
+// What the receipt really cost, which is its charge if it has one.
+pub fn cost_of(receipt: Receipt) -> Amount {
+  claim result.day == receipt.day
+  claim if receipt.charged is some(charged) {
+    result.money == charged
+  } else {
+    result.money == receipt.spent
+  }
+
+  Amount { day: receipt.day, money: receipt.charged else receipt.spent }
+}
 
 // Returns the amounts that a claim for these receipts has to value.
 pub fn amounts_in(receipts: [Receipt]) -> List<Amount> { receipts.map(cost_of) }
