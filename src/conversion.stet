@@ -1,6 +1,7 @@
 // Converts an amount at quoted rates. The arithmetic is exact, and only its result is rounded.
 import big
 import decimal
+import ./markup { Markup, no_markup, points_per_whole }
 import ./money { Currency, Money }
 
 // A positive number, with the digits that its provider gave: `units` / 10 ^ `places`.
@@ -49,10 +50,17 @@ spec fn is_nearest(rounded: Int, numerator: Int, denominator: Int) -> Bool {
   }
 }
 
-// Whether `units` of `home` is what `spent` is worth by this route, to the nearest unit.
-pub spec fn is_worth(units: Int, home: Currency, spent: Money, route: Route) -> Bool {
-  top = spent.units * ten_to(home.places)
-  bottom = ten_to(spent.currency.places)
+// Whether `units` of `home` is what `spent` is worth by this route with the markup, to the nearest
+// unit. Rates are positive, so it's all the same whether that's added before them or after.
+pub spec fn is_worth(
+  units: Int,
+  home: Currency,
+  spent: Money,
+  markup: Markup,
+  route: Route,
+) -> Bool {
+  top = markup.exactly_on(spent.units) * ten_to(home.places)
+  bottom = 10_000 * ten_to(spent.currency.places)
   match route {
     :direct(quote) => is_nearest(units, top * quote.rate.units, bottom * ten_to(quote.rate.places))
     :inverse(quote) => is_nearest(units, top * ten_to(quote.rate.places), bottom * quote.rate.units)
@@ -65,22 +73,24 @@ pub spec fn is_worth(units: Int, home: Currency, spent: Money, route: Route) -> 
 }
 
 // Whether what `spent` is worth by this route is too large for an Int.
-pub spec fn is_too_large(home: Currency, spent: Money, route: Route) -> Bool {
-  every units in Int.min_value()..=Int.max_value() { not is_worth(units, home, spent, route) }
+pub spec fn is_too_large(home: Currency, spent: Money, markup: Markup, route: Route) -> Bool {
+  every units in Int.min_value()..=Int.max_value() {
+    not is_worth(units, home, spent, markup, route)
+  }
 }
 
 // Returns the amount in the smallest units of `home`, or none if that doesn't fit in an Int.
-pub fn convert(spent: Money, route: Route, home: Currency) -> Int? {
-  claim if result is some(units) { is_worth(units, home, spent, route) }
-  claim if result is none { is_too_large(home, spent, route) }
+pub fn convert(spent: Money, route: Route, home: Currency, markup: Markup = no_markup) -> Int? {
+  claim if result is some(units) { is_worth(units, home, spent, markup, route) }
+  claim if result is none { is_too_large(home, spent, markup, route) }
 
   // An expense never turns into a refund, nor a refund into an expense.
   claim if result is some(units) {
     (spent.units > 0 or units <= 0) and (spent.units < 0 or units >= 0)
   }
 
-  top = big.Integer.from_int(spent.units).mul_int(scale(home.places))
-  bottom = big.Integer.from_int(scale(spent.currency.places))
+  top = big.Integer.from_i128(markup.add_to(spent.units)).mul_int(scale(home.places))
+  bottom = big.Integer.from_i128(i128(scale(spent.currency.places)) * points_per_whole)
   match route {
     :direct(quote) =>
       nearest(top.mul_int(quote.rate.units), bottom.mul_int(scale(quote.rate.places)))
@@ -91,6 +101,20 @@ pub fn convert(spent: Money, route: Route, home: Currency) -> Int? {
       bottom.mul_int(first.rate.units).mul_int(scale(second.rate.places)),
     )
   }
+}
+
+// Whether `marked_up` is `units` with the markup, to the nearest unit.
+pub spec fn is_marked_up(marked_up: Int, units: Int, markup: Markup) -> Bool {
+  is_nearest(marked_up, markup.exactly_on(units), 10_000)
+}
+
+// For an amount that's already in the home currency. The result may be too large for an Int.
+pub fn mark_up(units: Int, markup: Markup) -> i128 {
+  claim is_marked_up(result, units, markup)
+  claim result >= units and (markup != no_markup or result == units)
+
+  half = units.sign() * points_per_whole / 2
+  (markup.add_to(units) + half) / points_per_whole
 }
 
 fn nearest(top: big.Integer, bottom: big.Integer) -> Int? {

@@ -53,3 +53,32 @@ test "only the result has to fit" {
   expect converted(largest, "USD", route, "GBP") == "{largest} GBP"
   expect converted(largest, "EUR", :direct(quote("EUR", "1.01", "USD")), "USD") is none
 }
+
+fn percent(text: Str) -> Markup { Markup.read(text) else panic("that's a percentage") }
+
+test "a markup is added before the one rounding" {
+  // 18501 JPY is 92.505 GBP. If that were rounded first, 3% more would be 95.29.
+  route = Route.indirect(quote("EUR", "160", "JPY"), quote("EUR", "0.8", "GBP"))
+  (yen, pence) = each((18_501, 9_528), (-18_501, -8_973), (0, 0))
+  spent = Money { units: yen, currency: currency("JPY") }
+  expect convert(spent, route, currency("GBP"), percent("3")) == pence
+}
+
+fn marked_up(units: Int, markup: Str) -> i128 { mark_up(units, percent(markup)) }
+
+test marked_up {
+  10_000, "2.5"          => 10_250
+  -10_000, "2.5"         => -9_750
+  20, "2.5"              => 21
+  -20, "2.5"             => -20
+  -20, "2.51"            => -19
+  -10_000, "100"         => 0
+  Int.min_value(), "0"   => -9_223_372_036_854_775_808
+  Int.max_value(), "100" => 18_446_744_073_709_551_614
+}
+
+test "a markup is the same at a rate of 1 as with no conversion" (units: Int, markup: Markup) {
+  spent = Money { units, currency: currency("EUR") }
+  expect convert(spent, :direct(quote("EUR", "1", "GBP")), currency("GBP"), markup)
+    == Int.of(mark_up(units, markup))
+}

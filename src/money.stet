@@ -29,10 +29,14 @@ pub Money is Shown {
   fn text(self) -> Text { "{decimal.text(@units, @currency.places)} {@currency}" }
 }
 
-// Returns none if there are more decimal places than the currency has, even if they're zeros, since
-// "60.000" is how many people write sixty thousand.
 pub fn Money.read(text: Str, currency: Currency) -> Money? {
+  Money { units: try read_number(text, currency.places), currency }
+}
+
+// Returns a count of the last decimal place. It's none if there are more places, even if they're
+// zeros, since "60.000" is how many people write sixty thousand.
+pub fn read_number(text: Str, places: decimal.Places) -> Int? {
   // A spreadsheet writes an exponent when it has dropped some of a number's digits.
   if text.has('e') or text.has('E') { return none }
-  Money { units: try decimal.read_entered(text, currency.places), currency }
+  decimal.read_entered(text, places)
 }

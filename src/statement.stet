@@ -4,6 +4,7 @@ part later_runs
 import time { DayNumber }
 import ./conversion { convert, is_too_large, is_worth }
 import ./history { Doubt, History, Provider, Published, Source, has_rates, rate_in }
+import ./markup { no_markup }
 import ./money { Currency, Money }
 import ./receipts { Receipt }
 
@@ -167,14 +168,14 @@ spec fn is_right(
       and amount.money.currency == terms.home
     :converted(units, source, _) => outcome.units() == some(units)
       and is_best(source, amount, terms, first, second)
-      and is_worth(units, terms.home, amount.money, source.route)
+      and is_worth(units, terms.home, amount.money, no_markup, source.route)
     :no_rate(_) => outcome.units() is none
       and amount.money.currency != terms.home
       and not covers(first, amount, terms)
       and not covers(second, amount, terms)
     :too_large(source) => outcome.units() is none
       and is_best(source, amount, terms, first, second)
-      and is_too_large(terms.home, amount.money, source.route)
+      and is_too_large(terms.home, amount.money, no_markup, source.route)
   }
 }
 
