@@ -1,7 +1,9 @@
 # Notes
 
 ## Open questions about the spec
-None.
+- Which PROVISIONAL sentence should count a single conversion that has both causes? If Currency Data stands in for a
+  recent receipt and lacks a newer day, Frankfurter's recent days come first, so it's counted under recent rates. That
+  can't change for a file with no charges, so a charged line's conversions are counted the same way.
 
 ## Rules that must always hold
 1. A receipt never uses a rate from after its date, or one that's older than the allowed gap.

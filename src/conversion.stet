@@ -108,8 +108,11 @@ pub spec fn is_marked_up(marked_up: Int, units: Int, markup: Markup) -> Bool {
   is_nearest(marked_up, markup.exactly_on(units), 10_000)
 }
 
-// For an amount that's already in the home currency. The result may be too large for an Int.
-pub fn mark_up(units: Int, markup: Markup) -> i128 {
+// A markup can double an amount, so this goes twice as high as an Int.
+pub type Units = i128 where -(1 << 63) <= it < 1 << 64
+
+// For an amount that's already in the home currency.
+pub fn mark_up(units: Int, markup: Markup) -> Units {
   claim is_marked_up(result, units, markup)
   claim result >= units and (markup != no_markup or result == units)
 

@@ -51,21 +51,17 @@ pub proof fn final_lines_stay(
   require behaves(:frankfurter, first, later_first), behaves(:currency_data, second, later_second)
 
   // Every run meets these, since `Statement.new` requires them.
-  require was_looked_up(cost_of(receipt), terms, first.known, second.known, first.today)
-  require was_looked_up(
-    cost_of(again),
-    terms,
-    later_first.known,
-    later_second.known,
-    later_first.today,
-  )
+  require can_be_priced(receipt, terms, first.known, second.known, first.today)
+  require can_be_priced(again, terms, later_first.known, later_second.known, later_first.today)
 
   spec line = line_for(receipt, terms, first.known, second.known, first.today)
   spec later_line = line_for(again, terms, later_first.known, later_second.known, later_first.today)
 
   // Whatever fails in the later run, it can't call another figure final.
   claim if line.status() == :final and later_line.status() == :final {
-    later_line.cost == line.cost and later_line.claimed() == line.claimed()
+    later_line.cost == line.cost
+      and later_line.limit == line.limit
+      and later_line.claimed() == line.claimed()
   }
 
   // If no request fails, the line is still final, whichever days are missing.
@@ -75,8 +71,12 @@ pub proof fn final_lines_stay(
 
   // Nobody who's told that no rate is published would have got one by waiting.
   claim if line.cost is :no_rate(:unpublished) { later_line.cost is :no_rate(_) }
+  claim if line.limit is some(:no_rate(:unpublished)) { later_line.limit is some(:no_rate(_)) }
 
-  final_figures_stay(cost_of(receipt), terms, first, second, later_first, later_second)
+  final_figures_stay(cost_of(receipt), no_markup, terms, first, second, later_first, later_second)
+  if markup_for(receipt, terms) is some(markup) {
+    final_figures_stay(own_amount(receipt), markup, terms, first, second, later_first, later_second)
+  }
 }
 
 spec fn Outcome.is_final(self) -> Bool { @units() is not none and @doubt() is none }
@@ -84,6 +84,7 @@ spec fn Outcome.is_final(self) -> Bool { @units() is not none and @doubt() is no
 // The same holds of each amount that's valued.
 proof fn final_figures_stay(
   amount: Amount,
+  markup: Markup,
   terms: Terms,
   first: Visit,
   second: Visit,
@@ -95,8 +96,9 @@ proof fn final_figures_stay(
   require was_looked_up(amount, terms, first.known, second.known, first.today)
   require was_looked_up(amount, terms, later_first.known, later_second.known, later_first.today)
 
-  spec figure = price(amount, terms, first.known, second.known, first.today)
-  spec later_figure = price(amount, terms, later_first.known, later_second.known, later_first.today)
+  spec figure = price(amount, markup, terms, first.known, second.known, first.today)
+  spec later_figure =
+    price(amount, markup, terms, later_first.known, later_second.known, later_first.today)
 
   claim if figure.is_final() and later_figure.is_final() { later_figure == figure }
   claim if later_first.known.unanswered.is_empty() and later_second.known.unanswered.is_empty() {

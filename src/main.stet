@@ -41,7 +41,7 @@ fn run(options: Options) -> Status {
   claim before fetch.history_for(provider, _, needing, terms, _, _) {
     terms == Terms { home: options.to, max_gap: options.max_gap } and match provider {
       :frankfurter => any receipts.read_all(_, _) returned read {
-        needing == statement.amounts_in(read)
+        needing == statement.amounts_in(read, terms)
       }
       :currency_data => any statement.gaps(_, same, known) returned gaps {
         gaps == needing
@@ -66,7 +66,7 @@ fn run(options: Options) -> Status {
   spent = receipts.read_all(io.reader_or_stdin(options.file.path()).read_all(), today)
 
   terms = Terms { home: options.to, max_gap: options.max_gap }
-  amounts = statement.amounts_in(spent)
+  amounts = statement.amounts_in(spent, terms)
   first = first_service.history_for(amounts, terms, today)
   warn_of_failures(first)
   second = second_service.history_for(statement.gaps(amounts, terms, first), terms, today)

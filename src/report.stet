@@ -3,7 +3,7 @@ import decimal
 import time
 import unicode
 import ./history { Doubt, Source }
-import ./money { Currency, Money }
+import ./money { Currency }
 import ./statement { Amount, Line, Outcome, Statement, cost_of }
 
 pub fn text(made: Statement) -> Text {
@@ -12,14 +12,15 @@ pub fn text(made: Statement) -> Text {
     ["Line", "Date", "Description", "Spent", "Claimed", "Status", "Source"],
   ]
   for line in made.lines { rows.push(row(line, home)) }
-  total = "{decimal.text(made.total, home.places)} {home}"
-  rows.push(["", "", "Total", "", total, made.status().name])
+  rows.push(["", "", "Total", "", figure(made.total, home), made.status().name])
 
   var out = unicode.format_table(rows, [:right, :left, :left, :right, :right])
   remarks = remarks_on(made)
   if not remarks.is_empty() { out.add("\n{remarks.join("\n")}\n") }
   out
 }
+
+fn figure(units: i128, home: Currency) -> Text { "{decimal.text(units, home.places)} {home}" }
 
 fn remarks_on(made: Statement) -> List<Text> {
   var remarks = List<Text>()
@@ -47,7 +48,7 @@ table reason(doubt: Doubt) -> Str {
 
 fn row(line: Line, home: Currency) -> List<Text> {
   receipt = line.receipt
-  claimed = if line.claimed() is some(units) { "{Money { units, currency: home }}" } else { "-" }
+  claimed = if line.claimed() is some(units) { figure(units, home) } else { "-" }
   date = time.Date.from_day_number(receipt.day)
   [
     "{receipt.line}",

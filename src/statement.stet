@@ -2,30 +2,32 @@
 part later_runs
 
 import time { DayNumber }
-import ./conversion { convert, is_too_large, is_worth }
+import ./conversion { Units, convert, is_marked_up, is_too_large, is_worth, mark_up }
 import ./history { Doubt, History, Provider, Published, Source, has_rates, rate_in }
-import ./markup { no_markup }
+import ./markup { Markup, no_markup }
 import ./money { Currency, Money }
 import ./receipts { Receipt }
 
-// A rate may be up to `max_gap` calendar days older than its receipt.
-pub data Terms { home: Currency, max_gap: Size }
+// A rate may be up to `max_gap` calendar days older than its receipt. A charge may be up to
+// `max_markup` over its receipt's value, and has no limit if that's none.
+pub data Terms { home: Currency, max_gap: Size, max_markup: Markup? = none }
 
 // Money to be valued in the home currency, at the rates of its receipt's day.
 pub data Amount { day: DayNumber, money: Money }
 
 // What an amount is worth, in the home currency's smallest units, or why that isn't known.
 pub type Outcome =
-  | unconverted(units: Int)  // The amount is already in the home currency.
+  | unconverted(units: Units)  // The amount is already in the home currency.
   | converted(units: Int, source: Source, doubt: Doubt?)  // It's provisional if there's a doubt.
   | no_rate(WhyNoRate)
   | too_large(Source)
 
 pub type WhyNoRate = provider_failed | no_key | not_yet | unpublished
 
-pub fn Outcome.units(self) -> Int? {
+pub fn Outcome.units(self) -> Units? {
   match self {
-    :unconverted(units) | :converted(units, _, _) => units
+    :unconverted(units) => units
+    :converted(units, _, _) => units
     :no_rate(_) | :too_large(_) => none
   }
 }
@@ -34,13 +36,29 @@ fn Outcome.doubt(self) -> Doubt? {
   if self is :converted(_, _, doubt) { doubt } else { none }
 }
 
-pub data Line { receipt: Receipt, cost: Outcome }
+// `cost` is the value of the receipt's charge, or of its own amount if it has none. `limit` is the
+// value of its own amount with the markup, if there's both a charge and a `max_markup`.
+pub data Line { receipt: Receipt, cost: Outcome, limit: Outcome? }
 
 // What the line adds to the total, in the home currency's smallest units.
-pub fn Line.claimed(self) -> Int? { @cost.units() }
+pub fn Line.claimed(self) -> Units? {
+  cost = try @cost.units()
+  limit = @limit else return cost
+  min(cost, try limit.units())
+}
 
-// Why the line is provisional, if it is.
-pub fn Line.doubt(self) -> Doubt? { @cost.doubt() }
+// What the limit takes off the line's cost. An incomplete line loses nothing to it.
+pub fn Line.cut(self) -> i128 {
+  (some(cost), some(claimed)) = (@cost.units(), @claimed()) else return 0
+  cost - claimed
+}
+
+// Why the line is provisional, if it is. A failed request comes first.
+pub fn Line.doubt(self) -> Doubt? {
+  if @claimed() is none { return none }
+  limit = @limit else return @cost.doubt()
+  if limit.doubt() == :unanswered { :unanswered } else { @cost.doubt() else limit.doubt() }
+}
 
 pub type Status = final | provisional | incomplete
 
@@ -52,8 +70,10 @@ pub type Statement {
   pub readonly terms: Terms,
   pub readonly lines: List<Line>,
   pub readonly total: i128,
+  pub readonly total_cut: i128,
 }
   claim @total == @lines.sum(line => line.claimed() else 0)
+  claim @total_cut == @lines.sum(line => line.cut())
 
 // The status of its worst line.
 pub fn Statement.status(self) -> Status {
@@ -77,8 +97,31 @@ pub fn cost_of(receipt: Receipt) -> Amount {
   Amount { day: receipt.day, money: receipt.charged else receipt.spent }
 }
 
+pub fn own_amount(receipt: Receipt) -> Amount { Amount { day: receipt.day, money: receipt.spent } }
+
+spec fn has_limit(receipt: Receipt, terms: Terms) -> Bool {
+  receipt.charged is not none and terms.max_markup is not none
+}
+
+// Returns none if the receipt's line has no limit.
+fn markup_for(receipt: Receipt, terms: Terms) -> Markup? {
+  if receipt.charged is none { none } else { terms.max_markup }
+}
+
 // Returns the amounts that a claim for these receipts has to value.
-pub fn amounts_in(receipts: [Receipt]) -> List<Amount> { receipts.map(cost_of) }
+pub fn amounts_in(receipts: [Receipt], terms: Terms) -> List<Amount> {
+  claim every amount: Amount {
+    result.has(amount) == any receipt in receipts {
+      amount == cost_of(receipt) or (has_limit(receipt, terms) and amount == own_amount(receipt))
+    }
+  }
+
+  // Without charges, these are just the receipts' own amounts, whatever the limit.
+  claim if receipts.all(receipt => receipt.charged is none) { result == receipts.map(own_amount) }
+
+  limited = receipts.filter(receipt => markup_for(receipt, terms) is not none)
+  receipts.map(cost_of) + limited.map(own_amount)
+}
 
 // Whether `known` has rates that the amount may use.
 spec fn covers(known: History, amount: Amount, terms: Terms) -> Bool {
@@ -135,6 +178,19 @@ spec fn was_looked_up(
       and (covers(first, amount, terms) or was_asked_about(second, amount, terms, today)))
 }
 
+// Whether each amount that the receipt's line depends on was looked up.
+spec fn can_be_priced(
+  receipt: Receipt,
+  terms: Terms,
+  first: History,
+  second: History,
+  today: DayNumber,
+) -> Bool {
+  was_looked_up(cost_of(receipt), terms, first, second, today)
+    and (not has_limit(receipt, terms)
+      or was_looked_up(own_amount(receipt), terms, first, second, today))
+}
+
 // Whether these are the rates for a foreign amount: the newest within the gap, from the first
 // provider that has any.
 spec fn is_best(
@@ -158,24 +214,25 @@ spec fn is_best(
 spec fn is_right(
   outcome: Outcome,
   amount: Amount,
+  markup: Markup,
   terms: Terms,
   first: History,
   second: History,
 ) -> Bool {
   match outcome {
     :unconverted(units) => outcome.units() == some(units)
-      and units == amount.money.units
+      and is_marked_up(units, amount.money.units, markup)
       and amount.money.currency == terms.home
     :converted(units, source, _) => outcome.units() == some(units)
       and is_best(source, amount, terms, first, second)
-      and is_worth(units, terms.home, amount.money, no_markup, source.route)
+      and is_worth(units, terms.home, amount.money, markup, source.route)
     :no_rate(_) => outcome.units() is none
       and amount.money.currency != terms.home
       and not covers(first, amount, terms)
       and not covers(second, amount, terms)
     :too_large(source) => outcome.units() is none
       and is_best(source, amount, terms, first, second)
-      and is_too_large(terms.home, amount.money, no_markup, source.route)
+      and is_too_large(terms.home, amount.money, markup, source.route)
   }
 }
 
@@ -251,12 +308,46 @@ spec fn has_right_reason(
   }
 }
 
-// The rules for what a line claims and its status, given its cost.
+// Whether the line's cost is right, and it has the right limit if it should have one.
+spec fn has_right_outcomes(
+  line: Line,
+  terms: Terms,
+  first: History,
+  second: History,
+  today: DayNumber,
+) -> Bool {
+  (cost, own) = (cost_of(line.receipt), Amount { day: line.receipt.day, money: line.receipt.spent })
+  is_right(line.cost, cost, no_markup, terms, first, second)
+    and has_right_reason(line.cost, cost, terms, first, second, today)
+    and match (line.limit, terms.max_markup) {
+      (some(limit), some(markup)) => line.receipt.charged is not none
+        and is_right(limit, own, markup, terms, first, second)
+        and has_right_reason(limit, own, terms, first, second, today)
+      (some(_), none) => false
+      (none, _) => not has_limit(line.receipt, terms)
+    }
+}
+
+// The rules for what a line claims and its status, given its cost and limit. With no limit, they're
+// the same as for a limit that equals the cost.
 spec fn follows_from_outcomes(line: Line) -> Bool {
-  line.claimed() == line.cost.units()
-    and line.doubt() == line.cost.doubt()
-    and (line.status() == :incomplete) == (line.claimed() is none)
-    and (line.status() == :provisional) == (line.doubt() is not none)
+  limit = line.limit else line.cost
+  (some(cost), some(most)) = (line.cost.units(), limit.units())
+    else return line.status() == :incomplete
+      and line.claimed() is none
+      and line.cut() == 0
+      and line.doubt() is none
+
+  is_cut = cost > most
+  is_unanswered = line.cost.doubt() == :unanswered or limit.doubt() == :unanswered
+  line.claimed() == some(if is_cut { most } else { cost })
+    and line.cut() == (if is_cut { cost - most } else { 0 })
+    and if line.cost.doubt() is none and limit.doubt() is none {
+      line.status() == :final and line.doubt() is none
+    } else {
+      line.status() == :provisional
+        and line.doubt() == some(if is_unanswered { :unanswered } else { :too_recent })
+    }
 }
 
 // Uses the second provider only where the first has no rate that the receipt may use.
@@ -268,17 +359,11 @@ pub fn Statement.new(
   today: DayNumber,
 ) -> Statement {
   proved require first.is_from(:frankfurter, today) and second.is_from(:currency_data, today)
-  proved require every receipt in receipts {
-    was_looked_up(cost_of(receipt), terms, first, second, today)
-  }
+  proved require every receipt in receipts { can_be_priced(receipt, terms, first, second, today) }
 
   claim result.terms == terms and result.lines.size == receipts.size
   claim every i, line in result.lines { line.receipt == receipts[i] }
-  claim every line in result.lines {
-    is_right(line.cost, cost_of(line.receipt), terms, first, second)
-      and has_right_reason(line.cost, cost_of(line.receipt), terms, first, second, today)
-  }
-
+  claim every line in result.lines { has_right_outcomes(line, terms, first, second, today) }
   claim every line in result.lines { follows_from_outcomes(line) }
   claim every i, line in result.lines { line == line_for(receipts[i], terms, first, second, today) }
 
@@ -291,7 +376,8 @@ pub fn Statement.new(
 
   lines = receipts.map(receipt => line_for(receipt, terms, first, second, today))
   total = lines.sum(line => i128(line.claimed() else 0))
-  Statement { terms, lines, total }
+  total_cut = lines.sum(line => line.cut())
+  Statement { terms, lines, total, total_cut }
 }
 
 fn line_for(
@@ -301,13 +387,19 @@ fn line_for(
   second: History,
   today: DayNumber,
 ) -> Line {
-  proved require was_looked_up(cost_of(receipt), terms, first, second, today)
+  proved require can_be_priced(receipt, terms, first, second, today)
 
-  Line { receipt, cost: price(cost_of(receipt), terms, first, second, today) }
+  claim result.receipt == receipt
+  claim has_right_outcomes(result, terms, first, second, today)
+
+  cost = price(cost_of(receipt), no_markup, terms, first, second, today)
+  markup = markup_for(receipt, terms) else return Line { receipt, cost, limit: none }
+  Line { receipt, cost, limit: price(own_amount(receipt), markup, terms, first, second, today) }
 }
 
 fn price(
   amount: Amount,
+  markup: Markup,
   terms: Terms,
   first: History,
   second: History,
@@ -315,14 +407,16 @@ fn price(
 ) -> Outcome {
   proved require was_looked_up(amount, terms, first, second, today)
 
-  claim is_right(result, amount, terms, first, second)
+  claim is_right(result, amount, markup, terms, first, second)
   claim has_right_reason(result, amount, terms, first, second, today)
 
-  if amount.money.currency == terms.home { return :unconverted(amount.money.units) }
+  if amount.money.currency == terms.home {
+    return :unconverted(mark_up(amount.money.units, markup))
+  }
 
   (source, doubt) = choose(amount, terms, first, second, today)
     else return :no_rate(why_no_rate(amount, terms, first, second, today))
-  units = convert(amount.money, source.route, terms.home) else return :too_large(source)
+  units = convert(amount.money, source.route, terms.home, markup) else return :too_large(source)
   :converted(units, source, doubt)
 }
 
@@ -375,6 +469,7 @@ fn why_no_rate(
 // Nobody is told that there's no rate when a provider has one, unless the request for it failed.
 pub proof fn no_rate_is_overlooked(
   amount: Amount,
+  markup: Markup,
   terms: Terms,
   first: History,
   second: History,
@@ -385,7 +480,7 @@ pub proof fn no_rate_is_overlooked(
   require was_looked_up(amount, terms, first, second, today)
   require identical(known, first) or identical(known, second), known.is_part_of(published)
 
-  claim if price(amount, terms, first, second, today) is :no_rate(_) {
+  claim if price(amount, markup, terms, first, second, today) is :no_rate(_) {
     every day: DayNumber {
       if amount.day - terms.max_gap <= day <= min(amount.day, today) and not known.failed_on(day) {
         not History { ..known, sheets: published }.links(day, amount.money.currency, terms.home)
@@ -394,7 +489,7 @@ pub proof fn no_rate_is_overlooked(
   }
 
   // There's no such exception for someone who's told that none is published.
-  claim if price(amount, terms, first, second, today) is :no_rate(:unpublished) {
+  claim if price(amount, markup, terms, first, second, today) is :no_rate(:unpublished) {
     not covers(History { ..known, sheets: published }, amount, terms)
   }
 }

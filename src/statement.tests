@@ -83,3 +83,91 @@ test "a failed request matters only if it could have given a better rate" {
   expect doubt_on("2026-12-06 1 VND", today, (:frankfurter, "2026-12-01")) is none
   expect doubt_on("2026-12-06 1 VND", today, (:currency_data, "2026-12-06")) == :unanswered
 }
+
+// ## Limits
+
+fn limited(percent: Str) -> Terms { Terms { ..pounds(), max_markup: Markup.read(percent) } }
+
+// Frankfurter has the dollar on the 4th and the yen on the 6th too, and Currency Data has the dong
+// on the 5th. The day in `missing` is missing at that provider.
+fn line_with_limit(
+  receipt: Str,
+  percent: Str,
+  today: Str = "2027-01-06",
+  missing: (Provider, Str)? = none,
+) -> Line {
+  var first = history_of(:frankfurter, [
+    "2026-12-04 JPY 160",
+    "2026-12-04 USD 1.25",
+    "2026-12-04 GBP 0.8",
+    "2026-12-06 JPY 160",
+    "2026-12-06 GBP 0.8",
+  ])
+  var second = history_of(:currency_data, ["2026-12-05 VND 25000", "2026-12-05 GBP 0.64"])
+  if missing is some((provider, date)) {
+    edit known = if provider == :frankfurter { first } else { second }
+    known.missing.push(day(date))
+  }
+
+  Statement(receipts_of([receipt]), limited(percent), first, second, day(today)).lines[0]
+}
+
+// What's claimed, and what's cut.
+fn settled(receipt: Str) -> (Units, i128)? {
+  line = line_with_limit("2026-12-05 {receipt}", "3")
+  (try line.claimed(), line.cut())
+}
+
+test settled {
+  "16000 JPY 70 GBP"               => (7_000, 0)
+  "16000 JPY 82.40 GBP"            => (8_240, 0)
+  "16000 JPY 82.41 GBP"            => (8_240, 1)
+  "-16000 JPY -77.60 GBP"          => (-7_760, 0)
+  "-16000 JPY -77.59 GBP"          => (-7_760, 1)
+  "450000 VND 20 USD"              => (1_187, 93)
+  "1 VND 0.01 GBP"                 => (0, 1)
+  "10 MAD 1 GBP"                   => none
+  "1 GBP 10 MAD"                   => none
+  "92233720368547758.07 GBP 1 GBP" => (100, 0)
+}
+
+test "a line with no charge has no limit" {
+  line = line_with_limit("2026-12-05 16000 JPY", "3")
+  expect line.limit is none and line.claimed() == 8_000
+}
+
+test "either conversion makes a line provisional, and a failed request is the first cause" {
+  // The missing day could replace the dollar's rate, but not the yen's.
+  (amounts, doubt) = each(
+    ("1 JPY 1 GBP", Doubt.too_recent),
+    ("1 GBP 1 JPY", Doubt.too_recent),
+    ("1 USD 1 JPY", Doubt.unanswered),
+    ("1 JPY 1 USD", Doubt.unanswered),
+  )
+  line = line_with_limit("2026-12-07 {amounts}", "3", "2026-12-08", (:frankfurter, "2026-12-05"))
+  expect line.status() == :provisional and line.doubt() == doubt
+}
+
+test "a conversion with both causes is counted as it is with no charge" {
+  amounts = each("1 VND", "1 VND 1 GBP", "1 GBP 1 VND")
+  line = line_with_limit("2026-12-07 {amounts}", "3", "2026-12-08", (:currency_data, "2026-12-06"))
+  expect line.doubt() == :too_recent
+}
+
+test "an incomplete line isn't provisional too" {
+  line = line_with_limit("2026-12-07 {each("1 USD 1 MAD", "1 MAD 1 USD")}", "3", "2026-12-08")
+  expect line.status() == :incomplete and line.doubt() is none and line.cut() == 0
+}
+
+test "a limit never takes a line below what it would claim with no charge" (
+  units: i32,
+  charge: u16,
+  markup: Markup,
+) {
+  spent = "2026-12-05 {units} {each("GBP", "JPY", "USD", "VND")}"
+  plain = line_with_limit(spent, "0").claimed() else panic("there's a rate")
+  line = line_with_limit("{spent} {Int(units).sign() * (Int(charge) + 1)} USD", "{markup}")
+  claimed = line.claimed() else panic("there are rates")
+  expect line.cut() == 0 or claimed >= plain
+  expect (units >= 0 or claimed <= 0) and (units <= 0 or claimed >= 0)
+}
