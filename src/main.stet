@@ -1,4 +1,4 @@
-// expenses FILE --to CURRENCY [--max-gap DAYS]
+// expenses FILE --to CURRENCY [--max-gap DAYS] [--max-markup PERCENT]
 import cli
 import client
 import io
@@ -8,6 +8,7 @@ import ./currency_data
 import ./fetch
 import ./frankfurter
 import ./history { History }
+import ./markup { Markup }
 import ./money { Currency }
 import ./receipts
 import ./report
@@ -20,10 +21,16 @@ data Options {
   file: cli.FileOrDash,
   to: Currency,       // the currency to claim in, such as GBP
   max_gap: Size = 4,  // how many days older than its receipt a rate may be
+  // cut a charge that's more than this far over its receipt's value at the providers' rates (0 to
+  // 100, no limit by default)
+  max_markup: Markup?,
 }
 
 Options is cli.Cli {
-  file as "FILE", to as "--to CURRENCY", max_gap as "--max-gap DAYS"
+  file as "FILE",
+  to as "--to CURRENCY",
+  max_gap as "--max-gap DAYS",
+  max_markup as "--max-markup PERCENT"
 }
 
 const no_claim_exit_code: u8 = 2
@@ -39,22 +46,23 @@ fn run(options: Options) -> Status {
   // that the first left without a rate.
   claim fetch.history_for.calls.size <= 2
   claim before fetch.history_for(provider, _, needing, terms, _, _) {
-    terms == Terms { home: options.to, max_gap: options.max_gap } and match provider {
-      :frankfurter => any receipts.read_all(_, _) returned read {
-        needing == statement.amounts_in(read, terms)
+    terms == Terms { home: options.to, max_gap: options.max_gap, max_markup: options.max_markup }
+      and match provider {
+        :frankfurter => any receipts.read_all(_, _) returned read {
+          needing == statement.amounts_in(read, terms)
+        }
+        :currency_data => any statement.gaps(_, same, known) returned gaps {
+          gaps == needing
+            and same == terms
+            and known.provider == :frankfurter
+            and any fetch.history_for(_, _, _, _, _, _) returned first { identical(first, known) }
+        }
       }
-      :currency_data => any statement.gaps(_, same, known) returned gaps {
-        gaps == needing
-          and same == terms
-          and known.provider == :frankfurter
-          and any fetch.history_for(_, _, _, _, _, _) returned first { identical(first, known) }
-      }
-    }
   }
 
   // The claim is made from the file's receipts, the options and just what was fetched.
   claim before Statement.new(spent, terms, first, second, _) {
-    terms == Terms { home: options.to, max_gap: options.max_gap }
+    terms == Terms { home: options.to, max_gap: options.max_gap, max_markup: options.max_markup }
       and (any receipts.read_all(_, _) returned read { read == spent })
       and (any fetch.history_for(_, _, _, _, _, _) returned known { identical(known, first) })
       and (any fetch.history_for(_, _, _, _, _, _) returned known { identical(known, second) })
@@ -65,7 +73,7 @@ fn run(options: Options) -> Status {
   today = time.date(Clock.now()).day_number()
   spent = receipts.read_all(io.reader_or_stdin(options.file.path()).read_all(), today)
 
-  terms = Terms { home: options.to, max_gap: options.max_gap }
+  terms = Terms { home: options.to, max_gap: options.max_gap, max_markup: options.max_markup }
   amounts = statement.amounts_in(spent, terms)
   first = first_service.history_for(amounts, terms, today)
   warn_of_failures(first)

@@ -644,3 +644,141 @@ test "a bare number or a charge of the other sign is listed as a mistake" {
     }
   })
 }
+
+// ## The limit
+
+const yen_rates = "Frankfurter 2026-12-03: 1 EUR = 160 JPY, 1 EUR = 0.8 GBP (via EUR)"
+const dong_rates = "Currency Data 2026-12-03: 1 USD = 25000 VND, 1 USD = 0.64 GBP (via USD)"
+
+test "a charge over its limit is cut, and so is a refund that falls short" {
+  with_providers(() => {
+    rows: [Str] = [
+      "2024-03-04,100,GBP,Equal,102.50 GBP",
+      "2024-03-04,100,GBP,Over,110 GBP",
+      "2024-03-04,0.20,GBP,Half,0.25 GBP",
+      "2024-03-05,-100,GBP,Short refund,-90 GBP",
+      "2024-03-05,-100,GBP,Fair refund,-99 GBP",
+      "2024-03-06,40,GBP,Cash,",
+    ]
+    run = claim_charged(rows, "--max-markup 2.5")
+    expect run.stdout.lines() == [
+      "Line  Date        Description         Spent     Claimed  Status  Source",
+      "   2  2024-03-04  Equal          100.00 GBP  102.50 GBP  final   charged 102.50 GBP; within limit 102.50 GBP",
+      "   3  2024-03-04  Over           100.00 GBP  102.50 GBP  final   charged 110.00 GBP; cut to limit 102.50 GBP",
+      "   4  2024-03-04  Half             0.20 GBP    0.21 GBP  final   charged 0.25 GBP; cut to limit 0.21 GBP",
+      "   5  2024-03-05  Short refund  -100.00 GBP  -97.50 GBP  final   charged -90.00 GBP; cut to limit -97.50 GBP",
+      "   6  2024-03-05  Fair refund   -100.00 GBP  -99.00 GBP  final   charged -99.00 GBP; within limit -97.50 GBP",
+      "   7  2024-03-06  Cash            40.00 GBP   40.00 GBP  final   no conversion",
+      "                  Total                       48.71 GBP  final",
+      "",
+      "CUT: the limit takes 15.04 GBP off 3 charges.",
+    ]
+    expect run.exit_code == 0 and run.stderr == "" and Peers.asked.is_empty()
+  })
+}
+
+test "a line is incomplete if its charge or its limit has no rate" {
+  with_providers(() => {
+    rows: [Str] = [
+      "1998-06-01,150,CHF,Hotel,61.00 GBP",
+      "1998-06-02,9000,JPY,Dinner,65.00 USD",
+      "1998-06-03,10,GBP,Taxi,10.30 GBP",
+    ]
+    run = claim_charged(rows, "--max-markup 0")
+    expect run.stdout.lines() == [
+      "Line  Date        Description       Spent    Claimed  Status      Source",
+      "   2  1998-06-01  Hotel        150.00 CHF          -  incomplete  charged 61.00 GBP; no rate is published from CHF to GBP",
+      "   3  1998-06-02  Dinner         9000 JPY          -  incomplete  charged 65.00 USD; no rate is published from USD to GBP",
+      "   4  1998-06-03  Taxi          10.00 GBP  10.00 GBP  final       charged 10.30 GBP; cut to limit 10.00 GBP",
+      "                  Total                    10.00 GBP  incomplete",
+      "",
+      "INCOMPLETE: the total leaves out 2 receipts.",
+      "CUT: the limit takes 0.30 GBP off 1 charge.",
+    ]
+    expect run.exit_code == 1 and run.stderr == "" and Peers.asked.is_empty()
+  })
+}
+
+test "a limit is rounded once, and takes one request" {
+  with_providers(() => {
+    set_steady_rates()
+    start = scenarios.checkpoint()
+    run = claim_charged(["2026-12-03,18501,JPY,,98.71 GBP"], "--max-markup 3")
+    expect figure_in(run, 1)
+      == "2026-12-03 18501 JPY 95.28 GBP final charged 98.71 GBP; cut to limit 95.28 GBP at {yen_rates}"
+    expect run.stdout.ends_with("final\n\nCUT: the limit takes 3.43 GBP off 1 charge.\n")
+    expect run.exit_code == 0 and start.outgoing_calls("GET").size == 1
+  })
+}
+
+test "a charge and its limit each choose their own provider" {
+  with_providers(() => {
+    set_steady_rates()
+    rows: [Str] = ["2026-12-03,450000,VND,,18.00 USD"]
+    start = scenarios.checkpoint()
+    run = claim_charged(rows, "--max-markup 3")
+    expect figure_in(run, 1)
+      == "2026-12-03 450000 VND 11.52 GBP final charged 18.00 USD at {dollar_rates}; within limit 11.87 GBP at {dong_rates}"
+    expect run.exit_code == 0
+    expect start.outgoing_calls("GET").size == 2
+      and start.outgoing_calls("GET /timeframe").size == 1
+
+    keyless = run_command("- --to GBP --max-markup 3", input: charged_file(rows))
+    expect reason_in(keyless) == "charged 18.00 USD; no rate without CURRENCY_DATA_KEY"
+  })
+}
+
+test "a charge that's within a provisional limit is provisional" {
+  with_providers(() => {
+    set_steady_rates(frankfurter_lacks: "2026-12-03")
+    run = claim_charged(["2026-12-03,18501,JPY,,90.00 GBP"], "--max-markup 3")
+    expect figure_in(run, 1).starts_with(
+      "2026-12-03 18501 JPY 90.00 GBP provisional charged 90.00 GBP; within limit 95.28 GBP at Frankfurter 2026-12-02: "
+    )
+    expect run.exit_code == 3
+  })
+}
+
+test "a limit changes nothing for a file with no charges" {
+  with_providers(() => {
+    rows: [Str] = [
+      "2026-06-01,1,EUR", "2027-02-10,250100,VND", "2027-03-01,5,JPY", "2027-03-01,5,GBP",
+    ]
+    plain = claim_with_key(rows)
+    asked = Peers.asked
+    expect claim_charged(rows.map(row => "{row},,").map(row => row[..]), "--max-markup 3") == plain
+    expect Peers.asked[asked.size..].sorted() == asked.sorted()
+  })
+}
+
+test "a limit that isn't a percentage stops the run before any request" {
+  with_providers(() => {
+    percent = each("-1", "100.01", "2.505", "3%", "")
+    run = claim_charged(["2026-12-03,18501,JPY,,98.71 GBP"], "--max-markup={percent}")
+    expect run.exit_code == 2 and run.stdout == "" and run.stderr.contains("from 0 to 100")
+    expect Peers.asked.is_empty()
+  })
+}
+
+test "the help explains the column and the option" {
+  with_providers(() => {
+    help = run_command("--help").stdout
+    expect help.contains("98.71 GBP") and help.contains("--max-markup PERCENT")
+  })
+}
+
+test "a final charged line stays in a later run" {
+  with_providers(() => {
+    amounts = each("1000,JPY,,90000 VND", "90000,VND,,1000 JPY", "1000,JPY,,1 GBP")
+    row = "{each("2027-02-28", "2027-03-01")},{amounts}"
+    var settled: Text? = none
+    for pause in [7h, 17h, 7h, 17h, 7h] {
+      figure = figure_in(claim_charged([row], "--max-markup 3"), 1)
+      if settled is some(earlier) { expect figure == earlier }
+      if figure.contains(" final ") { settled = figure }
+      scenarios.wait(pause)
+    }
+
+    expect settled is not none
+  })
+}

@@ -4,7 +4,7 @@ import time
 import unicode
 import ./history { Doubt, Source }
 import ./money { Currency }
-import ./statement { Amount, Line, Outcome, Statement, cost_of }
+import ./statement { Amount, Line, Outcome, Statement, cost_of, own_amount }
 
 pub fn text(made: Statement) -> Text {
   home = made.terms.home
@@ -38,6 +38,12 @@ fn remarks_on(made: Statement) -> List<Text> {
     }
   }
 
+  cut = made.lines.count(line => line.cut() > 0)
+  if cut > 0 {
+    lost = figure(made.total_cut, made.terms.home)
+    remarks.push("CUT: the limit takes {lost} off {cut.with_noun("charge", "charges")}.")
+  }
+
   remarks
 }
 
@@ -65,7 +71,12 @@ fn explain(line: Line, home: Currency) -> Text {
   cost = origin(line.cost, cost_of(line.receipt), home)
   charged = line.receipt.charged else return cost
   if line.cost.units() is none { return "charged {charged}; {cost}" }
-  "charged {charged}{at_rates(line.cost)}"
+  charge = "charged {charged}{at_rates(line.cost)}"
+  limit = line.limit else return charge
+  units =
+    limit.units() else return "charged {charged}; {origin(limit, own_amount(line.receipt), home)}"
+  verdict = if line.cut() > 0 { "cut to" } else { "within" }
+  "{charge}; {verdict} limit {figure(units, home)}{at_rates(limit)}"
 }
 
 // Where the amount's value came from, or why it has none.

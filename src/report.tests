@@ -1,13 +1,20 @@
 import ./fixtures { day, history_of, receipts_of }
+import ./markup { Markup }
 import ./money { currency }
 import ./receipts { Receipt }
 import ./statement { Terms }
 
-fn report_in(home: Str, spent: [Receipt]) -> Text {
+fn report_in(home: Str, spent: [Receipt], max_markup: Markup? = none) -> Text {
   first = history_of(:frankfurter, ["2026-12-04 JPY 160", "2026-12-04 USD 1.1"])
   second = history_of(:currency_data, ["2026-12-05 VND 25000"])
   text(
-    Statement(spent, Terms { home: currency(home), max_gap: 4 }, first, second, day("2026-12-07"))
+    Statement(
+      spent,
+      Terms { home: currency(home), max_gap: 4, max_markup },
+      first,
+      second,
+      day("2026-12-07"),
+    )
   )
 }
 
@@ -59,4 +66,34 @@ test "a charge is shown with its rates, or with why it has none" {
     "- incomplete charged 40.00 MAD; no rate is published from MAD to USD",
     "- incomplete charged 90000000000000000.00 EUR; too large to convert by Frankfurter 2026-12-04: 1 EUR = 1.1 USD",
   ]
+}
+
+test "a line with a limit gives the first reason that it's incomplete, and the cut comes last" {
+  spent = receipts_of([
+    "2026-12-05 40 MAD 4 EUR",
+    "2026-12-05 40 MAD 90000000000000000 EUR",
+    "2026-12-05 80000000000000000 EUR 4 USD",
+    "2026-12-05 90000000000000000 USD 4 USD",
+    "2026-12-06 10 USD 20 EUR",
+  ])
+  report = report_in("USD", spent, Markup.read("10"))
+  euro = "Frankfurter 2026-12-04: 1 EUR = 1.1 USD"
+  expect figures_in(report) == [
+    "- incomplete charged 4.00 EUR; no rate is published from MAD to USD",
+    "- incomplete charged 90000000000000000.00 EUR; too large to convert by {euro}",
+    "- incomplete charged 4.00 USD; too large to convert by {euro}",
+    "4.00 USD final charged 4.00 USD; within limit 99000000000000000.00 USD",
+    "11.00 USD provisional charged 20.00 EUR at {euro}; cut to limit 11.00 USD",
+  ]
+  expect report.lines().last_items(3) == [
+    "INCOMPLETE: the total leaves out 3 receipts.",
+    "PROVISIONAL: 1 amount may change, since recent rates aren't settled. Run this again in a few days.",
+    "CUT: the limit takes 11.00 USD off 1 charge.",
+  ]
+}
+
+test "what's cut can be larger than any line" {
+  spent = receipts_of(["2026-12-05 0.01 USD 92233720368547758.07 USD"; 2])
+  expect report_in("USD", spent, Markup.read("0"))
+    .ends_with("CUT: the limit takes 184467440737095516.12 USD off 2 charges.\n")
 }
