@@ -2,6 +2,7 @@
 # Runs the built program over real sockets, and compares what it prints and what it asks for with a
 # plain model in exact fractions. There's one run of 100,000 receipts from ten years, and many small
 # ones around today. The providers' days and currencies have random holes, and some requests fail.
+# All of them are made again with charges, with and without a limit.
 import collections
 import datetime
 import functools
@@ -145,38 +146,79 @@ def quotes_text(base, sheet, code, home):
     return f"{quote(code)}, {quote(home)} (via {base})"
 
 
-# `doubts` has the reasons why a later run could give another figure.
-Line = collections.namedtuple("Line", "claimed provider source doubts")
+FAILED, RECENT = "a request for rates failed", "recent rates aren't settled"
+
+# `doubts` has the reasons why a later run could give another figure, and `cause` is the one that's counted.
+Figure = collections.namedtuple("Figure", "units provider source doubts cause", defaults=[set(), None])
+Line = collections.namedtuple("Line", "claimed source cause cut", defaults=[None, 0])
 
 
-def model(date, units, code, home, gap, has_key):
+def first_cause(causes):
+    return FAILED if FAILED in causes else RECENT if RECENT in causes else None
+
+
+def rounded(exact, percent):
+    marked_up = exact + abs(exact) * Fraction(percent) / 100
+    size = math.floor(abs(marked_up) + Fraction(1, 2))
+    return size if marked_up > 0 else -size
+
+
+def value(date, units, code, percent, home, gap, has_key):
     """Tries each provider's days in the order of preference, and notes any that could yet differ."""
     if code == home:
-        return Line(units, None, "no conversion", set())
+        return Figure(rounded(units, percent), None, "no conversion")
     doubts = set()
     for provider in (FIRST, SECOND) if has_key else (FIRST,):
+        earlier_cause = first_cause(doubts)
         for day in range(date, date - gap - 1, -1):
             sheet = {**provider.sheets.get(day, {}), provider.base: 1}
             is_usable = code in sheet and home in sheet and day not in provider.failed_days
             if day in provider.failed_days:
-                doubts.add("a request for rates failed")
+                doubts.add(FAILED)
             if day >= -1 and (provider.is_live or not is_usable):
-                doubts.add("recent rates aren't settled")
+                doubts.add(RECENT)
             if is_usable:
-                spent = Fraction(abs(units), 10 ** PLACES[code])
+                spent = Fraction(units, 10 ** PLACES[code])
                 exact = spent / Fraction(str(sheet[code])) * Fraction(str(sheet[home])) * 10 ** PLACES[home]
-                rounded = math.floor(exact + Fraction(1, 2))
                 source = f"{provider.name} {date_of(day)}: {quotes_text(provider.base, sheet, code, home)}"
-                return Line(rounded if units > 0 else -rounded, provider, source, doubts)
-    if "a request for rates failed" in doubts:
-        return Line(None, None, "no rate, since a provider failed", set())
+                return Figure(rounded(exact, percent), provider, source, doubts, earlier_cause or first_cause(doubts))
+    if FAILED in doubts:
+        return Figure(None, None, "no rate, since a provider failed")
     if not has_key and date - gap <= 0:
-        return Line(None, None, "no rate without CURRENCY_DATA_KEY", set())
-    return Line(None, None, "no rate yet" if date >= -1 else f"no rate is published from {code} to {home}", set())
+        return Figure(None, None, "no rate without CURRENCY_DATA_KEY")
+    return Figure(None, None, "no rate yet" if date >= -1 else f"no rate is published from {code} to {home}")
+
+
+def conversions_for(receipt, markup):
+    """Gives the date, units, currency and percentage of each figure, with the charge's first."""
+    day, units, code, charge = receipt
+    if charge is None:
+        return [(day, units, code, 0)]
+    return [(day, *charge, 0)] + ([] if markup is None else [(day, units, code, markup)])
+
+
+def line_of(charge, figures, home):
+    cost, *limits = figures
+    if charge is None:
+        return Line(cost.units, cost.source, cost.cause)
+
+    source = f"charged {amount(*charge)}"
+    for figure in figures:
+        if figure.units is None:
+            return Line(None, f"{source}; {figure.source}")
+
+    def rates(figure):
+        return f" at {figure.source}" if figure.provider else ""
+
+    source += rates(cost)
+    for limit in limits:
+        source += f"; {'cut to' if cost.units > limit.units else 'within'} limit {amount(limit.units, home)}{rates(limit)}"
+    claimed = min(figure.units for figure in figures)
+    return Line(claimed, source, first_cause([figure.cause for figure in figures]), cost.units - claimed)
 
 
 def status_of(line):
-    return "incomplete" if line.claimed is None else "provisional" if line.doubts else "final"
+    return "incomplete" if line.claimed is None else "provisional" if line.cause else "final"
 
 
 def check_requests(provider, dates, gap):
@@ -194,18 +236,19 @@ def check_requests(provider, dates, gap):
     assert len(provider.asked) == fewest, (provider.name, provider.asked, fewest)
 
 
-def check_remarks(remarks, lines):
-    statuses = collections.Counter(map(status_of, lines))
-    counts = collections.Counter()
-    for remark in filter(None, remarks):
-        if found := re.fullmatch(r"INCOMPLETE: the total leaves out ([\d,]+) receipts?\.", remark):
-            counts["incomplete"] += int(found[1].replace(",", ""))
-        else:
-            found = re.fullmatch(r"PROVISIONAL: ([\d,]+) amounts? may change, since (.*?)\. Run this .*", remark)
-            count = int(found[1].replace(",", ""))
-            assert count <= sum(found[2] in line.doubts for line in lines), remark
-            counts["provisional"] += count
-    assert all(counts[status] == statuses[status] for status in ("incomplete", "provisional")), remarks
+def check_remarks(remarks, lines, home):
+    def counted(count, noun):
+        return f"{count:,} {noun}{'s' * (count != 1)}"
+
+    expected = []
+    if count := sum(line.claimed is None for line in lines):
+        expected.append(f"INCOMPLETE: the total leaves out {counted(count, 'receipt')}.")
+    for cause, when in [(RECENT, "in a few days"), (FAILED, "once it works")]:
+        if count := sum(line.cause == cause for line in lines):
+            expected.append(f"PROVISIONAL: {counted(count, 'amount')} may change, since {cause}. Run this again {when}.")
+    if cuts := [line.cut for line in lines if line.cut]:
+        expected.append(f"CUT: the limit takes {amount(sum(cuts), home)} off {counted(len(cuts), 'charge')}.")
+    assert list(filter(None, remarks)) == expected, (remarks, expected)
 
 
 def check_warnings(warnings):
@@ -222,16 +265,20 @@ def check_warnings(warnings):
     assert named == expected, warnings
 
 
-def run_program(receipts, home, gap, has_key):
+def run_program(receipts, home, gap, has_key, markup):
     global today
     while True:
         today = utc_date()
         FIRST.forget_requests()
         SECOND.forget_requests()
         with open("receipts.csv", "w") as file:
-            file.write("date,amount,currency\n")
-            file.writelines(f"{date_of(day)},{amount(units, code).replace(' ', ',')}\n" for day, units, code in receipts)
+            has_charges = any(charge for *_, charge in receipts)
+            file.write("date,amount,currency" + ",charged" * has_charges + "\n")
+            for day, units, code, charge in receipts:
+                cell = f",{amount(*charge) if charge else ''}" * has_charges
+                file.write(f"{date_of(day)},{amount(units, code).replace(' ', ',')}{cell}\n")
         command = [os.environ["PROGRAM"], "receipts.csv", "--to", home, "--max-gap", str(gap)]
+        command += [] if markup is None else ["--max-markup", markup]
         env = {**os.environ, **settings, "CURRENCY_DATA_KEY": "placeholder-key" if has_key else ""}
         run = subprocess.run(command, env=env, capture_output=True, text=True, timeout=100)
 
@@ -243,30 +290,57 @@ def run_program(receipts, home, gap, has_key):
 seen = set()
 
 
-def check(count, days, home, gap, outages=0, has_key=True):
-    """Claims for `count` receipts from the last `days` days or tomorrow."""
+def draw_receipt(days, home, charged, markup):
+    day, code = rng.randint(-days, 1), rng.choice(list(PLACES))
+    units = rng.randrange(-10**4, 10**6)
+    if rng.random() >= charged:
+        return day, units, code, None
+
+    # Many charges are in the receipt's own currency and within a unit of its limit.
+    units = rng.choice([units, units, -units, rng.randint(-20, 20)])
+    sign = (units > 0) - (units < 0)
+    near = abs(rounded(units, markup or 0)) + rng.randint(-1, 1)
+    size, card = rng.choice([(near, code), (rng.randrange(10**6), rng.choice([home, *PLACES]))])
+    return day, units, code, (sign * max(size, 1), card)
+
+
+def check(count, days, home, gap, outages=0, has_key=True, charged=0, markup=None):
+    """Claims for `count` receipts from the last `days` days or tomorrow. `charged` is the share with a charge."""
     past = range(-days - gap, 1)
     FIRST.publish(past, rng.sample(past, rng.randint(0, outages)))
     SECOND.publish(past, rng.sample(past, rng.randint(0, outages)))
-    receipts = [(rng.randint(-days, 1), rng.randrange(-10**4, 10**6), rng.choice(list(PLACES))) for _ in range(count)]
-    run = run_program(receipts, home, gap, has_key)
+    receipts = [draw_receipt(days, home, charged, markup) for _ in range(count)]
+    run = run_program(receipts, home, gap, has_key, markup)
 
     printed = [" ".join(line.split()) for line in run.stdout.splitlines()]
-    lines = [model(*receipt, home, gap, has_key) for receipt in receipts]
-    for number, ((day, units, code), line) in enumerate(zip(receipts, lines), 2):
+    lines, foreign = [], []
+    for number, receipt in enumerate(receipts, 2):
+        day, units, code, charge = receipt
+        conversions = conversions_for(receipt, markup)
+        figures = [value(*conversion, home, gap, has_key) for conversion in conversions]
+        foreign += [(day, figure) for (_, _, of, _), figure in zip(conversions, figures) if of != home]
+        line = line_of(charge, figures, home)
+        lines.append(line)
+
         claimed = "-" if line.claimed is None else amount(line.claimed, home)
         expected = f"{number} {date_of(day)} {amount(units, code)} {claimed} {status_of(line)} {line.source}"
         assert printed[number - 1] == expected, (printed[number - 1], expected)
-        seen.add((line.provider, len(line.doubts), day >= -1))
-        if line.claimed is None:
-            seen.add(line.source.split(" from ")[0])
+        if charge is None:
+            seen.add((figures[0].provider, len(figures[0].doubts), day >= -1))
+            if line.claimed is None:
+                seen.add(line.source.split(" from ")[0])
+        elif markup is not None and line.claimed is not None:
+            cost, limit = figures
+            seen.update([(cost.provider, limit.provider), (status_of(line), line.cut > 0)])
+            if cost.units == limit.units:
+                seen.add("at the limit")
 
     status = max(map(status_of, lines), key=["final", "provisional", "incomplete"].index)
     total = sum(line.claimed or 0 for line in lines)
     assert printed[count + 1] == f"Total {amount(total, home)} {status}", printed[count + 1]
     assert run.returncode == {"final": 0, "incomplete": 1, "provisional": 3}[status], run.returncode
     seen.add(status)
-    check_remarks(printed[count + 2 :], lines)
+    check_remarks(printed[count + 2 :], lines, home)
 
     # With no key nothing is sent, and the warnings have to name what would have been.
     if not has_key:
@@ -275,9 +349,8 @@ def check(count, days, home, gap, outages=0, has_key=True):
         SECOND.asked = SECOND.failed = [(day_of(first), day_of(last)) for first, last in unsent]
     check_warnings(run.stderr.splitlines())
 
-    foreign = [(day, line) for (day, _, code), line in zip(receipts, lines) if code != home]
     check_requests(FIRST, [day for day, _ in foreign], gap)
-    check_requests(SECOND, [day for day, line in foreign if line.provider is not FIRST], gap)
+    check_requests(SECOND, [day for day, figure in foreign if figure.provider is not FIRST], gap)
 
 
 server = http.server.ThreadingHTTPServer(("127.0.0.1", int(os.environ["PORT"])), Handler)
@@ -299,9 +372,24 @@ for has_key in [True] * 300 + [False] * 100:
     home, gap = rng.choice(list(PLACES)), rng.choice([0, 1, 2, 4, 30, 120])
     check(count, days, home, gap, outages=rng.choice([0, 0, 2]), has_key=has_key)
 
+check(RECEIPTS, 3650, "GBP", 4, charged=0.8, markup="2.5")
+for home, gap, markup in [("EUR", 0, "0"), ("USD", 1, "100"), ("JPY", 2, "33.33"), ("KWD", 100, None)]:
+    check(2_000, 3650, home, gap, charged=0.8, markup=markup)
+    check(2_000, 3650, home, gap, outages=8, charged=0.8, markup=markup)
+
+for has_key in [True] * 300 + [False] * 100:
+    count, days = rng.randint(1, 12), rng.choice([3, 8, 200, 1000])
+    home, gap = rng.choice(list(PLACES)), rng.choice([0, 1, 2, 4, 30, 120])
+    charged, markup = rng.choice([0, 0.5, 1, 1]), rng.choice([None, None, "0", "0.01", "2.5", "50", "100"])
+    check(count, days, home, gap, rng.choice([0, 0, 2]), has_key, charged, markup)
+
 # The runs have to have met each status and reason, and each provider's rates with and without each doubt.
 wanted = {"final", "provisional", "incomplete", (FIRST, 0, True), (SECOND, 2, True)}
 wanted |= {"no rate, since a provider failed", "no rate without CURRENCY_DATA_KEY", "no rate yet", "no rate is published"}
 for provider in (FIRST, SECOND):
     wanted |= {(provider, 0, False), (provider, 1, False), (provider, 1, True)}
+
+# So do those with a limit, for each pair of sources, and each status with and without a cut.
+wanted |= {(cost, limit) for cost in (None, FIRST, SECOND) for limit in (None, FIRST, SECOND)}
+wanted |= {"at the limit"} | {(status, is_cut) for status in ("final", "provisional") for is_cut in (False, True)}
 assert wanted <= seen, wanted - seen
