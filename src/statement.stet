@@ -37,8 +37,9 @@ fn Outcome.doubt(self) -> Doubt? {
 }
 
 // `cost` is the value of the receipt's charge, or of its own amount if it has none. `limit` is the
-// value of its own amount with the markup, if there's both a charge and a `max_markup`.
-pub data Line { receipt: Receipt, cost: Outcome, limit: Outcome? }
+// value of its own amount with the markup, if there's both a charge and a `max_markup`. It's boxed
+// so that the lines without one stay small.
+pub data Line { receipt: Receipt, cost: Outcome, limit: Box<Outcome>? }
 
 // What the line adds to the total, in the home currency's smallest units.
 pub fn Line.claimed(self) -> Units? {
@@ -394,7 +395,8 @@ fn line_for(
 
   cost = price(cost_of(receipt), no_markup, terms, first, second, today)
   markup = markup_for(receipt, terms) else return Line { receipt, cost, limit: none }
-  Line { receipt, cost, limit: price(own_amount(receipt), markup, terms, first, second, today) }
+  limit = price(own_amount(receipt), markup, terms, first, second, today)
+  Line { receipt, cost, limit: Box.of(limit) }
 }
 
 fn price(
