@@ -91,6 +91,8 @@ pub fn convert(spent: Money, route: Route, home: Currency, markup: Markup = no_m
 
   top = big.Integer.from_i128(markup.add_to(spent.units)).mul_int(scale(home.places))
   bottom = big.Integer.from_i128(i128(scale(spent.currency.places)) * points_per_whole)
+  prove top.value() == markup.exactly_on(spent.units) * ten_to(home.places)
+  prove bottom.value() == 10_000 * ten_to(spent.currency.places)
   match route {
     :direct(quote) =>
       nearest(top.mul_int(quote.rate.units), bottom.mul_int(scale(quote.rate.places)))

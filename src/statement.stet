@@ -318,7 +318,7 @@ spec fn has_right_outcomes(
   today: DayNumber,
 ) -> Bool {
   (cost, own) = (cost_of(line.receipt), Amount { day: line.receipt.day, money: line.receipt.spent })
-  is_right(line.cost, cost, no_markup, terms, first, second)
+  is_right(line.cost, cost, Markup { points: 0 }, terms, first, second)
     and has_right_reason(line.cost, cost, terms, first, second, today)
     and match (line.limit, terms.max_markup) {
       (some(limit), some(markup)) => line.receipt.charged is not none
