@@ -105,6 +105,55 @@ pub fn convert(spent: Money, route: Route, home: Currency, markup: Markup = no_m
   }
 }
 
+// A markup never lowers what an amount is worth, even a refund, and however the two are rounded.
+pub proof fn markup_never_lowers(
+  plain: Int,
+  marked_up: Int,
+  home: Currency,
+  spent: Money,
+  markup: Markup,
+  route: Route,
+) {
+  require is_worth(plain, home, spent, no_markup, route)
+  require is_worth(marked_up, home, spent, markup, route)
+
+  claim marked_up >= plain
+
+  spec low = no_markup.exactly_on(spent.units) * ten_to(home.places)
+  spec high = markup.exactly_on(spent.units) * ten_to(home.places)
+  spec bottom = 10_000 * ten_to(spent.currency.places)
+  prove low <= high
+  match route {
+    :direct(quote) => rounding_keeps_order(
+      plain,
+      marked_up,
+      low * quote.rate.units,
+      high * quote.rate.units,
+      bottom * ten_to(quote.rate.places),
+    )
+    :inverse(quote) => rounding_keeps_order(
+      plain,
+      marked_up,
+      low * ten_to(quote.rate.places),
+      high * ten_to(quote.rate.places),
+      bottom * quote.rate.units,
+    )
+    :indirect(first, second) => rounding_keeps_order(
+      plain,
+      marked_up,
+      low * ten_to(first.rate.places) * second.rate.units,
+      high * ten_to(first.rate.places) * second.rate.units,
+      bottom * first.rate.units * ten_to(second.rate.places),
+    )
+  }
+}
+
+proof fn rounding_keeps_order(lower: Int, higher: Int, low: Int, high: Int, denominator: Int) {
+  require low <= high, is_nearest(lower, low, denominator), is_nearest(higher, high, denominator)
+
+  claim lower <= higher
+}
+
 // Whether `marked_up` is `units` with the markup, to the nearest unit.
 pub spec fn is_marked_up(marked_up: Int, units: Int, markup: Markup) -> Bool {
   is_nearest(marked_up, markup.exactly_on(units), 10_000)

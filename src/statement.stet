@@ -2,7 +2,9 @@
 part later_runs
 
 import time { DayNumber }
-import ./conversion { Units, convert, is_marked_up, is_too_large, is_worth, mark_up }
+import ./conversion {
+  Units, convert, is_marked_up, is_too_large, is_worth, mark_up, markup_never_lowers,
+}
 import ./history { Doubt, History, Provider, Published, Source, has_rates, rate_in }
 import ./markup { Markup, no_markup }
 import ./money { Currency, Money }
@@ -494,4 +496,29 @@ pub proof fn no_rate_is_overlooked(
   claim if price(amount, markup, terms, first, second, today) is :no_rate(:unpublished) {
     not covers(History { ..known, sheets: published }, amount, terms)
   }
+}
+
+// Nobody loses by giving a charge that's cut: the line still claims as much as it would with none.
+// Nor does a cut turn an expense into a refund, or a refund into an expense.
+pub proof fn cuts_are_fair(
+  receipt: Receipt,
+  terms: Terms,
+  first: History,
+  second: History,
+  today: DayNumber,
+) {
+  require has_limit(receipt, terms), can_be_priced(receipt, terms, first, second, today)
+
+  spec line = line_for(receipt, terms, first, second, today)
+  spec plain = price(own_amount(receipt), no_markup, terms, first, second, today)
+  claim if line.cut() > 0 and line.claimed() is some(claimed) {
+    (receipt.spent.units > 0 or claimed <= 0)
+      and (receipt.spent.units < 0 or claimed >= 0)
+      and if plain.units() is some(value) { claimed >= value } else { true }
+  }
+
+  some(markup) = markup_for(receipt, terms) else return
+  spec limit = price(own_amount(receipt), markup, terms, first, second, today)
+  (:converted(value, source, _), :converted(most, _, _)) = (plain, limit) else return
+  markup_never_lowers(value, most, terms.home, receipt.spent, markup, source.route)
 }
