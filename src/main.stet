@@ -51,8 +51,11 @@ fn run(options: Options) -> Status {
         :frankfurter => any receipts.read_all(_, _) returned read {
           needing == statement.amounts_in(read, terms)
         }
-        :currency_data => any statement.gaps(_, same, known) returned gaps {
+        :currency_data => any statement.gaps(needed, same, known) returned gaps {
           gaps == needing
+            and (any receipts.read_all(_, _) returned read {
+              needed == statement.amounts_in(read, terms)
+            })
             and same == terms
             and known.provider == :frankfurter
             and any fetch.history_for(_, _, _, _, _, _) returned first { identical(first, known) }
