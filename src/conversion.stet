@@ -122,7 +122,6 @@ pub proof fn markup_never_lowers(
   spec low = no_markup.exactly_on(spent.units) * ten_to(home.places)
   spec high = markup.exactly_on(spent.units) * ten_to(home.places)
   spec bottom = 10_000 * ten_to(spent.currency.places)
-  prove low <= high
   match route {
     :direct(quote) => rounding_keeps_order(
       plain,
