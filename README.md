@@ -30,6 +30,35 @@ Build it with `stet build`, which writes tmp/main. Then, with a file such as thi
 - It exits with 0 if every figure is final, 3 if some are provisional, 1 if a receipt couldn't be converted, and 2 if it
   made no claim, as after a mistake in the file or the options.
 
+## Charges and their limit
+The file may have a column `charged`, for what a receipt really cost, as on a card statement. Write an amount, one space
+and a currency, or leave the cell blank. A charge and its receipt's amount have to be both positive, both negative or
+both zero.
+
+    date,amount,currency,description,charged
+    2026-12-03,18501,JPY,Hotel,98.71 GBP
+    2026-12-03,450000,VND,Dinner,18.00 USD
+
+A line with a charge claims the charge. If that isn't in the claim's currency, it's converted at the receipt's date.
+
+`--max-markup PERCENT` limits what a charge can claim. It takes a number from 0 to 100, with at most two decimal places.
+The limit is the exact value of the receipt's own amount, at the rates that it would get with no charge, plus that
+percentage of its size, rounded once. So at 2.5, a value of 100.00 has a limit of 102.50, and a refund's -100.00 has
+-97.50. A charge that's greater is cut to the limit. With `--to GBP --max-markup 3` and made-up rates, that file gives:
+
+    Line  Date        Description       Spent     Claimed  Status  Source
+       2  2026-12-03  Hotel         18501 JPY   95.28 GBP  final   charged 98.71 GBP; cut to limit 95.28 GBP at Frankfurter 2026-12-03: 1 EUR = 160 JPY, 1 EUR = 0.8 GBP (via EUR)
+       3  2026-12-03  Dinner       450000 VND   11.52 GBP  final   charged 18.00 USD at Frankfurter 2026-12-03: 1 EUR = 1.25 USD, 1 EUR = 0.8 GBP (via EUR); within limit 11.87 GBP at Currency Data 2026-12-03: 1 USD = 25000 VND, 1 USD = 0.64 GBP (via USD)
+                      Total                    106.80 GBP  final
+
+    CUT: the limit takes 3.43 GBP off 1 charge.
+
+- Without the option there's no limit, and a charged receipt's own currency needs no rate. A line with no charge never
+  has a limit.
+- The charge and the limit each choose their own provider and day. The line is incomplete if either has no rate or is too
+  large, and gives the charge's reason if both fail. Otherwise it's provisional if either is, even within the limit.
+- A cut changes neither the status nor the exit code.
+
 ## Missing days
 Frankfurter's rates are due from Monday to Friday, except on January 1, Good Friday, Easter Monday (Western), May 1,
 December 25 and 26, and December 31 of 1999 and 2001. Currency Data's are due every day. A due day before yesterday is
@@ -57,41 +86,52 @@ The line is incomplete, and gives the first of these that applies:
 
 ## What's proved
 The proofs begin with the receipts that were read and the replies that were decoded, and end with the finished claim,
-before it's laid out as text. They cover the runs that finish, and don't rule out a panic.
+before it's laid out as text. They cover the runs that finish, and don't rule out a panic. A *figure* is the value of a
+charge, a limit, or the amount of a receipt with no charge. It takes a *conversion* unless it's in the claim's currency
+already.
 
 **What's asked and kept**
-- The first provider is asked about every day that a foreign receipt could use, from its own first day up to today. The
-  second is asked about every such day for each receipt that the first can't price, and for no other receipt.
+- The first provider is asked about every day that a conversion could use, from its own first day up to today. The
+  second is asked about every such day for each conversion that the first has no rate for, and for no other.
+- A charged receipt's own amount is only looked up if there's a limit. In a file with no charges, just the receipts'
+  amounts are, whatever the limit.
 - Each request begins and ends on such a day, and no plan that covers them has fewer requests. A retry isn't counted.
 - If the replies give just what a provider has published, then the run has just those rates for the days that were
-  answered and the receipts' currencies. So a line only has no rate if neither provider has published one that the
-  receipt may use, except perhaps on a day that's missing, or whose request failed or wasn't sent.
+  answered and the conversions' currencies. So a figure only has no rate if neither provider has published one that it
+  may use, except perhaps on a day that's missing, or whose request failed or wasn't sent.
 - On the same condition, the days that are taken as missing are just those described above.
 
 **Each line, and the total**
-- No rate is from after its receipt's date, or older than the gap. A line has the newest usable day of the first
+- No rate is from after its receipt's date, or older than the gap. A conversion has the newest usable day of the first
   provider, and only if there's none, the newest of the second.
-- Both legs of a conversion are quotes from the one provider and day that the line names.
-- Each amount is the exact conversion, rounded once to the nearest smallest unit, and the total is the sum of those.
-- Every receipt gets a line. It's only left out of the total if it has no usable rate or its amount wouldn't fit in
-  64 bits, and the claim's status is then incomplete.
+- Both legs of a conversion are quotes from the one provider and day that it names.
+- Each figure is exact, with the percentage added if it's a limit, and rounded once to the nearest smallest unit.
+- A line has a limit just when it has a charge and there's a `--max-markup`. A charged line that's in the total claims
+  its charge, or its limit if that's lower. Any other claims its own amount.
+- A line that's cut still claims at least what it would with no charge. A cut never turns an expense into a refund, nor
+  a refund into an expense.
+- The total is the sum of the lines, and the amount that's cut is the sum of what the cut lines lost.
+- Every receipt gets a line. It's only left out of the total if a conversion has no usable rate or its result wouldn't
+  fit in 64 bits, and the claim's status is then incomplete.
 
 **Final and provisional**
-- A converted line is final just when every day that could change it was answered, isn't missing and is before
-  yesterday. So unless a request failed or a day is missing, no receipt from before yesterday is provisional.
-- A later run with the same `--to` and `--max-gap` never calls another figure or source final for a receipt whose line
+- A line in the total is final just when every day that could change one of its conversions was answered, isn't missing
+  and is before yesterday. So unless a request failed or a day is missing, no receipt from before yesterday is
+  provisional.
+- A later run with the same options never calls another figure or source final for a receipt whose line, charged or not,
   was final, whatever else is in its file and whichever requests fail. If none fails, the line is final again. This
   assumes that replies give just what's published, and that no rate is added or revised after the end of the next day in
   UTC, and only Currency Data's is revised before then. A due day with no rates yet may come at any later time. It's
   proved of any two runs that keep the rules above.
 
 **Why there's no rate**
-- The reason is the first in the table above that applies.
+- Each conversion's reason is the first in the table above that applies.
 - On the assumptions just above, "no rate is published" is only said if neither provider has one that the receipt may
-  use, and no later run with the same `--to` and `--max-gap` finds one.
+  use, and no later run with the same options finds one.
 
 ## What's only tested
-- Finding every receipt in the file, refusing a split amount, reading the options, and each currency's decimal places.
+- Finding every receipt in the file, reading its charge, refusing a split amount, reading the options, and each
+  currency's decimal places.
 - Taking today's date from the clock. If that's ahead, a provisional figure can be called final.
 - Turning a range of days into an HTTP request, retrying it, and not counting a good reply as failed.
 - Telling a request that failed from one that wasn't sent for lack of a key.
@@ -99,13 +139,14 @@ before it's laid out as text. They cover the runs that finish, and don't rule ou
 - Each provider's base, first day and longest request, and that Frankfurter's rate is final as soon as it's published.
 - Which days are due: weekends, the holidays and the date of Easter.
 - The printed text, the warnings and the exit codes, and that no free text from a reply, such as the key, is printed.
+  That includes which reason and currency an incomplete line names, and how many lines each remark counts.
 
 A reply's base and `amount` are checked as it arrives, and those checks are only tested too.
 
 The whole command runs against fake providers with injected faults, and again as simulated days pass.
-test/against_model.py compares the built program with a model in exact fractions, on one file of 100,000 receipts and
-some 400 smaller ones, with recent dates, missing days, failed requests and no key. It checks each line's amount, status
-and source, the total, the warnings, the exit code and the days that were asked for.
+test/against_model.py compares the built program with a model in exact fractions, on two files of 100,000 receipts and
+some 800 smaller ones, with charges, limits, recent dates, missing days, failed requests and no key. It checks each
+line's amount, status and source, the total, the remarks, the warnings, the exit code and the days that were asked for.
 
 Nothing has been run against the real providers. Their clients, and the meanings of Currency Data's codes, were written
 from memory of the public APIs, so try each once before relying on it.
