@@ -1,12 +1,15 @@
 # Notes
 
 ## Open questions about the spec
-- Which PROVISIONAL sentence should count a single conversion that has both causes? If Currency Data stands in for a
-  recent receipt and lacks a newer day, Frankfurter's recent days come first, so it's counted under recent rates. That
-  can't change for a file with no charges, so a charged line's conversions are counted the same way.
+- Should `--rates-until` let a receipt use a rate that's older than `--max-gap`? Its ticket converts a later receipt as
+  if it were dated DATE, which can reach further back than SPEC.md and rule 1 allow. It doesn't name that rule, so the
+  gap still counts from the receipt's own date. With `--rates-until 2026-11-30` and the default gap, a foreign receipt
+  from December 5 or later has no rate until `--max-gap` is raised. If Finance wants such receipts paid at the old
+  rate anyway, rule 1 and SPEC.md have to change.
 
 ## Rules that must always hold
-1. A receipt never uses a rate from after its date, or one that's older than the allowed gap.
+1. A receipt never uses a rate from after its date, or one that's older than the allowed gap. Both count from its own
+   date, even with `--rates-until`.
 2. Both legs of an indirect conversion come from one provider and one day, and the claim shows that provider, that day
    and those rates.
 3. Each converted figure is exact at the rates shown, and rounded once to the nearest smallest unit. A limit has its
@@ -23,8 +26,14 @@
 10. A charged line that's in the total claims its charge, or its limit if that's lower, and nothing else.
 11. A receipt with no charge claims its own amount, and never has a limit. So `--max-markup` changes neither the claim
     nor the requests for a file with no charges.
+12. With `--rates-until`, no rate from after that day is used, and no provider is asked about a later day.
+13. If that day is before yesterday, and no request fails and no day is missing, no line is provisional.
 
 ## Other rules
+- A receipt from after `--rates-until` is converted as if it were dated then, with its charge and its limit, except
+  that days which rule 1 rules out don't count. They aren't asked about for it, and can't make it provisional. If that
+  leaves Frankfurter with no rate, it's a gap. If it leaves no day at all, the line is incomplete, and says so.
+- `--rates-until` doesn't change which dates a receipt may have.
 - A gap is a needed conversion for which Frankfurter has no rate within the allowed calendar days. So a Saturday receipt takes
   Frankfurter's Friday rate, even if Currency Data has one for Saturday.
 - The file is comma-separated, with a header. Columns may be in any order and case, other columns and blank rows are
@@ -47,6 +56,8 @@
   failed. Frankfurter's rate for the receipt's own day is final at once, while Currency Data's moves during its day.
 - The PROVISIONAL sentences count a line once, under a failed request if either of its conversions would be counted
   there by itself. An incomplete line isn't counted there or in the CUT remark, but a provisional one that's cut is in both.
+- If Currency Data stands in for a recent receipt and lacks a newer day, that conversion has both causes. It's counted
+  under recent rates, since running again in a few days serves for both.
 - A request covers up to 90 days at Frankfurter and 365 at Currency Data, and is tried up to three times, for 15 s each.
   One that fails is reported on standard error, and the run goes on.
 - A missing day (see README.md) counts as one whose request failed, in the PROVISIONAL sentence too. It isn't asked for
