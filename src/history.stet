@@ -129,29 +129,29 @@ pub spec fn History.is_newest(
   }
 }
 
-// Returns the newest rates that a receipt dated `date` may use.
+// Returns the newest rates among the days from `oldest` to `newest`.
 pub fn History.find(
   self,
   spent: Currency,
   home: Currency,
-  date: DayNumber,
-  max_gap: Size,
+  oldest: Int,
+  newest: DayNumber,
 ) -> Source? {
   require spent != home
 
-  claim if result is some(source) { date - max_gap <= source.day <= date }
+  claim if result is some(source) { oldest <= source.day <= newest }
   claim if result is some(source) {
     @backs(source, spent, home) and @links(source.day, spent, home)
   }
 
   // No usable day is missed, and none is newer than the one that's chosen.
   claim every day: DayNumber {
-    if date - max_gap <= day <= date and @links(day, spent, home) {
+    if oldest <= day <= newest and @links(day, spent, home) {
       result is some(source) and source.day >= day
     }
   }
 
-  for day in reverse max(date - max_gap, @provider.first_day)..date + 1 {
+  for day in reverse max(oldest, @provider.first_day)..newest + 1 {
     sheet = @sheets.get(day) else continue
     if route_in(sheet, @base, spent, home) is some(route) {
       return Source { provider: @provider, day, route }

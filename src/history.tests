@@ -8,7 +8,7 @@ fn found(spent: Str, home: Str, date: Str, max_gap: Size) -> Text? {
     "2026-12-04 GBP 0.83",
     "2026-12-07 JPY 164",
   ])
-  source = try known.find(currency(spent), currency(home), day(date), max_gap)
+  source = try known.find(currency(spent), currency(home), day(date) - max_gap, day(date))
   route = match source.route {
     :direct(quote) => "times {quote.rate}"
     :inverse(quote) => "over {quote.rate}"

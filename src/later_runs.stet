@@ -127,8 +127,8 @@ proof fn search_repeats(
   require was_asked_about(later.known, amount, terms, later.today)
 
   spec spent = amount.money.currency
-  spec found = then.known.find(spent, terms.home, amount.day, terms.max_gap)
-  spec found_later = later.known.find(spent, terms.home, amount.day, terms.max_gap)
+  spec found = then.known.find(spent, terms.home, amount.day - terms.max_gap, amount.day)
+  spec found_later = later.known.find(spent, terms.home, amount.day - terms.max_gap, amount.day)
 
   claim if found is some(source)
       and then.known.doubt_since(source.day, amount.day, then.today) is none {

@@ -152,7 +152,8 @@ fn is_gap(amount: Amount, terms: Terms, known: History) -> Bool {
   claim result == falls_through(amount, terms, known)
 
   amount.money.currency != terms.home
-    and known.find(amount.money.currency, terms.home, amount.day, terms.max_gap) is none
+    and known.find(amount.money.currency, terms.home, amount.day - terms.max_gap, amount.day)
+      is none
 }
 
 // Whether the provider was asked about every day that the amount may use, and the rates for both
@@ -435,14 +436,15 @@ fn choose(
   proved require was_looked_up(amount, terms, first, second, today)
 
   spent = amount.money.currency
-  if first.find(spent, terms.home, amount.day, terms.max_gap) is some(source) {
-    return (source, first.doubt_since(source.day, amount.day, today))
+  (oldest, newest) = (amount.day - terms.max_gap, amount.day)
+  if first.find(spent, terms.home, oldest, newest) is some(source) {
+    return (source, first.doubt_since(source.day, newest, today))
   }
 
   // Any usable rate that the first provider comes up with would take this one's place.
-  source = try second.find(spent, terms.home, amount.day, terms.max_gap)
-  doubt = first.doubt_about(amount.day - terms.max_gap, amount.day, today)
-    else second.doubt_since(source.day, amount.day, today)
+  source = try second.find(spent, terms.home, oldest, newest)
+  doubt =
+    first.doubt_about(oldest, newest, today) else second.doubt_since(source.day, newest, today)
   (source, doubt)
 }
 
