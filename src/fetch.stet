@@ -81,7 +81,8 @@ fn plan_for(
   today: DayNumber,
 ) -> List<Span> {
   claim every amount in needing {
-    every day in max(amount.day - terms.max_gap, provider.first_day)..min(amount.day, today) + 1 {
+    newest = terms.newest_for(min(amount.day, today))
+    every day in max(amount.day - terms.max_gap, provider.first_day)..newest + 1 {
       amount.money.currency == terms.home or any span in result { span.first <= day <= span.last }
     }
   }
@@ -101,7 +102,7 @@ fn plan_for(
       other,
       dates,
       terms.max_gap,
-      Span { first: provider.first_day, last: today },
+      Span { first: provider.first_day, last: terms.newest_for(today) },
       max_days,
     ) {
       result.size <= other.size
@@ -109,7 +110,7 @@ fn plan_for(
   }
 
   foreign = needing.filter(amount => amount.money.currency != terms.home)
-  available = Span { first: provider.first_day, last: today }
+  available = Span { first: provider.first_day, last: terms.newest_for(today) }
   plan.requests(foreign.map(amount => amount.day), terms.max_gap, available, max_days)
 }
 

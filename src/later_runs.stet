@@ -127,22 +127,22 @@ proof fn search_repeats(
   require was_asked_about(later.known, amount, terms, later.today)
 
   spec spent = amount.money.currency
-  spec found = then.known.find(spent, terms.home, amount.day - terms.max_gap, amount.day)
-  spec found_later = later.known.find(spent, terms.home, amount.day - terms.max_gap, amount.day)
+  spec (oldest, newest) = (amount.day - terms.max_gap, terms.newest_for(amount.day))
+  spec found = then.known.find(spent, terms.home, oldest, newest)
+  spec found_later = later.known.find(spent, terms.home, oldest, newest)
 
   claim if found is some(source)
-      and then.known.doubt_since(source.day, amount.day, then.today) is none {
+      and then.known.doubt_since(source.day, newest, then.today) is none {
     found_later == found
       or (later.known.failed_on(source.day)
         and (found_later is none or found_later is some(older) and older.day < source.day))
   }
 
-  claim if found is none
-      and then.known.doubt_about(amount.day - terms.max_gap, amount.day, then.today) is none {
+  claim if found is none and then.known.doubt_about(oldest, newest, then.today) is none {
     found_later is none
   }
 
-  claim every day in amount.day - terms.max_gap..amount.day + 1 {
+  claim every day in oldest..newest + 1 {
     if then.known.is_settled(day, then.today) and not later.known.failed_on(day) {
       later.known.is_settled(day, later.today)
     }
@@ -151,7 +151,7 @@ proof fn search_repeats(
   // No day that the first run relied on goes missing.
   claim every day in later.known.missing { not then.known.is_settled(day, then.today) }
   claim if found is some(source)
-      and then.known.doubt_since(source.day, amount.day, then.today) is none {
+      and then.known.doubt_since(source.day, newest, then.today) is none {
     not later.known.is_missing(source.day)
   }
 
@@ -176,7 +176,8 @@ proof fn day_repeats(
   require behaves(provider, then, later), amount.money.currency != terms.home
   require was_asked_about(then.known, amount, terms, then.today)
   require was_asked_about(later.known, amount, terms, later.today)
-  require amount.day - terms.max_gap <= day <= amount.day, day >= provider.first_day
+  require amount.day - terms.max_gap <= day <= terms.newest_for(amount.day),
+    day >= provider.first_day
 
   spec spent = amount.money.currency
   spec is_linked = then.known.links(day, spent, terms.home)

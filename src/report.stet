@@ -84,6 +84,7 @@ fn origin(outcome: Outcome, amount: Amount, home: Currency) -> Text {
   match outcome {
     :unconverted(_) => "no conversion"
     :converted(_, source, _) => describe(source)
+    :no_rate(:no_usable_day) => "no rate, since --rates-until is earlier than --max-gap allows"
     :no_rate(:provider_failed) => "no rate, since a provider failed"
     :no_rate(:no_key) => "no rate without CURRENCY_DATA_KEY"
     :no_rate(:not_yet) => "no rate yet"

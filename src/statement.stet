@@ -11,8 +11,22 @@ import ./money { Currency, Money }
 import ./receipts { Receipt }
 
 // A rate may be up to `max_gap` calendar days older than its receipt. A charge may be up to
-// `max_markup` over its receipt's value, and has no limit if that's none.
-pub data Terms { home: Currency, max_gap: Size, max_markup: Markup? = none }
+// `max_markup` over its receipt's value, and has no limit if that's none. No rate may be from after
+// `rates_until`.
+pub data Terms {
+  home: Currency,
+  max_gap: Size,
+  max_markup: Markup? = none,
+  rates_until: DayNumber? = none,
+}
+
+// The newest day whose rates may be used on `day`. The gap still counts from `day` itself, so a
+// receipt from long after `rates_until` has no day that it may use.
+pub fn Terms.newest_for(self, day: DayNumber) -> DayNumber {
+  claim result == if @rates_until is some(last) and day > last { last } else { day }
+
+  min(day, @rates_until else day)
+}
 
 // Money to be valued in the home currency, at the rates of its receipt's day.
 pub data Amount { day: DayNumber, money: Money }
@@ -24,7 +38,7 @@ pub type Outcome =
   | no_rate(WhyNoRate)
   | too_large(Source)
 
-pub type WhyNoRate = provider_failed | no_key | not_yet | unpublished
+pub type WhyNoRate = no_usable_day | provider_failed | no_key | not_yet | unpublished
 
 pub fn Outcome.units(self) -> Units? {
   match self {
@@ -129,7 +143,7 @@ pub fn amounts_in(receipts: [Receipt], terms: Terms) -> List<Amount> {
 // Whether `known` has rates that the amount may use.
 spec fn covers(known: History, amount: Amount, terms: Terms) -> Bool {
   any day: DayNumber {
-    amount.day - terms.max_gap <= day <= amount.day
+    amount.day - terms.max_gap <= day <= terms.newest_for(amount.day)
       and known.links(day, amount.money.currency, terms.home)
   }
 }
@@ -151,9 +165,9 @@ pub fn gaps(amounts: [Amount], terms: Terms, known: History) -> List<Amount> {
 fn is_gap(amount: Amount, terms: Terms, known: History) -> Bool {
   claim result == falls_through(amount, terms, known)
 
+  (oldest, newest) = (amount.day - terms.max_gap, terms.newest_for(amount.day))
   amount.money.currency != terms.home
-    and known.find(amount.money.currency, terms.home, amount.day - terms.max_gap, amount.day)
-      is none
+    and known.find(amount.money.currency, terms.home, oldest, newest) is none
 }
 
 // Whether the provider was asked about every day that the amount may use, and the rates for both
@@ -164,7 +178,7 @@ pub spec fn was_asked_about(
   terms: Terms,
   today: DayNumber,
 ) -> Bool {
-  known.was_asked(amount.day - terms.max_gap, amount.day, today)
+  known.was_asked(amount.day - terms.max_gap, terms.newest_for(amount.day), today)
     and known.kept.has(amount.money.currency)
     and known.kept.has(terms.home)
 }
@@ -205,12 +219,13 @@ spec fn is_best(
   second: History,
 ) -> Bool {
   spent = amount.money.currency
+  newest = terms.newest_for(amount.day)
   spent != terms.home
-    and amount.day - terms.max_gap <= source.day <= amount.day
+    and amount.day - terms.max_gap <= source.day <= newest
     and if covers(first, amount, terms) {
-      first.is_newest(source, spent, terms.home, amount.day)
+      first.is_newest(source, spent, terms.home, newest)
     } else {
-      second.is_newest(source, spent, terms.home, amount.day)
+      second.is_newest(source, spent, terms.home, newest)
     }
 }
 
@@ -251,7 +266,7 @@ spec fn is_beyond_doubt(
   today: DayNumber,
 ) -> Bool {
   is_from_first = covers(first, amount, terms)
-  every day in amount.day - terms.max_gap..amount.day + 1 {
+  every day in amount.day - terms.max_gap..terms.newest_for(amount.day) + 1 {
     could_change = day > source.day or (day == source.day and source.provider.is_live)
     if is_from_first {
       not could_change or first.is_settled(day, today)
@@ -270,17 +285,18 @@ spec fn is_first_true_reason(
   second: History,
   today: DayNumber,
 ) -> Bool {
-  oldest = amount.day - terms.max_gap
-  broke = any day in oldest..amount.day + 1 { first.broke_on(day) or second.broke_on(day) }
-  lacked_key = any day in oldest..amount.day + 1 {
+  (oldest, newest) = (amount.day - terms.max_gap, terms.newest_for(amount.day))
+  broke = any day in oldest..newest + 1 { first.broke_on(day) or second.broke_on(day) }
+  lacked_key = any day in oldest..newest + 1 {
     first.lacked_key_on(day) or second.lacked_key_on(day)
   }
 
   match why {
+    :no_usable_day => terms.rates_until is some(last) and amount.day - last > terms.max_gap
     :provider_failed => broke
     :no_key => lacked_key and not broke
-    :not_yet => amount.day >= today - 1 and not broke and not lacked_key
-    :unpublished => every day in oldest..amount.day + 1 {
+    :not_yet => oldest <= newest and newest >= today - 1 and not broke and not lacked_key
+    :unpublished => oldest <= newest and every day in oldest..newest + 1 {
       first.is_settled(day, today) and second.is_settled(day, today)
     }
   }
@@ -304,7 +320,7 @@ spec fn has_right_reason(
       outcome.doubt() is none
     } else {
       match outcome.doubt() {
-        some(:too_recent) => amount.day >= today - 1
+        some(:too_recent) => terms.newest_for(amount.day) >= today - 1
         some(:unanswered) => first.has_failures() or second.has_failures()
         none => false
       }
@@ -436,7 +452,7 @@ fn choose(
   proved require was_looked_up(amount, terms, first, second, today)
 
   spent = amount.money.currency
-  (oldest, newest) = (amount.day - terms.max_gap, amount.day)
+  (oldest, newest) = (amount.day - terms.max_gap, terms.newest_for(amount.day))
   if first.find(spent, terms.home, oldest, newest) is some(source) {
     return (source, first.doubt_since(source.day, newest, today))
   }
@@ -460,12 +476,14 @@ fn why_no_rate(
 
   claim is_first_true_reason(result, amount, terms, first, second, today)
 
-  (oldest, newest) = (amount.day - terms.max_gap, amount.day)
-  if first.broke_during(oldest, newest) or second.broke_during(oldest, newest) {
+  (oldest, newest) = (amount.day - terms.max_gap, terms.newest_for(amount.day))
+  if oldest > newest {
+    :no_usable_day
+  } else if first.broke_during(oldest, newest) or second.broke_during(oldest, newest) {
     :provider_failed
   } else if first.lacked_key_during(oldest, newest) or second.lacked_key_during(oldest, newest) {
     :no_key
-  } else if amount.day >= today - 1 {
+  } else if newest >= today - 1 {
     :not_yet
   } else {
     :unpublished
@@ -488,7 +506,8 @@ pub proof fn no_rate_is_overlooked(
 
   claim if price(amount, markup, terms, first, second, today) is :no_rate(_) {
     every day: DayNumber {
-      if amount.day - terms.max_gap <= day <= min(amount.day, today) and not known.failed_on(day) {
+      if amount.day - terms.max_gap <= day <= terms.newest_for(min(amount.day, today))
+          and not known.failed_on(day) {
         not History { ..known, sheets: published }.links(day, amount.money.currency, terms.home)
       }
     }

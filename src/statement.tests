@@ -171,3 +171,64 @@ test "a limit never takes a line below what it would claim with no charge" (
   expect line.cut() == 0 or claimed >= plain
   expect (units >= 0 or claimed <= 0) and (units <= 0 or claimed >= 0)
 }
+
+// ## A last day for rates
+
+// It's Thursday the 10th. Frankfurter has the euro on Friday, Tuesday and Wednesday, and Currency
+// Data has it and the dong on Sunday. The day in `missing` is missing at Frankfurter.
+fn line_until(receipt: Str, last: Str, max_gap: Size = 4, missing: Str? = none) -> Line {
+  var first =
+    history_of(:frankfurter, ["2026-12-04 GBP 0.4", "2026-12-08 GBP 0.8", "2026-12-09 GBP 0.9"])
+  if missing is some(date) { first.missing.push(day(date)) }
+  second =
+    history_of(:currency_data, ["2026-12-06 GBP 0.6", "2026-12-06 EUR 1", "2026-12-06 VND 25000"])
+  terms = Terms { ..limited("0"), max_gap, rates_until: day(last) }
+  Statement(receipts_of([receipt]), terms, first, second, day("2026-12-10")).lines[0]
+}
+
+// The pence that are claimed for a euro, which tell whose rate was used.
+fn euro_until(date: Str, last: Str, max_gap: Size) -> (Units?, Status) {
+  line = line_until("{date} 1 EUR", last, max_gap)
+  (line.claimed(), line.status())
+}
+
+test euro_until {
+  "2026-12-10", "2026-12-08", 4 => (80, :final)
+  "2026-12-10", "2026-12-09", 4 => (90, :final)
+  "2026-12-11", "2026-12-10", 4 => (90, :provisional)
+  "2026-12-10", "9999-12-31", 4 => (90, :provisional)
+  "2026-12-08", "2026-12-09", 4 => (80, :final)
+
+  // The gap counts from the receipt's own date.
+  "2026-12-08", "2026-12-06", 4 => (40, :final)
+  "2026-12-09", "2026-12-06", 4 => (60, :final)
+  "2026-12-10", "2026-12-06", 4 => (60, :final)
+  "2026-12-11", "2026-12-06", 4 => (none, :incomplete)
+  "2026-12-11", "2026-12-06", 7 => (40, :final)
+}
+
+test "a charge and its limit both stop at the last day" {
+  line = line_until("2026-12-10 1 EUR 2 EUR", "2026-12-08")
+  expect line.claimed() == 80 and line.cut() == 80 and line.status() == :final
+}
+
+test "the last day is only blamed if it leaves a receipt no day to use" {
+  (date, last, max_gap, why) = each(
+    ("2026-12-11", "2026-12-06", 4, WhyNoRate.no_usable_day),
+    ("2026-12-11", "2026-12-10", 0, WhyNoRate.no_usable_day),
+    ("2026-12-10", "0000-01-01", 4, WhyNoRate.no_usable_day),
+    ("2026-12-10", "2026-12-06", 4, WhyNoRate.unpublished),
+    ("2026-12-10", "2026-12-09", 4, WhyNoRate.not_yet),
+  )
+  expect line_until("{date} 1 MAD", last, max_gap).cost == :no_rate(why)
+  expect line_until("{date} 1 GBP", last, max_gap).cost == :unconverted(100)
+}
+
+test "a missing day only matters if it's within the gap and not after the last day" {
+  (missing, status) = each(
+    ("2026-12-03", Status.final),
+    ("2026-12-04", Status.provisional),
+    ("2026-12-07", Status.final),
+  )
+  expect line_until("2026-12-08 1 VND", "2026-12-06", 4, missing).status() == status
+}
