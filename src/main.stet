@@ -1,4 +1,4 @@
-// expenses FILE --to CURRENCY [--max-gap DAYS] [--max-markup PERCENT]
+// expenses FILE --to CURRENCY [--max-gap DAYS] [--max-markup PERCENT] [--rates-until DATE]
 import cli
 import client
 import io
@@ -24,13 +24,24 @@ data Options {
   // cut a charge that's more than this far over its receipt's value at the providers' rates (0 to
   // 100, no limit by default)
   max_markup: Markup?,
+  // use no rate from after this day, written like 2026-12-31. A later receipt is converted as if it
+  // were dated then, though --max-gap still counts from its own date
+  rates_until: time.Date?,
 }
 
 Options is cli.Cli {
   file as "FILE",
   to as "--to CURRENCY",
   max_gap as "--max-gap DAYS",
-  max_markup as "--max-markup PERCENT"
+  max_markup as "--max-markup PERCENT",
+  rates_until as "--rates-until DATE"
+}
+
+spec fn Options.are_in(self, terms: Terms) -> Bool {
+  terms.home == @to
+    and terms.max_gap == @max_gap
+    and terms.max_markup == @max_markup
+    and terms.rates_until == @rates_until?.day_number()
 }
 
 const no_claim_exit_code: u8 = 2
@@ -46,26 +57,25 @@ fn run(options: Options) -> Status {
   // that the first left without a rate.
   claim fetch.history_for.calls.size <= 2
   claim before fetch.history_for(provider, _, needing, terms, _, _) {
-    terms == Terms { home: options.to, max_gap: options.max_gap, max_markup: options.max_markup }
-      and match provider {
-        :frankfurter => any receipts.read_all(_, _) returned read {
-          needing == statement.amounts_in(read, terms)
-        }
-        :currency_data => any statement.gaps(needed, same, known) returned gaps {
-          gaps == needing
-            and (any receipts.read_all(_, _) returned read {
-              needed == statement.amounts_in(read, terms)
-            })
-            and same == terms
-            and known.provider == :frankfurter
-            and any fetch.history_for(_, _, _, _, _, _) returned first { identical(first, known) }
-        }
+    options.are_in(terms) and match provider {
+      :frankfurter => any receipts.read_all(_, _) returned read {
+        needing == statement.amounts_in(read, terms)
       }
+      :currency_data => any statement.gaps(needed, same, known) returned gaps {
+        gaps == needing
+          and (any receipts.read_all(_, _) returned read {
+            needed == statement.amounts_in(read, terms)
+          })
+          and same == terms
+          and known.provider == :frankfurter
+          and any fetch.history_for(_, _, _, _, _, _) returned first { identical(first, known) }
+      }
+    }
   }
 
   // The claim is made from the file's receipts, the options and just what was fetched.
   claim before Statement.new(spent, terms, first, second, _) {
-    terms == Terms { home: options.to, max_gap: options.max_gap, max_markup: options.max_markup }
+    options.are_in(terms)
       and (any receipts.read_all(_, _) returned read { read == spent })
       and (any fetch.history_for(_, _, _, _, _, _) returned known { identical(known, first) })
       and (any fetch.history_for(_, _, _, _, _, _) returned known { identical(known, second) })
@@ -76,7 +86,13 @@ fn run(options: Options) -> Status {
   today = time.date(Clock.now()).day_number()
   spent = receipts.read_all(io.reader_or_stdin(options.file.path()).read_all(), today)
 
-  terms = Terms { home: options.to, max_gap: options.max_gap, max_markup: options.max_markup }
+  terms = Terms {
+    home: options.to,
+    max_gap: options.max_gap,
+    max_markup: options.max_markup,
+    rates_until: options.rates_until?.day_number(),
+  }
+
   amounts = statement.amounts_in(spent, terms)
   first = first_service.history_for(amounts, terms, today)
   warn_of_failures(first)

@@ -760,10 +760,11 @@ test "a limit that isn't a percentage stops the run before any request" {
   })
 }
 
-test "the help explains the column and the option" {
+test "the help explains the column and the options" {
   with_providers(() => {
     help = run_command("--help").stdout
     expect help.contains("98.71 GBP") and help.contains("--max-markup PERCENT")
+    expect help.contains("--rates-until DATE")
   })
 }
 
@@ -780,5 +781,185 @@ test "a final charged line stays in a later run" {
     }
 
     expect settled is not none
+  })
+}
+
+// ## A last day for rates
+
+test "the last day is the first remark, and changes no line that needs no conversion" {
+  with_providers(() => {
+    rows: [Str] = [
+      "2024-03-04,35,GBP,Train,",
+      "2024-03-06,18500,JPY,Hotel,98.71 GBP",
+      "2024-03-07,12.50,GBP,Taxi,",
+    ]
+    run = claim_charged(rows, "--rates-until 2024-03-05")
+    expect run.stdout.lines() == [
+      "Line  Date        Description      Spent     Claimed  Status  Source",
+      "   2  2024-03-04  Train        35.00 GBP   35.00 GBP  final   no conversion",
+      "   3  2024-03-06  Hotel        18500 JPY   98.71 GBP  final   charged 98.71 GBP",
+      "   4  2024-03-07  Taxi         12.50 GBP   12.50 GBP  final   no conversion",
+      "                  Total                   146.21 GBP  final",
+      "",
+      "RATES: no day after 2024-03-05 is used.",
+    ]
+    expect run.exit_code == 0 and run.stderr == ""
+
+    cut = claim_charged(
+      ["1998-06-01,150,CHF,Hotel,", "2024-03-06,100,GBP,Dinner,110 GBP"],
+      "--max-markup 3 --rates-until 2024-03-05",
+    )
+    expect cut.stdout.lines() == [
+      "Line  Date        Description       Spent     Claimed  Status      Source",
+      "   2  1998-06-01  Hotel        150.00 CHF           -  incomplete  no rate is published from CHF to GBP",
+      "   3  2024-03-06  Dinner       100.00 GBP  103.00 GBP  final       charged 110.00 GBP; cut to limit 103.00 GBP",
+      "                  Total                    103.00 GBP  incomplete",
+      "",
+      "RATES: no day after 2024-03-05 is used.",
+      "INCOMPLETE: the total leaves out 1 receipt.",
+      "CUT: the limit takes 7.00 GBP off 1 charge.",
+    ]
+    expect cut.exit_code == 1 and cut.stderr == "" and Peers.asked.is_empty()
+  })
+}
+
+test "a last day in the future only adds its remark" {
+  with_providers(() => {
+    file = charged_file(["2024-03-04,5,EUR,Coffee,"])
+    run = run_command("- --to EUR --rates-until 2099-12-31", input: file)
+    expect run.stdout.lines() == [
+      "Line  Date        Description     Spent   Claimed  Status  Source",
+      "   2  2024-03-04  Coffee       5.00 EUR  5.00 EUR  final   no conversion",
+      "                  Total                  5.00 EUR  final",
+      "",
+      "RATES: no day after 2099-12-31 is used.",
+    ]
+    expect run.exit_code == 0
+
+    rows: [Str] = ["2027-02-10,250100,VND", "2027-03-02,5,JPY"]
+    plain = claim_with_key(rows)
+    asked = Peers.asked
+    stdout = plain.stdout.replace("\n\n", "\n\nRATES: no day after 9999-12-31 is used.\n")
+    expect claim_with_key(rows, "--to GBP --rates-until 9999-12-31")
+      == CommandResult { ..plain, stdout }
+    expect Peers.asked[asked.size..] == asked
+  })
+}
+
+test "a last day that isn't a real date, written like a receipt's, stops the run" {
+  with_providers(() => {
+    date = each("2023-02-29", "2026-12-8", "20261208", "08/12/2026", "2026-12-08T00:00:00Z", "")
+    run = claim_for(["2026-12-03,5,EUR"], "--to GBP --rates-until={date}")
+    expect run.exit_code == 2 and run.stdout == "" and run.stderr.contains("--rates-until")
+    expect Peers.asked.is_empty()
+  })
+}
+
+// It's Thursday 2026-12-10. The yen and the dong were steady until they moved on Wednesday. Each
+// reply has all of these days, whichever were asked for.
+fn on_getting_home(frankfurter_lacks: Str = "", scene: fn()) {
+  with_providers(() => {
+    scenarios.move_clock(-24h * 81)
+    wednesday = date_of("2026-12-09")
+    dates = date_of("2026-11-29").through(date_of("2026-12-10"))
+    open = dates.filter(
+      date => date.weekday() <= 5 and date <= wednesday and "{date}" != frankfurter_lacks
+    )
+    rates = open.map(date => {
+      yen = if date == wednesday { 200 } else { 160 }
+      "\"{date}\":\{\"JPY\":{yen},\"USD\":1.25,\"GBP\":0.8\}"
+    })
+
+    first = "\{\"base\":\"EUR\",\"rates\":\{{rates.join(",")}\}\}"
+    set_peer_behavior("frankfurter", Behavior { body: first }, optional: true)
+
+    quotes = dates.map(date => {
+      dong = if date >= wednesday { 20_000 } else { 25_000 }
+      "\"{date}\":\{\"USDVND\":{dong},\"USDGBP\":0.64\}"
+    })
+
+    second = "\{\"success\":true,\"source\":\"USD\",\"quotes\":\{{quotes.join(",")}\}\}"
+    set_peer_behavior("currency-data", Behavior { body: second }, optional: true)
+    scene()
+  })
+}
+
+fn requests_since(start: scenarios.Checkpoint) -> List<Text> {
+  start.outgoing_calls("GET").map(call => call.text.words().list()[1])
+}
+
+test "today's receipt is final at once at the last day's rate" {
+  on_getting_home(() => {
+    rows: [Str] = ["2026-12-10,16000,JPY"]
+    waiting = claim_with_key(rows)
+    expect waiting.exit_code == 3 and figure_in(waiting, 1).contains("64.00 GBP provisional")
+
+    start = scenarios.checkpoint()
+    tuesday = claim_with_key(rows, "--to GBP --rates-until 2026-12-08")
+    expect figure_in(tuesday, 1)
+      == "2026-12-10 16000 JPY 80.00 GBP final Frankfurter 2026-12-08: 1 EUR = 160 JPY, 1 EUR = 0.8 GBP (via EUR)"
+    expect tuesday.exit_code == 0 and requests_since(start) == ["/2026-12-06..2026-12-08"]
+
+    wednesday = claim_with_key(rows, "--to GBP --rates-until 2026-12-09")
+    expect wednesday.exit_code == 0 and figure_in(wednesday, 1).contains("64.00 GBP final")
+  })
+}
+
+test "a charge and its limit both use the last day, and neither provider is asked past it" {
+  on_getting_home(() => {
+    start = scenarios.checkpoint()
+    run = claim_charged(
+      ["2026-12-09,450000,VND,,18.00 USD"],
+      "--max-markup 3 --rates-until 2026-12-08",
+    )
+    source = "charged 18.00 USD at {dollar_rates}; within limit 11.87 GBP at {dong_rates}"
+    expect figure_in(run, 1)
+      == "2026-12-09 450000 VND 11.52 GBP final {source.replace("2026-12-03", "2026-12-08")}"
+    expect run.exit_code == 0
+      and requests_since(start) == [
+        "/2026-12-05..2026-12-08",
+        "/timeframe?start_date=2026-12-05&end_date=2026-12-08&source=USD",
+      ]
+  })
+}
+
+test "a last day that's a Sunday gives Friday's rate, and an earlier receipt keeps its own" {
+  on_getting_home(() => {
+    start = scenarios.checkpoint()
+    rows: [Str] = ["2026-12-03,16000,JPY", "2026-12-07,16000,JPY"]
+    run = claim_with_key(rows, "--to GBP --rates-until 2026-12-06")
+    expect figure_in(run, 1).contains("final Frankfurter 2026-12-03: ")
+    expect figure_in(run, 2).contains("final Frankfurter 2026-12-04: ")
+    expect figure_in(run, 3) == "160.00 GBP final"
+    expect run.exit_code == 0 and requests_since(start) == ["/2026-11-29..2026-12-06"]
+  })
+}
+
+test "a line is still provisional while the last day is missing" {
+  on_getting_home(frankfurter_lacks: "2026-12-08", () => {
+    run = claim_with_key(["2026-12-10,16000,JPY"], "--to GBP --rates-until 2026-12-08")
+    expect figure_in(run, 1).contains("80.00 GBP provisional Frankfurter 2026-12-07: ")
+    expect run.exit_code == 3
+      and run.stdout.lines().last_items(2) == [
+        "RATES: no day after 2026-12-08 is used.",
+        "PROVISIONAL: 1 amount may change, since a request for rates failed. Run this again once it works.",
+      ]
+  })
+}
+
+test "a last day never gives a receipt a rate that's older than the gap" {
+  on_getting_home(() => {
+    rows: [Str] = ["2026-12-10,16000,JPY"]
+    start = scenarios.checkpoint()
+    run = claim_with_key(rows, "--to GBP --rates-until 2026-12-04")
+    expect reason_in(run) == "no rate, since --rates-until is earlier than --max-gap allows"
+    expect run.stderr == "" and requests_since(start).is_empty()
+
+    // Sunday is within the gap, but Friday's rate isn't.
+    sunday = claim_with_key(rows, "--to GBP --rates-until 2026-12-06")
+    expect reason_in(sunday) == "no rate is published from JPY to GBP"
+
+    wider = claim_with_key(rows, "--to GBP --rates-until 2026-12-04 --max-gap 6")
+    expect wider.exit_code == 0 and figure_in(wider, 1).contains("final Frankfurter 2026-12-04: ")
   })
 }

@@ -24,6 +24,10 @@ fn figure(units: i128, home: Currency) -> Text { "{decimal.text(units, home.plac
 
 fn remarks_on(made: Statement) -> List<Text> {
   var remarks = List<Text>()
+  if made.terms.rates_until is some(last) {
+    remarks.push("RATES: no day after {time.Date.from_day_number(last)} is used.")
+  }
+
   left_out = made.lines.count(line => line.status() == :incomplete)
   if left_out > 0 {
     remarks.push("INCOMPLETE: the total leaves out {left_out.with_noun("receipt", "receipts")}.")
