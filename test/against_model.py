@@ -2,7 +2,7 @@
 # Runs the built program over real sockets, and compares what it prints and what it asks for with a
 # plain model in exact fractions. There's one run of 100,000 receipts from ten years, and many small
 # ones around today. The providers' days and currencies have random holes, and some requests fail.
-# All of them are made again with charges, with and without a limit.
+# All of them are made again with charges, with and without a limit, and then with a last day for rates.
 import collections
 import datetime
 import functools
@@ -147,6 +147,7 @@ def quotes_text(base, sheet, code, home):
 
 
 FAILED, RECENT = "a request for rates failed", "recent rates aren't settled"
+TOO_EARLY = "no rate, since --rates-until is earlier than --max-gap allows"
 
 # `doubts` has the reasons why a later run could give another figure, and `cause` is the one that's counted.
 Figure = collections.namedtuple("Figure", "units provider source doubts cause", defaults=[set(), None])
@@ -163,14 +164,27 @@ def rounded(exact, percent):
     return size if marked_up > 0 else -size
 
 
-def value(date, units, code, percent, home, gap, has_key):
+def as_if_dated(date, until):
+    return until if until is not None and date > until else date
+
+
+def usable_days(date, gap, until):
+    """Those of the date that it's converted at, newest first, but for any too old for the receipt itself."""
+    as_if = as_if_dated(date, until)
+    return [day for day in range(as_if, as_if - gap - 1, -1) if date - day <= gap]
+
+
+def value(date, units, code, percent, home, gap, has_key, until):
     """Tries each provider's days in the order of preference, and notes any that could yet differ."""
     if code == home:
         return Figure(rounded(units, percent), None, "no conversion")
+    days = usable_days(date, gap, until)
+    if not days:
+        return Figure(None, None, TOO_EARLY)
     doubts = set()
     for provider in (FIRST, SECOND) if has_key else (FIRST,):
         earlier_cause = first_cause(doubts)
-        for day in range(date, date - gap - 1, -1):
+        for day in days:
             sheet = {**provider.sheets.get(day, {}), provider.base: 1}
             is_usable = code in sheet and home in sheet and day not in provider.failed_days
             if day in provider.failed_days:
@@ -186,7 +200,9 @@ def value(date, units, code, percent, home, gap, has_key):
         return Figure(None, None, "no rate, since a provider failed")
     if not has_key and date - gap <= 0:
         return Figure(None, None, "no rate without CURRENCY_DATA_KEY")
-    return Figure(None, None, "no rate yet" if date >= -1 else f"no rate is published from {code} to {home}")
+    if as_if_dated(date, until) >= -1:
+        return Figure(None, None, "no rate yet")
+    return Figure(None, None, f"no rate is published from {code} to {home}")
 
 
 def conversions_for(receipt, markup):
@@ -221,8 +237,8 @@ def status_of(line):
     return "incomplete" if line.claimed is None else "provisional" if line.cause else "final"
 
 
-def check_requests(provider, dates, gap):
-    needed = {day for date in set(dates) for day in range(date - gap, min(date, 0) + 1)}
+def check_requests(provider, dates, gap, until):
+    needed = {day for date in set(dates) for day in usable_days(date, gap, until) if day <= 0}
     asked = [day for first, last in provider.asked for day in range(first, last + 1)]
     assert needed <= set(asked) and len(asked) == len(set(asked)), (provider.name, provider.asked)
     for first, last in provider.asked:
@@ -236,11 +252,11 @@ def check_requests(provider, dates, gap):
     assert len(provider.asked) == fewest, (provider.name, provider.asked, fewest)
 
 
-def check_remarks(remarks, lines, home):
+def check_remarks(remarks, lines, home, until):
     def counted(count, noun):
         return f"{count:,} {noun}{'s' * (count != 1)}"
 
-    expected = []
+    expected = [] if until is None else [f"RATES: no day after {date_of(until)} is used."]
     if count := sum(line.claimed is None for line in lines):
         expected.append(f"INCOMPLETE: the total leaves out {counted(count, 'receipt')}.")
     for cause, when in [(RECENT, "in a few days"), (FAILED, "once it works")]:
@@ -265,7 +281,7 @@ def check_warnings(warnings):
     assert named == expected, warnings
 
 
-def run_program(receipts, home, gap, has_key, markup):
+def run_program(receipts, home, gap, has_key, markup, until):
     global today
     while True:
         today = utc_date()
@@ -279,6 +295,7 @@ def run_program(receipts, home, gap, has_key, markup):
                 file.write(f"{date_of(day)},{amount(units, code).replace(' ', ',')}{cell}\n")
         command = [os.environ["PROGRAM"], "receipts.csv", "--to", home, "--max-gap", str(gap)]
         command += [] if markup is None else ["--max-markup", markup]
+        command += [] if until is None else ["--rates-until", str(date_of(until))]
         env = {**os.environ, **settings, "CURRENCY_DATA_KEY": "placeholder-key" if has_key else ""}
         run = subprocess.run(command, env=env, capture_output=True, text=True, timeout=100)
 
@@ -304,20 +321,20 @@ def draw_receipt(days, home, charged, markup):
     return day, units, code, (sign * max(size, 1), card)
 
 
-def check(count, days, home, gap, outages=0, has_key=True, charged=0, markup=None):
+def check(count, days, home, gap, outages=0, has_key=True, charged=0, markup=None, until=None):
     """Claims for `count` receipts from the last `days` days or tomorrow. `charged` is the share with a charge."""
     past = range(-days - gap, 1)
     FIRST.publish(past, rng.sample(past, rng.randint(0, outages)))
     SECOND.publish(past, rng.sample(past, rng.randint(0, outages)))
     receipts = [draw_receipt(days, home, charged, markup) for _ in range(count)]
-    run = run_program(receipts, home, gap, has_key, markup)
+    run = run_program(receipts, home, gap, has_key, markup, until)
 
     printed = [" ".join(line.split()) for line in run.stdout.splitlines()]
     lines, foreign = [], []
     for number, receipt in enumerate(receipts, 2):
         day, units, code, charge = receipt
         conversions = conversions_for(receipt, markup)
-        figures = [value(*conversion, home, gap, has_key) for conversion in conversions]
+        figures = [value(*conversion, home, gap, has_key, until) for conversion in conversions]
         foreign += [(day, figure) for (_, _, of, _), figure in zip(conversions, figures) if of != home]
         line = line_of(charge, figures, home)
         lines.append(line)
@@ -325,6 +342,8 @@ def check(count, days, home, gap, outages=0, has_key=True, charged=0, markup=Non
         claimed = "-" if line.claimed is None else amount(line.claimed, home)
         expected = f"{number} {date_of(day)} {amount(units, code)} {claimed} {status_of(line)} {line.source}"
         assert printed[number - 1] == expected, (printed[number - 1], expected)
+        if as_if_dated(day, until) != day:
+            seen.update(("after the last day", figure.provider, figure.cause) for figure in figures)
         if charge is None:
             seen.add((figures[0].provider, len(figures[0].doubts), day >= -1))
             if line.claimed is None:
@@ -340,7 +359,14 @@ def check(count, days, home, gap, outages=0, has_key=True, charged=0, markup=Non
     assert printed[count + 1] == f"Total {amount(total, home)} {status}", printed[count + 1]
     assert run.returncode == {"final": 0, "incomplete": 1, "provisional": 3}[status], run.returncode
     seen.add(status)
-    check_remarks(printed[count + 2 :], lines, home)
+    check_remarks(printed[count + 2 :], lines, home, until)
+
+    # Whatever the model says, nothing reaches past the last day, and an old one keeps nobody waiting.
+    if until is not None:
+        used = re.findall(r"(?:Frankfurter|Currency Data) (\S+):", run.stdout)
+        assert all(day_of(date) <= until for date in set(used)), until
+        assert all(last <= until for _, last in FIRST.asked + SECOND.asked), until
+        assert until >= -1 or FIRST.failed_days or SECOND.failed_days or "provisional" not in run.stdout, until
 
     # With no key nothing is sent, and the warnings have to name what would have been.
     if not has_key:
@@ -349,8 +375,8 @@ def check(count, days, home, gap, outages=0, has_key=True, charged=0, markup=Non
         SECOND.asked = SECOND.failed = [(day_of(first), day_of(last)) for first, last in unsent]
     check_warnings(run.stderr.splitlines())
 
-    check_requests(FIRST, [day for day, _ in foreign], gap)
-    check_requests(SECOND, [day for day, figure in foreign if figure.provider is not FIRST], gap)
+    check_requests(FIRST, [day for day, _ in foreign], gap, until)
+    check_requests(SECOND, [day for day, figure in foreign if figure.provider is not FIRST], gap, until)
 
 
 server = http.server.ThreadingHTTPServer(("127.0.0.1", int(os.environ["PORT"])), Handler)
@@ -383,6 +409,13 @@ for has_key in [True] * 300 + [False] * 100:
     charged, markup = rng.choice([0, 0.5, 1, 1]), rng.choice([None, None, "0", "0.01", "2.5", "50", "100"])
     check(count, days, home, gap, rng.choice([0, 0, 2]), has_key, charged, markup)
 
+check(2_000, 3650, "GBP", 100, outages=8, charged=0.5, markup="2.5", until=-1000)
+for has_key in [True] * 200 + [False] * 50:
+    count, days = rng.randint(1, 12), rng.choice([3, 8, 8, 200])
+    home, gap = rng.choice(list(PLACES)), rng.choice([0, 1, 2, 4, 4, 30, 120])
+    charged, markup = rng.choice([0, 0.5, 1]), rng.choice([None, "2.5"])
+    check(count, days, home, gap, rng.choice([0, 0, 2]), has_key, charged, markup, until=rng.randint(-days, 2))
+
 # The runs have to have met each status and reason, and each provider's rates with and without each doubt.
 wanted = {"final", "provisional", "incomplete", (FIRST, 0, True), (SECOND, 2, True)}
 wanted |= {"no rate, since a provider failed", "no rate without CURRENCY_DATA_KEY", "no rate yet", "no rate is published"}
@@ -392,4 +425,8 @@ for provider in (FIRST, SECOND):
 # So do those with a limit, for each pair of sources, and each status with and without a cut.
 wanted |= {(cost, limit) for cost in (None, FIRST, SECOND) for limit in (None, FIRST, SECOND)}
 wanted |= {"at the limit"} | {(status, is_cut) for status in ("final", "provisional") for is_cut in (False, True)}
+
+# And so do the receipts from after a last day, for each provider and cause.
+wanted |= {TOO_EARLY}
+wanted |= {("after the last day", provider, cause) for provider in (FIRST, SECOND) for cause in (None, FAILED, RECENT)}
 assert wanted <= seen, wanted - seen
