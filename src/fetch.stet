@@ -40,6 +40,11 @@ pub fn history_for(
   claim before request(span, _) { planned.has(span) }
   claim if succeeds { request.calls.size == planned.size }
 
+  // No provider is asked about a day after the last one for rates.
+  claim before request(span, _) {
+    if terms.rates_until is some(last) { span.last <= last } else { true }
+  }
+
   // If the provider tells the truth, nothing that was asked for is lost, changed or made up.
   claim every published: Published {
     if every request(span, _) returned reply { reply.is_true(span, published) } {

@@ -112,6 +112,11 @@ proof fn final_figures_stay(
   if not covers(first.known, amount, terms) and not covers(later_first.known, amount, terms) {
     search_repeats(:currency_data, second, later_second, amount, terms)
   }
+
+  // With no failed request, the later run falls back on the second provider just when this one did.
+  prove if figure.is_final() and later_first.known.unanswered.is_empty() {
+    covers(later_first.known, amount, terms) == covers(first.known, amount, terms)
+  }
 }
 
 // A search that leaves no doubt has the same result later, unless the request for its day fails.

@@ -99,6 +99,7 @@ fn run(options: Options) -> Status {
   second = second_service.history_for(statement.gaps(amounts, terms, first), terms, today)
   warn_of_failures(second)
 
+  prove first.is_from(:frankfurter, today) and second.is_from(:currency_data, today)
   made = Statement(spent, terms, first, second, today)
   io.write_stdout(report.text(made))
   made.status()

@@ -370,6 +370,13 @@ spec fn follows_from_outcomes(line: Line) -> Bool {
     }
 }
 
+// Whether any rates that the outcome shows are from a day that the receipt may use.
+spec fn is_timely(outcome: Outcome, receipt: Receipt, terms: Terms) -> Bool {
+  (:converted(_, source, _) | :too_large(source)) = outcome else return true
+  0 <= receipt.day - source.day <= terms.max_gap
+    and if terms.rates_until is some(last) { source.day <= last } else { true }
+}
+
 // Uses the second provider only where the first has no rate that the receipt may use.
 pub fn Statement.new(
   receipts: [Receipt],
@@ -392,6 +399,19 @@ pub fn Statement.new(
     every line in result.lines {
       line.receipt.day >= today - 1 or line.status() != :provisional
     }
+  }
+
+  // Nor is anybody, if the last day for rates is before yesterday.
+  claim if terms.rates_until is some(last) and last < today - 1 {
+    first.has_failures()
+      or second.has_failures()
+      or every line in result.lines { line.status() != :provisional }
+  }
+
+  // No rate is too new or too old, whatever the last day is.
+  claim every line in result.lines {
+    is_timely(line.cost, line.receipt, terms)
+      and is_timely(line.limit else line.cost, line.receipt, terms)
   }
 
   lines = receipts.map(receipt => line_for(receipt, terms, first, second, today))
@@ -516,6 +536,45 @@ pub proof fn no_rate_is_overlooked(
   // There's no such exception for someone who's told that none is published.
   claim if price(amount, markup, terms, first, second, today) is :no_rate(:unpublished) {
     not covers(History { ..known, sheets: published }, amount, terms)
+  }
+}
+
+// Compares an amount's value with what it would get from the same rates with no last day, if it
+// were dated no later than that day.
+pub proof fn last_day_stands_in(
+  amount: Amount,
+  markup: Markup,
+  terms: Terms,
+  last: DayNumber,
+  first: History,
+  second: History,
+  today: DayNumber,
+) {
+  require terms.rates_until == some(last)
+  require first.provider == :frankfurter and second.provider == :currency_data
+
+  spec redated = Amount { ..amount, day: min(amount.day, last) }
+  spec open_ended = Terms { ..terms, rates_until: none }
+
+  require was_looked_up(amount, terms, first, second, today)
+  require was_looked_up(redated, open_ended, first, second, today)
+
+  spec figure = price(amount, markup, terms, first, second, today)
+  spec as_if = price(redated, markup, open_ended, first, second, today)
+  claim if amount.day <= last or amount.money.currency == terms.home { figure == as_if }
+
+  // A later one gets the same, unless that rate is too old for it. It can only differ in being
+  // final, where the other waits for a day at the first provider that's too old as well.
+  claim if as_if is :converted(units, source, doubt) and amount.day - source.day <= terms.max_gap {
+    figure is :converted(same_units, same_source, own_doubt)
+      and same_units == units
+      and same_source == source
+      and ((own_doubt is none) == (doubt is none)
+        or (own_doubt is none
+          and source.provider == :currency_data
+          and any day in last - terms.max_gap..amount.day - terms.max_gap {
+            not first.is_settled(day, today)
+          }))
   }
 }
 
