@@ -30,9 +30,8 @@
 13. If that day is before yesterday, and no request fails and no day is missing, no line is provisional.
 
 ## Other rules
-- A receipt from after `--rates-until` is converted as if it were dated then, with its charge and its limit, except
-  that days which rule 1 rules out don't count. They aren't asked about for it, and can't make it provisional. If that
-  leaves Frankfurter with no rate, it's a gap. If it leaves no day at all, the line is incomplete, and says so.
+- For a receipt from after `--rates-until`, the days that rule 1 rules out don't count. They aren't asked about for it,
+  and can't make it provisional. If that leaves Frankfurter with no rate, it's a gap.
 - `--rates-until` doesn't change which dates a receipt may have.
 - A gap is a needed conversion for which Frankfurter has no rate within the allowed calendar days. So a Saturday receipt takes
   Frankfurter's Friday rate, even if Currency Data has one for Saturday.

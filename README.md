@@ -59,6 +59,24 @@ percentage of its size, rounded once. So at 2.5, a value of 100.00 has a limit o
   large, and gives the charge's reason if both fail. Otherwise it's provisional if either is, even within the limit.
 - A cut changes neither the status nor the exit code.
 
+## A last day for rates
+Today's receipt is usually provisional, and the whole claim waits for it. `--rates-until DATE` names a last day for
+rates, so that it needn't. Write the date like a receipt's. It may be in the future. On December 10, with made-up rates,
+`--to GBP --rates-until 2026-12-08` gives:
+
+    Line  Date        Description      Spent    Claimed  Status  Source
+       2  2026-12-10  Taxi         16000 JPY  80.00 GBP  final   Frankfurter 2026-12-08: 1 EUR = 160 JPY, 1 EUR = 0.8 GBP (via EUR)
+                      Total                   80.00 GBP  final
+
+    RATES: no day after 2026-12-08 is used.
+
+- A receipt from after DATE is converted as if it were dated DATE, and so are its charge and its limit. Other receipts,
+  and lines that need no conversion, don't change. No provider is asked about a later day.
+- **`--max-gap` still counts from the receipt's own date.** So with the default of 4, that taxi can't use a rate from
+  before December 6, and would have none with `--rates-until 2026-12-05`. Raise `--max-gap` to allow an older one.
+- If DATE is before yesterday, a line is only provisional if a request failed or a day is missing.
+- The RATES remark always comes first, and changes neither the status nor the exit code.
+
 ## Missing days
 Frankfurter's rates are due from Monday to Friday, except on January 1, Good Friday, Easter Monday (Western), May 1,
 December 25 and 26, and December 31 of 1999 and 2001. Currency Data's are due every day. A due day before yesterday is
@@ -70,9 +88,10 @@ The line is incomplete, and gives the first of these that applies:
 
 | It says | When |
 |-|-|
+| `no rate, since --rates-until is earlier than --max-gap allows` | The receipt is dated more than the gap after that day, so there's no day that it may use. |
 | `no rate, since a provider failed` | A day that the receipt may use is missing, or was in a request that was sent and failed. |
 | `no rate without CURRENCY_DATA_KEY` | Currency Data would have been asked about such a day, but there's no key. |
-| `no rate yet` | The receipt is dated yesterday or later. |
+| `no rate yet` | The receipt is dated yesterday or later, and so is any `--rates-until`. |
 | `no rate is published from USD to EUR` | Neither provider has one for any day that the receipt may use. |
 
 ## Limits
@@ -96,14 +115,18 @@ already.
 - A charged receipt's own amount is only looked up if there's a limit. In a file with no charges, just the receipts'
   amounts are, whatever the limit.
 - Each request begins and ends on such a day, and no plan that covers them has fewer requests. A retry isn't counted.
+- No request reaches past `--rates-until`.
 - If the replies give just what a provider has published, then the run has just those rates for the days that were
   answered and the conversions' currencies. So a figure only has no rate if neither provider has published one that it
   may use, except perhaps on a day that's missing, or whose request failed or wasn't sent.
 - On the same condition, the days that are taken as missing are just those described above.
 
 **Each line, and the total**
-- No rate is from after its receipt's date, or older than the gap. A conversion has the newest usable day of the first
-  provider, and only if there's none, the newest of the second.
+- No rate is from after its receipt's date or `--rates-until`, or more than the gap older than its receipt. A conversion
+  has the newest usable day of the first provider, and only if there's none, the newest of the second.
+- Given the same replies, `--rates-until` changes no figure that's from that day or earlier, or needs no conversion. If
+  a later one would be converted were it dated then, it gets that value and source, unless the rate is too old for it.
+  It has that status too, except that it doesn't wait for a day at Frankfurter that's too old for it.
 - Both legs of a conversion are quotes from the one provider and day that it names.
 - Each figure is exact, with the percentage added if it's a limit, and rounded once to the nearest smallest unit.
 - A line has a limit just when it has a charge and there's a `--max-markup`. A charged line that's in the total claims
@@ -117,7 +140,7 @@ already.
 **Final and provisional**
 - A line in the total is final just when every day that could change one of its conversions was answered, isn't missing
   and is before yesterday. So unless a request failed or a day is missing, no receipt from before yesterday is
-  provisional.
+  provisional, and none at all is if `--rates-until` is before yesterday.
 - A later run with the same options never calls another figure or source final for a receipt whose line, charged or not,
   was final, whatever else is in its file and whichever requests fail. If none fails, the line is final again. This
   assumes that replies give just what's published, and that no rate is added or revised after the end of the next day in
@@ -145,8 +168,9 @@ A reply's base and `amount` are checked as it arrives, and those checks are only
 
 The whole command runs against fake providers with injected faults, and again as simulated days pass.
 test/against_model.py compares the built program with a model in exact fractions, on two files of 100,000 receipts and
-some 800 smaller ones, with charges, limits, recent dates, missing days, failed requests and no key. It checks each
-line's amount, status and source, the total, the remarks, the warnings, the exit code and the days that were asked for.
+some 1,000 smaller ones, with charges, limits, last days for rates, recent dates, missing days, failed requests and no
+key. It checks each line's amount, status and source, the total, the remarks, the warnings, the exit code and the days
+that were asked for.
 
 Nothing has been run against the real providers. Their clients, and the meanings of Currency Data's codes, were written
 from memory of the public APIs, so try each once before relying on it.
