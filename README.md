@@ -107,50 +107,60 @@ The line is incomplete, and gives the first of these that applies:
 The proofs begin with the receipts that were read and the replies that were decoded, and end with the finished claim,
 before it's laid out as text. They cover the runs that finish, and don't rule out a panic. A *figure* is the value of a
 charge, a limit, or the amount of a receipt with no charge. It takes a *conversion* unless it's in the claim's currency
-already.
+already. A conversion's *allowed days* are its receipt's date and the `--max-gap` days before it, apart from any after
+`--rates-until`.
 
-**What's asked and kept**
-- The first provider is asked about every day that a conversion could use, from its own first day up to today. The
-  second is asked about every such day for each conversion that the first has no rate for, and for no other.
-- A charged receipt's own amount is only looked up if there's a limit. In a file with no charges, just the receipts'
-  amounts are, whatever the limit.
-- Each request begins and ends on such a day, and no plan that covers them has fewer requests. A retry isn't counted.
-- No request reaches past `--rates-until`.
-- If the replies give just what a provider has published, then the run has just those rates for the days that were
-  answered and the conversions' currencies. So a figure only has no rate if neither provider has published one that it
-  may use, except perhaps on a day that's missing, or whose request failed or wasn't sent.
-- On the same condition, the days that are taken as missing are just those described above.
+**Requests**
+- Frankfurter is asked about each conversion's allowed days, from its first day in 1999 up to today. Currency Data is
+  asked in the same way, but only for the conversions that Frankfurter left without a rate. With no key, those requests
+  are planned but not sent.
+- A charged receipt's own amount is only looked up if there's a limit. `--max-markup` doesn't change what's looked up for
+  a file with no charges.
+- No fewer requests could cover those days, not counting retries. Each begins and ends on one of them, though it may
+  include other days in between. None reaches past `--rates-until`.
 
 **Each line, and the total**
-- No rate is from after its receipt's date or `--rates-until`, or more than the gap older than its receipt. A conversion
-  has the newest usable day of the first provider, and only if there's none, the newest of the second.
-- Given the same replies, `--rates-until` changes no figure that's from that day or earlier, or needs no conversion. If
-  a later one would be converted were it dated then, it gets that value and source, unless the rate is too old for it.
-  It has that status too, except that it doesn't wait for a day at Frankfurter that's too old for it.
+- Every receipt that was read gets a line. Finding them all in the file is only tested.
+- No rate is from after its receipt's date or `--rates-until`, or more than the gap older than its receipt.
+- A conversion uses the newest allowed day for which Frankfurter gave the rates that it needs. Only if there's none does
+  it use Currency Data's newest.
 - Both legs of a conversion are quotes from the one provider and day that it names.
 - Each figure is exact, with the percentage added if it's a limit, and rounded once to the nearest smallest unit.
 - A line has a limit just when it has a charge and there's a `--max-markup`. A charged line that's in the total claims
-  its charge, or its limit if that's lower. Any other claims its own amount.
+  its charge, or its limit if that's lower. A line with no charge claims its own amount.
 - A line that's cut still claims at least what it would with no charge. A cut never turns an expense into a refund, nor
   a refund into an expense.
 - The total is the sum of the lines, and the amount that's cut is the sum of what the cut lines lost.
-- Every receipt gets a line. It's only left out of the total if a conversion has no usable rate or its result wouldn't
-  fit in 64 bits, and the claim's status is then incomplete.
+- A line is only left out of the total if a conversion has no rate, or its result wouldn't fit in 64 bits. The claim is
+  then incomplete. A conversion with no rate has the first reason in the table above that applies.
+
+**`--rates-until DATE`,** compared with a run that has the same rates and no such option
+- It changes no figure for a receipt dated DATE or earlier, and none that needs no conversion.
+- A later receipt gets the value and source that it would if it were dated DATE, as long as that rate is within the gap
+  of its own date. If not, it may get Currency Data's rate in place of Frankfurter's, or none.
+- When it gets the same rate, it has the same status too. The exception is that it doesn't wait for a failed or missing
+  day at Frankfurter that's too old for it.
 
 **Final and provisional**
-- A line in the total is final just when every day that could change one of its conversions was answered, isn't missing
-  and is before yesterday. So unless a request failed or a day is missing, no receipt from before yesterday is
-  provisional, and none at all is if `--rates-until` is before yesterday.
-- A later run with the same options never calls another figure or source final for a receipt whose line, charged or not,
-  was final, whatever else is in its file and whichever requests fail. If none fails, the line is final again. This
-  assumes that replies give just what's published, and that no rate is added or revised after the end of the next day in
-  UTC, and only Currency Data's is revised before then. A due day with no rates yet may come at any later time. It's
-  proved of any two runs that keep the rules above.
+- A day is *settled* if it's before yesterday, its request was answered and it isn't missing. So yesterday is never
+  settled, even if it was a weekend or a holiday.
+- A conversion at Frankfurter is final just when all its allowed days after the rate's own are settled. One at Currency
+  Data also needs the rate's own day to be settled, and all its allowed days at Frankfurter. A line in the total is final
+  just when all its conversions are.
+- So unless a request failed or a day is missing, no receipt from before yesterday is provisional, and none at all is if
+  `--rates-until` is before yesterday.
 
-**Why there's no rate**
-- Each conversion's reason is the first in the table above that applies.
-- On the assumptions just above, "no rate is published" is only said if neither provider has one that the receipt may
-  use, and no later run with the same options finds one.
+**If the providers can be relied on**
+
+These rules assume that a reply gives just what its provider has published. The last two also assume that no rate is
+added or revised after the end of the next day in UTC, and that Frankfurter never revises one. A due day that has no
+rates at all may still come at any later time. The program can't check these assumptions.
+- No published rate that a conversion could use is lost or changed, unless its request failed or wasn't sent. The days
+  that count as missing are just those described above.
+- A final line stays. A later run with the same options never calls another figure or source final for that receipt,
+  whatever else is in its file and whichever requests fail. If none fails, the line is final again.
+- "No rate is published" is only said if neither provider has one for an allowed day, and no later run with the same
+  options finds one.
 
 ## What's only tested
 - Finding every receipt in the file, reading its charge, refusing a split amount, reading the options, and each
