@@ -64,3 +64,57 @@ README.md or NOTES.md allows each of these, so they aren't counted as bugs. Each
    and two VND receipts were all incomplete. Running again won't help unless the provider mends it.
 7. **A day that has only some of its currencies counts as finished.** When Frankfurter's Friday had USD but no GBP, 100
    EUR was final at Thursday's rate. If GBP came later, the figure would change, as it would after a revised rate.
+
+## 2027-01-07, second review, at e7a3a3e
+The code is the same as in the review above, so its bug is still open. I found a worse form of that bug, and no other.
+
+I ran the built program against fake providers, and tried:
+- Files: 12,000 generated ones with ditto marks and stray quotation marks, in random orders of columns. Three gave a wrong
+  claim, and each of those had a cell of two lines. Also a row for the total, two files joined with no line ending, the
+  program's own output, invisible characters, other scripts, and a description of 32,000 characters among 20,000 receipts.
+- Surroundings: time zones, signals while it reads or waits, closed and non-blocking standard streams, options that are
+  repeated or come before the file, odd addresses, and keys that are empty or have spaces or line endings.
+- Replies: gzip, whole and cut short, chunks, HTTP/1.0, a byte-order mark, exponents, a year of indented JSON, refusals in
+  other shapes, and 105 requests that each fail twice. With both providers stalled, a year's receipts took 90 s.
+
+The real providers weren't tried, as there's no network here.
+
+### Bug: ditto marks can join one receipt's amount to another's currency or date
+Here the description of two lines is in the *second* row with a ditto mark, where the review above has it in the first.
+Run this with `--to GBP`, where Frankfurter has JPY at 160 and GBP at 0.8.
+
+    date,amount,project,description,currency
+    2026-12-01,50,Berlin,Taxi,GBP
+    2026-12-02,16000,",Train,JPY
+    2026-12-03,100,","Hotel
+    two nights",GBP
+
+- **The right answer** is to refuse the file with exit code 2, as it does when "Hotel two nights" is on one line, or else
+  to claim 230.00 GBP, as it does with `Berlin` in place of the two ditto marks. Rule 5 in NOTES.md says that no receipt
+  is dropped or guessed at. README.md's exception doesn't apply, since no receipt has a mistake of its own.
+- **The program** prints the taxi, then the hotel as `16000.00 GBP` on 2026-12-02, and `Total 16050.00 GBP final`. The
+  exit code is 0, with nothing on standard error and no request. The train's yen are claimed as pounds, and the hotel's
+  100 appears nowhere.
+
+The order of the columns decides what's mixed up. Both of these are final too, with exit code 0, and should be 350.00 GBP
+or refused. Each has the same taxi, and a train for 200 GBP on December 2. JPY is at 128 on December 4.
+
+| Header | The hotel | What's claimed |
+|-|-|-|
+| `date,project,description,amount,currency` | 16000 JPY on December 4 | 130.00 GBP. The train is lost, and the hotel gets its date and that day's rate. |
+| `project,date,description,amount,currency` | 100 GBP on December 3 | 150.00 GBP. The train is lost. |
+
+### For the owner to decide
+README.md, NOTES.md or a test allows each of these, so they aren't counted as bugs. The numbers go on from the list above.
+
+8. **A purchase that's refunded in full can cost the employee money.** Take 100 EUR charged `90 GBP`, and -100 EUR charged
+   `-90 GBP` on the same day, with `--max-markup 3` and GBP at 0.8. The charge is cut to 82.40 and the refund counts in
+   full, so the total is a final -7.60 GBP, though the card paid nothing. Should the two cancel?
+9. **A header that looks just like `charged` can be ignored,** as in 3. With a no-break or zero-width space after the
+   word, 100 EUR that cost `90 GBP` is a final 80.00 GBP, with no warning. With an ordinary space it's 90.00 GBP.
+10. **A line break or tab in a description is printed as U+FFFD,** as in `Hotel�two nights`, and CR LF as two of them.
+    That keeps the table whole, but NOTES.md only gives that mark for a byte that isn't UTF-8. Should it be a space?
+11. **A good rate with many digits fails its whole request,** as a bad one does in 6. With BTC sent as
+    `1.0324567890123456e-05`, which is how a float is often printed, a BTC receipt and a VND receipt were both incomplete.
+12. **A withdrawn currency gets two decimal places,** even if it had none. `10.50` ITL is accepted, and `--to ITL` claims
+    1650.12 ITL for a dollar. Only a very old claim would meet this.
