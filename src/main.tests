@@ -352,6 +352,33 @@ test "ditto marks don't hide a receipt in the description above it" {
   })
 }
 
+test "a line break in a cell is a mistake, under the line where its row begins" {
+  with_providers(() => {
+    (file, line) = each(
+      (
+        "date,amount,project,description,currency\n2026-12-01,50,Berlin,Taxi,GBP\n"
+          + "2026-12-02,16000,\",Train,JPY\n2026-12-03,100,\",\"Hotel\ntwo nights\",GBP\n",
+        3,
+      ),
+      (
+        "date,description,amount,currency,project\n2026-12-01,Taxi,50,GBP,Berlin\n"
+          + "2026-12-02,\"Hotel\ntwo nights\",100,GBP,\"\n2026-12-03,Train,200,GBP,\"\n",
+        3,
+      ),
+      ("date,amount,currency,description\n2026-12-02,100,GBP,\"\n,200,GBP,\"\n", 2),
+      (
+        "date,amount,currency,description,note\r\n2026-12-01,50,GBP,Taxi,\r\n\r\n"
+          + "2026-12-02,100,GBP,Hotel,\"Paid at\r\nthe desk\"\r\n",
+        4,
+      ),
+      ("date,amount,currency,description\n2026-12-01,50,EUR,\n2026-12-02,9,EUR,\"Tea\rcake\"", 3),
+    )
+    run = run_command("- --to GBP", input: file)
+    expect run.exit_code == 2 and run.stdout == "" and Peers.asked.is_empty()
+    expect run.stderr.starts_with("expenses: line {line}: ") and run.stderr.lines().size == 1
+  })
+}
+
 // ## Missing days
 
 // From now on, Frankfurter's reply has just these days, each with its rates in JSON.
