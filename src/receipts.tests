@@ -169,6 +169,43 @@ test "a file that's quoted properly gives all of its receipts and descriptions" 
   for at, entry in entries { expect receipts[at].description == entry.description.words }
 }
 
+// A receipt may lack its date, and the line below it may be a remark alone.
+data TypedRow { entry: Entry, has_date: Bool, below: Remark? }
+type FewRows = List<TypedRow> where it.size <= 3
+
+test "if a file is read, each line below its header is a blank row or just one receipt" (
+  rows: FewRows,
+  ranks: [u8; 5],
+) {
+  columns = columns_by(ranks)
+  header = columns.map(column => column.name).join(",")
+  var typed: List<Text> = [header]
+  for row in rows {
+    cells = columns.map(column => if column == :date and not row.has_date {
+      ""
+    } else {
+      row.entry.cell(column)
+    })
+
+    typed.push(cells.join(","))
+    if row.below is some(remark) { typed.push(remark.words) }
+  }
+
+  file = typed.join(each("\n", "\r\n"))
+  receipts = read_all(file, day("2027-01-06")) catch _ { return }
+
+  // Each line has to mean what it would if it were the only one.
+  var expected = List<Receipt>()
+  for at, line in file.replace("\r\n", "\n").replace("\r", "\n").lines() {
+    if at == 0 or line.is_blank() { continue }
+    alone = read_all("{header}\n{line}", day("2027-01-06")) catch _ { List<Receipt>() }
+    expect alone.size == 1
+    expected.push(Receipt { ..alone[0], line: at + 1 })
+  }
+
+  expect receipts == expected
+}
+
 table Filler | words: Str {
   empty      | ""
   spaces     | " \t"
