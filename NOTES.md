@@ -28,6 +28,7 @@
     nor the requests for a file with no charges.
 12. With `--rates-until`, no rate from after that day is used, and no provider is asked about a later day.
 13. If that day is before yesterday, and no request fails and no day is missing, no line is provisional.
+14. If a claim is made, each line of the file after the header is either a blank row or exactly one receipt in it.
 
 ## Other rules
 - For a receipt from after `--rates-until`, the days that rule 1 rules out don't count. They aren't asked about for it,
@@ -39,8 +40,9 @@
   ignored, and a byte that isn't UTF-8 is shown as U+FFFD. A column that's read can't be there twice, and a receipt has
   to have as many cells as the header.
 - A mistake in the file stops the run before any request. All are listed, up to the first break in the CSV itself.
-- A quoted cell may have several lines. But it's a mistake if two lines of one row each have a date, a number and three
-  letters between commas, or one line of the header does. That's how ditto marks or a stray `"` would hide a receipt.
+- A line break in a cell is a mistake even in a blank row, and is the only one listed for a receipt's row. If the CSV
+  breaks on a later line of that row, both are listed. A quotation mark that's never closed, or a lone CR outside
+  quotation marks, is a break in the CSV.
 - Spaces and quotation marks around the two cells don't keep an amount from being suspected of a split (see README.md).
 - A receipt may be dated up to tomorrow in UTC, to allow for time zones. A later date is a mistake.
 - An amount has a point, no separators or exponent, and no more decimal places than ISO 4217 gives its currency. A

@@ -99,7 +99,8 @@ The line is incomplete, and gives the first of these that applies:
   comes straight after the amount's, the amount is one to three digits with or without a sign, and the description is
   exactly three digits, with or without decimal places. Nothing else is suspected, so an amount that runs on into a
   column that's ignored is read short, if the row still has the right number of cells.
-- A receipt that has a mistake, and also lies between stray quotation marks, goes unnoticed.
+- A receipt takes one line, and so does the header. A line break (CR or LF) in any cell is a mistake, even in a column
+  that's ignored. So a description of two lines is refused, since it can't always be told from two ditto marks (`"`).
 - A repeated row is a second expense, with no warning.
 - A revised rate goes unnoticed, since no run remembers another.
 

@@ -348,7 +348,7 @@ test "ditto marks don't hide a receipt in the description above it" {
     run = run_command("- --to GBP", input: file)
     expect run.exit_code == 2 and run.stdout == ""
     expect run.stderr
-      == "expenses: line 3: a quotation mark joins this line to the receipt on line 4\n"
+      == "expenses: line 3: a cell has a line break. Keep each row on one line, and write out the words in place of a ditto mark (\")\n"
   })
 }
 

@@ -30,14 +30,18 @@ pub fn read_all(file: [u8], today: time.DayNumber) -> List<Receipt> {
   text = file.utf8_lossy()
   var rows = csv.reader(text, ','), receipts = List<Receipt>(), mistakes = List<Mistake>()
   {
-    header = read_header(edit rows)
-    while next_filled_row(edit rows) {
+    header = read_header(edit rows, edit mistakes)
+    while next_filled_row(edit rows, edit mistakes) {
+      // There's no telling which receipt each of such a row's cells belongs to.
+      if has_line_break(rows.row) { continue }
       receipts.push(read_row(rows, header, today) catch mistake {
         mistakes.push(mistake)
         continue
       })
     }
   } catch csv.ParseError(e) {
+    // A ditto mark can run on to a later line's quotation mark, and break the CSV there.
+    if e.line > rows.line { mistakes.push(line_break_mistake(rows.line)) }
     mistakes.push(csv_mistake(e.line, e.kind))
   }
 
@@ -49,19 +53,32 @@ fn csv_mistake(line: Int, kind: csv.ErrorKind) -> Mistake {
   Mistake { line, problem: "{kind.message()}" }
 }
 
-// Moves past any blank rows, and returns false if the file ends first.
-fn next_filled_row(edit rows: csv.Reader) -> Bool {
+// A cell that begins with a quotation mark runs on to the next one, even on a later line. So two
+// ditto marks are valid CSV, and can't always be told from a cell that's meant to have two lines.
+fn has_line_break(cells: [Text]) -> Bool { cells.any(cell => cell.has('\n') or cell.has('\r')) }
+
+fn line_break_mistake(line: Int) -> Mistake {
+  problem = "a cell has a line break. Keep each row on one line, and write out the words in place "
+    + "of a ditto mark (\")"
+  Mistake { line, problem }
+}
+
+// Moves past any blank rows, and returns false if the file ends first. Every row is read here, and
+// one with a line break is listed as a mistake, even if it's blank.
+fn next_filled_row(edit rows: csv.Reader, edit mistakes: List<Mistake>) -> Bool {
   while rows.next() {
+    if has_line_break(rows.row) { mistakes.push(line_break_mistake(rows.line)) }
     if not rows.row.all(cell => cell.is_blank()) { return true }
   }
 
   false
 }
 
-fn read_header(edit rows: csv.Reader) -> Header {
-  (cells, line) = if next_filled_row(edit rows) { (rows.row, rows.line) } else { (List<Text>(), 1) }
-  var mistakes = List<Mistake>()
-  check_for_hidden_receipt(cells, line, expected: 0) catch mistake { mistakes.push(mistake) }
+// Fails with all the mistakes so far if no row could be read by this header.
+fn read_header(edit rows: csv.Reader, edit mistakes: List<Mistake>) -> Header {
+  is_there = next_filled_row(edit rows, edit mistakes)
+  (cells, line) = if is_there { (rows.row, rows.line) } else { (List<Text>(), 1) }
+  earlier = mistakes.size
 
   names = cells.map(cell => cell.trim().lower_ascii())
   for column in required_columns {
@@ -73,14 +90,13 @@ fn read_header(edit rows: csv.Reader) -> Header {
   used = names.filter(name => required_columns.has(name) or optional_columns.has(name))
   if Set.of(used).size < used.size { mistakes.push(csv_mistake(line, :duplicate_column)) }
 
-  if not mistakes.is_empty() { fail InvalidFile { mistakes } }
+  if mistakes.size > earlier { fail InvalidFile { mistakes } }
   Header { names }
 }
 
 fn read_row(rows: csv.Reader, header: Header, today: time.DayNumber) -> Receipt {
   cells = rows.row
   line = rows.line
-  check_for_hidden_receipt(cells, line, expected: 1)
   if cells.size != header.names.size { fail csv_mistake(line, :wrong_cell_count) }
 
   date = time.Date.parse(header.required_cell(cells, "date"))
@@ -161,27 +177,4 @@ fn could_be_one_number(before_comma: Str, after_comma: Str) -> Bool {
 
 fn is_digits(text: Str) -> Bool {
   not text.is_empty() and text.bytes.all(byte => byte.is_digit())
-}
-
-// A cell that begins with a quotation mark runs on to the next one, even on a later line. So two
-// ditto marks are valid CSV, and make one row of several receipts.
-fn check_for_hidden_receipt(cells: [Text], line: Int, expected: Size) {
-  if not cells.any(cell => cell.has('\n')) { return }
-
-  var found = 0
-  for offset, text in cells.join(",").lines() {
-    if looks_like_receipt(text) { found += 1 }
-    if found > expected {
-      problem = "a quotation mark joins this line to the receipt on line {line + offset}"
-      fail Mistake { line, problem }
-    }
-  }
-}
-
-// The order doesn't matter, since a comma in a description moves the cells after it.
-fn looks_like_receipt(line: Str) -> Bool {
-  cells = line.split(',').map(cell => cell.trim())
-  cells.any(cell => time.Date.parse(cell) is not none)
-    and cells.any(cell => cell.to_float() is not none)
-    and cells.any(cell => Currency.read(cell) is not none)
 }

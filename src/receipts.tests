@@ -81,7 +81,24 @@ test "a receipt between two quotation marks is a mistake, wherever they are" {
     ("date,amount,currency,\"note\n\n2026-12-02,2,EUR,Pizza 12\"", 1),
     ("date,amount,currency,\"\n\n2026-12-02,2,EUR,\"", 1),
   )
-  expect summary(text) == ["{line}: a quotation mark joins this line to the receipt on line 3"]
+  expect summary(text) == [line_break_on(line)]
+}
+
+fn line_break_on(line: Int) -> Text { "{line}: {line_break_mistake(line).problem}" }
+
+test "a line break in any row is listed with the other mistakes" {
+  cell = "\"{each("\n", "\r\n")}\""
+  text = "{cell}\ndate,amount,currency,{cell}\n{cell},\n2026-12-01,1,EUR,{cell}\n2026-12-01,1,E,"
+  expect summary(text)
+    == [1, 3, 5, 7].map(line_break_on) + ["9: the currency has to be three letters, like USD"]
+  expect summary("date,amount,currency,\"\r\"\n\"\r\"") == [1, 2].map(line_break_on)
+}
+
+test "a ditto mark that breaks the CSV further down is blamed on its own line too" {
+  start = "date,amount,currency,description\n\n2026-12-01,1,EUR,\"\n2026-12-02,2,EUR,Taxi\n"
+  expect summary("{start}2026-12-03,3,EUR,\"Tea, cake\"")
+    == [line_break_on(3), "5: {csv.ErrorKind.text_after_quote.message()}"]
+  expect summary(start) == ["3: {csv.ErrorKind.unclosed_quote.message()}"]
 }
 
 test "a byte that isn't UTF-8 only spoils its own description" {
@@ -155,18 +172,37 @@ test "a file that's typed by hand gives just the receipts that were typed, or is
   expect_receipts(receipts, entries)
 }
 
-test "a file that's quoted properly gives all of its receipts and descriptions" (
-  entries: List<Entry>,
-  ranks: [u8; 5],
-) {
-  columns = columns_by(ranks)
+fn Entry.is_on_one_line(self) -> Bool { @description != :stay and @note != :stay }
+
+fn quoted_file(entries: [Entry], columns: [Column]) -> Text {
   var file = csv.Writer.for_programs(',')
   file.write_row(columns.map(column => "{column.name}"))
   for entry in entries { file.write_row(columns.map(column => entry.cell(column))) }
+  file.take_text()
+}
 
-  receipts = read_all(file.take_text(), day("2027-01-06"))
+test "a file that's quoted properly gives all of its receipts and descriptions" (
+  drawn: List<Entry>,
+  ranks: [u8; 5],
+) {
+  entries = drawn.filter(entry => entry.is_on_one_line())
+  receipts = read_all(quoted_file(entries, columns_by(ranks)), day("2027-01-06"))
   expect_receipts(receipts, entries)
   for at, entry in entries { expect receipts[at].description == entry.description.words }
+}
+
+test "each receipt that takes several lines is listed, however well it's quoted" (
+  entries: List<Entry>,
+  ranks: [u8; 5],
+) {
+  var expected = List<Text>(), line = 2
+  for entry in entries {
+    if not entry.is_on_one_line() { expected.push(line_break_on(line)) }
+    line += 1 + entry.description.words.count("\n") + entry.note.words.count("\n")
+  }
+
+  if expected.is_empty() { return }
+  expect summary(quoted_file(entries, columns_by(ranks))) == expected
 }
 
 // A receipt may lack its date, and the line below it may be a remark alone.
