@@ -990,3 +990,28 @@ test "a last day never gives a receipt a rate that's older than the gap" {
     expect wider.exit_code == 0 and figure_in(wider, 1).contains("final Frankfurter 2026-12-04: ")
   })
 }
+
+// ## The columns' names
+
+test "an invisible space doesn't hide the column of charges" {
+  with_providers(() => {
+    file = "date,amount,currency,description,charged\u{a0}\n2026-12-03,100,EUR,Hotel,90 GBP\n"
+    run = run_command("- --to GBP", input: file)
+    expect figure_in(run, 1) == "2026-12-03 Hotel 100.00 EUR 90.00 GBP final charged 90.00 GBP"
+    expect run.exit_code == 0 and run.stderr == ""
+  })
+}
+
+test "a misnamed column of charges is named on standard error" {
+  with_providers(() => {
+    name = each("card_charge", "charge")
+    file = "date,amount,currency,description,{name}\n2026-12-03,100,GBP,Hotel,103 GBP\n"
+    run = run_command("- --to GBP", input: file)
+    expect run.stdout.lines() == [
+      "Line  Date        Description       Spent     Claimed  Status  Source",
+      "   2  2026-12-03  Hotel        100.00 GBP  100.00 GBP  final   no conversion",
+      "                  Total                    100.00 GBP  final",
+    ]
+    expect run.exit_code == 0 and run.stderr == "expenses: the column \"{name}\" is ignored\n"
+  })
+}
