@@ -1015,3 +1015,54 @@ test "a misnamed column of charges is named on standard error" {
     expect run.exit_code == 0 and run.stderr == "expenses: the column \"{name}\" is ignored\n"
   })
 }
+
+table Padding | text: Str  | is_space: Bool {
+  bare        | ""         | true
+  space       | " "        | true
+  no_break    | "\u{a0}"   | true
+  zero_width  | "\u{200b}" | true
+  em_space    | "\u{2003}" | false
+  joiner      | "\u{2060}" | false
+}
+
+table Word | text: Str {
+  charged  | "Charged"
+  charge   | "charge"
+  vat      | "VAT %"
+  split    | "char\u{200b}ged"
+  nameless | ""
+}
+
+data Heading { before: [Padding; 2], word: Word, after: [Padding; 2] }
+type FewHeadings = List<Heading> where it.size <= 4
+
+fn padding_text(padding: [Padding]) -> Text { padding.map(part => part.text).join("") }
+
+fn Heading.typed(self) -> Text { "{padding_text(@before)}{@word.text}{padding_text(@after)}" }
+
+// What's left once the spaces at either end are gone.
+fn Heading.name(self) -> Text {
+  first = @before.find_where(part => not part.is_space) else 2
+  last = @after.find_last_where(part => not part.is_space) else -1
+  "{padding_text(@before[first..])}{@word.text}{padding_text(@after[..last + 1])}"
+}
+
+test "in any claim, each column that has a name is either read or named" (headings: FewHeadings) {
+  with_providers(() => {
+    // The claim is final, provisional or incomplete, and no request fails.
+    receipt = each("2026-12-03,100,EUR", "2027-03-01,100,EUR", "1998-06-01,100,EUR")
+    header = "\u{200b}date, amount\u{a0},currency{headings.map(h => ",{h.typed()}").join("")}"
+    run = run_command("- --to GBP", input: "{header}\n{receipt}{",90 GBP".repeat(headings.size)}")
+
+    read = headings.filter(heading => heading.name() == "Charged")
+    if read.size > 1 {
+      expect run.exit_code == 2 and not run.stderr.contains("ignored")
+      return
+    }
+
+    ignored = headings.filter(heading => heading.word != :nameless and not read.has(heading))
+    stderr = ignored.map(heading => "expenses: the column \"{heading.name()}\" is ignored\n")
+    plain = claim_charged(["{receipt},,{if read.is_empty() { "" } else { "90 GBP" }}"])
+    expect run == CommandResult { ..plain, stderr: stderr.join("") }
+  })
+}
