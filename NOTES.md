@@ -39,6 +39,8 @@
 - The file is comma-separated, with a header. Columns may be in any order and case, other columns and blank rows are
   ignored, and a byte that isn't UTF-8 is shown as U+FFFD. A column that's read can't be there twice, and a receipt has
   to have as many cells as the header.
+- Ignored columns are named as they were written, one to a line, before any other warning. A name that's only
+  whitespace, of any kind, is no name. None is named if the file has a mistake.
 - A mistake in the file stops the run before any request. All are listed, up to the first break in the CSV itself.
 - A line break in a cell is a mistake even in a blank row, and is the only one listed for a receipt's row. If the CSV
   breaks on a later line of that row, both are listed. A quotation mark that's never closed, or a lone CR outside

@@ -24,6 +24,9 @@ Build it with `stet build`, which writes tmp/main. Then, with a file such as thi
 
 - `--max-gap DAYS` sets how much older than its receipt a rate may be, which is 4 days by default. A file named `-` is
   standard input.
+- Spaces around a column's name don't count, even no-break and zero-width ones (U+00A0 and U+200B). No other spelling is
+  guessed at. Standard error names each column that has a name and was ignored, such as `charge` in place of `charged`.
+  That changes neither the claim nor the exit code.
 - The key is only needed if there are gaps. `FRANKFURTER_URL` and `CURRENCY_DATA_URL` replace the providers' addresses.
 - The key is never printed. If Currency Data refuses, standard error has its code, and what that means if it's a common
   one. Its own words are left out, since they may quote the key.

@@ -59,12 +59,12 @@ fn run(options: Options) -> Status {
   claim before fetch.history_for(provider, _, needing, terms, _, _) {
     options.are_in(terms) and match provider {
       :frankfurter => any receipts.read_all(_, _) returned read {
-        needing == statement.amounts_in(read, terms)
+        needing == statement.amounts_in(read.receipts, terms)
       }
       :currency_data => any statement.gaps(needed, same, known) returned gaps {
         gaps == needing
           and (any receipts.read_all(_, _) returned read {
-            needed == statement.amounts_in(read, terms)
+            needed == statement.amounts_in(read.receipts, terms)
           })
           and same == terms
           and known.provider == :frankfurter
@@ -76,7 +76,7 @@ fn run(options: Options) -> Status {
   // The claim is made from the file's receipts, the options and just what was fetched.
   claim before Statement.new(spent, terms, first, second, _) {
     options.are_in(terms)
-      and (any receipts.read_all(_, _) returned read { read == spent })
+      and (any receipts.read_all(_, _) returned read { read.receipts == spent })
       and (any fetch.history_for(_, _, _, _, _, _) returned known { identical(known, first) })
       and (any fetch.history_for(_, _, _, _, _, _) returned known { identical(known, second) })
   }
@@ -84,7 +84,8 @@ fn run(options: Options) -> Status {
   first_service = frankfurter.configured()
   second_service = currency_data.configured()
   today = time.date(Clock.now()).day_number()
-  spent = receipts.read_all(io.reader_or_stdin(options.file.path()).read_all(), today)
+  file = receipts.read_all(io.reader_or_stdin(options.file.path()).read_all(), today)
+  for name in file.ignored_columns { warn("the column \"{name}\" is ignored") }
 
   terms = Terms {
     home: options.to,
@@ -93,14 +94,14 @@ fn run(options: Options) -> Status {
     rates_until: options.rates_until?.day_number(),
   }
 
-  amounts = statement.amounts_in(spent, terms)
+  amounts = statement.amounts_in(file.receipts, terms)
   first = first_service.history_for(amounts, terms, today)
   warn_of_failures(first)
   second = second_service.history_for(statement.gaps(amounts, terms, first), terms, today)
   warn_of_failures(second)
 
   prove first.is_from(:frankfurter, today) and second.is_from(:currency_data, today)
-  made = Statement(spent, terms, first, second, today)
+  made = Statement(file.receipts, terms, first, second, today)
   io.write_stdout(report.text(made))
   made.status()
 }

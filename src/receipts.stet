@@ -1,6 +1,7 @@
 // Reads the file of receipts.
 import csv
 import time
+import unicode
 import ./money { Currency, Money }
 
 pub data Receipt {
@@ -11,6 +12,9 @@ pub data Receipt {
   description: Text,
 }
 
+// `ignored_columns` has the name of each column that has one and wasn't read, as it was written.
+pub data Contents { receipts: List<Receipt>, ignored_columns: List<Text> }
+
 pub data Mistake { line: Int, problem: Text }
 
 // Every mistake that was found, so that they can all be corrected at once.
@@ -19,18 +23,21 @@ pub data InvalidFile { mistakes: List<Mistake> }
 const required_columns: [Str] = ["date", "amount", "currency"]
 const optional_columns: [Str] = ["description", "charged"]
 
-// The columns' names, trimmed and in lower case. `csv.named_reader` would keep these, but it
-// refuses a blank row of another width, and a repeated name even in columns that aren't read.
-data Header { names: List<Text> }
+// `names` has the columns' names, trimmed and in lower case. `csv.named_reader` would keep these,
+// but it refuses a blank row of another width, and a repeated name even in columns that aren't
+// read.
+data Header { names: List<Text>, ignored: List<Text> }
 
 // Reads CSV that has a header row. `today` is in UTC.
-pub fn read_all(file: [u8], today: time.DayNumber) -> List<Receipt> {
+pub fn read_all(file: [u8], today: time.DayNumber) -> Contents {
   // A byte in another encoding can only spoil a description, since the other cells have to be
   // ASCII.
   text = file.utf8_lossy()
   var rows = csv.reader(text, ','), receipts = List<Receipt>(), mistakes = List<Mistake>()
+  var ignored_columns = List<Text>()
   {
     header = read_header(edit rows, edit mistakes)
+    ignored_columns = header.ignored
     while next_filled_row(edit rows, edit mistakes) {
       // There's no telling which receipt each of such a row's cells belongs to.
       if has_line_break(rows.row) { continue }
@@ -46,7 +53,7 @@ pub fn read_all(file: [u8], today: time.DayNumber) -> List<Receipt> {
   }
 
   if not mistakes.is_empty() { fail InvalidFile { mistakes } }
-  receipts
+  Contents { receipts, ignored_columns }
 }
 
 fn csv_mistake(line: Int, kind: csv.ErrorKind) -> Mistake {
@@ -80,19 +87,28 @@ fn read_header(edit rows: csv.Reader, edit mistakes: List<Mistake>) -> Header {
   (cells, line) = if is_there { (rows.row, rows.line) } else { (List<Text>(), 1) }
   earlier = mistakes.size
 
-  names = cells.map(cell => cell.trim().lower_ascii())
+  written = cells.map(name_in)
+  names = written.map(name => name.lower_ascii())
   for column in required_columns {
     if not names.any(name => name == column) {
       mistakes.push(Mistake { line, problem: "the header has no column named {column}" })
     }
   }
 
-  used = names.filter(name => required_columns.has(name) or optional_columns.has(name))
+  used = names.filter(name => is_read(name))
   if Set.of(used).size < used.size { mistakes.push(csv_mistake(line, :duplicate_column)) }
 
   if mistakes.size > earlier { fail InvalidFile { mistakes } }
-  Header { names }
+  ignored = written.filter(name => not name.is_blank() and not is_read(name.lower_ascii()))
+  Header { names, ignored }
 }
+
+// What `trim` removes, and the no-break and zero-width spaces, which nobody can see are different.
+const spaces: [Char] = [' ', '\t', '\n', '\u{c}', '\r', '\u{a0}', '\u{200b}']
+
+fn name_in(cell: Str) -> Text { unicode.trim_where(cell, char => spaces.has(char)) }
+
+fn is_read(name: Str) -> Bool { required_columns.has(name) or optional_columns.has(name) }
 
 fn read_row(rows: csv.Reader, header: Header, today: time.DayNumber) -> Receipt {
   cells = rows.row

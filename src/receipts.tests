@@ -1,9 +1,11 @@
 import decimal
 import ./fixtures { day }
 
-// Returns a line for each receipt, or else for each mistake, as of 2027-01-06.
+fn receipts_in(file: [u8]) -> List<Receipt> { read_all(file, day("2027-01-06")).receipts }
+
+// Returns a line for each receipt, or else for each mistake.
 fn summary(text: Str) -> List<Text> {
-  receipts = read_all(text, day("2027-01-06")) catch e {
+  receipts = receipts_in(text) catch e {
     return e.mistakes.map(mistake => "{mistake.line}: {mistake.problem}")
   }
 
@@ -43,7 +45,7 @@ test "a mistake in the header is reported with the header's line" {
 }
 
 test "a column that's read can't be there twice" {
-  name = each("date", "Amount", " currency", "DESCRIPTION")
+  name = each("date", "Amount", " currency", "DESCRIPTION", "\t\u{200b}date\u{a0} ")
   expect summary("date,amount,currency,description,{name}\n2026-12-01,1,EUR,Taxi,2")
     == ["1: {csv.ErrorKind.duplicate_column.message()}"]
 }
@@ -103,7 +105,7 @@ test "a ditto mark that breaks the CSV further down is blamed on its own line to
 
 test "a byte that isn't UTF-8 only spoils its own description" {
   file = concat(["date,amount,currency,description\n2026-12-01,1,EUR,caf", [0xe9]])
-  expect read_all(file, day("2027-01-06")).map(receipt => receipt.description) == ["caf\u{fffd}"]
+  expect receipts_in(file).map(receipt => receipt.description) == ["caf\u{fffd}"]
 }
 
 test "any rows are read or refused, without a panic" (rows: Text) {
@@ -168,7 +170,7 @@ test "a file that's typed by hand gives just the receipts that were typed, or is
     file.add("\n{columns.map(column => entry.cell(column)).join(",")}")
   }
 
-  receipts = read_all(file, day("2027-01-06")) catch _ { return }
+  receipts = receipts_in(file) catch _ { return }
   expect_receipts(receipts, entries)
 }
 
@@ -186,7 +188,7 @@ test "a file that's quoted properly gives all of its receipts and descriptions" 
   ranks: [u8; 5],
 ) {
   entries = drawn.filter(entry => entry.is_on_one_line())
-  receipts = read_all(quoted_file(entries, columns_by(ranks)), day("2027-01-06"))
+  receipts = receipts_in(quoted_file(entries, columns_by(ranks)))
   expect_receipts(receipts, entries)
   for at, entry in entries { expect receipts[at].description == entry.description.words }
 }
@@ -228,13 +230,13 @@ test "if a file is read, each line below its header is a blank row or just one r
   }
 
   file = typed.join(each("\n", "\r\n"))
-  receipts = read_all(file, day("2027-01-06")) catch _ { return }
+  receipts = receipts_in(file) catch _ { return }
 
   // Each line has to mean what it would if it were the only one.
   var expected = List<Receipt>()
   for at, line in file.replace("\r\n", "\n").replace("\r", "\n").lines() {
     if at == 0 or line.is_blank() { continue }
-    alone = read_all("{header}\n{line}", day("2027-01-06")) catch _ { List<Receipt>() }
+    alone = receipts_in("{header}\n{line}") catch _ { List<Receipt>() }
     expect alone.size == 1
     expected.push(Receipt { ..alone[0], line: at + 1 })
   }
@@ -279,7 +281,7 @@ test "blank rows and other columns change nothing but the line numbers" (
     rows.insert(Int(at) % (rows.size + 1), List.filled(width, blank))
   }
 
-  receipts = read_all(rows.map(row => row.join(",")).join("\n"), day("2027-01-06"))
+  receipts = receipts_in(rows.map(row => row.join(",")).join("\n"))
   expect_receipts(receipts, entries)
   for at, entry in entries {
     expect columns.all(column => rows[receipts[at].line - 1].has(entry.cell(column)))
@@ -341,7 +343,7 @@ test "no other amount and description are suspected, in any order of columns" (r
 // Returns the receipt's charge, or else its mistake.
 fn charge_in(amount: Str, cell: Str) -> Text? {
   file = "date, Charged ,amount,currency\n2026-12-01,{cell},{amount},EUR"
-  receipts = read_all(file, day("2027-01-06")) catch e { return e.mistakes[0].problem }
+  receipts = receipts_in(file) catch e { return e.mistakes[0].problem }
   "{try receipts[0].charged}"
 }
 
