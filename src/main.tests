@@ -1066,3 +1066,20 @@ test "in any claim, each column that has a name is either read or named" (headin
     expect run == CommandResult { ..plain, stderr: stderr.join("") }
   })
 }
+
+// ## Descriptions
+
+test "a tab in a description is printed as a space" {
+  with_providers(() => {
+    file = "date,amount,currency,\u{200b}description,charged\u{a0}\n"
+      + "2026-12-03,100,EUR,\"Hotel,\ttwo nights\",90 GBP\n2026-12-04,120,GBP,\"24\"\" screen\",\n"
+    run = run_command("- --to GBP", input: file)
+    expect run.stdout.lines() == [
+      "Line  Date        Description             Spent     Claimed  Status  Source",
+      "   2  2026-12-03  Hotel, two nights  100.00 EUR   90.00 GBP  final   charged 90.00 GBP",
+      "   3  2026-12-04  24\" screen         120.00 GBP  120.00 GBP  final   no conversion",
+      "                  Total                          210.00 GBP  final",
+    ]
+    expect run.exit_code == 0 and run.stderr == ""
+  })
+}
