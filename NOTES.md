@@ -41,6 +41,7 @@
   to have as many cells as the header.
 - Ignored columns are named as they were written, one to a line, before any other warning. A name that's only
   whitespace, of any kind, is no name. None is named if the file has a mistake.
+- Each tab in a description is printed as one space, and any other control character as U+FFFD.
 - A mistake in the file stops the run before any request. All are listed, up to the first break in the CSV itself.
 - A line break in a cell is a mistake even in a blank row, and is the only one listed for a receipt's row. If the CSV
   breaks on a later line of that row, both are listed. A quotation mark that's never closed, or a lone CR outside

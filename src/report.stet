@@ -63,7 +63,7 @@ fn row(line: Line, home: Currency) -> List<Text> {
   [
     "{receipt.line}",
     "{date}",
-    receipt.description,
+    receipt.description.replace("\t", " "),  // The table would show a tab as U+FFFD.
     "{receipt.spent}",
     claimed,
     line.status().name,

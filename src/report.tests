@@ -47,6 +47,11 @@ test "a description can't add a line of its own, or control the terminal" {
   expect report_in("USD", [forged]).contains("Tea\u{fffd}Total\u{fffd}[2J")
 }
 
+test "each tab in a description is one space" {
+  tabbed = Receipt { ..receipts_of(["2026-12-04 1 USD"])[0], description: "Tea\t\tcake\tjam" }
+  expect report_in("USD", [tabbed]).contains("Tea  cake jam")
+}
+
 // A printed row, from its claimed amount on, without padding.
 fn figures_in(report: Str) -> List<Text> {
   rows = report.lines()[1..].filter(row => row.contains("2026-"))
