@@ -5,6 +5,7 @@ import server/scenarios {
   Behavior, CommandResult, FakeResponse, PeerRequest, Peers, peer_address, run_command, set_peer,
   set_peer_behavior,
 }
+import ./history { Provider }
 
 with scenarios
 
@@ -1081,5 +1082,105 @@ test "a tab in a description is printed as a space" {
       "                  Total                          210.00 GBP  final",
     ]
     expect run.exit_code == 0 and run.stderr == ""
+  })
+}
+
+// ## Unusable rates
+
+// What a provider sends in place of a currency's rate, on one day or on all of them.
+data BadRate { provider: Provider, code: Text, date: Text?, sent: Text }
+
+// Each reply has every due day from October 1 to December 10, with steady rates apart from `bad`.
+fn set_rates_with(bad: [BadRate]) {
+  first = steady_table(:frankfurter, "", [("JPY", "160"), ("USD", "1.25"), ("GBP", "0.8")], bad)
+  body = "\{\"base\":\"EUR\",\"rates\":{first}\}"
+  set_peer_behavior("frankfurter", Behavior { body }, optional: true)
+
+  rates: [(Str, Str)] = [("VND", "25000"), ("LAK", "21000"), ("GBP", "0.64")]
+  second = steady_table(:currency_data, "USD", rates, bad)
+  quotes = "\{\"success\":true,\"source\":\"USD\",\"quotes\":{second}\}"
+  set_peer_behavior("currency-data", Behavior { body: quotes }, optional: true)
+}
+
+fn steady_table(provider: Provider, prefix: Str, rates: [(Str, Str)], bad: [BadRate]) -> Text {
+  dates = date_of("2026-10-01").through(date_of("2026-12-10"))
+  days = dates.filter(date => provider.is_due(date.day_number())).map(date => {
+    var sent = Map<Text, Text>()
+    for (code, rate) in rates { sent[code] = rate }
+    for rate in bad {
+      if rate.provider == provider and (rate.date is none or rate.date == "{date}") {
+        sent[rate.code] = rate.sent
+      }
+    }
+
+    "\"{date}\":\{{sent.map((code, rate) => "\"{prefix}{code}\":{rate}").join(",")}\}"
+  })
+
+  "\{{days.join(",")}\}"
+}
+
+// It's Thursday 2026-12-10.
+fn with_bad_rates(bad: [BadRate], scene: fn()) {
+  with_providers(() => {
+    scenarios.move_clock(-24h * 81)
+    set_rates_with(bad)
+    scene()
+  })
+}
+
+const failed_request_remark = "since a request for rates failed. Run this again once it works.\n"
+
+test "a bad rate for the kip doesn't lose the receipts in dong" {
+  (date, sent, kip, total, exit_code) = each(
+    (some("2026-11-01"), "0", "6.40 GBP final Currency Data 2026-11-20:", "29.44 GBP final", 0),
+    (
+      some("2026-11-20"),
+      "0",
+      "6.40 GBP provisional Currency Data 2026-11-19:",
+      "29.44 GBP provisional",
+      3,
+    ),
+    (
+      none,
+      "1.0324567890123456e-05",
+      "- incomplete no rate, since a provider failed",
+      "23.04 GBP incomplete",
+      1,
+    ),
+  )
+  with_bad_rates([BadRate { provider: :currency_data, code: "LAK", date, sent }], () => {
+    start = scenarios.checkpoint()
+    run = claim_with_key([
+      "2026-10-20,450000,VND", "2026-11-20,210000,LAK", "2026-12-03,450000,VND",
+    ])
+    expect figure_in(run, 1).contains("11.52 GBP final Currency Data 2026-10-20:")
+    expect figure_in(run, 2).contains(kip)
+    expect figure_in(run, 3).contains("11.52 GBP final Currency Data 2026-12-03:")
+    expect figure_in(run, 4) == total and run.exit_code == exit_code
+    expect run.stdout.ends_with(failed_request_remark) == (exit_code == 3)
+    expect run.stderr.starts_with(
+      "expenses: Currency Data gave no LAK rate for {date else "2026-10-16"}"
+    )
+    expect requests_since(start) == [
+      "/2026-10-16..2026-12-03",
+      "/timeframe?start_date=2026-10-16&end_date=2026-12-03&source=USD",
+    ]
+  })
+}
+
+test "a bad rate's day is missing for just the conversions that need its currency" {
+  (code, sent, dollar_status, dollar_date) =
+    each(("JPY", "-160", "final", "2026-12-03"), ("GBP", "0", "provisional", "2026-12-02"))
+  with_bad_rates([BadRate { provider: :frankfurter, code, date: "2026-12-03", sent }], () => {
+    start = scenarios.checkpoint()
+    run = claim_with_key(["2026-12-03,16000,JPY", "2026-12-03,125,USD"])
+    expect figure_in(run, 1)
+      == "2026-12-03 16000 JPY 80.00 GBP provisional {yen_rates.replace("12-03", "12-02")}"
+    expect figure_in(run, 2)
+      == "2026-12-03 125.00 USD 80.00 GBP {dollar_status} {dollar_rates.replace("2026-12-03", dollar_date)}"
+    expect run.exit_code == 3 and run.stdout.ends_with(failed_request_remark)
+    expect run.stderr
+      == "expenses: Frankfurter gave no {code} rate for 2026-12-03: what it sent isn't a usable number\n"
+    expect requests_since(start) == ["/2026-11-29..2026-12-03"]
   })
 }
