@@ -1184,3 +1184,48 @@ test "a bad rate's day is missing for just the conversions that need its currenc
     expect requests_since(start) == ["/2026-11-29..2026-12-03"]
   })
 }
+
+type Code = jpy | usd | gbp | vnd | lak | eur
+type DayOfDecember = Int where 3 <= it <= 10
+
+table Junk | text: Str {
+  zero     | "0"
+  negative | "-1.5"
+  too_fine | "1.0324567890123456e-05"
+  too_big  | "1e19"
+  words    | `"closed"`
+  list     | "[1]"
+}
+
+// The rate is bad on every day if `day` is none.
+data Slip { provider: Provider, code: Code, day: DayOfDecember?, junk: Junk }
+type FewSlips = List<Slip> where it.size <= 4
+
+test "a bad rate harms no line that doesn't need it, and correcting it changes no final line" (
+  slips: FewSlips,
+  day: DayOfDecember,
+) {
+  bad = slips.map(slip => BadRate {
+    provider: slip.provider,
+    code: slip.code.name.upper_ascii(),
+    date: slip.day.map(number => "2026-12-{number.zero_pad(2)}"),
+    sent: slip.junk.text,
+  })
+
+  with_bad_rates(bad, () => {
+    codes: [Str] = ["JPY", "USD", "VND", "LAK", "EUR"]
+    rows = codes.map(code => "2026-12-{day.zero_pad(2)},1000,{code}")
+    run = claim_with_key(rows.map(row => row[..]))
+    set_rates_with([])
+    corrected = claim_with_key(rows.map(row => row[..]))
+
+    for at, code in codes {
+      figure = figure_in(run, at + 1)
+      needs_bad_rate =
+        bad.any(rate => rate.code != rate.provider.base_code and [code, "GBP"].has(rate.code))
+      if figure.contains(" final ") or not needs_bad_rate {
+        expect figure == figure_in(corrected, at + 1)
+      }
+    }
+  })
+}

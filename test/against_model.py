@@ -3,6 +3,7 @@
 # plain model in exact fractions. There's one run of 100,000 receipts from ten years, and many small
 # ones around today. The providers' days and currencies have random holes, and some requests fail.
 # All of them are made again with charges, with and without a limit, and then with a last day for rates.
+# In the last ones, some rates are unusable.
 import collections
 import datetime
 import functools
@@ -56,6 +57,9 @@ def is_bank_open(date):
     )
 
 
+UNUSABLE = [0, -160, 1.0324567890123456e-05, 1e19, "0.8", True, [1]]
+
+
 class Provider:
     def __init__(self, name, base, codes, max_days, is_live, is_due):
         self.name, self.base, self.codes, self.max_days = name, base, codes, max_days
@@ -76,6 +80,19 @@ class Provider:
 
             # How the day is sent if it has no rates. None leaves it out.
             self.blanks[day] = rng.choice([None, {}, [], dict.fromkeys(self.codes)])
+
+    def spoil(self, share):
+        """Has this share of the rates sent as unusable, on any kind of day, and even for the base."""
+        self.unusable = collections.defaultdict(dict)
+        for day, sheet in self.sheets.items() if share else []:
+            for code in [*self.codes, self.base]:
+                if rng.random() < share:
+                    sheet.pop(code, None)
+                    self.unusable[day][code] = rng.choice(UNUSABLE)
+
+    def is_unusable(self, day, code):
+        """A conversion needs no rate for the base."""
+        return code != self.base and code in self.unusable[day]
 
     def forget_requests(self):
         self.asked, self.failed, self.missing, self.failed_days = [], [], [], set()
@@ -99,7 +116,7 @@ class Provider:
         return {
             str(date_of(day)): sent and {prefix + code: rate for code, rate in sent.items()}
             for day in range(first - 1, last + 1)
-            if (sent := self.sheets.get(day) or self.blanks.get(day)) is not None
+            if (sent := {**self.sheets.get(day, {}), **self.unusable[day]} or self.blanks.get(day)) is not None
         }
 
 
@@ -186,8 +203,11 @@ def value(date, units, code, percent, home, gap, has_key, until):
         earlier_cause = first_cause(doubts)
         for day in days:
             sheet = {**provider.sheets.get(day, {}), provider.base: 1}
+            is_spoiled = provider.is_unusable(day, code) or provider.is_unusable(day, home)
             is_usable = code in sheet and home in sheet and day not in provider.failed_days
-            if day in provider.failed_days:
+            if is_spoiled:
+                seen.add(("unusable", provider, provider.is_due(date_of(day)), day >= -1))
+            if day in provider.failed_days or is_spoiled:
                 doubts.add(FAILED)
             if day >= -1 and (provider.is_live or not is_usable):
                 doubts.add(RECENT)
@@ -267,17 +287,20 @@ def check_remarks(remarks, lines, home, until):
     assert list(filter(None, remarks)) == expected, (remarks, expected)
 
 
-def check_warnings(warnings):
-    """They name each request that failed and each day that's missing, once."""
+def check_warnings(warnings, needed):
+    """They name each request that failed, each day that's missing and each unusable rate for a needed currency, once."""
     named = []
     for warning in warnings:
-        name, days = re.match(r"expenses: (.*?) gave no rates for (.*?): ", warning).groups()
-        named += [(name, each) for each in days.split(", ")]
+        name, code, days = re.match(r"expenses: (.*?) gave no (?:rates|(\w+) rate) for (.*?): ", warning).groups()
+        named += [(name, code, each) for each in days.split(", ")]
 
     expected = []
     for provider in (FIRST, SECOND):
-        expected += [(provider.name, f"{date_of(first)} to {date_of(last)}") for first, last in sorted(provider.failed)]
-        expected += [(provider.name, str(date_of(day))) for day in sorted(provider.missing)]
+        expected += [(provider.name, None, f"{date_of(first)} to {date_of(last)}") for first, last in sorted(provider.failed)]
+        expected += [(provider.name, None, str(date_of(day))) for day in sorted(provider.missing)]
+        answered = [day for first, last in sorted(set(provider.asked) - set(provider.failed)) for day in range(first, last + 1)]
+        for code in sorted(needed[provider]):
+            expected += [(provider.name, code, str(date_of(day))) for day in answered if provider.is_unusable(day, code)]
     assert named == expected, warnings
 
 
@@ -321,11 +344,13 @@ def draw_receipt(days, home, charged, markup):
     return day, units, code, (sign * max(size, 1), card)
 
 
-def check(count, days, home, gap, outages=0, has_key=True, charged=0, markup=None, until=None):
+def check(count, days, home, gap, outages=0, has_key=True, charged=0, markup=None, until=None, spoiled=0):
     """Claims for `count` receipts from the last `days` days or tomorrow. `charged` is the share with a charge."""
     past = range(-days - gap, 1)
     FIRST.publish(past, rng.sample(past, rng.randint(0, outages)))
     SECOND.publish(past, rng.sample(past, rng.randint(0, outages)))
+    FIRST.spoil(spoiled)
+    SECOND.spoil(spoiled)
     receipts = [draw_receipt(days, home, charged, markup) for _ in range(count)]
     run = run_program(receipts, home, gap, has_key, markup, until)
 
@@ -335,7 +360,7 @@ def check(count, days, home, gap, outages=0, has_key=True, charged=0, markup=Non
         day, units, code, charge = receipt
         conversions = conversions_for(receipt, markup)
         figures = [value(*conversion, home, gap, has_key, until) for conversion in conversions]
-        foreign += [(day, figure) for (_, _, of, _), figure in zip(conversions, figures) if of != home]
+        foreign += [(day, of, figure) for (_, _, of, _), figure in zip(conversions, figures) if of != home]
         line = line_of(charge, figures, home)
         lines.append(line)
 
@@ -366,17 +391,20 @@ def check(count, days, home, gap, outages=0, has_key=True, charged=0, markup=Non
         used = re.findall(r"(?:Frankfurter|Currency Data) (\S+):", run.stdout)
         assert all(day_of(date) <= until for date in set(used)), until
         assert all(last <= until for _, last in FIRST.asked + SECOND.asked), until
-        assert until >= -1 or FIRST.failed_days or SECOND.failed_days or "provisional" not in run.stdout, until
+        has_failures = FIRST.failed_days or SECOND.failed_days or "usable number" in run.stderr
+        assert until >= -1 or has_failures or "provisional" not in run.stdout, until
 
     # With no key nothing is sent, and the warnings have to name what would have been.
     if not has_key:
         assert not SECOND.asked, SECOND.asked
         unsent = re.findall(r"for (\S+) to (\S+): CURRENCY_DATA_KEY isn't set", run.stderr)
         SECOND.asked = SECOND.failed = [(day_of(first), day_of(last)) for first, last in unsent]
-    check_warnings(run.stderr.splitlines())
 
-    check_requests(FIRST, [day for day, _ in foreign], gap, until)
-    check_requests(SECOND, [day for day, figure in foreign if figure.provider is not FIRST], gap, until)
+    asked_for = {FIRST: foreign, SECOND: [(day, of, figure) for day, of, figure in foreign if figure.provider is not FIRST]}
+    needed = {provider: {home} | {of for _, of, _ in conversions} for provider, conversions in asked_for.items()}
+    check_warnings(run.stderr.splitlines(), needed)
+    for provider, conversions in asked_for.items():
+        check_requests(provider, [day for day, _, _ in conversions], gap, until)
 
 
 server = http.server.ThreadingHTTPServer(("127.0.0.1", int(os.environ["PORT"])), Handler)
@@ -416,6 +444,14 @@ for has_key in [True] * 200 + [False] * 50:
     charged, markup = rng.choice([0, 0.5, 1]), rng.choice([None, "2.5"])
     check(count, days, home, gap, rng.choice([0, 0, 2]), has_key, charged, markup, until=rng.randint(-days, 2))
 
+check(RECEIPTS, 3650, "GBP", 4, charged=0.5, markup="2.5", spoiled=0.1)
+for has_key in [True] * 250 + [False] * 50:
+    count, days = rng.randint(1, 12), rng.choice([3, 8, 8, 200])
+    home, gap = rng.choice(list(PLACES)), rng.choice([0, 1, 2, 4, 4, 30])
+    charged, markup = rng.choice([0, 0.5, 1]), rng.choice([None, "2.5"])
+    until, spoiled = rng.choice([None, None, rng.randint(-days, 2)]), rng.choice([0.03, 0.1, 0.5])
+    check(count, days, home, gap, rng.choice([0, 0, 2]), has_key, charged, markup, until, spoiled)
+
 # The runs have to have met each status and reason, and each provider's rates with and without each doubt.
 wanted = {"final", "provisional", "incomplete", (FIRST, 0, True), (SECOND, 2, True)}
 wanted |= {"no rate, since a provider failed", "no rate without CURRENCY_DATA_KEY", "no rate yet", "no rate is published"}
@@ -429,4 +465,8 @@ wanted |= {"at the limit"} | {(status, is_cut) for status in ("final", "provisio
 # And so do the receipts from after a last day, for each provider and cause.
 wanted |= {TOO_EARLY}
 wanted |= {("after the last day", provider, cause) for provider in (FIRST, SECOND) for cause in (None, FAILED, RECENT)}
+
+# Conversions have to have met unusable rates on old and recent days, and on one when the bank is closed.
+wanted |= {("unusable", FIRST, True, False), ("unusable", FIRST, False, False)}
+wanted |= {("unusable", SECOND, True, False), ("unusable", SECOND, True, True)}
 assert wanted <= seen, wanted - seen
