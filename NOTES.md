@@ -17,8 +17,8 @@
 4. The total equals the sum of the rounded lines exactly.
 5. No receipt is dropped or guessed at. One with no usable rate is shown, and the claim says that it's incomplete.
 6. A figure that a later run could change is marked provisional. So none is final while a day that could change it is
-   due and missing. A weekend or holiday at Frankfurter never counts as missing. A final line, charged or not, stays as
-   it is in a later run with the same options.
+   due and missing. A weekend or holiday at Frankfurter never counts as missing, except by rule 16. A final line, charged
+   or not, stays as it is in a later run with the same options.
 7. Each provider gets as few requests as can cover the days needed, and the second is only asked about gaps. With no
    limit, a charged receipt's own currency needs no rates.
 8. The key is never printed.
@@ -29,6 +29,8 @@
 12. With `--rates-until`, no rate from after that day is used, and no provider is asked about a later day.
 13. If that day is before yesterday, and no request fails and no day is missing, no line is provisional.
 14. If a claim is made, each line of the file after the header is either a blank row or exactly one receipt in it.
+15. No line is left out or made provisional by an unusable rate for a currency that it doesn't need.
+16. No line is final while an unusable rate, once corrected, could change it. That holds for a rate on any day.
 
 ## Other rules
 - For a receipt from after `--rates-until`, the days that rule 1 rules out don't count. They aren't asked about for it,
@@ -69,6 +71,8 @@
 - A provider that can't be reached has failed. With no key, nothing is sent to Currency Data, so it hasn't failed,
   though standard error names the days that it would have been asked about.
 - A null rate is a day without a quote. A day sent as `[]` has no rates, like `{}`. Any other list fails its request.
-- A reply counts as failed if a rate for one of the needed currencies isn't a positive number of at most 18 places that
-  fits in 64 bits. So does one that has two rates for it on one day, or whose rates are for another base, or for an
-  `amount` of the base other than 1. Another currency's unusable rate doesn't keep its day from being missing.
+- A reply counts as failed if it has two rates, usable or not, for a needed currency on one day, or if its rates are for
+  another base, or for an `amount` of the base other than 1.
+- At Currency Data, the needed currencies are just the claim's and those of the gaps. A provider's own base needs no
+  rate, so an unusable one for it is ignored. Standard error names any other needed currency's unusable rates, a month to
+  a line, on each day that was asked for, even if they can't change any figure.

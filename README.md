@@ -83,8 +83,13 @@ rates, so that it needn't. Write the date like a receipt's. It may be in the fut
 ## Missing days
 Frankfurter's rates are due from Monday to Friday, except on January 1, Good Friday, Easter Monday (Western), May 1,
 December 25 and 26, and December 31 of 1999 and 2001. Currency Data's are due every day. A due day before yesterday is
-*missing* if it was asked for and the reply has no rate for it in any currency. Standard error names it, and the lines
-that it could change are provisional. The reply's other days are still used.
+*missing* if it was asked for and the reply has no usable rate for it in any currency. Standard error names it, and the
+lines that it could change are provisional. The reply's other days are still used.
+
+A rate is *unusable* unless it's a positive number of at most 18 decimal places that fits in 64 bits. A null is just no
+quote. An unusable rate doesn't fail its request. Its day counts as missing for just the conversions that need that
+currency, even if the day is recent or isn't due. Standard error names the provider, the currency and the days, if any
+conversion needs that currency from that provider.
 
 ## When there's no rate
 The line is incomplete, and gives the first of these that applies:

@@ -30,7 +30,7 @@ pub fn history_for(
   today: DayNumber,
   ask: concurrent fn(Span) -> Reply fails error.Error | NoKey,
 ) -> History {
-  claim result.is_from(provider, today)
+  claim result.is_from(provider, today) and result.knows_what_is_unusable()
   claim every amount in needing {
     amount.money.currency == terms.home or was_asked_about(result, amount, terms, today)
   }
@@ -171,6 +171,7 @@ fn gather(
   today: DayNumber,
 ) -> History {
   claim result.provider == provider and result.base == History.new(provider).base
+  claim result.knows_what_is_unusable()
   claim every span in result.answered {
     any answer in old answers { answer.span == span }
   }
@@ -206,6 +207,7 @@ fn gather(
     }
   }
 
+  known.unusable = known.unusable_days()
   known
 }
 

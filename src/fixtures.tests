@@ -15,7 +15,7 @@ pub fn history_of(provider: Provider, rates: [Str]) -> History {
   for line in rates {
     words = line.words().list()
     edit sheet = known.sheets.get_or_insert(day(words[0]), Map())
-    sheet[currency(words[1])] = Rate.read(words[2]) else panic("that's a rate")
+    sheet[currency(words[1])] = :usable(Rate.read(words[2]) else panic("that's a rate"))
   }
 
   known

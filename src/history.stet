@@ -21,7 +21,10 @@ pub fn Provider.is_due(self, day: DayNumber) -> Bool {
 }
 
 // One day's rates: how much of each currency one unit of the base buys.
-pub type Sheet = Map<Currency, Rate>
+pub type Sheet = Map<Currency, Entry>
+
+// What was sent as a rate is unusable if it isn't a positive number that a Rate can hold.
+pub type Entry = usable(Rate) | unusable
 
 // A request that failed or couldn't be sent, so that nothing is known of its days.
 pub data Unanswered { span: Span, reason: Reason }
@@ -33,9 +36,13 @@ pub data History {
   sheets: Map<DayNumber, Sheet>,
   unanswered: List<Unanswered> = [],
 
-  // The due days before yesterday for which a reply had no rates at all. Each counts as one whose
-  // request failed.
+  // The due days before yesterday for which a reply had no usable rate at all. Each counts as one
+  // whose request failed.
   missing: List<DayNumber> = [],
+
+  // The days on which each currency's rate in `sheets` is unusable. Each counts as missing for the
+  // conversions that need that currency. The base isn't here, since none needs a rate for it.
+  unusable: Map<Currency, List<DayNumber>> = Map(),
 
   // The requests that worked, and the currencies whose rates were kept from them. Outside these, a
   // rate that's missing from `sheets` may well exist.
@@ -50,21 +57,21 @@ pub fn History.new(provider: Provider) -> History {
 // All that a provider has published by some time, for every day and currency.
 pub type Published = Map<DayNumber, Sheet>
 
-pub spec fn rate_in(sheets: Map<DayNumber, Sheet>, day: DayNumber, counter: Currency) -> Rate? {
+pub spec fn entry_in(sheets: Map<DayNumber, Sheet>, day: DayNumber, counter: Currency) -> Entry? {
   (try sheets.get(day)).get(counter)
 }
 
 pub spec fn has_rates(published: Published, day: DayNumber) -> Bool {
-  any counter: Currency { rate_in(published, day, counter) is not none }
+  any counter: Currency { entry_in(published, day, counter) is some(:usable(_)) }
 }
 
 // Whether this has just the published rates for the answered days and the kept currencies.
 pub spec fn History.is_part_of(self, published: Published) -> Bool {
   every day: DayNumber {
     every counter: Currency {
-      rate_in(@sheets, day, counter)
+      entry_in(@sheets, day, counter)
         == if @answered_on(day) and @kept.has(counter) {
-          rate_in(published, day, counter)
+          entry_in(published, day, counter)
         } else {
           none
         }
@@ -72,7 +79,7 @@ pub spec fn History.is_part_of(self, published: Published) -> Bool {
   }
 }
 
-// Whether the missing days are just the answered ones that are overdue, with nothing published.
+// Whether the missing days are just the answered ones that are overdue, with no usable rate.
 pub spec fn History.knows_what_is_missing(self, published: Published, today: DayNumber) -> Bool {
   every day: DayNumber {
     @missing.has(day)
@@ -83,6 +90,34 @@ pub spec fn History.knows_what_is_missing(self, published: Published, today: Day
   }
 }
 
+spec fn is_listed(days: Map<Currency, List<DayNumber>>, counter: Currency, day: Int) -> Bool {
+  days.get(counter) is some(listed) and any each in listed { each == day }
+}
+
+// Whether `unusable` has just the unusable rates in `sheets`, apart from the base's.
+pub spec fn History.knows_what_is_unusable(self) -> Bool {
+  every day: DayNumber {
+    every counter: Currency {
+      is_listed(@unusable, counter, day)
+        == (counter != @base and entry_in(@sheets, day, counter) == some(:unusable))
+    }
+  }
+}
+
+// Finds the days for `unusable`, once all the sheets are in.
+pub fn History.unusable_days(self) -> Map<Currency, List<DayNumber>> {
+  claim History { ..self, unusable: result }.knows_what_is_unusable()
+
+  var days = Map<Currency, List<DayNumber>>()
+  for day, sheet in @sheets {
+    for counter, entry in sheet {
+      if entry is :unusable and counter != @base { days.get_or_insert(counter, []).push(day) }
+    }
+  }
+
+  days
+}
+
 // Where a converted amount came from.
 pub data Source { provider: Provider, day: DayNumber, route: Route }
 
@@ -90,7 +125,7 @@ pub data Source { provider: Provider, day: DayNumber, route: Route }
 spec fn History.gave(self, quote: Quote, day: DayNumber) -> Bool {
   quote.base == @base
     and @sheets.get(day) is some(sheet)
-    and sheet.get(quote.counter) == some(quote.rate)
+    and sheet.get(quote.counter) == some(:usable(quote.rate))
 }
 
 // Whether the source names this provider, all of its quotes are this provider's for the day that it
@@ -112,8 +147,8 @@ pub spec fn History.backs(self, source: Source, spent: Currency, home: Currency)
 pub spec fn History.links(self, day: DayNumber, spent: Currency, home: Currency) -> Bool {
   day >= @provider.first_day
     and @sheets.get(day) is some(sheet)
-    and (spent == @base or sheet.has(spent))
-    and (home == @base or sheet.has(home))
+    and (spent == @base or sheet.get(spent) is some(:usable(_)))
+    and (home == @base or sheet.get(home) is some(:usable(_)))
 }
 
 // Whether these are the provider's newest rates for the two currencies, up to `date`.
@@ -169,16 +204,32 @@ fn route_in(sheet: Sheet, base: Currency, spent: Currency, home: Currency) -> Ro
 }
 
 fn quote_in(sheet: Sheet, base: Currency, counter: Currency) -> Quote? {
-  Quote { base, counter, rate: try sheet.get(counter) }
+  :usable(rate) = try sheet.get(counter) else return none
+  Quote { base, counter, rate }
 }
 
 // Why a later run might find other rates.
 pub type Doubt = too_recent | unanswered
 
-// Whether a later run would get the same rates for this day, or again get none. A day is only over
-// once the next one has ended in UTC, since providers publish some hours late.
-pub spec fn History.is_settled(self, day: Int, today: DayNumber) -> Bool {
-  day < today - 1 and not @failed_on(day) and (day < @provider.first_day or @answered_on(day))
+// Whether a later run would get the same rates between these currencies for this day, or again get
+// none. A day is only over once the next one has ended in UTC, since providers publish some hours
+// late.
+pub spec fn History.is_settled(
+  self,
+  day: Int,
+  spent: Currency,
+  home: Currency,
+  today: DayNumber,
+) -> Bool {
+  day < today - 1
+    and not @failed_on(day)
+    and not @is_spoiled(day, spent, home)
+    and (day < @provider.first_day or @answered_on(day))
+}
+
+// Whether a rate that the conversion would need from this day is unusable.
+pub spec fn History.is_spoiled(self, day: Int, spent: Currency, home: Currency) -> Bool {
+  is_listed(@unusable, spent, day) or is_listed(@unusable, home, day)
 }
 
 pub spec fn History.answered_on(self, day: Int) -> Bool {
@@ -190,8 +241,8 @@ pub spec fn History.failed_on(self, day: Int) -> Bool {
 }
 
 // A failed day is the provider's fault, or else it wasn't asked about for lack of a key.
-pub spec fn History.broke_on(self, day: Int) -> Bool {
-  @is_missing(day) or any request in @unanswered {
+pub spec fn History.broke_on(self, day: Int, spent: Currency, home: Currency) -> Bool {
+  @is_missing(day) or @is_spoiled(day, spent, home) or any request in @unanswered {
     request.reason is :failed(_) and request.span.first <= day <= request.span.last
   }
 }
@@ -206,8 +257,10 @@ pub spec fn History.is_missing(self, day: Int) -> Bool {
   any absent in @missing { absent == day }
 }
 
-pub spec fn History.has_failures(self) -> Bool {
-  not @unanswered.is_empty() or not @missing.is_empty()
+pub spec fn History.has_failures(self, spent: Currency, home: Currency) -> Bool {
+  not @unanswered.is_empty()
+    or not @missing.is_empty()
+    or any day: Int { @is_spoiled(day, spent, home) }
 }
 
 // Whether a request was made for each day from `first` to `last` that could have rates by now.
@@ -224,14 +277,15 @@ pub spec fn History.is_from(self, provider: Provider, today: DayNumber) -> Bool 
     and every span in @answered { span.last <= today }
 }
 
-// Whether one of these days is missing, or was in a request that was sent and failed.
-pub fn History.broke_during(self, first: Int, last: Int) -> Bool {
-  claim result == any day in first..last + 1 { @broke_on(day) }
+// Whether one of these days is missing for this conversion, or was in a request that was sent and
+// failed.
+pub fn History.broke_during(self, spent: Currency, home: Currency, first: Int, last: Int) -> Bool {
+  claim result == any day in first..last + 1 { @broke_on(day, spent, home) }
 
   // This names such a day, for a request that overlaps these.
   prove every request in @unanswered {
     if request.reason is :failed(_) and request.span.overlaps(first, last) {
-      @broke_on(max(first, request.span.first))
+      @broke_on(max(first, request.span.first), spent, home)
     }
   }
 
@@ -239,6 +293,14 @@ pub fn History.broke_during(self, first: Int, last: Int) -> Bool {
     or @unanswered.any(
       request => request.reason is :failed(_) and request.span.overlaps(first, last)
     )
+    or @was_unusable_during(spent, first, last)
+    or @was_unusable_during(home, first, last)
+}
+
+fn History.was_unusable_during(self, counter: Currency, first: Int, last: Int) -> Bool {
+  claim result == any day in first..last + 1 { is_listed(@unusable, counter, day) }
+
+  @unusable.get(counter) is some(days) and days.any(day => first <= day <= last)
 }
 
 // Whether one of these days would have been asked about, had there been a key.
@@ -255,21 +317,38 @@ pub fn History.lacked_key_during(self, first: Int, last: Int) -> Bool {
 }
 
 // Returns why the days from `first` to `last` aren't all settled, or none if they are.
-pub fn History.doubt_about(self, first: Int, last: Int, today: DayNumber) -> Doubt? {
+pub fn History.doubt_about(
+  self,
+  spent: Currency,
+  home: Currency,
+  first: Int,
+  last: Int,
+  today: DayNumber,
+) -> Doubt? {
   proved require @was_asked(first, last, today)
 
-  claim (result is none) == every day in first..last + 1 { @is_settled(day, today) }
+  claim (result is none) == every day in first..last + 1 { @is_settled(day, spent, home, today) }
   claim if result == some(:too_recent) { last >= today - 1 }
-  claim if result == some(:unanswered) { @has_failures() }
+  claim if result == some(:unanswered) { @has_failures(spent, home) }
 
   if first > last { return none }
-  if @broke_during(first, last) or @lacked_key_during(first, last) { return :unanswered }
+  if @broke_during(spent, home, first, last) or @lacked_key_during(first, last) {
+    return :unanswered
+  }
+
   if last >= today - 1 { :too_recent } else { none }
 }
 
 // Returns why the rates of `day` might not stay this provider's best for a receipt dated `date`.
-pub fn History.doubt_since(self, day: DayNumber, date: DayNumber, today: DayNumber) -> Doubt? {
+pub fn History.doubt_since(
+  self,
+  spent: Currency,
+  home: Currency,
+  day: DayNumber,
+  date: DayNumber,
+  today: DayNumber,
+) -> Doubt? {
   proved require @was_asked(day, date, today)
 
-  @doubt_about(if @provider.is_live { day } else { day + 1 }, date, today)
+  @doubt_about(spent, home, if @provider.is_live { day } else { day + 1 }, date, today)
 }

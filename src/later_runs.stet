@@ -10,6 +10,7 @@ spec fn Visit.is_to(self, provider: Provider) -> Bool {
   @known.is_from(provider, @today)
     and @known.is_part_of(@published)
     and @known.knows_what_is_missing(@published, @today)
+    and @known.knows_what_is_unusable()
 }
 
 // Whether the provider has finished with this day. It may be late with a whole day that's due, for
@@ -19,16 +20,17 @@ spec fn Visit.is_done_with(self, day: DayNumber) -> Bool {
 }
 
 // What's assumed of a provider between two visits: a day that it has finished with stays as it is,
-// and only a live rate is revised before that.
+// and only a live rate is revised before that. But an unusable rate may be corrected at any time.
 spec fn behaves(provider: Provider, then: Visit, later: Visit) -> Bool {
   then.is_to(provider)
     and later.is_to(provider)
     and then.today <= later.today
     and every day: DayNumber {
       every counter: Currency {
-        rate = rate_in(then.published, day, counter)
-        if then.is_done_with(day) or (rate is not none and not provider.is_live) {
-          rate_in(later.published, day, counter) == rate
+        entry = entry_in(then.published, day, counter)
+        is_fixed = then.is_done_with(day) or (entry is not none and not provider.is_live)
+        if is_fixed and entry != some(:unusable) {
+          entry_in(later.published, day, counter) == entry
         }
       }
     }
@@ -137,26 +139,31 @@ proof fn search_repeats(
   spec found_later = later.known.find(spent, terms.home, oldest, newest)
 
   claim if found is some(source)
-      and then.known.doubt_since(source.day, newest, then.today) is none {
+      and then.known.doubt_since(spent, terms.home, source.day, newest, then.today) is none {
     found_later == found
       or (later.known.failed_on(source.day)
         and (found_later is none or found_later is some(older) and older.day < source.day))
   }
 
-  claim if found is none and then.known.doubt_about(oldest, newest, then.today) is none {
+  claim if found is none
+      and then.known.doubt_about(spent, terms.home, oldest, newest, then.today) is none {
     found_later is none
   }
 
   claim every day in oldest..newest + 1 {
-    if then.known.is_settled(day, then.today) and not later.known.failed_on(day) {
-      later.known.is_settled(day, later.today)
+    if then.known.is_settled(day, spent, terms.home, then.today)
+        and not later.known.failed_on(day) {
+      later.known.is_settled(day, spent, terms.home, later.today)
     }
   }
 
   // No day that the first run relied on goes missing.
-  claim every day in later.known.missing { not then.known.is_settled(day, then.today) }
+  claim every day in later.known.missing {
+    not then.known.is_settled(day, spent, terms.home, then.today)
+  }
+
   claim if found is some(source)
-      and then.known.doubt_since(source.day, newest, then.today) is none {
+      and then.known.doubt_since(spent, terms.home, source.day, newest, then.today) is none {
     not later.known.is_missing(source.day)
   }
 
@@ -187,24 +194,25 @@ proof fn day_repeats(
   spec spent = amount.money.currency
   spec is_linked = then.known.links(day, spent, terms.home)
   spec is_linked_later = later.known.links(day, spent, terms.home)
-  spec is_firm = then.known.is_settled(day, then.today) or (is_linked and not provider.is_live)
+  spec is_firm = then.known.is_settled(day, spent, terms.home, then.today)
+    or (is_linked and not provider.is_live)
 
   claim if is_firm and is_linked { is_linked_later or later.known.failed_on(day) }
   claim if is_firm and is_linked { not later.known.is_missing(day) }
   claim if is_firm and is_linked_later {
     is_linked and every counter in [spent, terms.home] {
       counter == then.known.base
-        or rate_in(later.known.sheets, day, counter) == rate_in(then.known.sheets, day, counter)
+        or entry_in(later.known.sheets, day, counter) == entry_in(then.known.sheets, day, counter)
     }
   }
 
   prove every counter in [spent, terms.home] {
-    rate_in(then.known.sheets, day, counter)
-      == if then.known.answered_on(day) { rate_in(then.published, day, counter) } else { none }
+    entry_in(then.known.sheets, day, counter)
+      == if then.known.answered_on(day) { entry_in(then.published, day, counter) } else { none }
   }
 
   prove every counter in [spent, terms.home] {
-    rate_in(later.known.sheets, day, counter)
-      == if later.known.answered_on(day) { rate_in(later.published, day, counter) } else { none }
+    entry_in(later.known.sheets, day, counter)
+      == if later.known.answered_on(day) { entry_in(later.published, day, counter) } else { none }
   }
 }

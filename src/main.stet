@@ -116,12 +116,25 @@ fn warn_of_failures(known: History) {
     warn("{known.provider.title} gave no rates for {request.span}: {reason}")
   }
 
-  // Each month has its own line, since a very long one would be cut short.
-  dates = known.missing.map(day => time.Date.from_day_number(day))
-  for month in dates.chunks_by(date => (date.year, date.month)) {
-    days = month.map(date => "{date}").join(", ")
+  for days in by_month(known.missing) {
     warn("{known.provider.title} gave no rates for {days}: they're due, but missing")
   }
+
+  // What was sent isn't shown, since it may quote the key.
+  for unusable in known.unusable.entry_list().sorted_by(entry => entry.key.code[..]) {
+    for days in by_month(unusable.value) {
+      warn(
+        "{known.provider.title} gave no {unusable.key} rate for {days}: what it sent isn't a usable number"
+      )
+    }
+  }
+}
+
+// Lists each month's days apart, since a very long warning would be cut short.
+fn by_month(days: [time.DayNumber]) -> List<Text> {
+  dates = days.map(day => time.Date.from_day_number(day))
+  months = dates.chunks_by(date => (date.year, date.month))
+  months.map(month => month.map(date => "{date}").join(", "))
 }
 
 fn warn(message: Str) { Log.line("expenses: {system.unquoted_line(message)}") }

@@ -138,8 +138,6 @@ test "a reply that makes no sense counts as a failure" {
       "<html>",
       `{"base":"EUR"}`,
       `{"base":"USD","rates":{"2027-02-10":{"GBP":0.8}}}`,
-      `{"base":"EUR","rates":{"2027-02-10":{"GBP":0}}}`,
-      `{"base":"EUR","rates":{"2027-02-10":{"GBP":"high"}}}`,
       `{"base":"EUR","rates":{"2027-02-10":{"GBP":0.8},"2027-02-09":[0.8]}}`,
       `{"base":"EUR","rates":{"2027-02-10":{"GBP":0.8`,
     )
@@ -331,10 +329,13 @@ test "a reply that gives two rates for one currency and day counts as a failure"
       `{"base":"EUR","rates":{"2027-02-10":{"GBP":0.8,"GBP":8}}}`,
       `{"base":"EUR","rates":{"2027-02-10":{"GBP":0.8},"2027-02-10":{"GBP":8}}}`,
       `{"base":"EUR","rates":{"2027-02-10":{"GBP":0.8,"gbp":8}}}`,
+      `{"base":"EUR","rates":{"2027-02-10":{"GBP":0.8,"gbp":0}}}`,
+      `{"base":"EUR","rates":{"2027-02-10":{"GBP":0,"gbp":0.8}}}`,
     )
     set_peer_behavior("frankfurter", Behavior { body })
     run = claim_for(["2027-02-10,1,EUR"])
-    expect run.exit_code == 1 and run.stderr.contains("Frankfurter gave no rates")
+    expect run.exit_code == 1
+      and run.stderr.contains("Frankfurter gave no rates for 2027-02-06 to 2027-02-10: ")
   })
 }
 
@@ -1182,6 +1183,58 @@ test "a bad rate's day is missing for just the conversions that need its currenc
     expect run.stderr
       == "expenses: Frankfurter gave no {code} rate for 2026-12-03: what it sent isn't a usable number\n"
     expect requests_since(start) == ["/2026-11-29..2026-12-03"]
+  })
+}
+
+test "a due day whose only rate is bad is missing for everyone" {
+  with_providers(() => {
+    frankfurter_has([("2027-02-10", each(`{"GBP":0}`, `{"GBP":"high"}`))])
+    run = claim_for(["2027-02-10,1,EUR"], "--to GBP --max-gap 0")
+    expect reason_in(run) == "no rate, since a provider failed"
+    expect run.stderr.lines()[..2] == [
+      "expenses: Frankfurter gave no rates for 2027-02-10: they're due, but missing",
+      "expenses: Frankfurter gave no GBP rate for 2027-02-10: what it sent isn't a usable number",
+    ]
+
+    other = claim_for(["2027-02-10,1,EUR"], "--to JPY --max-gap 0")
+    expect reason_in(other) == "no rate, since a provider failed"
+    expect not other.stderr.contains("GBP")
+  })
+}
+
+test "a bad rate counts even on a weekend or a recent day, since it would be used if corrected" {
+  with_providers(() => {
+    (friday, date) = each(("2026-12-04", "2026-12-05"), ("2027-02-26", "2027-03-01"))
+    frankfurter_has([(friday, pound_only), (date, `{"GBP":0}`)])
+    run = claim_for(["{date},100,EUR"])
+    expect figure_in(run, 1).contains("80.00 GBP provisional Frankfurter {friday}")
+    expect run.stdout.ends_with(failed_request_remark)
+  })
+}
+
+test "a bad rate that no conversion would ask that provider for changes nothing" {
+  (provider, code) = each(
+    (Provider.frankfurter, "EUR"),
+    (Provider.frankfurter, "CHF"),
+    (Provider.currency_data, "USD"),
+    (Provider.currency_data, "JPY"),
+  )
+  with_bad_rates([BadRate { provider, code, date: none, sent: "0" }], () => {
+    rows: [Str] = ["2026-12-03,1,EUR", "2026-12-03,1,JPY", "2026-12-03,1,VND"]
+    run = claim_with_key(rows, "--to USD")
+    expect run.exit_code == 0 and run.stderr == ""
+  })
+}
+
+test "Currency Data stands in provisionally while Frankfurter's rate is bad" {
+  bad = [BadRate { provider: :frankfurter, code: "USD", date: none, sent: "0" }]
+  with_bad_rates(bad, () => {
+    run = claim_with_key(["2026-12-01,125,USD"])
+    expect figure_in(run, 1).contains("80.00 GBP provisional Currency Data 2026-12-01")
+    expect run.stderr.lines() == [
+      "expenses: Frankfurter gave no USD rate for 2026-11-27, 2026-11-30: what it sent isn't a usable number",
+      "expenses: Frankfurter gave no USD rate for 2026-12-01: what it sent isn't a usable number",
+    ]
   })
 }
 

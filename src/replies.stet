@@ -3,7 +3,7 @@ import error
 import json { Json }
 import time { DayNumber }
 import ./conversion { Rate }
-import ./history { Published, Sheet, has_rates, rate_in }
+import ./history { Entry, Published, Sheet, entry_in, has_rates }
 import ./money { Currency }
 import ./plan { Span }
 
@@ -30,27 +30,27 @@ fn Reply.currency_named(self, name: Str) -> Currency? {
   Currency.read(try name.strip_prefix(@prefix))
 }
 
-// Whether the reply gives this rate.
-spec fn Reply.lists(self, day: DayNumber, counter: Currency, rate: Rate) -> Bool {
+// Returns none for a null, which means that there's no quote.
+fn read_entry(written: json.RawJson) -> Entry? {
+  if Rate.read(written.text()) is some(rate) { return :usable(rate) }
+  if written.text() == "null" { none } else { :unusable }
+}
+
+// Whether the reply gives this entry.
+spec fn Reply.lists(self, day: DayNumber, counter: Currency, entry: Entry) -> Bool {
   @named_on(day) is some(named) and any name, written in named {
-    @currency_named(name) == some(counter) and Rate.read(written.text()) == some(rate)
+    @currency_named(name) == some(counter) and read_entry(written) == some(entry)
   }
 }
 
-// Whether the reply has two rates for one of these currencies, or something that's neither a rate
-// nor a null.
+// Whether the reply has two rates, usable or not, for one of these currencies.
 spec fn Reply.is_garbled_on(self, day: DayNumber, wanted: Set<Currency>) -> Bool {
   @named_on(day) is some(named) and any name, written in named {
     @currency_named(name) is some(counter)
       and wanted.has(counter)
-      and if Rate.read(written.text()) is none {
-        written.text() != "null"
-      } else {
-        any other, text in named {
-          other != name
-            and @currency_named(other) == some(counter)
-            and Rate.read(text.text()) is not none
-        }
+      and read_entry(written) is not none
+      and any other, text in named {
+        other != name and @currency_named(other) == some(counter) and read_entry(text) is not none
       }
   }
 }
@@ -59,9 +59,9 @@ spec fn Reply.is_garbled_on(self, day: DayNumber, wanted: Set<Currency>) -> Bool
 pub spec fn Reply.is_true(self, span: Span, published: Published) -> Bool {
   every day: DayNumber {
     every counter: Currency {
-      every rate: Rate {
+      every entry: Entry {
         if span.has(day) {
-          @lists(day, counter, rate) == (rate_in(published, day, counter) == some(rate))
+          @lists(day, counter, entry) == (entry_in(published, day, counter) == some(entry))
         }
       }
     }
@@ -78,8 +78,8 @@ pub spec fn is_excerpt(
   (every day, _ in sheets { span.has(day) }) and every day: DayNumber {
     every counter: Currency {
       is_wanted = span.has(day) and wanted.has(counter)
-      rate_in(sheets, day, counter)
-        == if is_wanted { rate_in(published, day, counter) } else { none }
+      entry_in(sheets, day, counter)
+        == if is_wanted { entry_in(published, day, counter) } else { none }
     }
   }
 }
@@ -101,8 +101,8 @@ pub fn read_sheets(reply: Reply, span: Span, wanted: Set<Currency>) -> Map<DayNu
       if reply.is_true(span, published) {
         every done in span.first..day {
           every counter: Currency {
-            rate_in(sheets, done, counter)
-              == if wanted.has(counter) { rate_in(published, done, counter) } else { none }
+            entry_in(sheets, done, counter)
+              == if wanted.has(counter) { entry_in(published, done, counter) } else { none }
           }
         }
       }
@@ -118,12 +118,12 @@ pub fn read_sheets(reply: Reply, span: Span, wanted: Set<Currency>) -> Map<DayNu
 fn read_sheet(reply: Reply, day: DayNumber, wanted: Set<Currency>) -> Sheet {
   claim fails == reply.is_garbled_on(day, wanted)
   claim if succeeds {
-    every counter, rate in result { wanted.has(counter) and reply.lists(day, counter, rate) }
+    every counter, entry in result { wanted.has(counter) and reply.lists(day, counter, entry) }
   }
 
   claim if succeeds {
     every counter in wanted {
-      every rate: Rate { not reply.lists(day, counter, rate) or result.has(counter) }
+      every entry: Entry { not reply.lists(day, counter, entry) or result.has(counter) }
     }
   }
 
@@ -135,15 +135,15 @@ fn read_sheet(reply: Reply, day: DayNumber, wanted: Set<Currency>) -> Sheet {
       if not _rest.has(done)
           and reply.currency_named(done) is some(counter)
           and wanted.has(counter) {
-        Rate.read(text.text()) is none or sheet.has(counter)
+        read_entry(text) is none or sheet.has(counter)
       }
     }
 
-    invariant every counter, rate in sheet {
+    invariant every counter, entry in sheet {
       wanted.has(counter) and any done, text in named {
         not _rest.has(done)
           and reply.currency_named(done) == some(counter)
-          and Rate.read(text.text()) == some(rate)
+          and read_entry(text) == some(entry)
       }
     }
 
@@ -151,37 +151,31 @@ fn read_sheet(reply: Reply, day: DayNumber, wanted: Set<Currency>) -> Sheet {
       if not _rest.has(done)
           and reply.currency_named(done) is some(counter)
           and wanted.has(counter) {
-        if Rate.read(text.text()) is none {
-          text.text() == "null"
-        } else {
-          every other, more in named {
-            _rest.has(other)
-              or other == done
-              or reply.currency_named(other) != some(counter)
-              or Rate.read(more.text()) is none
-          }
+        read_entry(text) is none or every other, more in named {
+          _rest.has(other)
+            or other == done
+            or reply.currency_named(other) != some(counter)
+            or read_entry(more) is none
         }
       }
     }
 
     counter = reply.currency_named(name) else continue
     if not wanted.has(counter) { continue }
-    if Rate.read(written.text()) is some(rate) {
-      // JSON's reader refuses a repeated name, but not GBP beside gbp.
-      if sheet.has(counter) {
-        fail error.other("it has two rates for {counter.code} on {date}")
-      }
+    entry = read_entry(written) else continue
 
-      sheet[counter] = rate
-    } else if written.text() != "null" {
-      fail error.other("its rate for {counter.code} on {date} isn't a usable number")
+    // JSON's reader refuses a repeated name, but not GBP beside gbp.
+    if sheet.has(counter) {
+      fail error.other("it has two rates for {counter.code} on {date}")
     }
+
+    sheet[counter] = entry
   }
 
   sheet
 }
 
-// Whether these are just the days of `span` for which nothing is published.
+// Whether these are just the days of `span` for which no usable rate is published.
 pub spec fn are_blank_days(days: [DayNumber], published: Published, span: Span) -> Bool {
   every day: DayNumber {
     days.has(day) == (span.has(day) and not has_rates(published, day))
@@ -209,14 +203,14 @@ pub fn Reply.blank_days(self, span: Span) -> List<DayNumber> {
   days
 }
 
-// Whether the day has a rate for any currency, wanted or not.
+// Whether the day has a usable rate for any currency, wanted or not.
 fn Reply.has_rates_on(self, day: DayNumber) -> Bool {
   claim result == any counter: Currency {
-    any rate: Rate { @lists(day, counter, rate) }
+    any rate: Rate { @lists(day, counter, :usable(rate)) }
   }
 
   named = @named_on(day) else return false
   named.any(
-    (name, written) => @currency_named(name) is not none and Rate.read(written.text()) is not none
+    (name, written) => @currency_named(name) is not none and read_entry(written) is some(:usable(_))
   )
 }

@@ -5,7 +5,7 @@ import time { DayNumber }
 import ./conversion {
   Units, convert, is_marked_up, is_too_large, is_worth, mark_up, markup_never_lowers,
 }
-import ./history { Doubt, History, Provider, Published, Source, has_rates, rate_in }
+import ./history { Doubt, History, Provider, Published, Source, entry_in, has_rates }
 import ./markup { Markup, no_markup }
 import ./money { Currency, Money }
 import ./receipts { Receipt }
@@ -265,13 +265,15 @@ spec fn is_beyond_doubt(
   second: History,
   today: DayNumber,
 ) -> Bool {
+  spent = amount.money.currency
   is_from_first = covers(first, amount, terms)
   every day in amount.day - terms.max_gap..terms.newest_for(amount.day) + 1 {
     could_change = day > source.day or (day == source.day and source.provider.is_live)
     if is_from_first {
-      not could_change or first.is_settled(day, today)
+      not could_change or first.is_settled(day, spent, terms.home, today)
     } else {
-      first.is_settled(day, today) and (not could_change or second.is_settled(day, today))
+      first.is_settled(day, spent, terms.home, today)
+        and (not could_change or second.is_settled(day, spent, terms.home, today))
     }
   }
 }
@@ -285,8 +287,12 @@ spec fn is_first_true_reason(
   second: History,
   today: DayNumber,
 ) -> Bool {
+  spent = amount.money.currency
   (oldest, newest) = (amount.day - terms.max_gap, terms.newest_for(amount.day))
-  broke = any day in oldest..newest + 1 { first.broke_on(day) or second.broke_on(day) }
+  broke = any day in oldest..newest + 1 {
+    first.broke_on(day, spent, terms.home) or second.broke_on(day, spent, terms.home)
+  }
+
   lacked_key = any day in oldest..newest + 1 {
     first.lacked_key_on(day) or second.lacked_key_on(day)
   }
@@ -297,9 +303,16 @@ spec fn is_first_true_reason(
     :no_key => lacked_key and not broke
     :not_yet => oldest <= newest and newest >= today - 1 and not broke and not lacked_key
     :unpublished => oldest <= newest and every day in oldest..newest + 1 {
-      first.is_settled(day, today) and second.is_settled(day, today)
+      first.is_settled(day, spent, terms.home, today)
+        and second.is_settled(day, spent, terms.home, today)
     }
   }
+}
+
+// Whether a request failed, a day is missing or a rate that the amount needs is unusable.
+spec fn meets_failures(amount: Amount, terms: Terms, first: History, second: History) -> Bool {
+  first.has_failures(amount.money.currency, terms.home)
+    or second.has_failures(amount.money.currency, terms.home)
 }
 
 // The rules for whether an amount's value may change, and for the reason that's given if it may or
@@ -321,7 +334,7 @@ spec fn has_right_reason(
     } else {
       match outcome.doubt() {
         some(:too_recent) => terms.newest_for(amount.day) >= today - 1
-        some(:unanswered) => first.has_failures() or second.has_failures()
+        some(:unanswered) => meets_failures(amount, terms, first, second)
         none => false
       }
     }
@@ -394,18 +407,15 @@ pub fn Statement.new(
   claim every line in result.lines { follows_from_outcomes(line) }
   claim every i, line in result.lines { line == line_for(receipts[i], terms, first, second, today) }
 
-  // Nobody is kept waiting. Unless a provider failed, a receipt from before yesterday is done with.
-  claim if not first.has_failures() and not second.has_failures() {
-    every line in result.lines {
-      line.receipt.day >= today - 1 or line.status() != :provisional
+  // Nobody is kept waiting. Unless a provider failed it, a receipt from before yesterday is done
+  // with, and so is any receipt if the last day for rates is before yesterday.
+  claim every line in result.lines {
+    if line.receipt.day < today - 1 or (terms.rates_until is some(last) and last < today - 1) {
+      line.status() != :provisional
+        or meets_failures(cost_of(line.receipt), terms, first, second)
+        or (has_limit(line.receipt, terms)
+          and meets_failures(own_amount(line.receipt), terms, first, second))
     }
-  }
-
-  // Nor is anybody, if the last day for rates is before yesterday.
-  claim if terms.rates_until is some(last) and last < today - 1 {
-    first.has_failures()
-      or second.has_failures()
-      or every line in result.lines { line.status() != :provisional }
   }
 
   // No rate is too new or too old, whatever the last day is.
@@ -474,13 +484,13 @@ fn choose(
   spent = amount.money.currency
   (oldest, newest) = (amount.day - terms.max_gap, terms.newest_for(amount.day))
   if first.find(spent, terms.home, oldest, newest) is some(source) {
-    return (source, first.doubt_since(source.day, newest, today))
+    return (source, first.doubt_since(spent, terms.home, source.day, newest, today))
   }
 
   // Any usable rate that the first provider comes up with would take this one's place.
   source = try second.find(spent, terms.home, oldest, newest)
-  doubt =
-    first.doubt_about(oldest, newest, today) else second.doubt_since(source.day, newest, today)
+  doubt = first.doubt_about(spent, terms.home, oldest, newest, today)
+    else second.doubt_since(spent, terms.home, source.day, newest, today)
   (source, doubt)
 }
 
@@ -496,10 +506,12 @@ fn why_no_rate(
 
   claim is_first_true_reason(result, amount, terms, first, second, today)
 
+  spent = amount.money.currency
   (oldest, newest) = (amount.day - terms.max_gap, terms.newest_for(amount.day))
   if oldest > newest {
     :no_usable_day
-  } else if first.broke_during(oldest, newest) or second.broke_during(oldest, newest) {
+  } else if first.broke_during(spent, terms.home, oldest, newest)
+      or second.broke_during(spent, terms.home, oldest, newest) {
     :provider_failed
   } else if first.lacked_key_during(oldest, newest) or second.lacked_key_during(oldest, newest) {
     :no_key
@@ -573,7 +585,7 @@ pub proof fn last_day_stands_in(
         or (own_doubt is none
           and source.provider == :currency_data
           and any day in last - terms.max_gap..amount.day - terms.max_gap {
-            not first.is_settled(day, today)
+            not first.is_settled(day, amount.money.currency, terms.home, today)
           }))
   }
 }
