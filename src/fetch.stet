@@ -92,7 +92,9 @@ fn plan_for(
     }
   }
 
-  claim every span in result { span.last <= today and span.last - span.first < max_days }
+  claim every span in result {
+    provider.first_day <= span.first and span.last <= today and span.last - span.first < max_days
+  }
 
   // Each request begins and ends on a day that a foreign amount could use, and no plan is shorter.
   spec dates =

@@ -110,12 +110,49 @@ pub fn History.unusable_days(self) -> Map<Currency, List<DayNumber>> {
 
   var days = Map<Currency, List<DayNumber>>()
   for day, sheet in @sheets {
-    for counter, entry in sheet {
-      if entry is :unusable and counter != @base { days.get_or_insert(counter, []).push(day) }
+    invariant every done: DayNumber {
+      every counter: Currency {
+        is_listed(days, counter, done)
+          == (not _rest.has(done)
+            and counter != @base
+            and entry_in(@sheets, done, counter) == some(:unusable))
+      }
     }
+
+    list_unusable(edit days, day, sheet, @base)
   }
 
   days
+}
+
+fn list_unusable(
+  edit days: Map<Currency, List<DayNumber>>,
+  day: DayNumber,
+  sheet: Sheet,
+  base: Currency,
+) {
+  claim every other: DayNumber {
+    every counter: Currency {
+      is_listed(days, counter, other)
+        == (is_listed(old days, counter, other)
+          or (other == day and counter != base and sheet.get(counter) == some(:unusable)))
+    }
+  }
+
+  for counter, entry in sheet {
+    invariant every other: DayNumber {
+      every done: Currency {
+        is_listed(days, done, other)
+          == (is_listed(old days, done, other)
+            or (other == day
+              and not _rest.has(done)
+              and done != base
+              and sheet.get(done) == some(:unusable)))
+      }
+    }
+
+    if entry is :unusable and counter != base { days.get_or_insert(counter, []).push(day) }
+  }
 }
 
 // Where a converted amount came from.
@@ -274,7 +311,7 @@ pub spec fn History.was_asked(self, first: Int, last: Int, today: DayNumber) -> 
 pub spec fn History.is_from(self, provider: Provider, today: DayNumber) -> Bool {
   @provider == provider
     and @base == currency(provider.base_code)
-    and every span in @answered { span.last <= today }
+    and every span in @answered { provider.first_day <= span.first and span.last <= today }
 }
 
 // Whether one of these days is missing for this conversion, or was in a request that was sent and

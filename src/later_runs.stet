@@ -167,6 +167,19 @@ proof fn search_repeats(
     not later.known.is_missing(source.day)
   }
 
+  // So with no failed request, no new doubt arises.
+  claim if later.known.unanswered.is_empty() {
+    if found is some(source) {
+      then.known.doubt_since(spent, terms.home, source.day, newest, then.today) is not none
+        or (found_later == found
+          and later.known.doubt_since(spent, terms.home, source.day, newest, later.today) is none)
+    } else {
+      then.known.doubt_about(spent, terms.home, oldest, newest, then.today) is not none
+        or later.known.doubt_about(spent, terms.home, oldest, newest, later.today) is none
+    }
+  }
+
+  nothing_is_spoiled_later(provider, then, later, spent, terms.home)
   if found is some(source) {
     day_repeats(provider, then, later, amount, terms, source.day)
   }
@@ -214,5 +227,22 @@ proof fn day_repeats(
   prove every counter in [spent, terms.home] {
     entry_in(later.known.sheets, day, counter)
       == if later.known.answered_on(day) { entry_in(later.published, day, counter) } else { none }
+  }
+}
+
+// No rate that the first run could rely on turns unusable.
+proof fn nothing_is_spoiled_later(
+  provider: Provider,
+  then: Visit,
+  later: Visit,
+  spent: Currency,
+  home: Currency,
+) {
+  require behaves(provider, then, later), then.known.kept.has(spent), then.known.kept.has(home)
+
+  claim every day: Int {
+    if then.known.is_settled(day, spent, home, then.today) {
+      not later.known.is_spoiled(day, spent, home)
+    }
   }
 }
