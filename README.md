@@ -151,19 +151,25 @@ already. A conversion's *allowed days* are its receipt's date and the `--max-gap
   day at Frankfurter that's too old for it.
 
 **Final and provisional**
-- A day is *settled* if it's before yesterday, its request was answered and it isn't missing. So yesterday is never
-  settled, even if it was a weekend or a holiday.
+- A day is *settled* for a conversion if it's before yesterday, its request was answered, it isn't missing and no rate
+  that the conversion needs from it is unusable. So yesterday is never settled, even if it was a weekend or a holiday.
 - A conversion at Frankfurter is final just when all its allowed days after the rate's own are settled. One at Currency
   Data also needs the rate's own day to be settled, and all its allowed days at Frankfurter. A line in the total is final
   just when all its conversions are.
-- So unless a request failed or a day is missing, no receipt from before yesterday is provisional, and none at all is if
-  `--rates-until` is before yesterday.
+- So unless a request failed, a day is missing or a rate that it needs is unusable, no receipt from before yesterday is
+  provisional, and none at all is if `--rates-until` is before yesterday.
+
+**Unusable rates**
+- Once a reply is decoded, its rates are refused just when it has two for a needed currency on one day that was asked for.
+- A figure has the same value, source, status and reason whatever was sent for the currencies that it doesn't need, as
+  long as the same requests fail and the same days are missing for everyone.
 
 **If the providers can be relied on**
 
 These rules assume that a reply gives just what its provider has published. The last two also assume that no rate is
 added or revised after the end of the next day in UTC, and that Frankfurter never revises one. A due day that has no
-rates at all may still come at any later time. The program can't check these assumptions.
+usable rate may still come at any later time, and an unusable rate may be corrected at any time. The program can't check
+these assumptions.
 - No published rate that a conversion could use is lost or changed, unless its request failed or wasn't sent. The days
   that count as missing are just those described above.
 - A final line stays. A later run with the same options never calls another figure or source final for that receipt,
@@ -172,12 +178,12 @@ rates at all may still come at any later time. The program can't check these ass
   options finds one.
 
 ## What's only tested
-- Finding every receipt in the file, reading its charge, refusing a split amount, reading the options, and each
-  currency's decimal places.
+- Finding every receipt in the file, reading its charge, refusing a split amount or a line break, matching the columns'
+  names, reading the options, and each currency's decimal places.
 - Taking today's date from the clock. If that's ahead, a provisional figure can be called final.
 - Turning a range of days into an HTTP request, retrying it, and not counting a good reply as failed.
 - Telling a request that failed from one that wasn't sent for lack of a key.
-- Decoding a reply's JSON, and telling which currency a name stands for.
+- Decoding a reply's JSON, and telling which currency a name stands for and whether a rate is usable.
 - Each provider's base, first day and longest request, and that Frankfurter's rate is final as soon as it's published.
 - Which days are due: weekends, the holidays and the date of Easter.
 - The printed text, the warnings and the exit codes, and that no free text from a reply, such as the key, is printed.
@@ -186,10 +192,10 @@ rates at all may still come at any later time. The program can't check these ass
 A reply's base and `amount` are checked as it arrives, and those checks are only tested too.
 
 The whole command runs against fake providers with injected faults, and again as simulated days pass.
-test/against_model.py compares the built program with a model in exact fractions, on two files of 100,000 receipts and
-some 1,000 smaller ones, with charges, limits, last days for rates, recent dates, missing days, failed requests and no
-key. It checks each line's amount, status and source, the total, the remarks, the warnings, the exit code and the days
-that were asked for.
+test/against_model.py compares the built program with a model in exact fractions, on three files of 100,000 receipts
+and some 1,400 smaller ones, with charges, limits, last days for rates, recent dates, missing days, unusable rates, failed
+requests and no key. It checks each line's amount, status and source, the total, the remarks, the warnings, the exit code
+and the days that were asked for.
 
 Nothing has been run against the real providers. Their clients, and the meanings of Currency Data's codes, were written
 from memory of the public APIs, so try each once before relying on it.

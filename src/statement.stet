@@ -551,6 +551,73 @@ pub proof fn no_rate_is_overlooked(
   }
 }
 
+// Whether two runs got the same from a provider, but for the rates of currencies that the amount
+// doesn't need. Those may be usable in one and unusable or absent in the other.
+spec fn agree_for(amount: Amount, terms: Terms, known: History, other: History) -> Bool {
+  identical(other, History { ..known, sheets: other.sheets, unusable: other.unusable })
+    and known.knows_what_is_unusable()
+    and other.knows_what_is_unusable()
+    and every day: DayNumber {
+      every counter in [amount.money.currency, terms.home] {
+        counter == known.base
+          or entry_in(other.sheets, day, counter) == entry_in(known.sheets, day, counter)
+      }
+    }
+}
+
+// No figure is lost, changed or made provisional by a rate that it doesn't need, whatever was sent.
+pub proof fn other_rates_do_no_harm(
+  amount: Amount,
+  markup: Markup,
+  terms: Terms,
+  first: History,
+  second: History,
+  other_first: History,
+  other_second: History,
+  today: DayNumber,
+) {
+  require agree_for(amount, terms, first, other_first),
+    agree_for(amount, terms, second, other_second)
+  require was_looked_up(amount, terms, first, second, today)
+  require was_looked_up(amount, terms, other_first, other_second, today)
+
+  claim price(amount, markup, terms, other_first, other_second, today)
+    == price(amount, markup, terms, first, second, today)
+
+  if amount.money.currency == terms.home { return }
+  searches_agree(amount, terms, first, other_first)
+  searches_agree(amount, terms, second, other_second)
+  prove choose(amount, terms, other_first, other_second, today)
+    == choose(amount, terms, first, second, today)
+  prove if not covers(first, amount, terms) {
+    why_no_rate(amount, terms, other_first, other_second, today)
+      == why_no_rate(amount, terms, first, second, today)
+  }
+}
+
+proof fn searches_agree(amount: Amount, terms: Terms, known: History, other: History) {
+  require agree_for(amount, terms, known, other), amount.money.currency != terms.home
+
+  spec spent = amount.money.currency
+  spec (oldest, newest) = (amount.day - terms.max_gap, terms.newest_for(amount.day))
+  claim other.find(spent, terms.home, oldest, newest)
+    == known.find(spent, terms.home, oldest, newest)
+  claim covers(other, amount, terms) == covers(known, amount, terms)
+  claim every start in Int.min_value()..=Int.max_value() {
+    other.broke_during(spent, terms.home, start, newest)
+        == known.broke_during(spent, terms.home, start, newest)
+      and other.lacked_key_during(start, newest) == known.lacked_key_during(start, newest)
+  }
+
+  prove every day: Int {
+    other.is_spoiled(day, spent, terms.home) == known.is_spoiled(day, spent, terms.home)
+  }
+
+  prove every day: DayNumber {
+    other.links(day, spent, terms.home) == known.links(day, spent, terms.home)
+  }
+}
+
 // Compares an amount's value with what it would get from the same rates with no last day, if it
 // were dated no later than that day.
 pub proof fn last_day_stands_in(
