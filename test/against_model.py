@@ -9,7 +9,6 @@ import datetime
 import functools
 import http.server
 import json
-import math
 import os
 import random
 import re
@@ -175,10 +174,22 @@ def first_cause(causes):
     return FAILED if FAILED in causes else RECENT if RECENT in causes else None
 
 
+@functools.cache
+def with_markup(percent, is_refund):
+    """The percentage is of the size, so it takes a refund toward zero."""
+    return 1 + Fraction(percent) / (-100 if is_refund else 100)
+
+
 def rounded(exact, percent):
-    marked_up = exact + abs(exact) * Fraction(percent) / 100
-    size = math.floor(abs(marked_up) + Fraction(1, 2))
-    return size if marked_up > 0 else -size
+    marked_up = exact * with_markup(percent, exact < 0)
+    size = (2 * abs(marked_up.numerator) + marked_up.denominator) // (2 * marked_up.denominator)
+    return size if marked_up.numerator > 0 else -size
+
+
+@functools.cache
+def worth_of_unit(code, rate, home, home_rate):
+    """In the smallest units of both currencies."""
+    return Fraction(1, 10 ** PLACES[code]) / Fraction(str(rate)) * Fraction(str(home_rate)) * 10 ** PLACES[home]
 
 
 def as_if_dated(date, until):
@@ -212,8 +223,7 @@ def value(date, units, code, percent, home, gap, has_key, until):
             if day >= -1 and (provider.is_live or not is_usable):
                 doubts.add(RECENT)
             if is_usable:
-                spent = Fraction(units, 10 ** PLACES[code])
-                exact = spent / Fraction(str(sheet[code])) * Fraction(str(sheet[home])) * 10 ** PLACES[home]
+                exact = worth_of_unit(code, sheet[code], home, sheet[home]) * units
                 source = f"{provider.name} {date_of(day)}: {quotes_text(provider.base, sheet, code, home)}"
                 return Figure(rounded(exact, percent), provider, source, doubts, earlier_cause or first_cause(doubts))
     if FAILED in doubts:
