@@ -1,11 +1,7 @@
 # Notes
 
 ## Open questions about the spec
-- Should `--rates-until` let a receipt use a rate that's older than `--max-gap`? Its ticket converts a later receipt as
-  if it were dated DATE, which can reach further back than SPEC.md and rule 1 allow. It doesn't name that rule, so the
-  gap still counts from the receipt's own date. With `--rates-until 2026-11-30` and the default gap, a foreign receipt
-  from December 5 or later has no rate until `--max-gap` is raised. If Finance wants such receipts paid at the old
-  rate anyway, rule 1 and SPEC.md have to change.
+None.
 
 ## Rules that must always hold
 1. A receipt never uses a rate from after its date, or one that's older than the allowed gap. Both count from its own

@@ -103,12 +103,15 @@ The line is incomplete, and gives the first of these that applies:
 | `no rate is published from USD to EUR` | Neither provider has one for any day that the receipt may use. |
 
 ## Limits
-- Write amounts with no thousands comma. A row such as `2026-12-01,EUR,1,250.00` is refused if the description's column
+- Write amounts and charges with no thousands comma. A row such as `2026-12-01,EUR,1,250.00` is refused if the description's column
   comes straight after the amount's, the amount is one to three digits with or without a sign, and the description is
   exactly three digits, with or without decimal places. Nothing else is suspected, so an amount that runs on into a
-  column that's ignored is read short, if the row still has the right number of cells.
+  column that's ignored is read short, if the row still has the right number of cells. So is a charge whose first digits
+  fill a description that was left off: `2026-12-03,200000,JPY,1,050.00 GBP` is read as a charge of 50.00 GBP.
 - A receipt takes one line, and so does the header. A line break (CR or LF) in any cell is a mistake, even in a column
   that's ignored. So a description of two lines is refused, since it can't always be told from two ditto marks (`"`).
+- Refunds aren't matched with purchases. So with `--max-markup`, a purchase that was cut and then refunded in full comes
+  to less than zero. Leave both out of the file.
 - A repeated row is a second expense, with no warning.
 - A revised rate goes unnoticed, since no run remembers another.
 

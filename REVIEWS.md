@@ -1,5 +1,8 @@
 # Reviews
 
+Each review describes the program at the commit that it names. Both bugs below have since been fixed, and the owner has
+decided all twelve points. README.md and NOTES.md say what holds today.
+
 ## 2027-01-07, at 428f6ed
 One bug was found, in reading the file. None was found in the rates, the arithmetic or the statuses.
 
