@@ -163,9 +163,11 @@ already. A conversion's *allowed days* are its receipt's date and the `--max-gap
   provisional, and none at all is if `--rates-until` is before yesterday.
 
 **Unusable rates**
-- Once a reply is decoded, its rates are refused just when it has two for a needed currency on one day that was asked for.
-- A figure has the same value, source, status and reason whatever was sent for the currencies that it doesn't need, as
-  long as the same requests fail and the same days are missing for everyone.
+- Once a reply is decoded and its base and `amount` are accepted, it's refused just when it has two rates for a needed
+  currency on a day that was asked for.
+- A figure has the same value, source, status and reason whatever was sent for the currencies that it doesn't need. That
+  compares runs that ask about the same days and currencies, in which the same requests fail and the same days are missing
+  for everyone. That a final figure stays when the requests differ is below.
 
 **If the providers can be relied on**
 
