@@ -4,34 +4,31 @@
 None.
 
 ## Rules that must always hold
-1. A receipt never uses a rate from after its date, or one that's older than the allowed gap. Both count from its own
-   date, even with `--rates-until`.
+1. A receipt never uses a rate from after its date or after `--rates-until`, or one that's older than the allowed gap,
+   which always counts from its own date. No provider is asked about a day after `--rates-until`.
 2. Both legs of an indirect conversion come from one provider and one day, and the claim shows that provider, that day
    and those rates.
 3. Each converted figure is exact at the rates shown, and rounded once to the nearest smallest unit. A limit has its
    percentage added before that.
 4. The total equals the sum of the rounded lines exactly.
-5. No receipt is dropped or guessed at. One with no usable rate is shown, and the claim says that it's incomplete.
-6. A figure that a later run could change is marked provisional. So none is final while a day that could change it is
-   due and missing. A weekend or holiday at Frankfurter never counts as missing, except by rule 16. A final line, charged
-   or not, stays as it is in a later run with the same options.
+5. No receipt is dropped or guessed at. If a claim is made, each line of the file after the header is either a blank row
+   or exactly one receipt in it. A receipt with no rate is shown, and the claim says that it's incomplete.
+6. A figure that a later run could change is marked provisional. So none is final while it could be changed by a due day
+   that's missing, or by correcting an unusable rate, even one for a weekend or a holiday. A final line, charged or not,
+   stays as it is in a later run with the same options.
 7. Each provider gets as few requests as can cover the days needed, and the second is only asked about gaps. With no
    limit, a charged receipt's own currency needs no rates.
 8. The key is never printed.
 9. The reason given for having no rate is true.
-10. A charged line that's in the total claims its charge, or its limit if that's lower, and nothing else.
-11. A receipt with no charge claims its own amount, and never has a limit. So `--max-markup` changes neither the claim
-    nor the requests for a file with no charges.
-12. With `--rates-until`, no rate from after that day is used, and no provider is asked about a later day.
-13. If that day is before yesterday, and no request fails and no day is missing, no line is provisional.
-14. If a claim is made, each line of the file after the header is either a blank row or exactly one receipt in it.
-15. No line is left out or made provisional by an unusable rate for a currency that it doesn't need.
-16. No line is final while an unusable rate, once corrected, could change it. That holds for a rate on any day.
+10. A line that's in the total claims its charge, or its limit if that's lower. With no charge, it claims its own amount
+    and has no limit, so `--max-markup` changes neither the claim nor the requests for a file with no charges.
+11. If `--rates-until` is before yesterday, a line is only provisional if a request failed, a day is missing or a rate
+    that it needs is unusable.
+12. No line is left out or made provisional by an unusable rate for a currency that it doesn't need.
 
 ## Other rules
 - For a receipt from after `--rates-until`, the days that rule 1 rules out don't count. They aren't asked about for it,
   and can't make it provisional. If that leaves Frankfurter with no rate, it's a gap.
-- `--rates-until` doesn't change which dates a receipt may have.
 - A gap is a needed conversion for which Frankfurter has no rate within the allowed calendar days. So a Saturday receipt takes
   Frankfurter's Friday rate, even if Currency Data has one for Saturday.
 - The file is comma-separated, with a header. Columns may be in any order and case, other columns and blank rows are
