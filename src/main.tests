@@ -381,6 +381,73 @@ test "a line break in a cell is a mistake, under the line where its row begins" 
   })
 }
 
+test "a spreadsheet's export is claimed, with its blank rows counted in the line numbers" {
+  with_providers(() => {
+    file = "\u{feff}Description, Currency ,AMOUNT,Date\r\n"
+      + "\"Hotel, two nights\",kwd, 61.5 ,2024-03-04\r\n,,,\r\n\r\n"
+      + "Tip,KWD,+0.125,2024-03-05\r\nRefund,KWD,-2,2024-03-01\r\n"
+    run = run_command("- --to kwd", input: file)
+    expect run.stdout.lines() == [
+      "Line  Date        Description             Spent     Claimed  Status  Source",
+      "   2  2024-03-04  Hotel, two nights  61.500 KWD  61.500 KWD  final   no conversion",
+      "   5  2024-03-05  Tip                 0.125 KWD   0.125 KWD  final   no conversion",
+      "   6  2024-03-01  Refund             -2.000 KWD  -2.000 KWD  final   no conversion",
+      "                  Total                          59.625 KWD  final",
+    ]
+    expect run.exit_code == 0 and run.stderr == ""
+  })
+}
+
+test "a file with no receipts makes a final claim for nothing" {
+  with_providers(() => {
+    run = claim_for([], "--to JPY")
+    expect run.stdout.lines() == [
+      "Line  Date  Description  Spent  Claimed  Status  Source",
+      "            Total                 0 JPY  final",
+    ]
+    expect run.exit_code == 0 and run.stderr == ""
+  })
+}
+
+test "the mistakes before and after a line break are listed too, in order" {
+  with_providers(() => {
+    file = """
+      date,amount,currency,description
+      2024-02-30,5,GBP,Tea
+      2024-03-04,5,GBP,"Tea
+      cake"
+      2024-03-05,1200.00,JPY,Lunch
+      """
+    run = run_command("- --to GBP", input: file)
+    expect run.stderr.lines() == [
+      "expenses: line 2: the date has to be a real one, written like 2026-12-31",
+      "expenses: line 3: a cell has a line break. Keep each row on one line, and write out the words in place of a ditto mark (\")",
+      "expenses: line 5: the amount has to be a plain number with at most 18 digits and 0 decimal places",
+    ]
+    expect run.exit_code == 2 and run.stdout == ""
+  })
+}
+
+test "a column that's there twice is a mistake in the header" {
+  with_providers(() => {
+    run = run_command("- --to GBP", input: "date,amount,currency,Amount\n2024-03-04,5,GBP,6\n")
+    expect run.exit_code == 2 and run.stdout == "" and run.stderr.starts_with("expenses: line 1: ")
+  })
+}
+
+test "a total may be too large for 64 bits" {
+  with_providers(() => {
+    run = claim_for(["2024-03-04,92233720368547758.07,GBP"; 2])
+    expect run.stdout.lines() == [
+      "Line  Date        Description                     Spent                    Claimed  Status  Source",
+      "   2  2024-03-04               92233720368547758.07 GBP   92233720368547758.07 GBP  final   no conversion",
+      "   3  2024-03-04               92233720368547758.07 GBP   92233720368547758.07 GBP  final   no conversion",
+      "                  Total                                  184467440737095516.14 GBP  final",
+    ]
+    expect run.exit_code == 0 and run.stderr == ""
+  })
+}
+
 // ## Missing days
 
 // From now on, Frankfurter's reply has just these days, each with its rates in JSON.
@@ -706,6 +773,27 @@ test "a charge over its limit is cut, and so is a refund that falls short" {
   })
 }
 
+test "the largest markup doubles an expense's limit, and takes a refund's to zero" {
+  with_providers(() => {
+    rows: [Str] = [
+      "2024-03-04,10,GBP,Taxi,25 GBP",
+      "2024-03-05,-10,GBP,Refund,-4 GBP",
+      "2024-03-06,0,GBP,Free bus,0 GBP",
+    ]
+    run = claim_charged(rows, "--max-markup 100")
+    expect run.stdout.lines() == [
+      "Line  Date        Description       Spent    Claimed  Status  Source",
+      "   2  2024-03-04  Taxi          10.00 GBP  20.00 GBP  final   charged 25.00 GBP; cut to limit 20.00 GBP",
+      "   3  2024-03-05  Refund       -10.00 GBP  -4.00 GBP  final   charged -4.00 GBP; within limit 0.00 GBP",
+      "   4  2024-03-06  Free bus       0.00 GBP   0.00 GBP  final   charged 0.00 GBP; within limit 0.00 GBP",
+      "                  Total                    16.00 GBP  final",
+      "",
+      "CUT: the limit takes 5.00 GBP off 1 charge.",
+    ]
+    expect run.exit_code == 0 and run.stderr == ""
+  })
+}
+
 test "a line is incomplete if its charge or its limit has no rate" {
   with_providers(() => {
     rows: [Str] = [
@@ -849,6 +937,23 @@ test "the last day is the first remark, and changes no line that needs no conver
       "CUT: the limit takes 7.00 GBP off 1 charge.",
     ]
     expect cut.exit_code == 1 and cut.stderr == "" and Peers.asked.is_empty()
+  })
+}
+
+test "a last day that's more than the gap before a receipt only leaves out a foreign one" {
+  with_providers(() => {
+    file = "date,amount,currency,description\n2024-03-10,16000,JPY,Taxi\n2024-03-10,4,GBP,Bus\n"
+    run = run_command("- --to GBP --rates-until 2024-03-05", input: file)
+    expect run.stdout.lines() == [
+      "Line  Date        Description      Spent   Claimed  Status      Source",
+      "   2  2024-03-10  Taxi         16000 JPY         -  incomplete  no rate, since --rates-until is earlier than --max-gap allows",
+      "   3  2024-03-10  Bus           4.00 GBP  4.00 GBP  final       no conversion",
+      "                  Total                   4.00 GBP  incomplete",
+      "",
+      "RATES: no day after 2024-03-05 is used.",
+      "INCOMPLETE: the total leaves out 1 receipt.",
+    ]
+    expect run.exit_code == 1 and run.stderr == "" and Peers.asked.is_empty()
   })
 }
 
@@ -1083,6 +1188,20 @@ test "a tab in a description is printed as a space" {
       "                  Total                          210.00 GBP  final",
     ]
     expect run.exit_code == 0 and run.stderr == ""
+  })
+}
+
+test "a control character is printed as U+FFFD, and a repeated ignored column is named twice" {
+  with_providers(() => {
+    file = "date,amount,currency,description,VAT,VAT,\n2024-03-04,3.2,EUR,Café\u{1b}[2J,20%,0.53,\n"
+    run = run_command("- --to EUR", input: file)
+    expect run.stdout.lines() == [
+      "Line  Date        Description     Spent   Claimed  Status  Source",
+      "   2  2024-03-04  Café\u{fffd}[2J     3.20 EUR  3.20 EUR  final   no conversion",
+      "                  Total                  3.20 EUR  final",
+    ]
+    expect run.exit_code == 0
+    expect run.stderr == "expenses: the column \"VAT\" is ignored\n".repeat(2)
   })
 }
 
