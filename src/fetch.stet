@@ -3,7 +3,7 @@ import error
 import tasks
 import time { DayNumber }
 import web
-import ./history { History, Provider, Published, Reason, Sheet, Unanswered }
+import ./history { History, Provider, Published, Sheet, Unanswered, WhyUnanswered }
 import ./money { Currency }
 import ./plan { Span }
 import ./replies { Reply, are_blank_days, is_excerpt, read_sheets }
@@ -54,17 +54,18 @@ pub fn history_for(
 
   wanted = currencies_for(needing, terms)
   spans = plan_for(provider, max_days, needing, terms, today)
-  answers = tasks.map(spans, max_tasks: max_requests_at_once, span => answer_for(span, wanted, ask))
-  prove every i, span in spans { answers[i].span == span }
+  attempts =
+    tasks.map(spans, max_tasks: max_requests_at_once, span => attempt_for(span, wanted, ask))
+  prove every i, span in spans { attempts[i].span == span }
   prove every published: Published {
     if every request(span, _) returned reply { reply.is_true(span, published) } {
-      every answer in answers { answer.is_part_of(published, wanted) }
+      every attempt in attempts { attempt.is_part_of(published, wanted) }
     }
   }
 
-  known = gather(provider, wanted, answers, today)
+  known = gather(provider, wanted, attempts, today)
 
-  // Every planned request is on record, whether or not it worked.
+  // Every planned request is on record, whether or not it was answered.
   prove every span in spans { records(known, span) }
 
   known
@@ -121,25 +122,26 @@ fn plan_for(
   plan.requests(foreign.map(amount => amount.day), terms.max_gap, available, max_days)
 }
 
-data Answer { span: Span, outcome: Outcome }
+// A planned request, and what came of it.
+data Attempt { span: Span, outcome: Outcome }
 
 type Outcome =
-  | sheets(sheets: Map<DayNumber, Sheet>, blank_days: List<DayNumber>)
-  | unanswered(Reason)
+  | answered(sheets: Map<DayNumber, Sheet>, blank_days: List<DayNumber>)
+  | unanswered(WhyUnanswered)
 
-spec fn Answer.is_part_of(self, published: Published, wanted: Set<Currency>) -> Bool {
-  :sheets(sheets, blank_days) = @outcome else return true
+spec fn Attempt.is_part_of(self, published: Published, wanted: Set<Currency>) -> Bool {
+  :answered(sheets, blank_days) = @outcome else return true
   is_excerpt(sheets, published, @span, wanted) and are_blank_days(blank_days, published, @span)
 }
 
-fn answer_for(
+fn attempt_for(
   span: Span,
   wanted: Set<Currency>,
   ask: concurrent fn(Span) -> Reply fails error.Error | NoKey,
-) -> Answer {
+) -> Attempt {
   claim result.span == span
   claim request.calls.size == 1
-  claim if result.outcome is :sheets(_, _) {
+  claim if result.outcome is :answered(_, _) {
     any request(asked, _) returned reply {
       asked == span and every published: Published {
         if reply.is_true(span, published) { result.is_part_of(published, wanted) }
@@ -149,15 +151,15 @@ fn answer_for(
 
   outcome = {
     reply = request(span, ask)
-    Outcome.sheets(read_sheets(reply, span, wanted), reply.blank_days(span))
+    Outcome.answered(read_sheets(reply, span, wanted), reply.blank_days(span))
   } catch e {
     Outcome.unanswered(match e {
       error.Error(failure) => :failed(failure.operator_message())
-      NoKey(_) => :no_key
+      NoKey(_) => :unsent
     })
   }
 
-  Answer { span, outcome }
+  Attempt { span, outcome }
 }
 
 // Every request is made here, since a claim can't name the calls of a parameter.
@@ -165,46 +167,46 @@ fn request(span: Span, ask: concurrent fn(Span) -> Reply fails error.Error | NoK
   ask(span)
 }
 
-// Puts the answers together, whether they worked or not.
+// Puts the attempts together, whether they were answered or not.
 fn gather(
   provider: Provider,
   wanted: Set<Currency>,
-  take answers: List<Answer>,
+  take attempts: List<Attempt>,
   today: DayNumber,
 ) -> History {
   claim result.provider == provider and result.base == History.new(provider).base
   claim result.knows_what_is_unusable()
   claim every span in result.answered {
-    any answer in old answers { answer.span == span }
+    any attempt in old attempts { attempt.span == span }
   }
 
   claim every currency in wanted { result.kept.has(currency) }
-  claim every answer in old answers { records(result, answer.span) }
+  claim every attempt in old attempts { records(result, attempt.span) }
   claim every published: Published {
-    if every answer in old answers { answer.is_part_of(published, wanted) } {
+    if every attempt in old attempts { attempt.is_part_of(published, wanted) } {
       result.is_part_of(published) and result.knows_what_is_missing(published, today)
     }
   }
 
   var known = History.new(provider)
   known.kept = proof_only(wanted.keys())
-  for at, answer in take answers {
+  for at, attempt in take attempts {
     invariant every span in known.answered {
-      any done in old answers { done.span == span }
+      any done in old attempts { done.span == span }
     }
 
-    invariant every done in (old answers)[..at] { records(known, done.span) }
+    invariant every done in (old attempts)[..at] { records(known, done.span) }
 
-    // True answers keep the history true, one at a time.
+    // True replies keep the history true, one at a time.
     invariant every published: Published {
-      if every done in old answers { done.is_part_of(published, wanted) } {
+      if every done in old attempts { done.is_part_of(published, wanted) } {
         known.is_part_of(published) and known.knows_what_is_missing(published, today)
       }
     }
 
-    span = answer.span
-    match take answer.outcome {
-      :sheets(sheets, blank_days) => add_reply(edit known, span, sheets, blank_days, today)
+    span = attempt.span
+    match take attempt.outcome {
+      :answered(sheets, blank_days) => add_reply(edit known, span, sheets, blank_days, today)
       :unanswered(reason) => known.unanswered.push(Unanswered { span, reason })
     }
   }
@@ -260,5 +262,5 @@ fn add_sheets(edit all: Map<DayNumber, Sheet>, more: Map<DayNumber, Sheet>) {
 }
 
 spec fn records(known: History, span: Span) -> Bool {
-  known.answered.has(span) or any failure in known.unanswered { failure.span == span }
+  known.answered.has(span) or any other in known.unanswered { other.span == span }
 }

@@ -29,7 +29,7 @@ pub fn Frankfurter.history_for(self, needing: [Amount], terms: Terms, today: Day
 data Series is Json { amount: json.RawJson?, base: Text, rates: replies.Table }
 
 // This asks for the bank's own figures, since the service would round them for any other base. It
-// names no currencies, so that one which the service doesn't know can't spoil the request.
+// names no currencies, so that one which the service doesn't know can't make the request fail.
 fn Frankfurter.ask(self, span: Span) -> replies.Reply {
   first = time.Date.from_day_number(span.first)
   last = time.Date.from_day_number(span.last)

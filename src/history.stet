@@ -1,4 +1,13 @@
 // The rates that one provider gave, and the search among them for a receipt's.
+//
+// A day can go wrong in four ways, each of which is called a fault:
+// - Its request *failed*.
+// - Its request is *unsent*, since the provider needs a key and there's none.
+// - The day is *missing*: it's due and before yesterday, and the reply has no usable rate for it.
+// - One of its rates is *unusable*, which only matters to the conversions that need that currency.
+//
+// A request that failed or is unsent is *unanswered*. The *provider failed* on a day that has any
+// fault but an unsent request.
 import time { DayNumber }
 import ./bank_days
 import ./conversion { Quote, Rate, Route }
@@ -26,26 +35,23 @@ pub type Sheet = Map<Currency, Entry>
 // What was sent as a rate is unusable if it isn't a positive number that a Rate can hold.
 pub type Entry = usable(Rate) | unusable
 
-// A request that failed or couldn't be sent, so that nothing is known of its days.
-pub data Unanswered { span: Span, reason: Reason }
-pub type Reason = failed(Text) | no_key
+// Nothing is known of this request's days.
+pub data Unanswered { span: Span, reason: WhyUnanswered }
+pub type WhyUnanswered = failed(Text) | unsent
 
 pub data History {
   provider: Provider,
   base: Currency,
   sheets: Map<DayNumber, Sheet>,
   unanswered: List<Unanswered> = [],
-
-  // The due days before yesterday for which a reply had no usable rate at all. Each counts as one
-  // whose request failed.
   missing: List<DayNumber> = [],
 
   // The days on which each currency's rate in `sheets` is unusable. Each counts as missing for the
   // conversions that need that currency. The base isn't here, since none needs a rate for it.
   unusable: Map<Currency, List<DayNumber>> = Map(),
 
-  // The requests that worked, and the currencies whose rates were kept from them. Outside these, a
-  // rate that's missing from `sheets` may well exist.
+  // The requests that were answered, and the currencies whose rates were kept from them. Outside
+  // these, a rate that's missing from `sheets` may well exist.
   answered: ProofOnly<List<Span>> = proof_only([]),
   kept: ProofOnly<List<Currency>> = proof_only([]),
 }
@@ -216,7 +222,7 @@ pub fn History.find(
     @backs(source, spent, home) and @links(source.day, spent, home)
   }
 
-  // No usable day is missed, and none is newer than the one that's chosen.
+  // No day that has the rates is overlooked, and none is newer than the one that's chosen.
   claim every day: DayNumber {
     if oldest <= day <= newest and @links(day, spent, home) {
       result is some(source) and source.day >= day
@@ -246,7 +252,7 @@ fn quote_in(sheet: Sheet, base: Currency, counter: Currency) -> Quote? {
 }
 
 // Why a later run might find other rates.
-pub type Doubt = too_recent | unanswered
+pub type Doubt = too_recent | fault
 
 // Whether a later run would get the same rates between these currencies for this day, or again get
 // none. A day is only over once the next one has ended in UTC, since providers publish some hours
@@ -259,51 +265,56 @@ pub spec fn History.is_settled(
   today: DayNumber,
 ) -> Bool {
   day < today - 1
-    and not @failed_on(day)
-    and not @is_spoiled(day, spent, home)
+    and not @unanswered_on(day)
+    and not @is_missing_on(day)
+    and not @is_unusable_on(day, spent, home)
     and (day < @provider.first_day or @answered_on(day))
-}
-
-// Whether a rate that the conversion would need from this day is unusable.
-pub spec fn History.is_spoiled(self, day: Int, spent: Currency, home: Currency) -> Bool {
-  is_listed(@unusable, spent, day) or is_listed(@unusable, home, day)
 }
 
 pub spec fn History.answered_on(self, day: Int) -> Bool {
   any span in @answered { span.first <= day <= span.last }
 }
 
-pub spec fn History.failed_on(self, day: Int) -> Bool {
-  @is_missing(day) or any request in @unanswered { request.span.first <= day <= request.span.last }
+pub spec fn History.unanswered_on(self, day: Int) -> Bool {
+  any request in @unanswered { request.span.first <= day <= request.span.last }
 }
 
-// A failed day is the provider's fault, or else it wasn't asked about for lack of a key.
-pub spec fn History.broke_on(self, day: Int, spent: Currency, home: Currency) -> Bool {
-  @is_missing(day) or @is_spoiled(day, spent, home) or any request in @unanswered {
+spec fn History.request_failed_on(self, day: Int) -> Bool {
+  any request in @unanswered {
     request.reason is :failed(_) and request.span.first <= day <= request.span.last
   }
 }
 
-pub spec fn History.lacked_key_on(self, day: Int) -> Bool {
+pub spec fn History.unsent_on(self, day: Int) -> Bool {
   any request in @unanswered {
-    request.reason is :no_key and request.span.first <= day <= request.span.last
+    request.reason is :unsent and request.span.first <= day <= request.span.last
   }
 }
 
-pub spec fn History.is_missing(self, day: Int) -> Bool {
+pub spec fn History.is_missing_on(self, day: Int) -> Bool {
   any absent in @missing { absent == day }
 }
 
-pub spec fn History.has_failures(self, spent: Currency, home: Currency) -> Bool {
-  not @unanswered.is_empty()
-    or not @missing.is_empty()
-    or any day: Int { @is_spoiled(day, spent, home) }
+// Whether a rate that the conversion would need from this day is unusable.
+pub spec fn History.is_unusable_on(self, day: Int, spent: Currency, home: Currency) -> Bool {
+  is_listed(@unusable, spent, day) or is_listed(@unusable, home, day)
 }
 
-// Whether a request was made for each day from `first` to `last` that could have rates by now.
+pub spec fn History.provider_failed_on(self, day: Int, spent: Currency, home: Currency) -> Bool {
+  @request_failed_on(day) or @is_missing_on(day) or @is_unusable_on(day, spent, home)
+}
+
+// Whether any day at all has a fault, for a conversion between these currencies.
+pub spec fn History.has_faults(self, spent: Currency, home: Currency) -> Bool {
+  not @unanswered.is_empty()
+    or not @missing.is_empty()
+    or any day: Int { @is_unusable_on(day, spent, home) }
+}
+
+// Whether a request was planned for each day from `first` to `last` that could have rates by now.
 pub spec fn History.was_asked(self, first: Int, last: Int, today: DayNumber) -> Bool {
   every day in first..last + 1 {
-    if @provider.first_day <= day <= today { @answered_on(day) or @failed_on(day) }
+    if @provider.first_day <= day <= today { @answered_on(day) or @unanswered_on(day) }
   }
 }
 
@@ -314,15 +325,21 @@ pub spec fn History.is_from(self, provider: Provider, today: DayNumber) -> Bool 
     and every span in @answered { provider.first_day <= span.first and span.last <= today }
 }
 
-// Whether one of these days is missing for this conversion, or was in a request that was sent and
-// failed.
-pub fn History.broke_during(self, spent: Currency, home: Currency, first: Int, last: Int) -> Bool {
-  claim result == any day in first..last + 1 { @broke_on(day, spent, home) }
+// Whether one of these days was in a request that failed, is missing, or has an unusable rate that
+// the conversion needs.
+pub fn History.provider_failed_during(
+  self,
+  spent: Currency,
+  home: Currency,
+  first: Int,
+  last: Int,
+) -> Bool {
+  claim result == any day in first..last + 1 { @provider_failed_on(day, spent, home) }
 
   // This names such a day, for a request that overlaps these.
   prove every request in @unanswered {
     if request.reason is :failed(_) and request.span.overlaps(first, last) {
-      @broke_on(max(first, request.span.first), spent, home)
+      @provider_failed_on(max(first, request.span.first), spent, home)
     }
   }
 
@@ -330,27 +347,27 @@ pub fn History.broke_during(self, spent: Currency, home: Currency, first: Int, l
     or @unanswered.any(
       request => request.reason is :failed(_) and request.span.overlaps(first, last)
     )
-    or @was_unusable_during(spent, first, last)
-    or @was_unusable_during(home, first, last)
+    or @unusable_during(spent, first, last)
+    or @unusable_during(home, first, last)
 }
 
-fn History.was_unusable_during(self, counter: Currency, first: Int, last: Int) -> Bool {
+fn History.unusable_during(self, counter: Currency, first: Int, last: Int) -> Bool {
   claim result == any day in first..last + 1 { is_listed(@unusable, counter, day) }
 
   @unusable.get(counter) is some(days) and days.any(day => first <= day <= last)
 }
 
 // Whether one of these days would have been asked about, had there been a key.
-pub fn History.lacked_key_during(self, first: Int, last: Int) -> Bool {
-  claim result == any day in first..last + 1 { @lacked_key_on(day) }
+pub fn History.unsent_during(self, first: Int, last: Int) -> Bool {
+  claim result == any day in first..last + 1 { @unsent_on(day) }
 
   prove every request in @unanswered {
-    if request.reason is :no_key and request.span.overlaps(first, last) {
-      @lacked_key_on(max(first, request.span.first))
+    if request.reason is :unsent and request.span.overlaps(first, last) {
+      @unsent_on(max(first, request.span.first))
     }
   }
 
-  @unanswered.any(request => request.reason is :no_key and request.span.overlaps(first, last))
+  @unanswered.any(request => request.reason is :unsent and request.span.overlaps(first, last))
 }
 
 // Returns why the days from `first` to `last` aren't all settled, or none if they are.
@@ -366,11 +383,11 @@ pub fn History.doubt_about(
 
   claim (result is none) == every day in first..last + 1 { @is_settled(day, spent, home, today) }
   claim if result == some(:too_recent) { last >= today - 1 }
-  claim if result == some(:unanswered) { @has_failures(spent, home) }
+  claim if result == some(:fault) { @has_faults(spent, home) }
 
   if first > last { return none }
-  if @broke_during(spent, home, first, last) or @lacked_key_during(first, last) {
-    return :unanswered
+  if @provider_failed_during(spent, home, first, last) or @unsent_during(first, last) {
+    return :fault
   }
 
   if last >= today - 1 { :too_recent } else { none }

@@ -66,7 +66,7 @@ pub proof fn final_lines_stay(
       and later_line.claimed() == line.claimed()
   }
 
-  // If no request fails, the line is still final, whichever days are missing.
+  // If each request is answered, the line is still final, whichever days are missing.
   claim if later_first.known.unanswered.is_empty() and later_second.known.unanswered.is_empty() {
     line.status() != :final or later_line.status() == :final
   }
@@ -81,7 +81,7 @@ pub proof fn final_lines_stay(
   }
 }
 
-spec fn Outcome.is_final(self) -> Bool { @units() is not none and @doubt() is none }
+spec fn Figure.is_final(self) -> Bool { @units() is not none and @doubt() is none }
 
 // The same holds of each amount that's valued.
 proof fn final_figures_stay(
@@ -115,13 +115,13 @@ proof fn final_figures_stay(
     search_repeats(:currency_data, second, later_second, amount, terms)
   }
 
-  // With no failed request, the later run falls back on the second provider just when this one did.
+  // With each request answered, the later run uses the second provider just when this one did.
   prove if figure.is_final() and later_first.known.unanswered.is_empty() {
     covers(later_first.known, amount, terms) == covers(first.known, amount, terms)
   }
 }
 
-// A search that leaves no doubt has the same result later, unless the request for its day fails.
+// A search that leaves no doubt has the same result later, unless its day goes unanswered.
 proof fn search_repeats(
   provider: Provider,
   then: Visit,
@@ -141,7 +141,7 @@ proof fn search_repeats(
   claim if found is some(source)
       and then.known.doubt_since(spent, terms.home, source.day, newest, then.today) is none {
     found_later == found
-      or (later.known.failed_on(source.day)
+      or (later.known.unanswered_on(source.day)
         and (found_later is none or found_later is some(older) and older.day < source.day))
   }
 
@@ -152,7 +152,7 @@ proof fn search_repeats(
 
   claim every day in oldest..newest + 1 {
     if then.known.is_settled(day, spent, terms.home, then.today)
-        and not later.known.failed_on(day) {
+        and not later.known.unanswered_on(day) {
       later.known.is_settled(day, spent, terms.home, later.today)
     }
   }
@@ -164,10 +164,10 @@ proof fn search_repeats(
 
   claim if found is some(source)
       and then.known.doubt_since(spent, terms.home, source.day, newest, then.today) is none {
-    not later.known.is_missing(source.day)
+    not later.known.is_missing_on(source.day)
   }
 
-  // So with no failed request, no new doubt arises.
+  // So if each request is answered, no new doubt arises.
   claim if later.known.unanswered.is_empty() {
     if found is some(source) {
       then.known.doubt_since(spent, terms.home, source.day, newest, then.today) is not none
@@ -179,7 +179,7 @@ proof fn search_repeats(
     }
   }
 
-  nothing_is_spoiled_later(provider, then, later, spent, terms.home)
+  nothing_turns_unusable(provider, then, later, spent, terms.home)
   if found is some(source) {
     day_repeats(provider, then, later, amount, terms, source.day)
   }
@@ -210,8 +210,8 @@ proof fn day_repeats(
   spec is_firm = then.known.is_settled(day, spent, terms.home, then.today)
     or (is_linked and not provider.is_live)
 
-  claim if is_firm and is_linked { is_linked_later or later.known.failed_on(day) }
-  claim if is_firm and is_linked { not later.known.is_missing(day) }
+  claim if is_firm and is_linked { is_linked_later or later.known.unanswered_on(day) }
+  claim if is_firm and is_linked { not later.known.is_missing_on(day) }
   claim if is_firm and is_linked_later {
     is_linked and every counter in [spent, terms.home] {
       counter == then.known.base
@@ -231,7 +231,7 @@ proof fn day_repeats(
 }
 
 // No rate that the first run could rely on turns unusable.
-proof fn nothing_is_spoiled_later(
+proof fn nothing_turns_unusable(
   provider: Provider,
   then: Visit,
   later: Visit,
@@ -242,7 +242,7 @@ proof fn nothing_is_spoiled_later(
 
   claim every day: Int {
     if then.known.is_settled(day, spent, home, then.today) {
-      not later.known.is_spoiled(day, spent, home)
+      not later.known.is_unusable_on(day, spent, home)
     }
   }
 }

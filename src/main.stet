@@ -96,9 +96,9 @@ fn run(options: Options) -> Status {
 
   amounts = statement.amounts_in(file.receipts, terms)
   first = first_service.history_for(amounts, terms, today)
-  warn_of_failures(first)
+  warn_of_faults(first)
   second = second_service.history_for(statement.gaps(amounts, terms, first), terms, today)
-  warn_of_failures(second)
+  warn_of_faults(second)
 
   prove first.is_from(:frankfurter, today) and second.is_from(:currency_data, today)
   made = Statement(file.receipts, terms, first, second, today)
@@ -106,11 +106,11 @@ fn run(options: Options) -> Status {
   made.status()
 }
 
-fn warn_of_failures(known: History) {
+fn warn_of_faults(known: History) {
   for request in known.unanswered {
     reason = match request.reason {
       :failed(message) => message
-      :no_key => "CURRENCY_DATA_KEY isn't set"
+      :unsent => "CURRENCY_DATA_KEY isn't set"
     }
 
     warn("{known.provider.title} gave no rates for {request.span}: {reason}")

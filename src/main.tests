@@ -718,7 +718,7 @@ test "a charge in another currency is converted, and the receipt's own needs no 
   })
 }
 
-test "a bad rate for a charged receipt's own currency doesn't spoil the reply" {
+test "an unusable rate for a charged receipt's own currency gets no warning, if there's no limit" {
   with_providers(() => {
     frankfurter_has([("2026-12-03", `{"JPY":0,"USD":1.25,"GBP":0.8}`)])
     run = claim_charged(["2026-12-03,2300,JPY,,18.00 USD"], "--max-gap 0")

@@ -44,7 +44,7 @@ spec fn Reply.lists(self, day: DayNumber, counter: Currency, entry: Entry) -> Bo
 }
 
 // Whether the reply has two rates, usable or not, for one of these currencies.
-spec fn Reply.is_garbled_on(self, day: DayNumber, wanted: Set<Currency>) -> Bool {
+spec fn Reply.repeats_a_rate_on(self, day: DayNumber, wanted: Set<Currency>) -> Bool {
   @named_on(day) is some(named) and any name, written in named {
     @currency_named(name) is some(counter)
       and wanted.has(counter)
@@ -91,12 +91,12 @@ pub fn read_sheets(reply: Reply, span: Span, wanted: Set<Currency>) -> Map<DayNu
     if succeeds and reply.is_true(span, published) { is_excerpt(result, published, span, wanted) }
   }
 
-  claim fails == any day in span.first..span.last + 1 { reply.is_garbled_on(day, wanted) }
+  claim fails == any day in span.first..span.last + 1 { reply.repeats_a_rate_on(day, wanted) }
 
   var sheets = Map<DayNumber, Sheet>()
   for day in span.first..span.last + 1 {
     invariant every done, _ in sheets { span.first <= done < day }
-    invariant every done in span.first..day { not reply.is_garbled_on(done, wanted) }
+    invariant every done in span.first..day { not reply.repeats_a_rate_on(done, wanted) }
     invariant every published: Published {
       if reply.is_true(span, published) {
         every done in span.first..day {
@@ -116,7 +116,7 @@ pub fn read_sheets(reply: Reply, span: Span, wanted: Set<Currency>) -> Map<DayNu
 }
 
 fn read_sheet(reply: Reply, day: DayNumber, wanted: Set<Currency>) -> Sheet {
-  claim fails == reply.is_garbled_on(day, wanted)
+  claim fails == reply.repeats_a_rate_on(day, wanted)
   claim if succeeds {
     every counter, entry in result { wanted.has(counter) and reply.lists(day, counter, entry) }
   }

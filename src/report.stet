@@ -4,7 +4,7 @@ import time
 import unicode
 import ./history { Doubt, Source }
 import ./money { Currency }
-import ./statement { Amount, Line, Outcome, Statement, cost_of, own_amount }
+import ./statement { Amount, Figure, Line, Statement, cost_of, own_amount }
 
 pub fn text(made: Statement) -> Text {
   home = made.terms.home
@@ -12,7 +12,7 @@ pub fn text(made: Statement) -> Text {
     ["Line", "Date", "Description", "Spent", "Claimed", "Status", "Source"],
   ]
   for line in made.lines { rows.push(row(line, home)) }
-  rows.push(["", "", "Total", "", figure(made.total, home), made.status().name])
+  rows.push(["", "", "Total", "", money_text(made.total, home), made.status().name])
 
   var out = unicode.format_table(rows, [:right, :left, :left, :right, :right])
   remarks = remarks_on(made)
@@ -20,7 +20,7 @@ pub fn text(made: Statement) -> Text {
   out
 }
 
-fn figure(units: i128, home: Currency) -> Text { "{decimal.text(units, home.places)} {home}" }
+fn money_text(units: i128, home: Currency) -> Text { "{decimal.text(units, home.places)} {home}" }
 
 fn remarks_on(made: Statement) -> List<Text> {
   var remarks = List<Text>()
@@ -44,7 +44,7 @@ fn remarks_on(made: Statement) -> List<Text> {
 
   cut = made.lines.count(line => line.cut() > 0)
   if cut > 0 {
-    lost = figure(made.total_cut, made.terms.home)
+    lost = money_text(made.total_cut, made.terms.home)
     remarks.push("CUT: the limit takes {lost} off {cut.with_noun("charge", "charges")}.")
   }
 
@@ -53,12 +53,12 @@ fn remarks_on(made: Statement) -> List<Text> {
 
 table reason(doubt: Doubt) -> Str {
   :too_recent => "since recent rates aren't settled. Run this again in a few days"
-  :unanswered => "since a request for rates failed. Run this again once it works"
+  :fault      => "since a request for rates failed. Run this again once it works"
 }
 
 fn row(line: Line, home: Currency) -> List<Text> {
   receipt = line.receipt
-  claimed = if line.claimed() is some(units) { figure(units, home) } else { "-" }
+  claimed = if line.claimed() is some(units) { money_text(units, home) } else { "-" }
   date = time.Date.from_day_number(receipt.day)
   [
     "{receipt.line}",
@@ -80,15 +80,15 @@ fn explain(line: Line, home: Currency) -> Text {
   units =
     limit.units() else return "charged {charged}; {origin(limit, own_amount(line.receipt), home)}"
   verdict = if line.cut() > 0 { "cut to" } else { "within" }
-  "{charge}; {verdict} limit {figure(units, home)}{at_rates(limit)}"
+  "{charge}; {verdict} limit {money_text(units, home)}{at_rates(limit)}"
 }
 
 // Where the amount's value came from, or why it has none.
-fn origin(outcome: Outcome, amount: Amount, home: Currency) -> Text {
-  match outcome {
+fn origin(figure: Figure, amount: Amount, home: Currency) -> Text {
+  match figure {
     :unconverted(_) => "no conversion"
     :converted(_, source, _) => describe(source)
-    :no_rate(:no_usable_day) => "no rate, since --rates-until is earlier than --max-gap allows"
+    :no_rate(:no_allowed_day) => "no rate, since --rates-until is earlier than --max-gap allows"
     :no_rate(:provider_failed) => "no rate, since a provider failed"
     :no_rate(:no_key) => "no rate without CURRENCY_DATA_KEY"
     :no_rate(:not_yet) => "no rate yet"
@@ -97,8 +97,8 @@ fn origin(outcome: Outcome, amount: Amount, home: Currency) -> Text {
   }
 }
 
-fn at_rates(outcome: Outcome) -> Text {
-  if outcome is :converted(_, source, _) { " at {describe(source)}" } else { "" }
+fn at_rates(figure: Figure) -> Text {
+  if figure is :converted(_, source, _) { " at {describe(source)}" } else { "" }
 }
 
 // Shows the quotes as the provider gave them, so that a reader can look them up.

@@ -32,15 +32,15 @@ pub fn Terms.newest_for(self, day: DayNumber) -> DayNumber {
 pub data Amount { day: DayNumber, money: Money }
 
 // What an amount is worth, in the home currency's smallest units, or why that isn't known.
-pub type Outcome =
+pub type Figure =
   | unconverted(units: Units)  // The amount is already in the home currency.
   | converted(units: Int, source: Source, doubt: Doubt?)  // It's provisional if there's a doubt.
   | no_rate(WhyNoRate)
   | too_large(Source)
 
-pub type WhyNoRate = no_usable_day | provider_failed | no_key | not_yet | unpublished
+pub type WhyNoRate = no_allowed_day | provider_failed | no_key | not_yet | unpublished
 
-pub fn Outcome.units(self) -> Units? {
+pub fn Figure.units(self) -> Units? {
   match self {
     :unconverted(units) => units
     :converted(units, _, _) => units
@@ -48,14 +48,14 @@ pub fn Outcome.units(self) -> Units? {
   }
 }
 
-fn Outcome.doubt(self) -> Doubt? {
+fn Figure.doubt(self) -> Doubt? {
   if self is :converted(_, _, doubt) { doubt } else { none }
 }
 
 // `cost` is the value of the receipt's charge, or of its own amount if it has none. `limit` is the
 // value of its own amount with the markup, if there's both a charge and a `max_markup`. It's boxed
 // so that the lines without one stay small.
-pub data Line { receipt: Receipt, cost: Outcome, limit: Box<Outcome>? }
+pub data Line { receipt: Receipt, cost: Figure, limit: Box<Figure>? }
 
 // What the line adds to the total, in the home currency's smallest units.
 pub fn Line.claimed(self) -> Units? {
@@ -70,11 +70,11 @@ pub fn Line.cut(self) -> i128 {
   cost - claimed
 }
 
-// Why the line is provisional, if it is. A failed request comes first.
+// Why the line is provisional, if it is. A fault comes first.
 pub fn Line.doubt(self) -> Doubt? {
   if @claimed() is none { return none }
   limit = @limit else return @cost.doubt()
-  if limit.doubt() == :unanswered { :unanswered } else { @cost.doubt() else limit.doubt() }
+  if limit.doubt() == :fault { :fault } else { @cost.doubt() else limit.doubt() }
 }
 
 pub type Status = final | provisional | incomplete
@@ -153,7 +153,7 @@ spec fn falls_through(amount: Amount, terms: Terms, known: History) -> Bool {
   amount.money.currency != terms.home and not covers(known, amount, terms)
 }
 
-// Returns the foreign amounts that `known` has no usable rate for.
+// Returns the foreign amounts that `known` has no rates for on any allowed day.
 pub fn gaps(amounts: [Amount], terms: Terms, known: History) -> List<Amount> {
   claim every amount: Amount {
     result.has(amount) == (amounts.has(amount) and falls_through(amount, terms, known))
@@ -231,25 +231,25 @@ spec fn is_best(
 
 // The rules for valuing one amount.
 spec fn is_right(
-  outcome: Outcome,
+  figure: Figure,
   amount: Amount,
   markup: Markup,
   terms: Terms,
   first: History,
   second: History,
 ) -> Bool {
-  match outcome {
-    :unconverted(units) => outcome.units() == some(units)
+  match figure {
+    :unconverted(units) => figure.units() == some(units)
       and is_marked_up(units, amount.money.units, markup)
       and amount.money.currency == terms.home
-    :converted(units, source, _) => outcome.units() == some(units)
+    :converted(units, source, _) => figure.units() == some(units)
       and is_best(source, amount, terms, first, second)
       and is_worth(units, terms.home, amount.money, markup, source.route)
-    :no_rate(_) => outcome.units() is none
+    :no_rate(_) => figure.units() is none
       and amount.money.currency != terms.home
       and not covers(first, amount, terms)
       and not covers(second, amount, terms)
-    :too_large(source) => outcome.units() is none
+    :too_large(source) => figure.units() is none
       and is_best(source, amount, terms, first, second)
       and is_too_large(terms.home, amount.money, markup, source.route)
   }
@@ -289,19 +289,18 @@ spec fn is_first_true_reason(
 ) -> Bool {
   spent = amount.money.currency
   (oldest, newest) = (amount.day - terms.max_gap, terms.newest_for(amount.day))
-  broke = any day in oldest..newest + 1 {
-    first.broke_on(day, spent, terms.home) or second.broke_on(day, spent, terms.home)
+  provider_failed = any day in oldest..newest + 1 {
+    first.provider_failed_on(day, spent, terms.home)
+      or second.provider_failed_on(day, spent, terms.home)
   }
 
-  lacked_key = any day in oldest..newest + 1 {
-    first.lacked_key_on(day) or second.lacked_key_on(day)
-  }
+  is_unsent = any day in oldest..newest + 1 { first.unsent_on(day) or second.unsent_on(day) }
 
   match why {
-    :no_usable_day => terms.rates_until is some(last) and amount.day - last > terms.max_gap
-    :provider_failed => broke
-    :no_key => lacked_key and not broke
-    :not_yet => oldest <= newest and newest >= today - 1 and not broke and not lacked_key
+    :no_allowed_day => terms.rates_until is some(last) and amount.day - last > terms.max_gap
+    :provider_failed => provider_failed
+    :no_key => is_unsent and not provider_failed
+    :not_yet => oldest <= newest and newest >= today - 1 and not provider_failed and not is_unsent
     :unpublished => oldest <= newest and every day in oldest..newest + 1 {
       first.is_settled(day, spent, terms.home, today)
         and second.is_settled(day, spent, terms.home, today)
@@ -309,32 +308,32 @@ spec fn is_first_true_reason(
   }
 }
 
-// Whether a request failed, a day is missing or a rate that the amount needs is unusable.
-spec fn meets_failures(amount: Amount, terms: Terms, first: History, second: History) -> Bool {
-  first.has_failures(amount.money.currency, terms.home)
-    or second.has_failures(amount.money.currency, terms.home)
+// Whether a request is unanswered, a day is missing or a rate that the amount needs is unusable.
+spec fn meets_faults(amount: Amount, terms: Terms, first: History, second: History) -> Bool {
+  first.has_faults(amount.money.currency, terms.home)
+    or second.has_faults(amount.money.currency, terms.home)
 }
 
 // The rules for whether an amount's value may change, and for the reason that's given if it may or
 // there's none.
 spec fn has_right_reason(
-  outcome: Outcome,
+  figure: Figure,
   amount: Amount,
   terms: Terms,
   first: History,
   second: History,
   today: DayNumber,
 ) -> Bool {
-  match outcome {
-    :unconverted(_) | :too_large(_) => outcome.doubt() is none
+  match figure {
+    :unconverted(_) | :too_large(_) => figure.doubt() is none
     :no_rate(why) =>
-      outcome.doubt() is none and is_first_true_reason(why, amount, terms, first, second, today)
+      figure.doubt() is none and is_first_true_reason(why, amount, terms, first, second, today)
     :converted(_, source, _) => if is_beyond_doubt(source, amount, terms, first, second, today) {
-      outcome.doubt() is none
+      figure.doubt() is none
     } else {
-      match outcome.doubt() {
+      match figure.doubt() {
         some(:too_recent) => terms.newest_for(amount.day) >= today - 1
-        some(:unanswered) => meets_failures(amount, terms, first, second)
+        some(:fault) => meets_faults(amount, terms, first, second)
         none => false
       }
     }
@@ -342,7 +341,7 @@ spec fn has_right_reason(
 }
 
 // Whether the line's cost is right, and it has the right limit if it should have one.
-spec fn has_right_outcomes(
+spec fn has_right_figures(
   line: Line,
   terms: Terms,
   first: History,
@@ -363,7 +362,7 @@ spec fn has_right_outcomes(
 
 // The rules for what a line claims and its status, given its cost and limit. With no limit, they're
 // the same as for a limit that equals the cost.
-spec fn follows_from_outcomes(line: Line) -> Bool {
+spec fn follows_from_figures(line: Line) -> Bool {
   limit = line.limit else line.cost
   (some(cost), some(most)) = (line.cost.units(), limit.units())
     else return line.status() == :incomplete
@@ -372,20 +371,20 @@ spec fn follows_from_outcomes(line: Line) -> Bool {
       and line.doubt() is none
 
   is_cut = cost > most
-  is_unanswered = line.cost.doubt() == :unanswered or limit.doubt() == :unanswered
+  has_fault = line.cost.doubt() == :fault or limit.doubt() == :fault
   line.claimed() == some(if is_cut { most } else { cost })
     and line.cut() == (if is_cut { cost - most } else { 0 })
     and if line.cost.doubt() is none and limit.doubt() is none {
       line.status() == :final and line.doubt() is none
     } else {
       line.status() == :provisional
-        and line.doubt() == some(if is_unanswered { :unanswered } else { :too_recent })
+        and line.doubt() == some(if has_fault { :fault } else { :too_recent })
     }
 }
 
-// Whether any rates that the outcome shows are from a day that the receipt may use.
-spec fn is_timely(outcome: Outcome, receipt: Receipt, terms: Terms) -> Bool {
-  (:converted(_, source, _) | :too_large(source)) = outcome else return true
+// Whether any rates that the figure shows are from a day that the receipt may use.
+spec fn is_timely(figure: Figure, receipt: Receipt, terms: Terms) -> Bool {
+  (:converted(_, source, _) | :too_large(source)) = figure else return true
   0 <= receipt.day - source.day <= terms.max_gap
     and if terms.rates_until is some(last) { source.day <= last } else { true }
 }
@@ -403,18 +402,18 @@ pub fn Statement.new(
 
   claim result.terms == terms and result.lines.size == receipts.size
   claim every i, line in result.lines { line.receipt == receipts[i] }
-  claim every line in result.lines { has_right_outcomes(line, terms, first, second, today) }
-  claim every line in result.lines { follows_from_outcomes(line) }
+  claim every line in result.lines { has_right_figures(line, terms, first, second, today) }
+  claim every line in result.lines { follows_from_figures(line) }
   claim every i, line in result.lines { line == line_for(receipts[i], terms, first, second, today) }
 
-  // Nobody is kept waiting. Unless a provider failed it, a receipt from before yesterday is done
+  // Nobody is kept waiting. Unless it meets a fault, a receipt from before yesterday is done
   // with, and so is any receipt if the last day for rates is before yesterday.
   claim every line in result.lines {
     if line.receipt.day < today - 1 or (terms.rates_until is some(last) and last < today - 1) {
       line.status() != :provisional
-        or meets_failures(cost_of(line.receipt), terms, first, second)
+        or meets_faults(cost_of(line.receipt), terms, first, second)
         or (has_limit(line.receipt, terms)
-          and meets_failures(own_amount(line.receipt), terms, first, second))
+          and meets_faults(own_amount(line.receipt), terms, first, second))
     }
   }
 
@@ -440,7 +439,7 @@ fn line_for(
   proved require can_be_priced(receipt, terms, first, second, today)
 
   claim result.receipt == receipt
-  claim has_right_outcomes(result, terms, first, second, today)
+  claim has_right_figures(result, terms, first, second, today)
 
   cost = price(cost_of(receipt), no_markup, terms, first, second, today)
   markup = markup_for(receipt, terms) else return Line { receipt, cost, limit: none }
@@ -455,7 +454,7 @@ fn price(
   first: History,
   second: History,
   today: DayNumber,
-) -> Outcome {
+) -> Figure {
   proved require was_looked_up(amount, terms, first, second, today)
 
   claim is_right(result, amount, markup, terms, first, second)
@@ -487,7 +486,7 @@ fn choose(
     return (source, first.doubt_since(spent, terms.home, source.day, newest, today))
   }
 
-  // Any usable rate that the first provider comes up with would take this one's place.
+  // Any rate that the first provider comes up with for an allowed day would take this one's place.
   source = try second.find(spent, terms.home, oldest, newest)
   doubt = first.doubt_about(spent, terms.home, oldest, newest, today)
     else second.doubt_since(spent, terms.home, source.day, newest, today)
@@ -509,11 +508,11 @@ fn why_no_rate(
   spent = amount.money.currency
   (oldest, newest) = (amount.day - terms.max_gap, terms.newest_for(amount.day))
   if oldest > newest {
-    :no_usable_day
-  } else if first.broke_during(spent, terms.home, oldest, newest)
-      or second.broke_during(spent, terms.home, oldest, newest) {
+    :no_allowed_day
+  } else if first.provider_failed_during(spent, terms.home, oldest, newest)
+      or second.provider_failed_during(spent, terms.home, oldest, newest) {
     :provider_failed
-  } else if first.lacked_key_during(oldest, newest) or second.lacked_key_during(oldest, newest) {
+  } else if first.unsent_during(oldest, newest) or second.unsent_during(oldest, newest) {
     :no_key
   } else if newest >= today - 1 {
     :not_yet
@@ -522,7 +521,7 @@ fn why_no_rate(
   }
 }
 
-// Nobody is told that there's no rate when a provider has one, unless the request for it failed.
+// Nobody is told that there's no rate when a provider has one, unless its request is unanswered.
 pub proof fn no_rate_is_overlooked(
   amount: Amount,
   markup: Markup,
@@ -539,7 +538,7 @@ pub proof fn no_rate_is_overlooked(
   claim if price(amount, markup, terms, first, second, today) is :no_rate(_) {
     every day: DayNumber {
       if amount.day - terms.max_gap <= day <= terms.newest_for(min(amount.day, today))
-          and not known.failed_on(day) {
+          and not known.unanswered_on(day) {
         not History { ..known, sheets: published }.links(day, amount.money.currency, terms.home)
       }
     }
@@ -604,13 +603,13 @@ proof fn searches_agree(amount: Amount, terms: Terms, known: History, other: His
     == known.find(spent, terms.home, oldest, newest)
   claim covers(other, amount, terms) == covers(known, amount, terms)
   claim every start in Int.min_value()..=Int.max_value() {
-    other.broke_during(spent, terms.home, start, newest)
-        == known.broke_during(spent, terms.home, start, newest)
-      and other.lacked_key_during(start, newest) == known.lacked_key_during(start, newest)
+    other.provider_failed_during(spent, terms.home, start, newest)
+        == known.provider_failed_during(spent, terms.home, start, newest)
+      and other.unsent_during(start, newest) == known.unsent_during(start, newest)
   }
 
   prove every day: Int {
-    other.is_spoiled(day, spent, terms.home) == known.is_spoiled(day, spent, terms.home)
+    other.is_unusable_on(day, spent, terms.home) == known.is_unusable_on(day, spent, terms.home)
   }
 
   prove every day: DayNumber {

@@ -46,7 +46,7 @@ test "a total can be larger than any line, and a line that's too large is left o
   expect made.lines[2].cost is :too_large(_)
 }
 
-// Both providers have rates for the 4th alone, and the request for `failed` went unanswered.
+// Both providers have rates for the 4th alone, and the request for the day in `failed` failed.
 fn doubt_on(receipt: Str, today: Str, failed: (Provider, Str)? = none) -> Doubt? {
   var first = history_of(:frankfurter, ["2026-12-04 GBP 0.8"])
   var second = history_of(:currency_data, ["2026-12-04 GBP 0.9", "2026-12-04 VND 25000"])
@@ -76,12 +76,12 @@ test "a rate of the receipt's own day is final at once, unless it's live" {
 
 test "a failed request matters only if it could have given a better rate" {
   today = "2027-01-06"
-  expect doubt_on("2026-12-06 1 EUR", today, (:frankfurter, "2026-12-05")) == :unanswered
+  expect doubt_on("2026-12-06 1 EUR", today, (:frankfurter, "2026-12-05")) == :fault
   expect doubt_on("2026-12-06 1 EUR", today, (:frankfurter, each("2026-12-03", "2026-12-07")))
     is none
-  expect doubt_on("2026-12-06 1 VND", today, (:frankfurter, "2026-12-02")) == :unanswered
+  expect doubt_on("2026-12-06 1 VND", today, (:frankfurter, "2026-12-02")) == :fault
   expect doubt_on("2026-12-06 1 VND", today, (:frankfurter, "2026-12-01")) is none
-  expect doubt_on("2026-12-06 1 VND", today, (:currency_data, "2026-12-06")) == :unanswered
+  expect doubt_on("2026-12-06 1 VND", today, (:currency_data, "2026-12-06")) == :fault
 }
 
 // ## Limits
@@ -141,8 +141,8 @@ test "either conversion makes a line provisional, and a failed request is the fi
   (amounts, doubt) = each(
     ("1 JPY 1 GBP", Doubt.too_recent),
     ("1 GBP 1 JPY", Doubt.too_recent),
-    ("1 USD 1 JPY", Doubt.unanswered),
-    ("1 JPY 1 USD", Doubt.unanswered),
+    ("1 USD 1 JPY", Doubt.fault),
+    ("1 JPY 1 USD", Doubt.fault),
   )
   line = line_with_limit("2026-12-07 {amounts}", "3", "2026-12-08", (:frankfurter, "2026-12-05"))
   expect line.status() == :provisional and line.doubt() == doubt
@@ -214,9 +214,9 @@ test "a charge and its limit both stop at the last day" {
 
 test "the last day is only blamed if it leaves a receipt no day to use" {
   (date, last, max_gap, why) = each(
-    ("2026-12-11", "2026-12-06", 4, WhyNoRate.no_usable_day),
-    ("2026-12-11", "2026-12-10", 0, WhyNoRate.no_usable_day),
-    ("2026-12-10", "0000-01-01", 4, WhyNoRate.no_usable_day),
+    ("2026-12-11", "2026-12-06", 4, WhyNoRate.no_allowed_day),
+    ("2026-12-11", "2026-12-10", 0, WhyNoRate.no_allowed_day),
+    ("2026-12-10", "0000-01-01", 4, WhyNoRate.no_allowed_day),
     ("2026-12-10", "2026-12-06", 4, WhyNoRate.unpublished),
     ("2026-12-10", "2026-12-09", 4, WhyNoRate.not_yet),
   )

@@ -80,7 +80,7 @@ class Provider:
             # How the day is sent if it has no rates. None leaves it out.
             self.blanks[day] = rng.choice([None, {}, [], dict.fromkeys(self.codes)])
 
-    def spoil(self, share):
+    def make_unusable(self, share):
         """Has this share of the rates sent as unusable, on any kind of day, and even for the base."""
         self.unusable = collections.defaultdict(dict)
         for day, sheet in self.sheets.items() if share else []:
@@ -196,7 +196,7 @@ def as_if_dated(date, until):
     return until if until is not None and date > until else date
 
 
-def usable_days(date, gap, until):
+def allowed_days(date, gap, until):
     """Those of the date that it's converted at, newest first, but for any too old for the receipt itself."""
     as_if = as_if_dated(date, until)
     return [day for day in range(as_if, as_if - gap - 1, -1) if date - day <= gap]
@@ -206,7 +206,7 @@ def value(date, units, code, percent, home, gap, has_key, until):
     """Tries each provider's days in the order of preference, and notes any that could yet differ."""
     if code == home:
         return Figure(rounded(units, percent), None, "no conversion")
-    days = usable_days(date, gap, until)
+    days = allowed_days(date, gap, until)
     if not days:
         return Figure(None, None, TOO_EARLY)
     doubts = set()
@@ -214,15 +214,15 @@ def value(date, units, code, percent, home, gap, has_key, until):
         earlier_cause = first_cause(doubts)
         for day in days:
             sheet = {**provider.sheets.get(day, {}), provider.base: 1}
-            is_spoiled = provider.is_unusable(day, code) or provider.is_unusable(day, home)
-            is_usable = code in sheet and home in sheet and day not in provider.failed_days
-            if is_spoiled:
+            is_unusable = provider.is_unusable(day, code) or provider.is_unusable(day, home)
+            has_rates = code in sheet and home in sheet and day not in provider.failed_days
+            if is_unusable:
                 seen.add(("unusable", provider, provider.is_due(date_of(day)), day >= -1))
-            if day in provider.failed_days or is_spoiled:
+            if day in provider.failed_days or is_unusable:
                 doubts.add(FAILED)
-            if day >= -1 and (provider.is_live or not is_usable):
+            if day >= -1 and (provider.is_live or not has_rates):
                 doubts.add(RECENT)
-            if is_usable:
+            if has_rates:
                 exact = worth_of_unit(code, sheet[code], home, sheet[home]) * units
                 source = f"{provider.name} {date_of(day)}: {quotes_text(provider.base, sheet, code, home)}"
                 return Figure(rounded(exact, percent), provider, source, doubts, earlier_cause or first_cause(doubts))
@@ -268,7 +268,7 @@ def status_of(line):
 
 
 def check_requests(provider, dates, gap, until):
-    needed = {day for date in set(dates) for day in usable_days(date, gap, until) if day <= 0}
+    needed = {day for date in set(dates) for day in allowed_days(date, gap, until) if day <= 0}
     asked = [day for first, last in provider.asked for day in range(first, last + 1)]
     assert needed <= set(asked) and len(asked) == len(set(asked)), (provider.name, provider.asked)
     for first, last in provider.asked:
@@ -354,13 +354,13 @@ def draw_receipt(days, home, charged, markup):
     return day, units, code, (sign * max(size, 1), card)
 
 
-def check(count, days, home, gap, outages=0, has_key=True, charged=0, markup=None, until=None, spoiled=0):
+def check(count, days, home, gap, outages=0, has_key=True, charged=0, markup=None, until=None, unusable=0):
     """Claims for `count` receipts from the last `days` days or tomorrow. `charged` is the share with a charge."""
     past = range(-days - gap, 1)
     FIRST.publish(past, rng.sample(past, rng.randint(0, outages)))
     SECOND.publish(past, rng.sample(past, rng.randint(0, outages)))
-    FIRST.spoil(spoiled)
-    SECOND.spoil(spoiled)
+    FIRST.make_unusable(unusable)
+    SECOND.make_unusable(unusable)
     receipts = [draw_receipt(days, home, charged, markup) for _ in range(count)]
     run = run_program(receipts, home, gap, has_key, markup, until)
 
@@ -454,13 +454,13 @@ for has_key in [True] * 200 + [False] * 50:
     charged, markup = rng.choice([0, 0.5, 1]), rng.choice([None, "2.5"])
     check(count, days, home, gap, rng.choice([0, 0, 2]), has_key, charged, markup, until=rng.randint(-days, 2))
 
-check(RECEIPTS, 3650, "GBP", 4, charged=0.5, markup="2.5", spoiled=0.1)
+check(RECEIPTS, 3650, "GBP", 4, charged=0.5, markup="2.5", unusable=0.1)
 for has_key in [True] * 250 + [False] * 50:
     count, days = rng.randint(1, 12), rng.choice([3, 8, 8, 200])
     home, gap = rng.choice(list(PLACES)), rng.choice([0, 1, 2, 4, 4, 30])
     charged, markup = rng.choice([0, 0.5, 1]), rng.choice([None, "2.5"])
-    until, spoiled = rng.choice([None, None, rng.randint(-days, 2)]), rng.choice([0.03, 0.1, 0.5])
-    check(count, days, home, gap, rng.choice([0, 0, 2]), has_key, charged, markup, until, spoiled)
+    until, unusable = rng.choice([None, None, rng.randint(-days, 2)]), rng.choice([0.03, 0.1, 0.5])
+    check(count, days, home, gap, rng.choice([0, 0, 2]), has_key, charged, markup, until, unusable)
 
 # The runs have to have met each status and reason, and each provider's rates with and without each doubt.
 wanted = {"final", "provisional", "incomplete", (FIRST, 0, True), (SECOND, 2, True)}
