@@ -30,7 +30,7 @@ pub fn history_for(
   today: DayNumber,
   ask: concurrent fn(Span) -> Reply fails error.Error | NoKey,
 ) -> History {
-  claim result.is_from(provider, today) and result.knows_what_is_unusable()
+  claim result.is_from(provider, today)
   claim every amount in needing {
     amount.money.currency == terms.home or was_asked_about(result, amount, terms, today)
   }
@@ -175,7 +175,6 @@ fn gather(
   today: DayNumber,
 ) -> History {
   claim result.provider == provider and result.base == History.new(provider).base
-  claim result.knows_what_is_unusable()
   claim every span in result.answered {
     any attempt in old attempts { attempt.span == span }
   }
@@ -211,7 +210,6 @@ fn gather(
     }
   }
 
-  known.unusable = known.unusable_days()
   known
 }
 
@@ -239,7 +237,7 @@ fn add_reply(
     }
   }
 
-  add_sheets(edit known.sheets, sheets)
+  known.add_sheets(sheets)
   known.missing += blank_days.filter(day => day < today - 1 and known.provider.is_due(day))
   known.answered = proof_only(known.answered + [span])
   prove every day: DayNumber {
@@ -251,14 +249,6 @@ fn add_reply(
       == ((old known).missing.has(day)
         or (blank_days.has(day) and day < today - 1 and known.provider.is_due(day)))
   }
-}
-
-fn add_sheets(edit all: Map<DayNumber, Sheet>, more: Map<DayNumber, Sheet>) {
-  claim every day: DayNumber {
-    identical(all.get(day), if more.has(day) { more.get(day) } else { (old all).get(day) })
-  }
-
-  for day, sheet in more { all[day] = sheet }
 }
 
 spec fn records(known: History, span: Span) -> Bool {

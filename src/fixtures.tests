@@ -14,8 +14,8 @@ pub fn history_of(provider: Provider, rates: [Str]) -> History {
   var known = History.new(provider)
   for line in rates {
     words = line.words().list()
-    edit sheet = known.sheets.get_or_insert(day(words[0]), Map())
-    sheet[currency(words[1])] = :usable(Rate.read(words[2]) else panic("that's a rate"))
+    edit on_day = known.usable.get_or_insert(day(words[0]), Map())
+    on_day[currency(words[1])] = Rate.read(words[2]) else panic("that's a rate")
   }
 
   known

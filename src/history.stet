@@ -29,7 +29,7 @@ pub fn Provider.is_due(self, day: DayNumber) -> Bool {
   }
 }
 
-// One day's rates: how much of each currency one unit of the base buys.
+// What a provider sends for one day: how much of each currency one unit of the base buys.
 pub type Sheet = Map<Currency, Entry>
 
 // What was sent as a rate is unusable if it isn't a positive number that a Rate can hold.
@@ -42,22 +42,92 @@ pub type WhyUnanswered = failed(Text) | unsent
 pub data History {
   provider: Provider,
   base: Currency,
-  sheets: Map<DayNumber, Sheet>,
+
+  // Each rate that was kept is in just one of these. The unusable ones are listed by currency, so
+  // that a conversion can rule them out without visiting each of its allowed days.
+  usable: Map<DayNumber, Rates> = Map(),
+  unusable: Map<Currency, List<DayNumber>> = Map(),
+
   unanswered: List<Unanswered> = [],
   missing: List<DayNumber> = [],
 
-  // The days on which each currency's rate in `sheets` is unusable. Each counts as missing for the
-  // conversions that need that currency. The base isn't here, since none needs a rate for it.
-  unusable: Map<Currency, List<DayNumber>> = Map(),
-
   // The requests that were answered, and the currencies whose rates were kept from them. Outside
-  // these, a rate that's missing from `sheets` may well exist.
+  // these, a rate that isn't here may well exist.
   answered: ProofOnly<List<Span>> = proof_only([]),
   kept: ProofOnly<List<Currency>> = proof_only([]),
 }
 
+// One day's usable rates.
+pub type Rates = Map<Currency, Rate>
+
 pub fn History.new(provider: Provider) -> History {
-  History { provider, base: currency(provider.base_code), sheets: Map() }
+  History { provider, base: currency(provider.base_code) }
+}
+
+pub spec fn History.rate_on(self, day: DayNumber, counter: Currency) -> Rate? {
+  (try @usable.get(day)).get(counter)
+}
+
+pub spec fn History.lists_as_unusable(self, day: Int, counter: Currency) -> Bool {
+  @unusable.get(counter) is some(days) and any each in days { each == day }
+}
+
+pub fn History.add_sheets(edit self, sheets: Map<DayNumber, Sheet>) {
+  claim every day: DayNumber {
+    every counter: Currency {
+      @has_added(entry_in(sheets, day, counter), old self, day, counter)
+    }
+  }
+
+  for day, sheet in sheets {
+    invariant every done: DayNumber {
+      every counter: Currency {
+        entry = if _rest.has(done) { none } else { entry_in(sheets, done, counter) }
+        @has_added(entry, old self, done, counter)
+      }
+    }
+
+    @add_sheet(day, sheet)
+  }
+}
+
+fn History.add_sheet(edit self, day: DayNumber, sheet: Sheet) {
+  claim every other: DayNumber {
+    every counter: Currency {
+      @has_added(if other == day { sheet.get(counter) } else { none }, old self, other, counter)
+    }
+  }
+
+  for counter, entry in sheet {
+    invariant every other: DayNumber {
+      every done: Currency {
+        is_added = other == day and not _rest.has(done)
+        @has_added(if is_added { sheet.get(done) } else { none }, old self, other, done)
+      }
+    }
+
+    match entry {
+      :usable(rate) => @usable.get_or_insert(day, Map())[counter] = rate
+      :unusable => @unusable.get_or_insert(counter, []).push(day)
+    }
+  }
+}
+
+// Whether, for this day and currency, this is `before` with the entry added.
+pub spec fn History.has_added(
+  self,
+  entry: Entry?,
+  before: History,
+  day: DayNumber,
+  counter: Currency,
+) -> Bool {
+  @rate_on(day, counter) == (rate_in(entry) else before.rate_on(day, counter))
+    and @lists_as_unusable(day, counter)
+      == (entry == some(:unusable) or before.lists_as_unusable(day, counter))
+}
+
+pub spec fn rate_in(entry: Entry?) -> Rate? {
+  if entry is some(:usable(rate)) { rate } else { none }
 }
 
 // All that a provider has published by some time, for every day and currency.
@@ -75,12 +145,10 @@ pub spec fn has_rates(published: Published, day: DayNumber) -> Bool {
 pub spec fn History.is_part_of(self, published: Published) -> Bool {
   every day: DayNumber {
     every counter: Currency {
-      entry_in(@sheets, day, counter)
-        == if @answered_on(day) and @kept.has(counter) {
-          entry_in(published, day, counter)
-        } else {
-          none
-        }
+      is_kept = @answered_on(day) and @kept.has(counter)
+      entry = if is_kept { entry_in(published, day, counter) } else { none }
+      @rate_on(day, counter) == rate_in(entry)
+        and @lists_as_unusable(day, counter) == (entry == some(:unusable))
     }
   }
 }
@@ -96,79 +164,12 @@ pub spec fn History.knows_what_is_missing(self, published: Published, today: Day
   }
 }
 
-spec fn is_listed(days: Map<Currency, List<DayNumber>>, counter: Currency, day: Int) -> Bool {
-  days.get(counter) is some(listed) and any each in listed { each == day }
-}
-
-// Whether `unusable` has just the unusable rates in `sheets`, apart from the base's.
-pub spec fn History.knows_what_is_unusable(self) -> Bool {
-  every day: DayNumber {
-    every counter: Currency {
-      is_listed(@unusable, counter, day)
-        == (counter != @base and entry_in(@sheets, day, counter) == some(:unusable))
-    }
-  }
-}
-
-// Finds the days for `unusable`, once all the sheets are in.
-pub fn History.unusable_days(self) -> Map<Currency, List<DayNumber>> {
-  claim History { ..self, unusable: result }.knows_what_is_unusable()
-
-  var days = Map<Currency, List<DayNumber>>()
-  for day, sheet in @sheets {
-    invariant every done: DayNumber {
-      every counter: Currency {
-        is_listed(days, counter, done)
-          == (not _rest.has(done)
-            and counter != @base
-            and entry_in(@sheets, done, counter) == some(:unusable))
-      }
-    }
-
-    list_unusable(edit days, day, sheet, @base)
-  }
-
-  days
-}
-
-fn list_unusable(
-  edit days: Map<Currency, List<DayNumber>>,
-  day: DayNumber,
-  sheet: Sheet,
-  base: Currency,
-) {
-  claim every other: DayNumber {
-    every counter: Currency {
-      is_listed(days, counter, other)
-        == (is_listed(old days, counter, other)
-          or (other == day and counter != base and sheet.get(counter) == some(:unusable)))
-    }
-  }
-
-  for counter, entry in sheet {
-    invariant every other: DayNumber {
-      every done: Currency {
-        is_listed(days, done, other)
-          == (is_listed(old days, done, other)
-            or (other == day
-              and not _rest.has(done)
-              and done != base
-              and sheet.get(done) == some(:unusable)))
-      }
-    }
-
-    if entry is :unusable and counter != base { days.get_or_insert(counter, []).push(day) }
-  }
-}
-
 // Where a converted amount came from.
 pub data Source { provider: Provider, day: DayNumber, route: Route }
 
 // Whether the provider gave this quote for this day.
 spec fn History.gave(self, quote: Quote, day: DayNumber) -> Bool {
-  quote.base == @base
-    and @sheets.get(day) is some(sheet)
-    and sheet.get(quote.counter) == some(:usable(quote.rate))
+  quote.base == @base and @rate_on(day, quote.counter) == some(quote.rate)
 }
 
 // Whether the source names this provider, all of its quotes are this provider's for the day that it
@@ -189,9 +190,9 @@ pub spec fn History.backs(self, source: Source, spent: Currency, home: Currency)
 // Whether this day's rates are enough to convert between two different currencies.
 pub spec fn History.links(self, day: DayNumber, spent: Currency, home: Currency) -> Bool {
   day >= @provider.first_day
-    and @sheets.get(day) is some(sheet)
-    and (spent == @base or sheet.get(spent) is some(:usable(_)))
-    and (home == @base or sheet.get(home) is some(:usable(_)))
+    and @usable.get(day) is some(rates)
+    and (spent == @base or rates.has(spent))
+    and (home == @base or rates.has(home))
 }
 
 // Whether these are the provider's newest rates for the two currencies, up to `date`.
@@ -230,8 +231,8 @@ pub fn History.find(
   }
 
   for day in reverse max(oldest, @provider.first_day)..newest + 1 {
-    sheet = @sheets.get(day) else continue
-    if route_in(sheet, @base, spent, home) is some(route) {
+    rates = @usable.get(day) else continue
+    if route_in(rates, @base, spent, home) is some(route) {
       return Source { provider: @provider, day, route }
     }
   }
@@ -239,16 +240,15 @@ pub fn History.find(
   none
 }
 
-// This sees just one sheet, so it can't mix days or providers.
-fn route_in(sheet: Sheet, base: Currency, spent: Currency, home: Currency) -> Route? {
-  if spent == base { return :direct(try quote_in(sheet, base, home)) }
-  if home == base { return :inverse(try quote_in(sheet, base, spent)) }
-  :indirect(try quote_in(sheet, base, spent), try quote_in(sheet, base, home))
+// This sees just one day's rates, so it can't mix days or providers.
+fn route_in(rates: Rates, base: Currency, spent: Currency, home: Currency) -> Route? {
+  if spent == base { return :direct(try quote_in(rates, base, home)) }
+  if home == base { return :inverse(try quote_in(rates, base, spent)) }
+  :indirect(try quote_in(rates, base, spent), try quote_in(rates, base, home))
 }
 
-fn quote_in(sheet: Sheet, base: Currency, counter: Currency) -> Quote? {
-  :usable(rate) = try sheet.get(counter) else return none
-  Quote { base, counter, rate }
+fn quote_in(rates: Rates, base: Currency, counter: Currency) -> Quote? {
+  Quote { base, counter, rate: try rates.get(counter) }
 }
 
 // Why a later run might find other rates.
@@ -295,9 +295,11 @@ pub spec fn History.is_missing_on(self, day: Int) -> Bool {
   any absent in @missing { absent == day }
 }
 
-// Whether a rate that the conversion would need from this day is unusable.
+// Whether a rate that the conversion would need from this day is unusable. It needs none for the
+// base.
 pub spec fn History.is_unusable_on(self, day: Int, spent: Currency, home: Currency) -> Bool {
-  is_listed(@unusable, spent, day) or is_listed(@unusable, home, day)
+  (spent != @base and @lists_as_unusable(day, spent))
+    or (home != @base and @lists_as_unusable(day, home))
 }
 
 pub spec fn History.provider_failed_on(self, day: Int, spent: Currency, home: Currency) -> Bool {
@@ -352,9 +354,12 @@ pub fn History.provider_failed_during(
 }
 
 fn History.unusable_during(self, counter: Currency, first: Int, last: Int) -> Bool {
-  claim result == any day in first..last + 1 { is_listed(@unusable, counter, day) }
+  claim result
+    == any day in first..last + 1 { counter != @base and @lists_as_unusable(day, counter) }
 
-  @unusable.get(counter) is some(days) and days.any(day => first <= day <= last)
+  @unusable.get(counter) is some(days)
+    and counter != @base
+    and days.any(day => first <= day <= last)
 }
 
 // Whether one of these days would have been asked about, had there been a key.

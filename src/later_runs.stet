@@ -10,7 +10,6 @@ spec fn Visit.is_to(self, provider: Provider) -> Bool {
   @known.is_from(provider, @today)
     and @known.is_part_of(@published)
     and @known.knows_what_is_missing(@published, @today)
-    and @known.knows_what_is_unusable()
 }
 
 // Whether the provider has finished with this day. It may be late with a whole day that's due, for
@@ -215,18 +214,26 @@ proof fn day_repeats(
   claim if is_firm and is_linked_later {
     is_linked and every counter in [spent, terms.home] {
       counter == then.known.base
-        or entry_in(later.known.sheets, day, counter) == entry_in(then.known.sheets, day, counter)
+        or later.known.rate_on(day, counter) == then.known.rate_on(day, counter)
     }
   }
 
   prove every counter in [spent, terms.home] {
-    entry_in(then.known.sheets, day, counter)
-      == if then.known.answered_on(day) { entry_in(then.published, day, counter) } else { none }
+    then.known.rate_on(day, counter)
+      == if then.known.answered_on(day) {
+        rate_in(entry_in(then.published, day, counter))
+      } else {
+        none
+      }
   }
 
   prove every counter in [spent, terms.home] {
-    entry_in(later.known.sheets, day, counter)
-      == if later.known.answered_on(day) { entry_in(later.published, day, counter) } else { none }
+    later.known.rate_on(day, counter)
+      == if later.known.answered_on(day) {
+        rate_in(entry_in(later.published, day, counter))
+      } else {
+        none
+      }
   }
 }
 

@@ -122,6 +122,7 @@ fn warn_of_faults(known: History) {
 
   // What was sent isn't shown, since it may quote the key.
   for unusable in known.unusable.entry_list().sorted_by(entry => entry.key.code[..]) {
+    if unusable.key == known.base { continue }  // No conversion needs its rate.
     for days in by_month(unusable.value) {
       warn(
         "{known.provider.title} gave no {unusable.key} rate for {days}: what it sent isn't a usable number"

@@ -5,7 +5,7 @@ import time { DayNumber }
 import ./conversion {
   Units, convert, is_marked_up, is_too_large, is_worth, mark_up, markup_never_lowers,
 }
-import ./history { Doubt, History, Provider, Published, Source, entry_in, has_rates }
+import ./history { Doubt, History, Provider, Published, Source, entry_in, has_rates, rate_in }
 import ./markup { Markup, no_markup }
 import ./money { Currency, Money }
 import ./receipts { Receipt }
@@ -521,6 +521,19 @@ fn why_no_rate(
   }
 }
 
+// Whether the provider has published usable rates for both of the amount's currencies on this day.
+spec fn is_published(
+  known: History,
+  published: Published,
+  day: DayNumber,
+  amount: Amount,
+  terms: Terms,
+) -> Bool {
+  day >= known.provider.first_day and every counter in [amount.money.currency, terms.home] {
+    counter == known.base or entry_in(published, day, counter) is some(:usable(_))
+  }
+}
+
 // Nobody is told that there's no rate when a provider has one, unless its request is unanswered.
 pub proof fn no_rate_is_overlooked(
   amount: Amount,
@@ -539,27 +552,30 @@ pub proof fn no_rate_is_overlooked(
     every day: DayNumber {
       if amount.day - terms.max_gap <= day <= terms.newest_for(min(amount.day, today))
           and not known.unanswered_on(day) {
-        not History { ..known, sheets: published }.links(day, amount.money.currency, terms.home)
+        not is_published(known, published, day, amount, terms)
       }
     }
   }
 
   // There's no such exception for someone who's told that none is published.
   claim if price(amount, markup, terms, first, second, today) is :no_rate(:unpublished) {
-    not covers(History { ..known, sheets: published }, amount, terms)
+    every day: DayNumber {
+      if amount.day - terms.max_gap <= day <= terms.newest_for(amount.day) {
+        not is_published(known, published, day, amount, terms)
+      }
+    }
   }
 }
 
 // Whether two runs got the same from a provider, but for the rates of currencies that the amount
 // doesn't need. Those may be usable in one and unusable or absent in the other.
 spec fn agree_for(amount: Amount, terms: Terms, known: History, other: History) -> Bool {
-  identical(other, History { ..known, sheets: other.sheets, unusable: other.unusable })
-    and known.knows_what_is_unusable()
-    and other.knows_what_is_unusable()
+  identical(other, History { ..known, usable: other.usable, unusable: other.unusable })
     and every day: DayNumber {
       every counter in [amount.money.currency, terms.home] {
         counter == known.base
-          or entry_in(other.sheets, day, counter) == entry_in(known.sheets, day, counter)
+          or (other.rate_on(day, counter) == known.rate_on(day, counter)
+            and other.lists_as_unusable(day, counter) == known.lists_as_unusable(day, counter))
       }
     }
 }
