@@ -8,7 +8,7 @@ import ./fetch
 import ./history { History, Provider }
 import ./plan { Span }
 import ./replies
-import ./statement { Amount, Terms }
+import ./terms { Amount, Terms }
 
 // The longest span that the service allows.
 const max_days = 365

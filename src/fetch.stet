@@ -4,10 +4,11 @@ import tasks
 import time { DayNumber }
 import web
 import ./history { History, Provider, Published, Sheet, Unanswered, WhyUnanswered }
+import ./lookup { was_asked_about }
 import ./money { Currency }
 import ./plan { Span }
 import ./replies { Reply, are_blank_days, is_excerpt, read_sheets }
-import ./statement { Amount, Terms, was_asked_about }
+import ./terms { Amount, Terms }
 
 // Asking for rates changes nothing, so a request that fails can simply be made again.
 pub fn client(url: Url) -> web.Client {

@@ -9,7 +9,7 @@ import ./fetch
 import ./history { History, Provider }
 import ./plan { Span }
 import ./replies
-import ./statement { Amount, Terms }
+import ./terms { Amount, Terms }
 
 // For a longer span, some versions of the service give weekly figures in place of daily ones.
 const max_days = 90

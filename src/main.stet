@@ -8,11 +8,13 @@ import ./currency_data
 import ./fetch
 import ./frankfurter
 import ./history { History }
+import ./lookup
 import ./markup { Markup }
 import ./money { Currency }
 import ./receipts
 import ./report
-import ./statement { Statement, Status, Terms }
+import ./statement { Statement, Status }
+import ./terms { Terms }
 
 // Converts a file of receipts to one currency, at the rates of their dates. If a receipt's
 // `charged` cell says what it really cost, as in 98.71 GBP, that's claimed in place of its amount.
@@ -59,12 +61,12 @@ fn run(options: Options) -> Status {
   claim before fetch.history_for(provider, _, needing, terms, _, _) {
     options.are_in(terms) and match provider {
       :frankfurter => any receipts.read_all(_, _) returned read {
-        needing == statement.amounts_in(read.receipts, terms)
+        needing == lookup.amounts_in(read.receipts, terms)
       }
-      :currency_data => any statement.gaps(needed, same, known) returned gaps {
+      :currency_data => any lookup.gaps(needed, same, known) returned gaps {
         gaps == needing
           and (any receipts.read_all(_, _) returned read {
-            needed == statement.amounts_in(read.receipts, terms)
+            needed == lookup.amounts_in(read.receipts, terms)
           })
           and same == terms
           and known.provider == :frankfurter
@@ -94,10 +96,10 @@ fn run(options: Options) -> Status {
     rates_until: options.rates_until?.day_number(),
   }
 
-  amounts = statement.amounts_in(file.receipts, terms)
+  amounts = lookup.amounts_in(file.receipts, terms)
   first = first_service.history_for(amounts, terms, today)
   warn_of_faults(first)
-  second = second_service.history_for(statement.gaps(amounts, terms, first), terms, today)
+  second = second_service.history_for(lookup.gaps(amounts, terms, first), terms, today)
   warn_of_faults(second)
 
   prove first.is_from(:frankfurter, today) and second.is_from(:currency_data, today)

@@ -3,8 +3,10 @@ import decimal
 import time
 import unicode
 import ./history { Doubt, Source }
+import ./lookup { cost_of, own_amount }
 import ./money { Currency }
-import ./statement { Amount, Figure, Line, Statement, cost_of, own_amount }
+import ./statement { Figure, Line, Statement }
+import ./terms { Amount }
 
 pub fn text(made: Statement) -> Text {
   home = made.terms.home

@@ -2,7 +2,7 @@ import ./fixtures { day, history_of, receipts_of }
 import ./markup { Markup }
 import ./money { currency }
 import ./receipts { Receipt }
-import ./statement { Terms }
+import ./terms { Terms }
 
 fn report_in(home: Str, spent: [Receipt], max_markup: Markup? = none) -> Text {
   first = history_of(:frankfurter, ["2026-12-04 JPY 160", "2026-12-04 USD 1.1"])

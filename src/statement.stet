@@ -6,30 +6,11 @@ import ./conversion {
   Units, convert, is_marked_up, is_too_large, is_worth, mark_up, markup_never_lowers,
 }
 import ./history { Doubt, History, Provider, Published, Source, entry_in, has_rates, rate_in }
+import ./lookup { cost_of, covers, has_limit, markup_for, own_amount, was_asked_about }
 import ./markup { Markup, no_markup }
 import ./money { Currency, Money }
 import ./receipts { Receipt }
-
-// A rate may be up to `max_gap` calendar days older than its receipt. A charge may be up to
-// `max_markup` over its receipt's value, and has no limit if that's none. No rate may be from after
-// `rates_until`.
-pub data Terms {
-  home: Currency,
-  max_gap: Size,
-  max_markup: Markup? = none,
-  rates_until: DayNumber? = none,
-}
-
-// The newest day whose rates may be used on `day`. The gap still counts from `day` itself, so a
-// receipt from long after `rates_until` has no day that it may use.
-pub fn Terms.newest_for(self, day: DayNumber) -> DayNumber {
-  claim result == if @rates_until is some(last) and day > last { last } else { day }
-
-  min(day, @rates_until else day)
-}
-
-// Money to be valued in the home currency, at the rates of its receipt's day.
-pub data Amount { day: DayNumber, money: Money }
+import ./terms { Amount, Terms }
 
 // What an amount is worth, in the home currency's smallest units, or why that isn't known.
 pub type Figure =
@@ -100,87 +81,6 @@ pub fn Statement.status(self) -> Status {
 
   if @lines.any(line => line.status() == :incomplete) { return :incomplete }
   if @lines.any(line => line.status() == :provisional) { :provisional } else { :final }
-}
-
-// What the receipt really cost, which is its charge if it has one.
-pub fn cost_of(receipt: Receipt) -> Amount {
-  claim result.day == receipt.day
-  claim if receipt.charged is some(charged) {
-    result.money == charged
-  } else {
-    result.money == receipt.spent
-  }
-
-  Amount { day: receipt.day, money: receipt.charged else receipt.spent }
-}
-
-pub fn own_amount(receipt: Receipt) -> Amount { Amount { day: receipt.day, money: receipt.spent } }
-
-spec fn has_limit(receipt: Receipt, terms: Terms) -> Bool {
-  receipt.charged is not none and terms.max_markup is not none
-}
-
-// Returns none if the receipt's line has no limit.
-fn markup_for(receipt: Receipt, terms: Terms) -> Markup? {
-  if receipt.charged is none { none } else { terms.max_markup }
-}
-
-// Returns the amounts that a claim for these receipts has to value.
-pub fn amounts_in(receipts: [Receipt], terms: Terms) -> List<Amount> {
-  claim every amount: Amount {
-    result.has(amount) == any receipt in receipts {
-      amount == cost_of(receipt) or (has_limit(receipt, terms) and amount == own_amount(receipt))
-    }
-  }
-
-  // Without charges, these are just the receipts' own amounts, whatever the limit.
-  claim if receipts.all(receipt => receipt.charged is none) { result == receipts.map(own_amount) }
-
-  limited = receipts.filter(receipt => markup_for(receipt, terms) is not none)
-  receipts.map(cost_of) + limited.map(own_amount)
-}
-
-// Whether `known` has rates that the amount may use.
-spec fn covers(known: History, amount: Amount, terms: Terms) -> Bool {
-  any day: DayNumber {
-    amount.day - terms.max_gap <= day <= terms.newest_for(amount.day)
-      and known.links(day, amount.money.currency, terms.home)
-  }
-}
-
-// Whether the amount needs rates, and `known` has none that it may use.
-spec fn falls_through(amount: Amount, terms: Terms, known: History) -> Bool {
-  amount.money.currency != terms.home and not covers(known, amount, terms)
-}
-
-// Returns the foreign amounts that `known` has no rates for on any allowed day.
-pub fn gaps(amounts: [Amount], terms: Terms, known: History) -> List<Amount> {
-  claim every amount: Amount {
-    result.has(amount) == (amounts.has(amount) and falls_through(amount, terms, known))
-  }
-
-  amounts.filter(amount => is_gap(amount, terms, known))
-}
-
-fn is_gap(amount: Amount, terms: Terms, known: History) -> Bool {
-  claim result == falls_through(amount, terms, known)
-
-  (oldest, newest) = (amount.day - terms.max_gap, terms.newest_for(amount.day))
-  amount.money.currency != terms.home
-    and known.find(amount.money.currency, terms.home, oldest, newest) is none
-}
-
-// Whether the provider was asked about every day that the amount may use, and the rates for both
-// of its currencies were kept.
-pub spec fn was_asked_about(
-  known: History,
-  amount: Amount,
-  terms: Terms,
-  today: DayNumber,
-) -> Bool {
-  known.was_asked(amount.day - terms.max_gap, terms.newest_for(amount.day), today)
-    and known.kept.has(amount.money.currency)
-    and known.kept.has(terms.home)
 }
 
 // Whether the first provider was asked about the amount, and the second too if that left a gap.
@@ -481,7 +381,7 @@ fn choose(
   proved require was_looked_up(amount, terms, first, second, today)
 
   spent = amount.money.currency
-  (oldest, newest) = (amount.day - terms.max_gap, terms.newest_for(amount.day))
+  (oldest, newest) = terms.allowed_days(amount.day)
   if first.find(spent, terms.home, oldest, newest) is some(source) {
     return (source, first.doubt_since(spent, terms.home, source.day, newest, today))
   }
@@ -506,7 +406,7 @@ fn why_no_rate(
   claim is_first_true_reason(result, amount, terms, first, second, today)
 
   spent = amount.money.currency
-  (oldest, newest) = (amount.day - terms.max_gap, terms.newest_for(amount.day))
+  (oldest, newest) = terms.allowed_days(amount.day)
   if oldest > newest {
     :no_allowed_day
   } else if first.provider_failed_during(spent, terms.home, oldest, newest)
