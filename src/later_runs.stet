@@ -35,28 +35,40 @@ spec fn behaves(provider: Provider, then: Visit, later: Visit) -> Bool {
     }
 }
 
+// One run of the program, and all that each provider had published by then.
+pub spec data Run { pricer: Pricer, first_published: Published, second_published: Published }
+
+spec fn Run.first(self) -> Visit {
+  Visit { known: @pricer.first, published: @first_published, today: @pricer.today }
+}
+
+spec fn Run.second(self) -> Visit {
+  Visit { known: @pricer.second, published: @second_published, today: @pricer.today }
+}
+
+// Whether this run has the same terms as an earlier one, and both providers have behaved since.
+spec fn Run.repeats(self, then: Run) -> Bool {
+  @pricer.terms == then.pricer.terms
+    and behaves(:frankfurter, then.first(), @first())
+    and behaves(:currency_data, then.second(), @second())
+}
+
+spec fn Run.is_fully_answered(self) -> Bool {
+  @pricer.first.unanswered.is_empty() and @pricer.second.unanswered.is_empty()
+}
+
 // A line that's called final stays, when the same expense is claimed `again`. The two files may
 // have any other receipts, and any of the first run's requests may have failed.
-pub proof fn final_lines_stay(
-  receipt: Receipt,
-  again: Receipt,
-  terms: Terms,
-  first: Visit,
-  second: Visit,
-  later_first: Visit,
-  later_second: Visit,
-) {
+pub proof fn final_lines_stay(receipt: Receipt, again: Receipt, then: Run, later: Run) {
   require again.day == receipt.day and again.spent == receipt.spent
   require again.charged == receipt.charged
-  require first.today == second.today and later_first.today == later_second.today
-  require behaves(:frankfurter, first, later_first), behaves(:currency_data, second, later_second)
+  require later.repeats(then)
 
   // Every run meets these, since `Statement.new` requires them.
-  require can_be_priced(receipt, terms, first.known, second.known, first.today)
-  require can_be_priced(again, terms, later_first.known, later_second.known, later_first.today)
+  require then.pricer.can_price(receipt), later.pricer.can_price(again)
 
-  spec line = line_for(receipt, terms, first.known, second.known, first.today)
-  spec later_line = line_for(again, terms, later_first.known, later_second.known, later_first.today)
+  spec line = then.pricer.line_for(receipt)
+  spec later_line = later.pricer.line_for(again)
 
   // Whatever fails in the later run, it can't call another figure final.
   claim if line.status() == :final and later_line.status() == :final {
@@ -66,57 +78,44 @@ pub proof fn final_lines_stay(
   }
 
   // If each request is answered, the line is still final, whichever days are missing.
-  claim if later_first.known.unanswered.is_empty() and later_second.known.unanswered.is_empty() {
-    line.status() != :final or later_line.status() == :final
-  }
+  claim if later.is_fully_answered() { line.status() != :final or later_line.status() == :final }
 
   // Nobody who's told that no rate is published would have got one by waiting.
   claim if line.cost is :no_rate(:unpublished) { later_line.cost is :no_rate(_) }
   claim if line.limit is some(:no_rate(:unpublished)) { later_line.limit is some(:no_rate(_)) }
 
-  final_figures_stay(cost_of(receipt), no_markup, terms, first, second, later_first, later_second)
-  if markup_for(receipt, terms) is some(markup) {
-    final_figures_stay(own_amount(receipt), markup, terms, first, second, later_first, later_second)
+  final_figures_stay(cost_of(receipt), no_markup, then, later)
+  if markup_for(receipt, then.pricer.terms) is some(markup) {
+    final_figures_stay(own_amount(receipt), markup, then, later)
   }
 }
 
 spec fn Figure.is_final(self) -> Bool { @units() is not none and @doubt() is none }
 
 // The same holds of each amount that's valued.
-proof fn final_figures_stay(
-  amount: Amount,
-  markup: Markup,
-  terms: Terms,
-  first: Visit,
-  second: Visit,
-  later_first: Visit,
-  later_second: Visit,
-) {
-  require first.today == second.today and later_first.today == later_second.today
-  require behaves(:frankfurter, first, later_first), behaves(:currency_data, second, later_second)
-  require was_looked_up(amount, terms, first.known, second.known, first.today)
-  require was_looked_up(amount, terms, later_first.known, later_second.known, later_first.today)
+proof fn final_figures_stay(amount: Amount, markup: Markup, then: Run, later: Run) {
+  require later.repeats(then)
+  require then.pricer.has_looked_up(amount), later.pricer.has_looked_up(amount)
 
-  spec figure = price(amount, markup, terms, first.known, second.known, first.today)
-  spec later_figure =
-    price(amount, markup, terms, later_first.known, later_second.known, later_first.today)
+  spec figure = then.pricer.price(amount, markup)
+  spec later_figure = later.pricer.price(amount, markup)
 
   claim if figure.is_final() and later_figure.is_final() { later_figure == figure }
-  claim if later_first.known.unanswered.is_empty() and later_second.known.unanswered.is_empty() {
-    not figure.is_final() or later_figure.is_final()
-  }
+  claim if later.is_fully_answered() { not figure.is_final() or later_figure.is_final() }
 
   claim if figure is :no_rate(:unpublished) { later_figure is :no_rate(_) }
 
+  spec terms = then.pricer.terms
   if amount.money.currency == terms.home { return }
-  search_repeats(:frankfurter, first, later_first, amount, terms)
-  if not covers(first.known, amount, terms) and not covers(later_first.known, amount, terms) {
-    search_repeats(:currency_data, second, later_second, amount, terms)
+  search_repeats(:frankfurter, then.first(), later.first(), amount, terms)
+  if not covers(then.pricer.first, amount, terms)
+      and not covers(later.pricer.first, amount, terms) {
+    search_repeats(:currency_data, then.second(), later.second(), amount, terms)
   }
 
   // With each request answered, the later run uses the second provider just when this one did.
-  prove if figure.is_final() and later_first.known.unanswered.is_empty() {
-    covers(later_first.known, amount, terms) == covers(first.known, amount, terms)
+  prove if figure.is_final() and later.pricer.first.unanswered.is_empty() {
+    covers(later.pricer.first, amount, terms) == covers(then.pricer.first, amount, terms)
   }
 }
 

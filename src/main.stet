@@ -13,7 +13,7 @@ import ./markup { Markup }
 import ./money { Currency }
 import ./receipts
 import ./report
-import ./statement { Statement, Status }
+import ./statement { Pricer, Statement, Status }
 import ./terms { Terms }
 
 // Converts a file of receipts to one currency, at the rates of their dates. If a receipt's
@@ -76,11 +76,15 @@ fn run(options: Options) -> Status {
   }
 
   // The claim is made from the file's receipts, the options and just what was fetched.
-  claim before Statement.new(spent, terms, first, second, _) {
-    options.are_in(terms)
+  claim before Statement.new(spent, pricer) {
+    options.are_in(pricer.terms)
       and (any receipts.read_all(_, _) returned read { read.receipts == spent })
-      and (any fetch.history_for(_, _, _, _, _, _) returned known { identical(known, first) })
-      and (any fetch.history_for(_, _, _, _, _, _) returned known { identical(known, second) })
+      and (any fetch.history_for(_, _, _, _, _, _) returned known {
+        identical(known, pricer.first)
+      })
+      and (any fetch.history_for(_, _, _, _, _, _) returned known {
+        identical(known, pricer.second)
+      })
   }
 
   first_service = frankfurter.configured()
@@ -103,7 +107,7 @@ fn run(options: Options) -> Status {
   warn_of_faults(second)
 
   prove first.is_from(:frankfurter, today) and second.is_from(:currency_data, today)
-  made = Statement(file.receipts, terms, first, second, today)
+  made = Statement(file.receipts, Pricer { terms, first, second, today })
   io.write_stdout(report.text(made))
   made.status()
 }

@@ -2,20 +2,14 @@ import ./fixtures { day, history_of, receipts_of }
 import ./markup { Markup }
 import ./money { currency }
 import ./receipts { Receipt }
+import ./statement { Pricer }
 import ./terms { Terms }
 
 fn report_in(home: Str, spent: [Receipt], max_markup: Markup? = none) -> Text {
   first = history_of(:frankfurter, ["2026-12-04 JPY 160", "2026-12-04 USD 1.1"])
   second = history_of(:currency_data, ["2026-12-05 VND 25000"])
-  text(
-    Statement(
-      spent,
-      Terms { home: currency(home), max_gap: 4, max_markup },
-      first,
-      second,
-      day("2026-12-07"),
-    )
-  )
+  terms = Terms { home: currency(home), max_gap: 4, max_markup }
+  text(Statement(spent, Pricer { terms, first, second, today: day("2026-12-07") }))
 }
 
 test "each line shows where its figure came from" {

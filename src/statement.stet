@@ -84,156 +84,108 @@ pub fn Statement.status(self) -> Status {
 }
 
 // Whether the first provider was asked about the amount, and the second too if that left a gap.
-spec fn was_looked_up(
-  amount: Amount,
-  terms: Terms,
-  first: History,
-  second: History,
-  today: DayNumber,
-) -> Bool {
-  amount.money.currency == terms.home
-    or (was_asked_about(first, amount, terms, today)
-      and (covers(first, amount, terms) or was_asked_about(second, amount, terms, today)))
+spec fn Pricer.has_looked_up(self, amount: Amount) -> Bool {
+  amount.money.currency == @terms.home
+    or (was_asked_about(@first, amount, @terms, @today)
+      and (covers(@first, amount, @terms) or was_asked_about(@second, amount, @terms, @today)))
 }
 
 // Whether each amount that the receipt's line depends on was looked up.
-spec fn can_be_priced(
-  receipt: Receipt,
-  terms: Terms,
-  first: History,
-  second: History,
-  today: DayNumber,
-) -> Bool {
-  was_looked_up(cost_of(receipt), terms, first, second, today)
-    and (not has_limit(receipt, terms)
-      or was_looked_up(own_amount(receipt), terms, first, second, today))
+spec fn Pricer.can_price(self, receipt: Receipt) -> Bool {
+  @has_looked_up(cost_of(receipt))
+    and (not has_limit(receipt, @terms) or @has_looked_up(own_amount(receipt)))
 }
 
 // Whether these are the rates for a foreign amount: the newest within the gap, from the first
 // provider that has any.
-spec fn is_best(
-  source: Source,
-  amount: Amount,
-  terms: Terms,
-  first: History,
-  second: History,
-) -> Bool {
+spec fn Pricer.is_best(self, source: Source, amount: Amount) -> Bool {
   spent = amount.money.currency
-  newest = terms.newest_for(amount.day)
-  spent != terms.home
-    and amount.day - terms.max_gap <= source.day <= newest
-    and if covers(first, amount, terms) {
-      first.is_newest(source, spent, terms.home, newest)
+  newest = @terms.newest_for(amount.day)
+  spent != @terms.home
+    and amount.day - @terms.max_gap <= source.day <= newest
+    and if covers(@first, amount, @terms) {
+      @first.is_newest(source, spent, @terms.home, newest)
     } else {
-      second.is_newest(source, spent, terms.home, newest)
+      @second.is_newest(source, spent, @terms.home, newest)
     }
 }
 
 // The rules for valuing one amount.
-spec fn is_right(
-  figure: Figure,
-  amount: Amount,
-  markup: Markup,
-  terms: Terms,
-  first: History,
-  second: History,
-) -> Bool {
+spec fn Pricer.is_right(self, figure: Figure, amount: Amount, markup: Markup) -> Bool {
   match figure {
     :unconverted(units) => figure.units() == some(units)
       and is_marked_up(units, amount.money.units, markup)
-      and amount.money.currency == terms.home
+      and amount.money.currency == @terms.home
     :converted(units, source, _) => figure.units() == some(units)
-      and is_best(source, amount, terms, first, second)
-      and is_worth(units, terms.home, amount.money, markup, source.route)
+      and @is_best(source, amount)
+      and is_worth(units, @terms.home, amount.money, markup, source.route)
     :no_rate(_) => figure.units() is none
-      and amount.money.currency != terms.home
-      and not covers(first, amount, terms)
-      and not covers(second, amount, terms)
+      and amount.money.currency != @terms.home
+      and not covers(@first, amount, @terms)
+      and not covers(@second, amount, @terms)
     :too_large(source) => figure.units() is none
-      and is_best(source, amount, terms, first, second)
-      and is_too_large(terms.home, amount.money, markup, source.route)
+      and @is_best(source, amount)
+      and is_too_large(@terms.home, amount.money, markup, source.route)
   }
 }
 
 // Whether nothing could change or replace these rates. That takes every day that would be preferred
 // to theirs, and their own day too if its rates are live.
-spec fn is_beyond_doubt(
-  source: Source,
-  amount: Amount,
-  terms: Terms,
-  first: History,
-  second: History,
-  today: DayNumber,
-) -> Bool {
+spec fn Pricer.is_beyond_doubt(self, source: Source, amount: Amount) -> Bool {
   spent = amount.money.currency
-  is_from_first = covers(first, amount, terms)
-  every day in amount.day - terms.max_gap..terms.newest_for(amount.day) + 1 {
+  is_from_first = covers(@first, amount, @terms)
+  every day in amount.day - @terms.max_gap..@terms.newest_for(amount.day) + 1 {
     could_change = day > source.day or (day == source.day and source.provider.is_live)
     if is_from_first {
-      not could_change or first.is_settled(day, spent, terms.home, today)
+      not could_change or @first.is_settled(day, spent, @terms.home, @today)
     } else {
-      first.is_settled(day, spent, terms.home, today)
-        and (not could_change or second.is_settled(day, spent, terms.home, today))
+      @first.is_settled(day, spent, @terms.home, @today)
+        and (not could_change or @second.is_settled(day, spent, @terms.home, @today))
     }
   }
 }
 
 // Whether this reason for having no rate applies, and none before it does.
-spec fn is_first_true_reason(
-  why: WhyNoRate,
-  amount: Amount,
-  terms: Terms,
-  first: History,
-  second: History,
-  today: DayNumber,
-) -> Bool {
+spec fn Pricer.is_first_true_reason(self, why: WhyNoRate, amount: Amount) -> Bool {
   spent = amount.money.currency
-  (oldest, newest) = (amount.day - terms.max_gap, terms.newest_for(amount.day))
+  (oldest, newest) = (amount.day - @terms.max_gap, @terms.newest_for(amount.day))
   provider_failed = any day in oldest..newest + 1 {
-    first.provider_failed_on(day, spent, terms.home)
-      or second.provider_failed_on(day, spent, terms.home)
+    @first.provider_failed_on(day, spent, @terms.home)
+      or @second.provider_failed_on(day, spent, @terms.home)
   }
 
-  is_unsent = any day in oldest..newest + 1 { first.unsent_on(day) or second.unsent_on(day) }
+  is_unsent = any day in oldest..newest + 1 { @first.unsent_on(day) or @second.unsent_on(day) }
 
   match why {
-    :no_allowed_day => terms.rates_until is some(last) and amount.day - last > terms.max_gap
+    :no_allowed_day => @terms.rates_until is some(last) and amount.day - last > @terms.max_gap
     :provider_failed => provider_failed
     :no_key => is_unsent and not provider_failed
-    :not_yet => oldest <= newest and newest >= today - 1 and not provider_failed and not is_unsent
+    :not_yet => oldest <= newest and newest >= @today - 1 and not provider_failed and not is_unsent
     :unpublished => oldest <= newest and every day in oldest..newest + 1 {
-      first.is_settled(day, spent, terms.home, today)
-        and second.is_settled(day, spent, terms.home, today)
+      @first.is_settled(day, spent, @terms.home, @today)
+        and @second.is_settled(day, spent, @terms.home, @today)
     }
   }
 }
 
 // Whether a request is unanswered, a day is missing or a rate that the amount needs is unusable.
-spec fn meets_faults(amount: Amount, terms: Terms, first: History, second: History) -> Bool {
-  first.has_faults(amount.money.currency, terms.home)
-    or second.has_faults(amount.money.currency, terms.home)
+spec fn Pricer.has_faults_for(self, amount: Amount) -> Bool {
+  @first.has_faults(amount.money.currency, @terms.home)
+    or @second.has_faults(amount.money.currency, @terms.home)
 }
 
 // The rules for whether an amount's value may change, and for the reason that's given if it may or
 // there's none.
-spec fn has_right_reason(
-  figure: Figure,
-  amount: Amount,
-  terms: Terms,
-  first: History,
-  second: History,
-  today: DayNumber,
-) -> Bool {
+spec fn Pricer.has_right_reason(self, figure: Figure, amount: Amount) -> Bool {
   match figure {
     :unconverted(_) | :too_large(_) => figure.doubt() is none
-    :no_rate(why) =>
-      figure.doubt() is none and is_first_true_reason(why, amount, terms, first, second, today)
-    :converted(_, source, _) => if is_beyond_doubt(source, amount, terms, first, second, today) {
+    :no_rate(why) => figure.doubt() is none and @is_first_true_reason(why, amount)
+    :converted(_, source, _) => if @is_beyond_doubt(source, amount) {
       figure.doubt() is none
     } else {
       match figure.doubt() {
-        some(:too_recent) => terms.newest_for(amount.day) >= today - 1
-        some(:fault) => meets_faults(amount, terms, first, second)
+        some(:too_recent) => @terms.newest_for(amount.day) >= @today - 1
+        some(:fault) => @has_faults_for(amount)
         none => false
       }
     }
@@ -241,22 +193,16 @@ spec fn has_right_reason(
 }
 
 // Whether the line's cost is right, and it has the right limit if it should have one.
-spec fn has_right_figures(
-  line: Line,
-  terms: Terms,
-  first: History,
-  second: History,
-  today: DayNumber,
-) -> Bool {
+spec fn Pricer.has_right_figures(self, line: Line) -> Bool {
   (cost, own) = (cost_of(line.receipt), Amount { day: line.receipt.day, money: line.receipt.spent })
-  is_right(line.cost, cost, Markup { points: 0 }, terms, first, second)
-    and has_right_reason(line.cost, cost, terms, first, second, today)
-    and match (line.limit, terms.max_markup) {
+  @is_right(line.cost, cost, Markup { points: 0 })
+    and @has_right_reason(line.cost, cost)
+    and match (line.limit, @terms.max_markup) {
       (some(limit), some(markup)) => line.receipt.charged is not none
-        and is_right(limit, own, markup, terms, first, second)
-        and has_right_reason(limit, own, terms, first, second, today)
+        and @is_right(limit, own, markup)
+        and @has_right_reason(limit, own)
       (some(_), none) => false
-      (none, _) => not has_limit(line.receipt, terms)
+      (none, _) => not has_limit(line.receipt, @terms)
     }
 }
 
@@ -289,31 +235,26 @@ spec fn is_timely(figure: Figure, receipt: Receipt, terms: Terms) -> Bool {
     and if terms.rates_until is some(last) { source.day <= last } else { true }
 }
 
-// Uses the second provider only where the first has no rate that the receipt may use.
-pub fn Statement.new(
-  receipts: [Receipt],
-  terms: Terms,
-  first: History,
-  second: History,
-  today: DayNumber,
-) -> Statement {
-  proved require first.is_from(:frankfurter, today) and second.is_from(:currency_data, today)
-  proved require every receipt in receipts { can_be_priced(receipt, terms, first, second, today) }
+pub fn Statement.new(receipts: [Receipt], pricer: Pricer) -> Statement {
+  proved require pricer.first.is_from(:frankfurter, pricer.today)
+  proved require pricer.second.is_from(:currency_data, pricer.today)
+  proved require every receipt in receipts { pricer.can_price(receipt) }
 
+  spec terms = pricer.terms
   claim result.terms == terms and result.lines.size == receipts.size
   claim every i, line in result.lines { line.receipt == receipts[i] }
-  claim every line in result.lines { has_right_figures(line, terms, first, second, today) }
+  claim every line in result.lines { pricer.has_right_figures(line) }
   claim every line in result.lines { follows_from_figures(line) }
-  claim every i, line in result.lines { line == line_for(receipts[i], terms, first, second, today) }
+  claim every i, line in result.lines { line == pricer.line_for(receipts[i]) }
 
-  // Nobody is kept waiting. Unless it meets a fault, a receipt from before yesterday is done
-  // with, and so is any receipt if the last day for rates is before yesterday.
+  // Nobody is kept waiting. Unless it meets a fault, a receipt from before yesterday is done with,
+  // and so is any receipt if the last day for rates is before yesterday.
+  spec yesterday = pricer.today - 1
   claim every line in result.lines {
-    if line.receipt.day < today - 1 or (terms.rates_until is some(last) and last < today - 1) {
+    if line.receipt.day < yesterday or (terms.rates_until is some(last) and last < yesterday) {
       line.status() != :provisional
-        or meets_faults(cost_of(line.receipt), terms, first, second)
-        or (has_limit(line.receipt, terms)
-          and meets_faults(own_amount(line.receipt), terms, first, second))
+        or pricer.has_faults_for(cost_of(line.receipt))
+        or (has_limit(line.receipt, terms) and pricer.has_faults_for(own_amount(line.receipt)))
     }
   }
 
@@ -323,98 +264,78 @@ pub fn Statement.new(
       and is_timely(line.limit else line.cost, line.receipt, terms)
   }
 
-  lines = receipts.map(receipt => line_for(receipt, terms, first, second, today))
+  lines = receipts.map(receipt => pricer.line_for(receipt))
   total = lines.sum(line => i128(line.claimed() else 0))
   total_cut = lines.sum(line => line.cut())
-  Statement { terms, lines, total, total_cut }
+  Statement { terms: pricer.terms, lines, total, total_cut }
 }
 
-fn line_for(
-  receipt: Receipt,
-  terms: Terms,
-  first: History,
-  second: History,
-  today: DayNumber,
-) -> Line {
-  proved require can_be_priced(receipt, terms, first, second, today)
+// All that a line depends on, besides its receipt. `first` has what Frankfurter gave, and `second`
+// what Currency Data gave for the gaps. `today` is in UTC.
+pub data Pricer { terms: Terms, first: History, second: History, today: DayNumber }
+
+fn Pricer.line_for(self, receipt: Receipt) -> Line {
+  proved require @can_price(receipt)
 
   claim result.receipt == receipt
-  claim has_right_figures(result, terms, first, second, today)
+  claim @has_right_figures(result)
 
-  cost = price(cost_of(receipt), no_markup, terms, first, second, today)
-  markup = markup_for(receipt, terms) else return Line { receipt, cost, limit: none }
-  limit = price(own_amount(receipt), markup, terms, first, second, today)
+  cost = @price(cost_of(receipt), no_markup)
+  markup = markup_for(receipt, @terms) else return Line { receipt, cost, limit: none }
+  limit = @price(own_amount(receipt), markup)
   Line { receipt, cost, limit: Box.of(limit) }
 }
 
-fn price(
-  amount: Amount,
-  markup: Markup,
-  terms: Terms,
-  first: History,
-  second: History,
-  today: DayNumber,
-) -> Figure {
-  proved require was_looked_up(amount, terms, first, second, today)
+fn Pricer.price(self, amount: Amount, markup: Markup) -> Figure {
+  proved require @has_looked_up(amount)
 
-  claim is_right(result, amount, markup, terms, first, second)
-  claim has_right_reason(result, amount, terms, first, second, today)
+  claim @is_right(result, amount, markup)
+  claim @has_right_reason(result, amount)
 
-  if amount.money.currency == terms.home {
+  if amount.money.currency == @terms.home {
     return :unconverted(mark_up(amount.money.units, markup))
   }
 
-  (source, doubt) = choose(amount, terms, first, second, today)
-    else return :no_rate(why_no_rate(amount, terms, first, second, today))
-  units = convert(amount.money, source.route, terms.home, markup) else return :too_large(source)
+  (source, doubt) = @choose(amount) else return :no_rate(@why_no_rate(amount))
+  units = convert(amount.money, source.route, @terms.home, markup) else return :too_large(source)
   :converted(units, source, doubt)
 }
 
-// Returns a foreign amount's rates, and why a later run might choose others.
-fn choose(
-  amount: Amount,
-  terms: Terms,
-  first: History,
-  second: History,
-  today: DayNumber,
-) -> (Source, Doubt?)? {
-  proved require was_looked_up(amount, terms, first, second, today)
+// Returns a foreign amount's rates, and why a later run might choose others. The second provider is
+// only used if the first has none for any allowed day.
+fn Pricer.choose(self, amount: Amount) -> (Source, Doubt?)? {
+  proved require @has_looked_up(amount)
 
   spent = amount.money.currency
-  (oldest, newest) = terms.allowed_days(amount.day)
-  if first.find(spent, terms.home, oldest, newest) is some(source) {
-    return (source, first.doubt_since(spent, terms.home, source.day, newest, today))
+  home = @terms.home
+  (oldest, newest) = @terms.allowed_days(amount.day)
+  if @first.find(spent, home, oldest, newest) is some(source) {
+    return (source, @first.doubt_since(spent, home, source.day, newest, @today))
   }
 
   // Any rate that the first provider comes up with for an allowed day would take this one's place.
-  source = try second.find(spent, terms.home, oldest, newest)
-  doubt = first.doubt_about(spent, terms.home, oldest, newest, today)
-    else second.doubt_since(spent, terms.home, source.day, newest, today)
+  source = try @second.find(spent, home, oldest, newest)
+  doubt = @first.doubt_about(spent, home, oldest, newest, @today)
+    else @second.doubt_since(spent, home, source.day, newest, @today)
   (source, doubt)
 }
 
-fn why_no_rate(
-  amount: Amount,
-  terms: Terms,
-  first: History,
-  second: History,
-  today: DayNumber,
-) -> WhyNoRate {
-  proved require was_asked_about(first, amount, terms, today)
-  proved require was_asked_about(second, amount, terms, today)
+fn Pricer.why_no_rate(self, amount: Amount) -> WhyNoRate {
+  proved require was_asked_about(@first, amount, @terms, @today)
+  proved require was_asked_about(@second, amount, @terms, @today)
 
-  claim is_first_true_reason(result, amount, terms, first, second, today)
+  claim @is_first_true_reason(result, amount)
 
   spent = amount.money.currency
-  (oldest, newest) = terms.allowed_days(amount.day)
+  (oldest, newest) = @terms.allowed_days(amount.day)
   if oldest > newest {
     :no_allowed_day
-  } else if first.provider_failed_during(spent, terms.home, oldest, newest)
-      or second.provider_failed_during(spent, terms.home, oldest, newest) {
+  } else if @first.provider_failed_during(spent, @terms.home, oldest, newest)
+      or @second.provider_failed_during(spent, @terms.home, oldest, newest) {
     :provider_failed
-  } else if first.unsent_during(oldest, newest) or second.unsent_during(oldest, newest) {
+  } else if @first.unsent_during(oldest, newest) or @second.unsent_during(oldest, newest) {
     :no_key
-  } else if newest >= today - 1 {
+  } else if newest >= @today - 1 {
     :not_yet
   } else {
     :unpublished
@@ -436,21 +357,20 @@ spec fn is_published(
 
 // Nobody is told that there's no rate when a provider has one, unless its request is unanswered.
 pub proof fn no_rate_is_overlooked(
+  pricer: Pricer,
   amount: Amount,
   markup: Markup,
-  terms: Terms,
-  first: History,
-  second: History,
-  today: DayNumber,
   known: History,
   published: Published,
 ) {
-  require was_looked_up(amount, terms, first, second, today)
-  require identical(known, first) or identical(known, second), known.is_part_of(published)
+  require pricer.has_looked_up(amount)
+  require identical(known, pricer.first) or identical(known, pricer.second)
+  require known.is_part_of(published)
 
-  claim if price(amount, markup, terms, first, second, today) is :no_rate(_) {
+  spec terms = pricer.terms
+  claim if pricer.price(amount, markup) is :no_rate(_) {
     every day: DayNumber {
-      if amount.day - terms.max_gap <= day <= terms.newest_for(min(amount.day, today))
+      if amount.day - terms.max_gap <= day <= terms.newest_for(min(amount.day, pricer.today))
           and not known.unanswered_on(day) {
         not is_published(known, published, day, amount, terms)
       }
@@ -458,7 +378,7 @@ pub proof fn no_rate_is_overlooked(
   }
 
   // There's no such exception for someone who's told that none is published.
-  claim if price(amount, markup, terms, first, second, today) is :no_rate(:unpublished) {
+  claim if pricer.price(amount, markup) is :no_rate(:unpublished) {
     every day: DayNumber {
       if amount.day - terms.max_gap <= day <= terms.newest_for(amount.day) {
         not is_published(known, published, day, amount, terms)
@@ -481,32 +401,20 @@ spec fn agree_for(amount: Amount, terms: Terms, known: History, other: History) 
 }
 
 // No figure is lost, changed or made provisional by a rate that it doesn't need, whatever was sent.
-pub proof fn other_rates_do_no_harm(
-  amount: Amount,
-  markup: Markup,
-  terms: Terms,
-  first: History,
-  second: History,
-  other_first: History,
-  other_second: History,
-  today: DayNumber,
-) {
-  require agree_for(amount, terms, first, other_first),
-    agree_for(amount, terms, second, other_second)
-  require was_looked_up(amount, terms, first, second, today)
-  require was_looked_up(amount, terms, other_first, other_second, today)
+pub proof fn other_rates_do_no_harm(pricer: Pricer, other: Pricer, amount: Amount, markup: Markup) {
+  require other.terms == pricer.terms and other.today == pricer.today
+  require agree_for(amount, pricer.terms, pricer.first, other.first)
+  require agree_for(amount, pricer.terms, pricer.second, other.second)
+  require pricer.has_looked_up(amount), other.has_looked_up(amount)
 
-  claim price(amount, markup, terms, other_first, other_second, today)
-    == price(amount, markup, terms, first, second, today)
+  claim other.price(amount, markup) == pricer.price(amount, markup)
 
-  if amount.money.currency == terms.home { return }
-  searches_agree(amount, terms, first, other_first)
-  searches_agree(amount, terms, second, other_second)
-  prove choose(amount, terms, other_first, other_second, today)
-    == choose(amount, terms, first, second, today)
-  prove if not covers(first, amount, terms) {
-    why_no_rate(amount, terms, other_first, other_second, today)
-      == why_no_rate(amount, terms, first, second, today)
+  if amount.money.currency == pricer.terms.home { return }
+  searches_agree(amount, pricer.terms, pricer.first, other.first)
+  searches_agree(amount, pricer.terms, pricer.second, other.second)
+  prove other.choose(amount) == pricer.choose(amount)
+  prove if not covers(pricer.first, amount, pricer.terms) {
+    other.why_no_rate(amount) == pricer.why_no_rate(amount)
   }
 }
 
@@ -535,26 +443,18 @@ proof fn searches_agree(amount: Amount, terms: Terms, known: History, other: His
 
 // Compares an amount's value with what it would get from the same rates with no last day, if it
 // were dated no later than that day.
-pub proof fn last_day_stands_in(
-  amount: Amount,
-  markup: Markup,
-  terms: Terms,
-  last: DayNumber,
-  first: History,
-  second: History,
-  today: DayNumber,
-) {
-  require terms.rates_until == some(last)
-  require first.provider == :frankfurter and second.provider == :currency_data
+pub proof fn last_day_stands_in(pricer: Pricer, amount: Amount, markup: Markup, last: DayNumber) {
+  require pricer.terms.rates_until == some(last)
+  require pricer.first.provider == :frankfurter and pricer.second.provider == :currency_data
 
+  spec terms = pricer.terms
   spec redated = Amount { ..amount, day: min(amount.day, last) }
-  spec open_ended = Terms { ..terms, rates_until: none }
+  spec open_ended = Pricer { ..pricer, terms: Terms { ..terms, rates_until: none } }
 
-  require was_looked_up(amount, terms, first, second, today)
-  require was_looked_up(redated, open_ended, first, second, today)
+  require pricer.has_looked_up(amount), open_ended.has_looked_up(redated)
 
-  spec figure = price(amount, markup, terms, first, second, today)
-  spec as_if = price(redated, markup, open_ended, first, second, today)
+  spec figure = pricer.price(amount, markup)
+  spec as_if = open_ended.price(redated, markup)
   claim if amount.day <= last or amount.money.currency == terms.home { figure == as_if }
 
   // A later one gets the same, unless that rate is too old for it. It can only differ in being
@@ -567,32 +467,26 @@ pub proof fn last_day_stands_in(
         or (own_doubt is none
           and source.provider == :currency_data
           and any day in last - terms.max_gap..amount.day - terms.max_gap {
-            not first.is_settled(day, amount.money.currency, terms.home, today)
+            not pricer.first.is_settled(day, amount.money.currency, terms.home, pricer.today)
           }))
   }
 }
 
 // Nobody loses by giving a charge that's cut: the line still claims as much as it would with none.
 // Nor does a cut turn an expense into a refund, or a refund into an expense.
-pub proof fn cuts_are_fair(
-  receipt: Receipt,
-  terms: Terms,
-  first: History,
-  second: History,
-  today: DayNumber,
-) {
-  require has_limit(receipt, terms), can_be_priced(receipt, terms, first, second, today)
+pub proof fn cuts_are_fair(pricer: Pricer, receipt: Receipt) {
+  require has_limit(receipt, pricer.terms), pricer.can_price(receipt)
 
-  spec line = line_for(receipt, terms, first, second, today)
-  spec plain = price(own_amount(receipt), no_markup, terms, first, second, today)
+  spec line = pricer.line_for(receipt)
+  spec plain = pricer.price(own_amount(receipt), no_markup)
   claim if line.cut() > 0 and line.claimed() is some(claimed) {
     (receipt.spent.units > 0 or claimed <= 0)
       and (receipt.spent.units < 0 or claimed >= 0)
       and if plain.units() is some(value) { claimed >= value } else { true }
   }
 
-  some(markup) = markup_for(receipt, terms) else return
-  spec limit = price(own_amount(receipt), markup, terms, first, second, today)
+  some(markup) = markup_for(receipt, pricer.terms) else return
+  spec limit = pricer.price(own_amount(receipt), markup)
   (:converted(value, source, _), :converted(most, _, _)) = (plain, limit) else return
-  markup_never_lowers(value, most, terms.home, receipt.spent, markup, source.route)
+  markup_never_lowers(value, most, pricer.terms.home, receipt.spent, markup, source.route)
 }

@@ -14,7 +14,12 @@ fn in_pounds(lines: [Str]) -> Statement {
     "2026-12-05 XAU 0.0004",
     "2026-12-04 MAD 10",
   ])
-  Statement(receipts_of(lines), pounds(), first, second, day("2027-01-06"))
+  pricer = Pricer { terms: pounds(), first, second, today: day("2027-01-06") }
+  Statement(receipts_of(lines), pricer)
+}
+
+fn line_of(receipt: Str, pricer: Pricer) -> Line {
+  Statement(receipts_of([receipt]), pricer).lines[0]
 }
 
 fn provider_of(line: Line) -> Provider? {
@@ -58,7 +63,7 @@ fn doubt_on(receipt: Str, today: Str, failed: (Provider, Str)? = none) -> Doubt?
     })
   }
 
-  line = Statement(receipts_of([receipt]), pounds(), first, second, day(today)).lines[0]
+  line = line_of(receipt, Pricer { terms: pounds(), first, second, today: day(today) })
   expect line.claimed() is not none
   line.doubt()
 }
@@ -109,7 +114,7 @@ fn line_with_limit(
     known.missing.push(day(date))
   }
 
-  Statement(receipts_of([receipt]), limited(percent), first, second, day(today)).lines[0]
+  line_of(receipt, Pricer { terms: limited(percent), first, second, today: day(today) })
 }
 
 // What's claimed, and what's cut.
@@ -183,7 +188,7 @@ fn line_until(receipt: Str, last: Str, max_gap: Size = 4, missing: Str? = none) 
   second =
     history_of(:currency_data, ["2026-12-06 GBP 0.6", "2026-12-06 EUR 1", "2026-12-06 VND 25000"])
   terms = Terms { ..limited("0"), max_gap, rates_until: day(last) }
-  Statement(receipts_of([receipt]), terms, first, second, day("2026-12-10")).lines[0]
+  line_of(receipt, Pricer { terms, first, second, today: day("2026-12-10") })
 }
 
 // The pence that are claimed for a euro, which tell whose rate was used.
