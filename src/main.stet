@@ -8,12 +8,14 @@ import ./currency_data
 import ./fetch
 import ./frankfurter
 import ./history { History }
+import ./line { Status }
 import ./lookup
 import ./markup { Markup }
 import ./money { Currency }
+import ./pricing { Pricer }
 import ./receipts
 import ./report
-import ./statement { Pricer, Statement, Status }
+import ./statement { Statement }
 import ./terms { Terms }
 
 // Converts a file of receipts to one currency, at the rates of their dates. If a receipt's

@@ -3,9 +3,10 @@ import decimal
 import time
 import unicode
 import ./history { Doubt, Source }
+import ./line { Figure, Line }
 import ./lookup { cost_of, own_amount }
 import ./money { Currency }
-import ./statement { Figure, Line, Statement }
+import ./statement { Statement }
 import ./terms { Amount }
 
 pub fn text(made: Statement) -> Text {

@@ -1,8 +1,8 @@
 import ./fixtures { day, history_of, receipts_of }
 import ./markup { Markup }
 import ./money { currency }
+import ./pricing { Pricer }
 import ./receipts { Receipt }
-import ./statement { Pricer }
 import ./terms { Terms }
 
 fn report_in(home: Str, spent: [Receipt], max_markup: Markup? = none) -> Text {

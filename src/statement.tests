@@ -1,5 +1,8 @@
+import ./conversion { Units }
 import ./fixtures { day, history_of, receipts_of }
-import ./history { Provider, Unanswered }
+import ./history { Doubt, Provider, Unanswered }
+import ./line { WhyNoRate }
+import ./markup { Markup }
 import ./money { currency }
 import ./plan { Span }
 

@@ -1,6 +1,6 @@
 // The proof that a final figure stays. It assumes things about the providers, and nothing about
 // what either run asks them.
-part of statement
+part of pricing
 
 // What one run got from a provider, and all that the provider had published by then.
 pub spec data Visit { known: History, published: Published, today: DayNumber }
@@ -90,7 +90,7 @@ pub proof fn final_lines_stay(receipt: Receipt, again: Receipt, then: Run, later
   }
 }
 
-spec fn Figure.is_final(self) -> Bool { @units() is not none and @doubt() is none }
+spec fn is_final(figure: Figure) -> Bool { figure.units() is not none and figure.doubt() is none }
 
 // The same holds of each amount that's valued.
 proof fn final_figures_stay(amount: Amount, markup: Markup, then: Run, later: Run) {
@@ -100,8 +100,8 @@ proof fn final_figures_stay(amount: Amount, markup: Markup, then: Run, later: Ru
   spec figure = then.pricer.price(amount, markup)
   spec later_figure = later.pricer.price(amount, markup)
 
-  claim if figure.is_final() and later_figure.is_final() { later_figure == figure }
-  claim if later.is_fully_answered() { not figure.is_final() or later_figure.is_final() }
+  claim if is_final(figure) and is_final(later_figure) { later_figure == figure }
+  claim if later.is_fully_answered() { not is_final(figure) or is_final(later_figure) }
 
   claim if figure is :no_rate(:unpublished) { later_figure is :no_rate(_) }
 
@@ -114,7 +114,7 @@ proof fn final_figures_stay(amount: Amount, markup: Markup, then: Run, later: Ru
   }
 
   // With each request answered, the later run uses the second provider just when this one did.
-  prove if figure.is_final() and later.pricer.first.unanswered.is_empty() {
+  prove if is_final(figure) and later.pricer.first.unanswered.is_empty() {
     covers(later.pricer.first, amount, terms) == covers(then.pricer.first, amount, terms)
   }
 }
