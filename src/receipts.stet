@@ -5,7 +5,7 @@ import unicode
 import ./money { Currency, Money }
 
 pub data Receipt {
-  line: Int,  // where it starts in its file
+  line: Int,  // its line in the file
   day: time.DayNumber,
   spent: Money,
   charged: Money?,  // what it really cost, as on a card statement
@@ -34,35 +34,50 @@ pub fn read_all(file: [u8], today: time.DayNumber) -> Contents {
   // ASCII.
   text = file.utf8_lossy()
   var rows = csv.reader(text, ','), receipts = List<Receipt>(), mistakes = List<Mistake>()
-  var ignored_columns = List<Text>()
-  {
-    header = read_header(edit rows, edit mistakes)
-    ignored_columns = header.ignored
-    while next_filled_row(edit rows, edit mistakes) {
-      // There's no telling which receipt each of such a row's cells belongs to.
-      if has_line_break(rows.row) { continue }
-      receipts.push(read_row(rows, header, today) catch mistake {
-        mistakes.push(mistake)
-        continue
-      })
-    }
-  } catch csv.ParseError(e) {
-    // A ditto mark can run on to a later line's quotation mark, and break the CSV there.
-    if e.line > rows.line { mistakes.push(line_break_mistake(rows.line)) }
-    mistakes.push(csv_mistake(e.line, e.kind))
+  header = read_header(edit rows, edit mistakes)
+  while next_row(edit rows, :receipt, edit mistakes) {
+    receipts.push(read_row(rows, header, today) catch mistake {
+      mistakes.push(mistake)
+      continue
+    })
   }
 
   if not mistakes.is_empty() { fail InvalidFile { mistakes } }
-  Contents { receipts, ignored_columns }
+  Contents { receipts, ignored_columns: header.ignored }
 }
 
 fn csv_mistake(line: Int, kind: csv.ErrorKind) -> Mistake {
   Mistake { line, problem: "{kind.message()}" }
 }
 
-// A cell that begins with a quotation mark runs on to the next one, even on a later line. So two
-// ditto marks are valid CSV, and can't always be told from a cell that's meant to have two lines.
-fn has_line_break(cells: [Text]) -> Bool { cells.any(cell => cell.has('\n') or cell.has('\r')) }
+type RowKind = header | receipt
+
+// Moves to the next row that can be read as `kind`, and returns false if the file ends first. If
+// the CSV itself breaks, this fails with all the mistakes so far.
+//
+// A line break in a cell is a mistake in any row, even a blank one. A cell that begins with a
+// quotation mark runs on to the next one, even on a later line. So two ditto marks are valid CSV,
+// and can't always be told from a cell that's meant to have two lines.
+fn next_row(edit rows: csv.Reader, kind: RowKind, edit mistakes: List<Mistake>) -> Bool {
+  loop {
+    is_there = rows.next() catch e {
+      // A ditto mark can run on to a later line's quotation mark, and break the CSV there.
+      if e.line > rows.line { mistakes.push(line_break_mistake(rows.line)) }
+      fail InvalidFile { mistakes: mistakes + [csv_mistake(e.line, e.kind)] }
+    }
+
+    if not is_there { return false }
+    if rows.row.any(cell => cell.has('\n') or cell.has('\r')) {
+      mistakes.push(line_break_mistake(rows.line))
+
+      // There's no telling which receipt each cell belongs to. But a header is still read, so that
+      // the mistakes below it are listed too.
+      if kind == :receipt { continue }
+    }
+
+    if not rows.row.all(cell => cell.is_blank()) { return true }
+  }
+}
 
 fn line_break_mistake(line: Int) -> Mistake {
   problem = "a cell has a line break. Keep each row on one line, and write out the words in place "
@@ -70,25 +85,22 @@ fn line_break_mistake(line: Int) -> Mistake {
   Mistake { line, problem }
 }
 
-// Moves past any blank rows, and returns false if the file ends first. Every row is read here, and
-// one with a line break is listed as a mistake, even if it's blank.
-fn next_filled_row(edit rows: csv.Reader, edit mistakes: List<Mistake>) -> Bool {
-  while rows.next() {
-    if has_line_break(rows.row) { mistakes.push(line_break_mistake(rows.line)) }
-    if not rows.row.all(cell => cell.is_blank()) { return true }
-  }
-
-  false
-}
-
 // Fails with all the mistakes so far if no row could be read by this header.
 fn read_header(edit rows: csv.Reader, edit mistakes: List<Mistake>) -> Header {
-  is_there = next_filled_row(edit rows, edit mistakes)
+  is_there = next_row(edit rows, :header, edit mistakes)
   (cells, line) = if is_there { (rows.row, rows.line) } else { (List<Text>(), 1) }
-  earlier = mistakes.size
-
   written = cells.map(name_in)
   names = written.map(name => name.lower_ascii())
+
+  in_names = mistakes_in_names(names, line)
+  if not in_names.is_empty() { fail InvalidFile { mistakes: mistakes + in_names } }
+
+  ignored = written.filter(name => not name.is_blank() and not is_read(name.lower_ascii()))
+  Header { names, ignored }
+}
+
+fn mistakes_in_names(names: [Text], line: Int) -> List<Mistake> {
+  var mistakes = List<Mistake>()
   for column in required_columns {
     if not names.any(name => name == column) {
       mistakes.push(Mistake { line, problem: "the header has no column named {column}" })
@@ -97,10 +109,7 @@ fn read_header(edit rows: csv.Reader, edit mistakes: List<Mistake>) -> Header {
 
   used = names.filter(name => is_read(name))
   if Set.of(used).size < used.size { mistakes.push(csv_mistake(line, :duplicate_column)) }
-
-  if mistakes.size > earlier { fail InvalidFile { mistakes } }
-  ignored = written.filter(name => not name.is_blank() and not is_read(name.lower_ascii()))
-  Header { names, ignored }
+  mistakes
 }
 
 // What `trim` removes, and the no-break and zero-width spaces, which nobody can see are different.

@@ -96,6 +96,11 @@ test "a line break in any row is listed with the other mistakes" {
   expect summary("date,amount,currency,\"\r\"\n\"\r\"") == [1, 2].map(line_break_on)
 }
 
+test "a line break is listed before the header's own mistakes, which end the list" {
+  expect summary("\"\n\"\ndate,amount,\"cur\nrency\"\n\"\n\"")
+    == [line_break_on(1), line_break_on(3), "3: the header has no column named currency"]
+}
+
 test "a ditto mark that breaks the CSV further down is blamed on its own line too" {
   start = "date,amount,currency,description\n\n2026-12-01,1,EUR,\"\n2026-12-02,2,EUR,Taxi\n"
   expect summary("{start}2026-12-03,3,EUR,\"Tea, cake\"")
