@@ -92,10 +92,6 @@ proof fn searches_agree(amount: Amount, terms: Terms, known: History, other: His
       and other.unsent_during(start, newest) == known.unsent_during(start, newest)
   }
 
-  prove every day: Int {
-    other.is_unusable_on(day, spent, terms.home) == known.is_unusable_on(day, spent, terms.home)
-  }
-
   prove every day: DayNumber {
     other.links(day, spent, terms.home) == known.links(day, spent, terms.home)
   }
