@@ -1,76 +1,28 @@
-// These tests run the real main against fake providers, on a simulated network and clock. Each
-// begins on Monday 2027-03-01, at 09:00 UTC.
+// These tests run the real main against fake providers, on a simulated network and clock.
 import json
-import server/scenarios {
-  Behavior, CommandResult, FakeResponse, PeerRequest, Peers, peer_address, run_command, set_peer,
-  set_peer_behavior,
+import server/scenarios { CommandResult, Peers, peer_address, run_command, set_peer }
+import ./fake_providers {
+  Providers, autumn, date_of, dollar_rates, dong_rates, good_key, reply_with, set_rates, set_reply,
+  steady, yen_rates,
 }
 import ./history { Provider }
 
 with scenarios
-
-// ## The fake providers
-
-const key = "placeholder-key"
-
-// `asked` has a line for each request that was answered.
-shared type Providers { asked: List<Text> = [] }
-
-Providers is Peers {
-  fn respond(edit self, request: PeerRequest) -> FakeResponse {
-    match (request.peer, request.route) {
-      ("frankfurter", ["GET", span]) => {
-        expect not request.header_text.contains(key)
-        (first, some(last)) = span.cut_text("..") else return FakeResponse { status: 404 }
-        @asked.push("frankfurter {span}")
-        frankfurter_reply(date_of(first), date_of(last), request.at)
-      }
-      ("currency-data", ["GET", "timeframe"]) => {
-        if request.header("apikey") != key { return FakeResponse { status: 401 } }
-        first = date_of(request.query["start_date"])
-        last = date_of(request.query["end_date"])
-        @asked.push("currency-data {first}..{last}")
-        currency_data_reply(first, last, request.at)
-      }
-      else => FakeResponse { status: 404 }
-    }
-  }
-}
-
 with Peers = Providers {}
-
-fn date_of(text: Str) -> time.Date { time.Date.parse(text) else panic("that's a date") }
-
-// On each weekday, from 15:00, a euro buys 0.8 GBP, and 100 JPY plus the day of the month.
-fn frankfurter_reply(first: time.Date, last: time.Date, now: Moment) -> FakeResponse {
-  expect time.days_between(first, last) < 90 and last <= time.date(now)
-
-  // As the real service does, this starts on Friday if it's asked to start on a weekend.
-  start = first.plus_days(min(5 - first.weekday(), 0)) else panic("that's a date")
-  days =
-    start.through(last).filter(date => date.weekday() <= 5 and date.start_of_day() + 15h <= now)
-  rates = days.map(date => "\"{date}\":\{\"GBP\":0.8,\"JPY\":{100 + date.day}\}")
-  FakeResponse { body: "\{\"amount\":1.0,\"base\":\"EUR\",\"rates\":\{{rates.join(",")}\}\}" }
-}
-
-// On every day, a dollar buys 0.75 GBP, 0.9 EUR, 150 JPY, and 25,000 VND plus the day of the month.
-fn currency_data_reply(first: time.Date, last: time.Date, now: Moment) -> FakeResponse {
-  expect time.days_between(first, last) < 365 and last <= time.date(now)
-
-  steady = `"USDGBP":0.75,"USDEUR":0.9,"USDJPY":150`
-  quotes = first.through(last).map(date => "\"{date}\":\{{steady},\"USDVND\":{25_000 + date.day}\}")
-  FakeResponse { body: "\{\"success\":true,\"source\":\"USD\",\"quotes\":\{{quotes.join(",")}\}\}" }
-}
 
 // ## Running the tool
 
-// The second provider's key is only set by `claim_with_key`.
-fn with_providers(scene: fn()) {
+// The scene begins at 09:00 UTC, and by default on a Monday.
+fn with_providers(today: Str = "2027-03-01", scene: fn()) {
   settings: [Str] = [
     "FRANKFURTER_URL={peer_address("frankfurter")}",
     "CURRENCY_DATA_URL={peer_address("currency-data")}",
   ]
-  scenarios.run(main, autostart: false, settings: settings, scene)
+  scenarios.run(main, autostart: false, settings: settings, () => {
+    start = time.date(Moment.from_ms(scenarios.checkpoint().at))
+    scenarios.move_clock(date_of(today).start_of_day() - start.start_of_day())
+    scene()
+  })
 }
 
 fn file_of(rows: [Str]) -> Text { "date,amount,currency\n{rows.join("\n")}" }
@@ -80,7 +32,7 @@ fn claim_for(rows: [Str], options: Str = "--to GBP") -> CommandResult {
 }
 
 fn claim_with_key(rows: [Str], options: Str = "--to GBP") -> CommandResult {
-  run_command("CURRENCY_DATA_KEY={key} - {options}", input: file_of(rows))
+  run_command("CURRENCY_DATA_KEY={good_key} - {options}", input: file_of(rows))
 }
 
 // ## Tests
@@ -141,7 +93,7 @@ test "a reply that makes no sense counts as a failure" {
       `{"base":"EUR","rates":{"2027-02-10":{"GBP":0.8},"2027-02-09":[0.8]}}`,
       `{"base":"EUR","rates":{"2027-02-10":{"GBP":0.8`,
     )
-    set_peer_behavior("frankfurter", Behavior { body })
+    set_reply(:frankfurter, body)
     run = claim_for(["2027-02-10,1,EUR"])
     expect run.exit_code == 1 and run.stderr.contains("Frankfurter gave no rates")
   })
@@ -158,8 +110,7 @@ test "Frankfurter's rates are only used if they're for one euro" {
       ("null", false),
       ("1.0000000000000000001", false),
     )
-    body = `{"amount":AMOUNT,"base":"EUR","rates":{"2026-12-03":{"GBP":84.0}}}`
-    set_peer_behavior("frankfurter", Behavior { body: body.replace("AMOUNT", amount) })
+    set_reply(:frankfurter, reply_with(:frankfurter, ["2026-12-03 GBP 84.0"], amount))
     run = claim_for(["2026-12-03,100,EUR"])
     expect run.stdout.contains("8400.00 GBP") == is_one
     expect run.stderr.contains("its rates aren't for 1 EUR") == not is_one
@@ -169,8 +120,7 @@ test "Frankfurter's rates are only used if they're for one euro" {
 
 test "a null is a day without a quote, and other currencies' rates don't matter" {
   with_providers(() => {
-    body = `{"base":"EUR","rates":{"2027-02-10":{"GBP":null},"2027-02-09":{"GBP":0.5,"ZWL":0}}}`
-    set_peer_behavior("frankfurter", Behavior { body })
+    set_rates(:frankfurter, ["2027-02-10 GBP null", "2027-02-09 GBP 0.5 ZWL 0"])
     expect claim_for(["2027-02-10,1,EUR"]).stdout.contains("2027-02-09: 1 EUR = 0.5 GBP")
   })
 }
@@ -218,7 +168,7 @@ test "the second provider's refusal is passed on, and the other lines still conv
       (`{"success":true,"source":"USD"}`, "has no quotes"),
       (`{"success":true,"source":"EUR","quotes":{}}`, "another base"),
     )
-    set_peer_behavior("currency-data", Behavior { body })
+    set_reply(:currency_data, body)
     run = claim_with_key(["2027-02-10,10,EUR", "2027-02-10,1,VND"])
     expect run.exit_code == 1 and run.stderr.contains(reason)
     expect run.stdout.contains("8.00 GBP") and run.stdout.contains("leaves out 1 receipt.")
@@ -332,7 +282,7 @@ test "a reply that gives two rates for one currency and day counts as a failure"
       `{"base":"EUR","rates":{"2027-02-10":{"GBP":0.8,"gbp":0}}}`,
       `{"base":"EUR","rates":{"2027-02-10":{"GBP":0,"gbp":0.8}}}`,
     )
-    set_peer_behavior("frankfurter", Behavior { body })
+    set_reply(:frankfurter, body)
     run = claim_for(["2027-02-10,1,EUR"])
     expect run.exit_code == 1
       and run.stderr.contains("Frankfurter gave no rates for 2027-02-06 to 2027-02-10: ")
@@ -450,21 +400,9 @@ test "a total may be too large for 64 bits" {
 
 // ## Missing days
 
-// From now on, Frankfurter's reply has just these days, each with its rates in JSON.
-fn frankfurter_has(days: [(Str, Str)]) {
-  body = "\{\"base\":\"EUR\",\"rates\":{table_of(days)}\}"
-  set_peer_behavior("frankfurter", Behavior { body })
-}
-
-fn table_of(days: [(Str, Str)]) -> Text {
-  "\{{days.map(((date, rates)) => "\"{date}\":{rates}").join(",")}\}"
-}
-
-const pound_only = `{"GBP":0.8}`
-
 test "an older rate is provisional while a newer day is due and missing" {
   with_providers(() => {
-    frankfurter_has([("2026-11-30", pound_only), ("2026-12-01", pound_only)])
+    set_rates(:frankfurter, ["2026-11-30..2026-12-01 GBP 0.8"])
     start = scenarios.checkpoint()
     early = claim_with_key(["2026-12-03,100,EUR"])
     expect early.exit_code == 3 and figure_in(early, 1).contains("80.00 GBP provisional")
@@ -472,11 +410,7 @@ test "an older rate is provisional while a newer day is due and missing" {
       == "expenses: Frankfurter gave no rates for 2026-12-02, 2026-12-03: they're due, but missing\n"
     expect start.outgoing_calls("GET").size == 1
 
-    frankfurter_has([
-      ("2026-11-30", pound_only),
-      ("2026-12-01", pound_only),
-      ("2026-12-03", `{"GBP":0.9}`),
-    ])
+    set_rates(:frankfurter, ["2026-11-30..2026-12-01 GBP 0.8", "2026-12-03 GBP 0.9"])
     late = claim_with_key(["2026-12-03,100,EUR"])
     expect late.exit_code == 0 and figure_in(late, 1).contains("90.00 GBP final")
     expect late.stderr
@@ -486,7 +420,7 @@ test "an older rate is provisional while a newer day is due and missing" {
 
 test "Easter's closing leaves no day missing" {
   with_providers(() => {
-    frankfurter_has([("2026-04-02", pound_only)])
+    set_rates(:frankfurter, ["2026-04-02 GBP 0.8"])
     run = claim_for(["2026-04-06,100,EUR"])
     expect figure_in(run, 1).contains("80.00 GBP final")
     expect run.exit_code == 0 and run.stderr == ""
@@ -497,11 +431,11 @@ test "a day is missing unless it has a rate, which may be for any currency" {
   with_providers(() => {
     (rates, is_missing) = each(
       ("\{\}", true),
-      (`{"GBP":null,"CHF":null}`, true),
-      (`{"CHF":0,"SEK":"closed","count":30}`, true),
-      (`{"GBP":null,"CHF":0.9}`, false),
+      ("GBP null CHF null", true),
+      (`CHF 0 SEK "closed" count 30`, true),
+      ("GBP null CHF 0.9", false),
     )
-    frankfurter_has([("2026-12-02", pound_only), ("2026-12-03", rates)])
+    set_rates(:frankfurter, ["2026-12-02 GBP 0.8", "2026-12-03 {rates}"])
     run = claim_for(["2026-12-03,100,EUR", "2026-12-02,100,EUR"])
     expect run.exit_code == if is_missing { 3 } else { 0 }
     expect run.stderr.contains("2026-12-03") == is_missing
@@ -511,7 +445,7 @@ test "a day is missing unless it has a rate, which may be for any currency" {
 
 test "a day isn't missing until it's before yesterday" {
   with_providers(() => {
-    frankfurter_has([("2027-02-26", pound_only)])
+    set_rates(:frankfurter, ["2027-02-26 GBP 0.8"])
     for is_missing in [false, false, true] {
       run = claim_for(["2027-03-01,100,EUR"], "--to GBP --max-gap 3")
       expect run.exit_code == 3 and run.stderr.contains("2027-03-01") == is_missing
@@ -522,16 +456,12 @@ test "a day isn't missing until it's before yesterday" {
 
 test "a day sent as [] has no rates, and the reply's other days are used" {
   with_providers(() => {
-    dates: [Str] = ["2026-11-29", "2026-11-30", "2026-12-01", "2026-12-03"]
-    quotes = dates.map(date => (date, `{"USDVND":25000,"USDEUR":0.9}`[..])) + [("2026-12-02", "[]")]
-    body = "\{\"success\":true,\"source\":\"USD\",\"quotes\":{table_of(quotes)}\}"
-    set_peer_behavior("currency-data", Behavior { body })
+    set_rates(:currency_data, ["2026-11-29..2026-12-03 VND 25000 EUR 0.9", "2026-12-02 []"])
 
     // Frankfurter might yet have the dong on a day that it has sent no rates for.
-    (wednesday, status) = each((pound_only, "final"), ("[ ]", "provisional"), ("", "provisional"))
-    var days = dates[1..].map(date => (date, pound_only))
-    if wednesday != "" { days.push(("2026-12-02", wednesday)) }
-    frankfurter_has(days)
+    (wednesday, status) =
+      each(("GBP 0.8", "final"), ("[ ]", "provisional"), ("none", "provisional"))
+    set_rates(:frankfurter, ["2026-11-30..2026-12-03 GBP 0.8", "2026-12-02 {wednesday}"])
 
     run = claim_with_key(["2026-12-03,250000,VND"], "--to EUR")
     expect figure_in(run, 1).contains("9.00 EUR {status} Currency Data 2026-12-03")
@@ -581,11 +511,11 @@ test "other numbers can be descriptions, and a repeated row is a second expense"
 test "a refusal that quotes the key is reported with its code, and without the key" {
   with_providers(() => {
     body = `{"success":false,"error":{"code":101,"info":"KEY is not a valid key"}}`
-    set_peer_behavior("currency-data", Behavior { body: body.replace("KEY", key) })
+    set_reply(:currency_data, body.replace("KEY", good_key))
     run = claim_with_key(["2026-12-03,250000,VND"], "--to EUR")
     expect run.exit_code == 1 and run.stderr.contains("it refused with code 101")
     expect figure_in(run, 1).ends_with("incomplete no rate, since a provider failed")
-    expect not run.stderr.contains(key) and not run.stdout.contains(key)
+    expect not run.stderr.contains(good_key) and not run.stdout.contains(good_key)
   })
 }
 
@@ -604,13 +534,13 @@ test "what's printed doesn't depend on any free text in a reply" (echo: Text) {
       (200, `{"success":true,"source":"USD","quotes":{"2026-12-03":{ECHO:1,ECHO:2}}}`),
       (200, `{"success":true,"source":"USD","quotes":{"2026-12-03":{"USDVND":ECHO}}}`),
     )
-    expect claim_answered_by(status, body, "{key}{echo}") == claim_answered_by(status, body, "-")
+    expect claim_answered_by(status, body, "{good_key}{echo}")
+      == claim_answered_by(status, body, "-")
   })
 }
 
 fn claim_answered_by(status: Int, body: Str, echo: Str) -> CommandResult {
-  behavior = Behavior { response: :status(status), body: body.replace("ECHO", json.quote(echo)) }
-  set_peer_behavior("currency-data", behavior)
+  set_reply(:currency_data, body.replace("ECHO", json.quote(echo)), status)
   claim_with_key(["2026-12-03,250000,VND"])
 }
 
@@ -628,7 +558,7 @@ test "the key is blamed only if Currency Data would have been asked, and nothing
     expect reason_in(claim_for([each("2026-12-03,250000,VND", "2027-03-02,1,VND")], "--to EUR"))
       == "no rate without CURRENCY_DATA_KEY"
 
-    frankfurter_has([("2026-12-03", pound_only)])
+    set_rates(:frankfurter, ["2026-12-03 GBP 0.8"])
     expect reason_in(claim_for(["2026-12-03,1,VND"])) == "no rate, since a provider failed"
 
     set_peer("frankfurter", :down)
@@ -668,20 +598,8 @@ fn charged_file(rows: [Str]) -> Text {
 }
 
 fn claim_charged(rows: [Str], options: Str = "") -> CommandResult {
-  run_command("CURRENCY_DATA_KEY={key} - --to GBP {options}", input: charged_file(rows))
+  run_command("CURRENCY_DATA_KEY={good_key} - --to GBP {options}", input: charged_file(rows))
 }
-
-// From now on, both providers have the same rates on each day up to 2026-12-03, a Thursday.
-fn set_steady_rates(frankfurter_lacks: Str = "") {
-  dates: [Str] = ["2026-11-29", "2026-11-30", "2026-12-01", "2026-12-02", "2026-12-03"]
-  open = dates[1..].filter(date => date != frankfurter_lacks)
-  frankfurter_has(open.map(date => (date, `{"JPY":160,"USD":1.25,"GBP":0.8}`[..])))
-  quotes = dates.map(date => (date, `{"USDVND":25000,"USDGBP":0.64}`[..]))
-  body = "\{\"success\":true,\"source\":\"USD\",\"quotes\":{table_of(quotes)}\}"
-  set_peer_behavior("currency-data", Behavior { body }, optional: true)
-}
-
-const dollar_rates = "Frankfurter 2026-12-03: 1 EUR = 1.25 USD, 1 EUR = 0.8 GBP (via EUR)"
 
 test "a charge in the home currency is claimed as it is, with no request" {
   with_providers(() => {
@@ -709,7 +627,7 @@ test "a charge in the home currency is claimed as it is, with no request" {
 
 test "a charge in another currency is converted, and the receipt's own needs no rate" {
   with_providers(() => {
-    set_steady_rates()
+    set_rates(:frankfurter, [steady(:frankfurter)])
     start = scenarios.checkpoint()
     run = claim_charged(["2026-12-03,450000,VND,,18.00 USD"])
     expect figure_in(run, 1)
@@ -720,7 +638,7 @@ test "a charge in another currency is converted, and the receipt's own needs no 
 
 test "an unusable rate for a charged receipt's own currency gets no warning, if there's no limit" {
   with_providers(() => {
-    frankfurter_has([("2026-12-03", `{"JPY":0,"USD":1.25,"GBP":0.8}`)])
+    set_rates(:frankfurter, ["2026-12-03 JPY 0 USD 1.25 GBP 0.8"])
     run = claim_charged(["2026-12-03,2300,JPY,,18.00 USD"], "--max-gap 0")
     expect run.exit_code == 0 and run.stderr == ""
   })
@@ -742,9 +660,6 @@ test "a bare number or a charge of the other sign is listed as a mistake" {
 }
 
 // ## The limit
-
-const yen_rates = "Frankfurter 2026-12-03: 1 EUR = 160 JPY, 1 EUR = 0.8 GBP (via EUR)"
-const dong_rates = "Currency Data 2026-12-03: 1 USD = 25000 VND, 1 USD = 0.64 GBP (via USD)"
 
 test "a charge over its limit is cut, and so is a refund that falls short" {
   with_providers(() => {
@@ -818,7 +733,7 @@ test "a line is incomplete if its charge or its limit has no rate" {
 
 test "a limit is rounded once, and takes one request" {
   with_providers(() => {
-    set_steady_rates()
+    set_rates(:frankfurter, [steady(:frankfurter)])
     start = scenarios.checkpoint()
     run = claim_charged(["2026-12-03,18501,JPY,,98.71 GBP"], "--max-markup 3")
     expect figure_in(run, 1)
@@ -830,7 +745,7 @@ test "a limit is rounded once, and takes one request" {
 
 test "a charge and its limit each choose their own provider" {
   with_providers(() => {
-    set_steady_rates()
+    for provider in Provider.all { set_rates(provider, [steady(provider)]) }
     rows: [Str] = ["2026-12-03,450000,VND,,18.00 USD"]
     start = scenarios.checkpoint()
     run = claim_charged(rows, "--max-markup 3")
@@ -847,7 +762,7 @@ test "a charge and its limit each choose their own provider" {
 
 test "a charge that's within a provisional limit is provisional" {
   with_providers(() => {
-    set_steady_rates(frankfurter_lacks: "2026-12-03")
+    set_rates(:frankfurter, [steady(:frankfurter), "2026-12-03 none"])
     run = claim_charged(["2026-12-03,18501,JPY,,90.00 GBP"], "--max-markup 3")
     expect figure_in(run, 1).starts_with(
       "2026-12-03 18501 JPY 90.00 GBP provisional charged 90.00 GBP; within limit 95.28 GBP at Frankfurter 2026-12-02: "
@@ -989,41 +904,19 @@ test "a last day that isn't a real date, written like a receipt's, stops the run
   })
 }
 
-// It's Thursday 2026-12-10. The yen and the dong were steady until they moved on Wednesday. Each
-// reply has all of these days, whichever were asked for.
-fn on_getting_home(frankfurter_lacks: Str = "", scene: fn()) {
-  with_providers(() => {
-    scenarios.move_clock(-24h * 81)
-    wednesday = date_of("2026-12-09")
-    dates = date_of("2026-11-29").through(date_of("2026-12-10"))
-    open = dates.filter(
-      date => date.weekday() <= 5 and date <= wednesday and "{date}" != frankfurter_lacks
-    )
-    rates = open.map(date => {
-      yen = if date == wednesday { 200 } else { 160 }
-      "\"{date}\":\{\"JPY\":{yen},\"USD\":1.25,\"GBP\":0.8\}"
-    })
-
-    first = "\{\"base\":\"EUR\",\"rates\":\{{rates.join(",")}\}\}"
-    set_peer_behavior("frankfurter", Behavior { body: first }, optional: true)
-
-    quotes = dates.map(date => {
-      dong = if date >= wednesday { 20_000 } else { 25_000 }
-      "\"{date}\":\{\"USDVND\":{dong},\"USDGBP\":0.64\}"
-    })
-
-    second = "\{\"success\":true,\"source\":\"USD\",\"quotes\":\{{quotes.join(",")}\}\}"
-    set_peer_behavior("currency-data", Behavior { body: second }, optional: true)
-    scene()
-  })
-}
+// The yen and the dong were steady until they moved on Wednesday, and Frankfurter has yet to
+// publish Thursday's rates.
+const thursday = "2026-12-10"
+const euro_moves: List<Text> = [steady(:frankfurter), "2026-12-09 JPY 200", "{thursday} none"]
+const dollar_moves: List<Text> = [steady(:currency_data), "2026-12-09..{thursday} VND 20000"]
 
 fn requests_since(start: scenarios.Checkpoint) -> List<Text> {
   start.outgoing_calls("GET").map(call => call.text.words().list()[1])
 }
 
 test "today's receipt is final at once at the last day's rate" {
-  on_getting_home(() => {
+  with_providers(today: thursday, () => {
+    set_rates(:frankfurter, euro_moves)
     rows: [Str] = ["2026-12-10,16000,JPY"]
     waiting = claim_with_key(rows)
     expect waiting.exit_code == 3 and figure_in(waiting, 1).contains("64.00 GBP provisional")
@@ -1040,7 +933,9 @@ test "today's receipt is final at once at the last day's rate" {
 }
 
 test "a charge and its limit both use the last day, and neither provider is asked past it" {
-  on_getting_home(() => {
+  with_providers(today: thursday, () => {
+    set_rates(:frankfurter, euro_moves)
+    set_rates(:currency_data, dollar_moves)
     start = scenarios.checkpoint()
     run = claim_charged(
       ["2026-12-09,450000,VND,,18.00 USD"],
@@ -1058,7 +953,8 @@ test "a charge and its limit both use the last day, and neither provider is aske
 }
 
 test "a last day that's a Sunday gives Friday's rate, and an earlier receipt keeps its own" {
-  on_getting_home(() => {
+  with_providers(today: thursday, () => {
+    set_rates(:frankfurter, euro_moves)
     start = scenarios.checkpoint()
     rows: [Str] = ["2026-12-03,16000,JPY", "2026-12-07,16000,JPY"]
     run = claim_with_key(rows, "--to GBP --rates-until 2026-12-06")
@@ -1070,7 +966,8 @@ test "a last day that's a Sunday gives Friday's rate, and an earlier receipt kee
 }
 
 test "a line is still provisional while the last day is missing" {
-  on_getting_home(frankfurter_lacks: "2026-12-08", () => {
+  with_providers(today: thursday, () => {
+    set_rates(:frankfurter, euro_moves + ["2026-12-08 none"])
     run = claim_with_key(["2026-12-10,16000,JPY"], "--to GBP --rates-until 2026-12-08")
     expect figure_in(run, 1).contains("80.00 GBP provisional Frankfurter 2026-12-07: ")
     expect run.exit_code == 3
@@ -1082,7 +979,9 @@ test "a line is still provisional while the last day is missing" {
 }
 
 test "a last day never gives a receipt a rate that's older than the gap" {
-  on_getting_home(() => {
+  with_providers(today: thursday, () => {
+    set_rates(:frankfurter, euro_moves)
+    set_rates(:currency_data, dollar_moves)
     rows: [Str] = ["2026-12-10,16000,JPY"]
     start = scenarios.checkpoint()
     run = claim_with_key(rows, "--to GBP --rates-until 2026-12-04")
@@ -1207,50 +1106,9 @@ test "a control character is printed as U+FFFD, and a repeated ignored column is
 
 // ## Unusable rates
 
-// What a provider sends in place of a currency's rate, on one day or on all of them.
-data BadRate { provider: Provider, code: Text, date: Text?, sent: Text }
-
-// Each reply has every due day from October 1 to December 10, with steady rates apart from `bad`.
-fn set_rates_with(bad: [BadRate]) {
-  first = steady_table(:frankfurter, "", [("JPY", "160"), ("USD", "1.25"), ("GBP", "0.8")], bad)
-  body = "\{\"base\":\"EUR\",\"rates\":{first}\}"
-  set_peer_behavior("frankfurter", Behavior { body }, optional: true)
-
-  rates: [(Str, Str)] = [("VND", "25000"), ("LAK", "21000"), ("GBP", "0.64")]
-  second = steady_table(:currency_data, "USD", rates, bad)
-  quotes = "\{\"success\":true,\"source\":\"USD\",\"quotes\":{second}\}"
-  set_peer_behavior("currency-data", Behavior { body: quotes }, optional: true)
-}
-
-fn steady_table(provider: Provider, prefix: Str, rates: [(Str, Str)], bad: [BadRate]) -> Text {
-  dates = date_of("2026-10-01").through(date_of("2026-12-10"))
-  days = dates.filter(date => provider.is_due(date.day_number())).map(date => {
-    var sent = Map<Text, Text>()
-    for (code, rate) in rates { sent[code] = rate }
-    for rate in bad {
-      if rate.provider == provider and (rate.date is none or rate.date == "{date}") {
-        sent[rate.code] = rate.sent
-      }
-    }
-
-    "\"{date}\":\{{sent.map((code, rate) => "\"{prefix}{code}\":{rate}").join(",")}\}"
-  })
-
-  "\{{days.join(",")}\}"
-}
-
-// It's Thursday 2026-12-10.
-fn with_bad_rates(bad: [BadRate], scene: fn()) {
-  with_providers(() => {
-    scenarios.move_clock(-24h * 81)
-    set_rates_with(bad)
-    scene()
-  })
-}
-
 const failed_request_remark = "since a request for rates failed. Run this again once it works.\n"
 
-test "a bad rate for the kip doesn't lose the receipts in dong" {
+test "an unusable rate for the kip doesn't lose the receipts in dong" {
   (date, sent, kip, total, exit_code) = each(
     (some("2026-11-01"), "0", "6.40 GBP final Currency Data 2026-11-20:", "29.44 GBP final", 0),
     (
@@ -1268,7 +1126,9 @@ test "a bad rate for the kip doesn't lose the receipts in dong" {
       1,
     ),
   )
-  with_bad_rates([BadRate { provider: :currency_data, code: "LAK", date, sent }], () => {
+  with_providers(today: thursday, () => {
+    set_rates(:frankfurter, [steady(:frankfurter)])
+    set_rates(:currency_data, [steady(:currency_data), "{date else autumn} LAK {sent}"])
     start = scenarios.checkpoint()
     run = claim_with_key([
       "2026-10-20,450000,VND", "2026-11-20,210000,LAK", "2026-12-03,450000,VND",
@@ -1288,10 +1148,11 @@ test "a bad rate for the kip doesn't lose the receipts in dong" {
   })
 }
 
-test "a bad rate's day is missing for just the conversions that need its currency" {
+test "an unusable rate's day is missing for just the conversions that need its currency" {
   (code, sent, dollar_status, dollar_date) =
     each(("JPY", "-160", "final", "2026-12-03"), ("GBP", "0", "provisional", "2026-12-02"))
-  with_bad_rates([BadRate { provider: :frankfurter, code, date: "2026-12-03", sent }], () => {
+  with_providers(today: thursday, () => {
+    set_rates(:frankfurter, [steady(:frankfurter), "2026-12-03 {code} {sent}"])
     start = scenarios.checkpoint()
     run = claim_with_key(["2026-12-03,16000,JPY", "2026-12-03,125,USD"])
     expect figure_in(run, 1)
@@ -1305,9 +1166,9 @@ test "a bad rate's day is missing for just the conversions that need its currenc
   })
 }
 
-test "a due day whose only rate is bad is missing for everyone" {
+test "a due day whose only rate is unusable is missing for everyone" {
   with_providers(() => {
-    frankfurter_has([("2027-02-10", each(`{"GBP":0}`, `{"GBP":"high"}`))])
+    set_rates(:frankfurter, ["2027-02-10 GBP {each("0", `"high"`)}"])
     run = claim_for(["2027-02-10,1,EUR"], "--to GBP --max-gap 0")
     expect reason_in(run) == "no rate, since a provider failed"
     expect run.stderr.lines()[..2] == [
@@ -1321,33 +1182,37 @@ test "a due day whose only rate is bad is missing for everyone" {
   })
 }
 
-test "a bad rate counts even on a weekend or a recent day, since it would be used if corrected" {
+test "an unusable rate counts on a weekend or a recent day, since it would be used if corrected" {
   with_providers(() => {
     (friday, date) = each(("2026-12-04", "2026-12-05"), ("2027-02-26", "2027-03-01"))
-    frankfurter_has([(friday, pound_only), (date, `{"GBP":0}`)])
+    set_rates(:frankfurter, ["{friday} GBP 0.8", "{date} GBP 0"])
     run = claim_for(["{date},100,EUR"])
     expect figure_in(run, 1).contains("80.00 GBP provisional Frankfurter {friday}")
     expect run.stdout.ends_with(failed_request_remark)
   })
 }
 
-test "a bad rate that no conversion would ask that provider for changes nothing" {
+test "an unusable rate that no conversion would ask that provider for changes nothing" {
   (provider, code) = each(
     (Provider.frankfurter, "EUR"),
     (Provider.frankfurter, "CHF"),
     (Provider.currency_data, "USD"),
     (Provider.currency_data, "JPY"),
   )
-  with_bad_rates([BadRate { provider, code, date: none, sent: "0" }], () => {
+  with_providers(today: thursday, () => {
+    other: Provider = if provider == :frankfurter { :currency_data } else { :frankfurter }
+    set_rates(provider, [steady(provider), "{autumn} {code} 0"])
+    set_rates(other, [steady(other)])
     rows: [Str] = ["2026-12-03,1,EUR", "2026-12-03,1,JPY", "2026-12-03,1,VND"]
     run = claim_with_key(rows, "--to USD")
     expect run.exit_code == 0 and run.stderr == ""
   })
 }
 
-test "Currency Data stands in provisionally while Frankfurter's rate is bad" {
-  bad = [BadRate { provider: :frankfurter, code: "USD", date: none, sent: "0" }]
-  with_bad_rates(bad, () => {
+test "Currency Data stands in provisionally while Frankfurter's rate is unusable" {
+  with_providers(today: thursday, () => {
+    set_rates(:frankfurter, [steady(:frankfurter), "{autumn} USD 0"])
+    set_rates(:currency_data, [steady(:currency_data)])
     run = claim_with_key(["2026-12-01,125,USD"])
     expect figure_in(run, 1).contains("80.00 GBP provisional Currency Data 2026-12-01")
     expect run.stderr.lines() == [
@@ -1369,33 +1234,39 @@ table Junk | text: Str {
   list     | "[1]"
 }
 
-// The rate is bad on every day if `day` is none.
+// The rate is unusable on every day if `day` is none.
 data Slip { provider: Provider, code: Code, day: DayOfDecember?, junk: Junk }
 type FewSlips = List<Slip> where it.size <= 4
 
-test "a bad rate harms no line that doesn't need it, and correcting it changes no final line" (
+fn Slip.currency(self) -> Text { @code.name.upper_ascii() }
+
+fn Slip.line(self) -> Text {
+  dates = @day.map(number => "2026-12-{number.zero_pad(2)}") else autumn
+  "{dates} {@currency()} {@junk.text}"
+}
+
+test "an unusable rate harms only lines that need it, and correcting it changes no final line" (
   slips: FewSlips,
   day: DayOfDecember,
 ) {
-  bad = slips.map(slip => BadRate {
-    provider: slip.provider,
-    code: slip.code.name.upper_ascii(),
-    date: slip.day.map(number => "2026-12-{number.zero_pad(2)}"),
-    sent: slip.junk.text,
-  })
+  with_providers(today: thursday, () => {
+    for provider in Provider.all {
+      own = slips.filter(slip => slip.provider == provider)
+      set_rates(provider, [steady(provider)] + own.map(slip => slip.line()))
+    }
 
-  with_bad_rates(bad, () => {
     codes: [Str] = ["JPY", "USD", "VND", "LAK", "EUR"]
     rows = codes.map(code => "2026-12-{day.zero_pad(2)},1000,{code}")
     run = claim_with_key(rows.map(row => row[..]))
-    set_rates_with([])
+    for provider in Provider.all { set_rates(provider, [steady(provider)]) }
     corrected = claim_with_key(rows.map(row => row[..]))
 
     for at, code in codes {
       figure = figure_in(run, at + 1)
-      needs_bad_rate =
-        bad.any(rate => rate.code != rate.provider.base_code and [code, "GBP"].has(rate.code))
-      if figure.contains(" final ") or not needs_bad_rate {
+      needs_slip = slips.any(
+        slip => slip.currency() != slip.provider.base_code and [code, "GBP"].has(slip.currency())
+      )
+      if figure.contains(" final ") or not needs_slip {
         expect figure == figure_in(corrected, at + 1)
       }
     }
