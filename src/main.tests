@@ -25,14 +25,48 @@ fn with_providers(today: Str = "2027-03-01", scene: fn()) {
   })
 }
 
-fn file_of(rows: [Str]) -> Text { "date,amount,currency\n{rows.join("\n")}" }
+const with_charges = "date,amount,currency,description,charged"
 
-fn claim_for(rows: [Str], options: Str = "--to GBP") -> CommandResult {
-  run_command("- {options}", input: file_of(rows))
+fn file_of(rows: [Text], header: Str = "date,amount,currency") -> Text {
+  "{header}\n{rows.map(row => "{row}\n").join("")}"
 }
 
-fn claim_with_key(rows: [Str], options: Str = "--to GBP") -> CommandResult {
-  run_command("CURRENCY_DATA_KEY={good_key} - {options}", input: file_of(rows))
+// Runs the command with this file on its standard input. `key` is Currency Data's.
+fn run_claim(file: Str, options: Str = "--to GBP", key: Str? = none) -> CommandResult {
+  setting = if key is some(given) { "CURRENCY_DATA_KEY={given} " } else { "" }
+  run_command("{setting}- {options}", input: file)
+}
+
+// ## Looking at a run
+
+// A printed row, without its line number or padding. The first receipt's is row 1.
+fn row_in(run: CommandResult, row: Size) -> Text {
+  run.stdout.lines()[row].words().list()[1..].join(" ")
+}
+
+// The reason that's given in a claim whose one receipt has no rate.
+fn reason_in(run: CommandResult) -> Text {
+  expect run.exit_code == 1
+    and run.stdout.ends_with("INCOMPLETE: the total leaves out 1 receipt.\n")
+  row_in(run, 1).cut_text(" - incomplete ").1 else panic("the line is incomplete")
+}
+
+fn requests_since(start: scenarios.Checkpoint) -> List<Text> {
+  start.outgoing_calls("GET").map(call => call.text.words().list()[1])
+}
+
+// Claims the files in turn, two a day: one before Frankfurter publishes, and one after. The row has
+// to become final, and never change after that.
+fn expect_final_row_stays(files: [Text], row: Size, options: Str = "--to GBP") {
+  var final: Text? = none
+  for at, file in files {
+    printed = row_in(run_claim(file, options, key: good_key), row)
+    if final is some(earlier) { expect printed == earlier }
+    if printed.contains(" final ") { final = printed }
+    scenarios.wait(if at % 2 == 0 { 7h } else { 17h })
+  }
+
+  expect final is not none
 }
 
 // ## Tests
@@ -65,7 +99,7 @@ test "a trip takes one request, and a receipt in the home currency takes none" {
 
 test "a rate from before the gap isn't used, even if the provider sends it" {
   with_providers(() => {
-    run = claim_for(["2027-02-07,1,EUR"], "--to JPY --max-gap 1")
+    run = run_claim(file_of(["2027-02-07,1,EUR"]), "--to JPY --max-gap 1")
     expect run.exit_code == 1 and run.stdout.contains("no rate without CURRENCY_DATA_KEY")
   })
 }
@@ -73,7 +107,7 @@ test "a rate from before the gap isn't used, even if the provider sends it" {
 test "a provider that fails is reported, and no figure is made up" {
   with_providers(() => {
     set_peer("frankfurter", each(:down, :stall, :drop, :status(404), :status(503)))
-    run = claim_for(["2027-02-10,1,EUR"])
+    run = run_claim(file_of(["2027-02-10,1,EUR"]))
     expect run.exit_code == 1 and run.stdout.contains("INCOMPLETE")
     expect run.stderr.starts_with(
       "expenses: Frankfurter gave no rates for 2027-02-06 to 2027-02-10: "
@@ -94,7 +128,7 @@ test "a reply that makes no sense counts as a failure" {
       `{"base":"EUR","rates":{"2027-02-10":{"GBP":0.8`,
     )
     set_reply(:frankfurter, body)
-    run = claim_for(["2027-02-10,1,EUR"])
+    run = run_claim(file_of(["2027-02-10,1,EUR"]))
     expect run.exit_code == 1 and run.stderr.contains("Frankfurter gave no rates")
   })
 }
@@ -111,7 +145,7 @@ test "Frankfurter's rates are only used if they're for one euro" {
       ("1.0000000000000000001", false),
     )
     set_reply(:frankfurter, reply_with(:frankfurter, ["2026-12-03 GBP 84.0"], amount))
-    run = claim_for(["2026-12-03,100,EUR"])
+    run = run_claim(file_of(["2026-12-03,100,EUR"]))
     expect run.stdout.contains("8400.00 GBP") == is_one
     expect run.stderr.contains("its rates aren't for 1 EUR") == not is_one
     expect run.exit_code == if is_one { 0 } else { 1 }
@@ -121,18 +155,16 @@ test "Frankfurter's rates are only used if they're for one euro" {
 test "a null is a day without a quote, and other currencies' rates don't matter" {
   with_providers(() => {
     set_rates(:frankfurter, ["2027-02-10 GBP null", "2027-02-09 GBP 0.5 ZWL 0"])
-    expect claim_for(["2027-02-10,1,EUR"]).stdout.contains("2027-02-09: 1 EUR = 0.5 GBP")
+    expect run_claim(file_of(["2027-02-10,1,EUR"])).stdout.contains("2027-02-09: 1 EUR = 0.5 GBP")
   })
 }
 
 test "a mistake in the file or the options stops the run before any request" {
   with_providers(() => {
-    expect claim_for(["2027-02-10,1,EUR", "2028-02-10,1,EUR"])
+    expect run_claim(file_of(["2027-02-10,1,EUR", "2028-02-10,1,EUR"]))
       == CommandResult { exit_code: 2, stderr: "expenses: line 3: 2028-02-10 is in the future\n" }
-    expect claim_for(
-      ["2027-02-10,1,EUR"],
-      each("", "--to pounds", "--to GBP --max-gap -1"),
-    ).exit_code == 2
+    options = each("", "--to pounds", "--to GBP --max-gap -1")
+    expect run_claim(file_of(["2027-02-10,1,EUR"]), options).exit_code == 2
     expect run_command("missing.csv --to GBP").exit_code == 2
     expect Peers.asked.is_empty()
   })
@@ -140,10 +172,11 @@ test "a mistake in the file or the options stops the run before any request" {
 
 test "the second provider is asked only about the gaps" {
   with_providers(() => {
-    expect claim_with_key(["2027-02-07,1,EUR"]).exit_code == 0
+    expect run_claim(file_of(["2027-02-07,1,EUR"]), key: good_key).exit_code == 0
     expect Peers.asked == ["frankfurter 2027-02-03..2027-02-07"]
 
-    run = claim_with_key(["2026-06-01,1,EUR", "2027-02-10,250100,VND", "2026-11-01,1,VND"])
+    file = file_of(["2026-06-01,1,EUR", "2027-02-10,250100,VND", "2026-11-01,1,VND"])
+    run = run_claim(file, key: good_key)
     expect run.exit_code == 0 and run.stderr == ""
     expect run.stdout.contains("7.50 GBP")
     expect run.stdout.contains("Currency Data 2027-02-10: 1 USD = 25010 VND, 1 USD = 0.75 GBP")
@@ -169,7 +202,7 @@ test "the second provider's refusal is passed on, and the other lines still conv
       (`{"success":true,"source":"EUR","quotes":{}}`, "another base"),
     )
     set_reply(:currency_data, body)
-    run = claim_with_key(["2027-02-10,10,EUR", "2027-02-10,1,VND"])
+    run = run_claim(file_of(["2027-02-10,10,EUR", "2027-02-10,1,VND"]), key: good_key)
     expect run.exit_code == 1 and run.stderr.contains(reason)
     expect run.stdout.contains("8.00 GBP") and run.stdout.contains("leaves out 1 receipt.")
   })
@@ -177,19 +210,19 @@ test "the second provider's refusal is passed on, and the other lines still conv
 
 test "a wrong key is reported, but not shown" {
   with_providers(() => {
-    run = run_command("CURRENCY_DATA_KEY=mistyped - --to GBP", input: file_of(["2027-02-10,1,VND"]))
+    run = run_claim(file_of(["2027-02-10,1,VND"]), key: "mistyped")
     expect run.exit_code == 1 and run.stderr.contains("401") and not run.stderr.contains("mistyped")
   })
 }
 
 test "this morning's receipt is provisional until today's rate is published" {
   with_providers(() => {
-    morning = claim_for(["2027-03-01,1,EUR"], "--to JPY")
+    morning = run_claim(file_of(["2027-03-01,1,EUR"]), "--to JPY")
     expect morning.exit_code == 3
     expect morning.stdout.contains("126 JPY  provisional  Frankfurter 2027-02-26")
 
     scenarios.wait(7h)
-    evening = claim_for(["2027-03-01,1,EUR"], "--to JPY")
+    evening = run_claim(file_of(["2027-03-01,1,EUR"]), "--to JPY")
     expect evening.exit_code == 0
     expect evening.stdout.contains("101 JPY  final   Frankfurter 2027-03-01")
   })
@@ -198,7 +231,7 @@ test "this morning's receipt is provisional until today's rate is published" {
 test "while the first provider is down, the second stands in provisionally" {
   with_providers(() => {
     set_peer("frankfurter", :status(503))
-    run = claim_with_key(["2027-02-10,9,EUR"])
+    run = run_claim(file_of(["2027-02-10,9,EUR"]), key: good_key)
     expect run.exit_code == 3 and run.stdout.contains("7.50 GBP  provisional  Currency Data")
     expect run.stdout.contains("since a request for rates failed")
   })
@@ -207,15 +240,15 @@ test "while the first provider is down, the second stands in provisionally" {
 test "whatever fails, a line that's called final is the one that a good day gives" {
   with_providers(() => {
     // Frankfurter's first request ends on February 6, so two receipts depend on both requests.
-    rows: [Str] = [
+    file = file_of([
       "2026-11-13,10,EUR", "2027-02-08,1000,JPY", "2027-02-07,5,EUR", "2027-01-05,90000,VND",
-    ]
-    good = claim_with_key(rows)
+    ])
+    good = run_claim(file, key: good_key)
     expect good.exit_code == 0
 
     set_peer("frankfurter", :flaky(60))
     set_peer("currency-data", :flaky(60))
-    run = simulate(() => claim_with_key(rows))
+    run = simulate(() => run_claim(file, key: good_key))
     good_lines = good.stdout.lines().map(line => line.words().list().join(" "))
     for line in run.stdout.lines() {
       if line.contains("final") { expect good_lines.has(line.words().list().join(" ")) }
@@ -225,28 +258,15 @@ test "whatever fails, a line that's called final is the one that a good day give
   })
 }
 
-// A printed row, without its line number or padding.
-fn figure_in(run: CommandResult, row: Size) -> Text {
-  run.stdout.lines()[row].words().list()[1..].join(" ")
-}
-
 test "a final line stays in a later run, whose file has other gaps" {
   with_providers(() => {
     date = each("2027-02-26", "2027-02-27", "2027-02-28", "2027-03-01", "2027-03-02")
     row = "{date},1000,{each("JPY", "VND")}"
-    var settled: Text? = none
 
-    // Each run asks the second provider about other days and currencies, or about none.
-    for other in ["2027-02-20,1,VND", "2027-02-20,1,EUR", "2026-01-05,1,USD", "2027-02-25,1,GBP"] {
-      for pause in [7h, 17h] {
-        figure = figure_in(claim_with_key([other, row]), 2)
-        if settled is some(earlier) { expect figure == earlier }
-        if figure.contains(" final ") { settled = figure }
-        scenarios.wait(pause)
-      }
-    }
-
-    expect settled is not none
+    // Each file asks the second provider about other days and currencies, or about none.
+    others = ["2027-02-20,1,VND", "2027-02-20,1,EUR", "2026-01-05,1,USD", "2027-02-25,1,GBP"]
+    files = others.flat_map(other => List.filled(2, file_of([other, row])))
+    expect_final_row_stays(files, row: 2)
   })
 }
 
@@ -254,20 +274,18 @@ test "a request is tried three times, and no more" {
   with_providers(() => {
     set_peer("frankfurter", :status(each(429, 500, 502, 503, 504)))
     start = scenarios.checkpoint()
-    expect claim_for(["2027-02-10,1,EUR"]).exit_code == 1
+    expect run_claim(file_of(["2027-02-10,1,EUR"])).exit_code == 1
     expect start.outgoing_calls("GET").size == 3
   })
 }
 
 test "no provider is asked about days before its rates begin" {
   with_providers(() => {
-    run = claim_with_key(["1998-12-31,1,EUR", "1999-01-02,9,EUR", "1999-01-04,10,EUR"])
-    expect figure_in(run, 1)
-      == "1998-12-31 1.00 EUR - incomplete no rate is published from EUR to GBP"
-    expect figure_in(run, 2)
-      .starts_with("1999-01-02 9.00 EUR 7.50 GBP final Currency Data 1999-01-02")
-    expect figure_in(run, 3)
-      .starts_with("1999-01-04 10.00 EUR 8.00 GBP final Frankfurter 1999-01-04")
+    file = file_of(["1998-12-31,1,EUR", "1999-01-02,9,EUR", "1999-01-04,10,EUR"])
+    run = run_claim(file, key: good_key)
+    expect row_in(run, 1) == "1998-12-31 1.00 EUR - incomplete no rate is published from EUR to GBP"
+    expect row_in(run, 2).starts_with("1999-01-02 9.00 EUR 7.50 GBP final Currency Data 1999-01-02")
+    expect row_in(run, 3).starts_with("1999-01-04 10.00 EUR 8.00 GBP final Frankfurter 1999-01-04")
     expect Peers.asked
       == ["frankfurter 1999-01-04..1999-01-04", "currency-data 1999-01-01..1999-01-02"]
   })
@@ -283,7 +301,7 @@ test "a reply that gives two rates for one currency and day counts as a failure"
       `{"base":"EUR","rates":{"2027-02-10":{"GBP":0,"gbp":0.8}}}`,
     )
     set_reply(:frankfurter, body)
-    run = claim_for(["2027-02-10,1,EUR"])
+    run = run_claim(file_of(["2027-02-10,1,EUR"]))
     expect run.exit_code == 1
       and run.stderr.contains("Frankfurter gave no rates for 2027-02-06 to 2027-02-10: ")
   })
@@ -297,7 +315,7 @@ test "ditto marks don't hide a receipt in the description above it" {
       2026-12-02,200,EUR,"
       2026-12-03,300,EUR,"
       """
-    run = run_command("- --to GBP", input: file)
+    run = run_claim(file)
     expect run.exit_code == 2 and run.stdout == ""
     expect run.stderr
       == "expenses: line 3: a cell has a line break. Keep each row on one line, and write out the words in place of a ditto mark (\")\n"
@@ -325,7 +343,7 @@ test "a line break in a cell is a mistake, under the line where its row begins" 
       ),
       ("date,amount,currency,description\n2026-12-01,50,EUR,\n2026-12-02,9,EUR,\"Tea\rcake\"", 3),
     )
-    run = run_command("- --to GBP", input: file)
+    run = run_claim(file)
     expect run.exit_code == 2 and run.stdout == "" and Peers.asked.is_empty()
     expect run.stderr.starts_with("expenses: line {line}: ") and run.stderr.lines().size == 1
   })
@@ -336,7 +354,7 @@ test "a spreadsheet's export is claimed, with its blank rows counted in the line
     file = "\u{feff}Description, Currency ,AMOUNT,Date\r\n"
       + "\"Hotel, two nights\",kwd, 61.5 ,2024-03-04\r\n,,,\r\n\r\n"
       + "Tip,KWD,+0.125,2024-03-05\r\nRefund,KWD,-2,2024-03-01\r\n"
-    run = run_command("- --to kwd", input: file)
+    run = run_claim(file, "--to kwd")
     expect run.stdout.lines() == [
       "Line  Date        Description             Spent     Claimed  Status  Source",
       "   2  2024-03-04  Hotel, two nights  61.500 KWD  61.500 KWD  final   no conversion",
@@ -350,7 +368,7 @@ test "a spreadsheet's export is claimed, with its blank rows counted in the line
 
 test "a file with no receipts makes a final claim for nothing" {
   with_providers(() => {
-    run = claim_for([], "--to JPY")
+    run = run_claim(file_of([]), "--to JPY")
     expect run.stdout.lines() == [
       "Line  Date  Description  Spent  Claimed  Status  Source",
       "            Total                 0 JPY  final",
@@ -368,7 +386,7 @@ test "the mistakes before and after a line break are listed too, in order" {
       cake"
       2024-03-05,1200.00,JPY,Lunch
       """
-    run = run_command("- --to GBP", input: file)
+    run = run_claim(file)
     expect run.stderr.lines() == [
       "expenses: line 2: the date has to be a real one, written like 2026-12-31",
       "expenses: line 3: a cell has a line break. Keep each row on one line, and write out the words in place of a ditto mark (\")",
@@ -380,14 +398,14 @@ test "the mistakes before and after a line break are listed too, in order" {
 
 test "a column that's there twice is a mistake in the header" {
   with_providers(() => {
-    run = run_command("- --to GBP", input: "date,amount,currency,Amount\n2024-03-04,5,GBP,6\n")
+    run = run_claim("date,amount,currency,Amount\n2024-03-04,5,GBP,6\n")
     expect run.exit_code == 2 and run.stdout == "" and run.stderr.starts_with("expenses: line 1: ")
   })
 }
 
 test "a total may be too large for 64 bits" {
   with_providers(() => {
-    run = claim_for(["2024-03-04,92233720368547758.07,GBP"; 2])
+    run = run_claim(file_of(["2024-03-04,92233720368547758.07,GBP"; 2]))
     expect run.stdout.lines() == [
       "Line  Date        Description                     Spent                    Claimed  Status  Source",
       "   2  2024-03-04               92233720368547758.07 GBP   92233720368547758.07 GBP  final   no conversion",
@@ -404,15 +422,15 @@ test "an older rate is provisional while a newer day is due and missing" {
   with_providers(() => {
     set_rates(:frankfurter, ["2026-11-30..2026-12-01 GBP 0.8"])
     start = scenarios.checkpoint()
-    early = claim_with_key(["2026-12-03,100,EUR"])
-    expect early.exit_code == 3 and figure_in(early, 1).contains("80.00 GBP provisional")
+    early = run_claim(file_of(["2026-12-03,100,EUR"]), key: good_key)
+    expect early.exit_code == 3 and row_in(early, 1).contains("80.00 GBP provisional")
     expect early.stderr
       == "expenses: Frankfurter gave no rates for 2026-12-02, 2026-12-03: they're due, but missing\n"
     expect start.outgoing_calls("GET").size == 1
 
     set_rates(:frankfurter, ["2026-11-30..2026-12-01 GBP 0.8", "2026-12-03 GBP 0.9"])
-    late = claim_with_key(["2026-12-03,100,EUR"])
-    expect late.exit_code == 0 and figure_in(late, 1).contains("90.00 GBP final")
+    late = run_claim(file_of(["2026-12-03,100,EUR"]), key: good_key)
+    expect late.exit_code == 0 and row_in(late, 1).contains("90.00 GBP final")
     expect late.stderr
       == "expenses: Frankfurter gave no rates for 2026-12-02: they're due, but missing\n"
   })
@@ -421,8 +439,8 @@ test "an older rate is provisional while a newer day is due and missing" {
 test "Easter's closing leaves no day missing" {
   with_providers(() => {
     set_rates(:frankfurter, ["2026-04-02 GBP 0.8"])
-    run = claim_for(["2026-04-06,100,EUR"])
-    expect figure_in(run, 1).contains("80.00 GBP final")
+    run = run_claim(file_of(["2026-04-06,100,EUR"]))
+    expect row_in(run, 1).contains("80.00 GBP final")
     expect run.exit_code == 0 and run.stderr == ""
   })
 }
@@ -436,10 +454,10 @@ test "a day is missing unless it has a rate, which may be for any currency" {
       ("GBP null CHF 0.9", false),
     )
     set_rates(:frankfurter, ["2026-12-02 GBP 0.8", "2026-12-03 {rates}"])
-    run = claim_for(["2026-12-03,100,EUR", "2026-12-02,100,EUR"])
+    run = run_claim(file_of(["2026-12-03,100,EUR", "2026-12-02,100,EUR"]))
     expect run.exit_code == if is_missing { 3 } else { 0 }
     expect run.stderr.contains("2026-12-03") == is_missing
-    expect figure_in(run, 2).contains("80.00 GBP final")
+    expect row_in(run, 2).contains("80.00 GBP final")
   })
 }
 
@@ -447,7 +465,7 @@ test "a day isn't missing until it's before yesterday" {
   with_providers(() => {
     set_rates(:frankfurter, ["2027-02-26 GBP 0.8"])
     for is_missing in [false, false, true] {
-      run = claim_for(["2027-03-01,100,EUR"], "--to GBP --max-gap 3")
+      run = run_claim(file_of(["2027-03-01,100,EUR"]), "--to GBP --max-gap 3")
       expect run.exit_code == 3 and run.stderr.contains("2027-03-01") == is_missing
       scenarios.wait(24h)
     }
@@ -463,37 +481,37 @@ test "a day sent as [] has no rates, and the reply's other days are used" {
       each(("GBP 0.8", "final"), ("[ ]", "provisional"), ("none", "provisional"))
     set_rates(:frankfurter, ["2026-11-30..2026-12-03 GBP 0.8", "2026-12-02 {wednesday}"])
 
-    run = claim_with_key(["2026-12-03,250000,VND"], "--to EUR")
-    expect figure_in(run, 1).contains("9.00 EUR {status} Currency Data 2026-12-03")
+    run = run_claim(file_of(["2026-12-03,250000,VND"]), "--to EUR", key: good_key)
+    expect row_in(run, 1).contains("9.00 EUR {status} Currency Data 2026-12-03")
     expect run.stderr.contains("Currency Data gave no rates for 2026-12-02: they're due")
   })
 }
 
 // ## Split amounts
 
-fn claim_described(rows: [Str], home: Str) -> CommandResult {
-  run_command("- --to {home}", input: "date,currency,amount,description\n{rows.join("\n")}\n")
-}
+const amount_then_description = "date,currency,amount,description"
 
 test "an amount that a thousands comma may have split is a mistake" {
   with_providers(() => {
     problem = "a comma may have split the amount. Remove it, or add a word to the description"
-    expect claim_described(["2024-03-04,EUR,1,250.00"], "EUR")
+    expect run_claim(file_of(["2024-03-04,EUR,1,250.00"], amount_then_description), "--to EUR")
       == CommandResult { exit_code: 2, stderr: "expenses: line 2: {problem}\n" }
-    expect claim_described(["2024-03-04,JPY,900,Lunch", "2024-03-05,JPY,-18,500"], "JPY")
+
+    rows: [Text] = ["2024-03-04,JPY,900,Lunch", "2024-03-05,JPY,-18,500"]
+    expect run_claim(file_of(rows, amount_then_description), "--to JPY")
       == CommandResult { exit_code: 2, stderr: "expenses: line 3: {problem}\n" }
   })
 }
 
 test "other numbers can be descriptions, and a repeated row is a second expense" {
   with_providers(() => {
-    rows: [Str] = [
+    rows: [Text] = [
       "2024-03-04,EUR,12.00,101",
       "2024-03-04,EUR,3,101 bus",
       "2024-03-04,EUR,3,101 bus",
       "2024-03-05,EUR,40,4711",
     ]
-    run = claim_described(rows, "EUR")
+    run = run_claim(file_of(rows, amount_then_description), "--to EUR")
     expect run.stdout.lines() == [
       "Line  Date        Description      Spent    Claimed  Status  Source",
       "   2  2024-03-04  101          12.00 EUR  12.00 EUR  final   no conversion",
@@ -512,9 +530,9 @@ test "a refusal that quotes the key is reported with its code, and without the k
   with_providers(() => {
     body = `{"success":false,"error":{"code":101,"info":"KEY is not a valid key"}}`
     set_reply(:currency_data, body.replace("KEY", good_key))
-    run = claim_with_key(["2026-12-03,250000,VND"], "--to EUR")
+    run = run_claim(file_of(["2026-12-03,250000,VND"]), "--to EUR", key: good_key)
     expect run.exit_code == 1 and run.stderr.contains("it refused with code 101")
-    expect figure_in(run, 1).ends_with("incomplete no rate, since a provider failed")
+    expect row_in(run, 1).ends_with("incomplete no rate, since a provider failed")
     expect not run.stderr.contains(good_key) and not run.stdout.contains(good_key)
   })
 }
@@ -534,51 +552,44 @@ test "what's printed doesn't depend on any free text in a reply" (echo: Text) {
       (200, `{"success":true,"source":"USD","quotes":{"2026-12-03":{ECHO:1,ECHO:2}}}`),
       (200, `{"success":true,"source":"USD","quotes":{"2026-12-03":{"USDVND":ECHO}}}`),
     )
-    expect claim_answered_by(status, body, "{good_key}{echo}")
-      == claim_answered_by(status, body, "-")
+    expect run_answered_by(status, body, "{good_key}{echo}") == run_answered_by(status, body, "-")
   })
 }
 
-fn claim_answered_by(status: Int, body: Str, echo: Str) -> CommandResult {
+fn run_answered_by(status: Int, body: Str, echo: Str) -> CommandResult {
   set_reply(:currency_data, body.replace("ECHO", json.quote(echo)), status)
-  claim_with_key(["2026-12-03,250000,VND"])
+  run_claim(file_of(["2026-12-03,250000,VND"]), key: good_key)
 }
 
 // ## Why there's no rate
 
-// The reason that's given in a claim whose one receipt has no rate.
-fn reason_in(run: CommandResult) -> Text {
-  expect run.exit_code == 1
-    and run.stdout.ends_with("INCOMPLETE: the total leaves out 1 receipt.\n")
-  figure_in(run, 1).cut_text(" - incomplete ").1 else panic("the line is incomplete")
-}
-
 test "the key is blamed only if Currency Data would have been asked, and nothing failed" {
   with_providers(() => {
-    expect reason_in(claim_for([each("2026-12-03,250000,VND", "2027-03-02,1,VND")], "--to EUR"))
-      == "no rate without CURRENCY_DATA_KEY"
+    file = file_of([each("2026-12-03,250000,VND", "2027-03-02,1,VND")])
+    expect reason_in(run_claim(file, "--to EUR")) == "no rate without CURRENCY_DATA_KEY"
 
     set_rates(:frankfurter, ["2026-12-03 GBP 0.8"])
-    expect reason_in(claim_for(["2026-12-03,1,VND"])) == "no rate, since a provider failed"
+    expect reason_in(run_claim(file_of(["2026-12-03,1,VND"]))) == "no rate, since a provider failed"
 
     set_peer("frankfurter", :down)
-    expect reason_in(claim_for(["2026-12-03,1,VND"])) == "no rate, since a provider failed"
+    expect reason_in(run_claim(file_of(["2026-12-03,1,VND"]))) == "no rate, since a provider failed"
   })
 }
 
 test "a rate may yet come for a receipt from yesterday or later" {
   with_providers(() => {
-    expect reason_in(claim_for(["2027-03-02,250000,VND"], "--to EUR --max-gap 0")) == "no rate yet"
-    expect reason_in(claim_with_key(["2027-03-02,250000,VND"], "--to EUR --max-gap 0"))
-      == "no rate yet"
-    expect reason_in(claim_with_key(["2027-02-28,1,MAD"])) == "no rate yet"
-    expect reason_in(claim_with_key(["2027-02-27,1,MAD"])) == "no rate is published from MAD to GBP"
+    tomorrow = file_of(["2027-03-02,250000,VND"])
+    expect reason_in(run_claim(tomorrow, "--to EUR --max-gap 0")) == "no rate yet"
+    expect reason_in(run_claim(tomorrow, "--to EUR --max-gap 0", key: good_key)) == "no rate yet"
+    expect reason_in(run_claim(file_of(["2027-02-28,1,MAD"]), key: good_key)) == "no rate yet"
+    expect reason_in(run_claim(file_of(["2027-02-27,1,MAD"]), key: good_key))
+      == "no rate is published from MAD to GBP"
   })
 }
 
 test "a key wouldn't help a receipt from before the providers began" {
   with_providers(() => {
-    run = claim_for(["1998-06-01,100,USD", "2024-03-04,5,EUR"], "--to EUR")
+    run = run_claim(file_of(["1998-06-01,100,USD", "2024-03-04,5,EUR"]), "--to EUR")
     expect run.stdout.lines() == [
       "Line  Date        Description       Spent   Claimed  Status      Source",
       "   2  1998-06-01               100.00 USD         -  incomplete  no rate is published from USD to EUR",
@@ -593,22 +604,15 @@ test "a key wouldn't help a receipt from before the providers began" {
 
 // ## Charges
 
-fn charged_file(rows: [Str]) -> Text {
-  "date,amount,currency,description,charged\n{rows.join("\n")}\n"
-}
-
-fn claim_charged(rows: [Str], options: Str = "") -> CommandResult {
-  run_command("CURRENCY_DATA_KEY={good_key} - --to GBP {options}", input: charged_file(rows))
-}
-
 test "a charge in the home currency is claimed as it is, with no request" {
   with_providers(() => {
-    run = claim_charged([
+    rows: [Text] = [
       "2024-03-04,18500,JPY,Hotel,98.71 GBP",
       "2024-03-05,450000,VND,Dinner, 14.2 gbp ",
       "2024-03-06,35,GBP,Train,",
       "2024-03-08,-18500,JPY,Refund,-92.05 GBP",
-    ])
+    ]
+    run = run_claim(file_of(rows, with_charges), key: good_key)
     expect run.stdout.lines() == [
       "Line  Date        Description       Spent     Claimed  Status  Source",
       "   2  2024-03-04  Hotel         18500 JPY   98.71 GBP  final   charged 98.71 GBP",
@@ -619,8 +623,8 @@ test "a charge in the home currency is claimed as it is, with no request" {
     ]
     expect run.exit_code == 0 and run.stderr == ""
 
-    hotel = claim_charged(["2026-12-03,18501,JPY,,98.71 GBP"])
-    expect figure_in(hotel, 1) == "2026-12-03 18501 JPY 98.71 GBP final charged 98.71 GBP"
+    hotel = run_claim(file_of(["2026-12-03,18501,JPY,,98.71 GBP"], with_charges), key: good_key)
+    expect row_in(hotel, 1) == "2026-12-03 18501 JPY 98.71 GBP final charged 98.71 GBP"
     expect Peers.asked.is_empty()
   })
 }
@@ -629,8 +633,8 @@ test "a charge in another currency is converted, and the receipt's own needs no 
   with_providers(() => {
     set_rates(:frankfurter, [steady(:frankfurter)])
     start = scenarios.checkpoint()
-    run = claim_charged(["2026-12-03,450000,VND,,18.00 USD"])
-    expect figure_in(run, 1)
+    run = run_claim(file_of(["2026-12-03,450000,VND,,18.00 USD"], with_charges), key: good_key)
+    expect row_in(run, 1)
       == "2026-12-03 450000 VND 11.52 GBP final charged 18.00 USD at {dollar_rates}"
     expect run.exit_code == 0 and start.outgoing_calls("GET").size == 1
   })
@@ -639,20 +643,22 @@ test "a charge in another currency is converted, and the receipt's own needs no 
 test "an unusable rate for a charged receipt's own currency gets no warning, if there's no limit" {
   with_providers(() => {
     set_rates(:frankfurter, ["2026-12-03 JPY 0 USD 1.25 GBP 0.8"])
-    run = claim_charged(["2026-12-03,2300,JPY,,18.00 USD"], "--max-gap 0")
+    file = file_of(["2026-12-03,2300,JPY,,18.00 USD"], with_charges)
+    run = run_claim(file, "--to GBP --max-gap 0", key: good_key)
     expect run.exit_code == 0 and run.stderr == ""
   })
 }
 
 test "a bare number or a charge of the other sign is listed as a mistake" {
   with_providers(() => {
-    expect claim_charged(["2024-03-04,35,GBP,Train,36.05"]) == CommandResult {
+    bare = file_of(["2024-03-04,35,GBP,Train,36.05"], with_charges)
+    expect run_claim(bare, key: good_key) == CommandResult {
       exit_code: 2,
       stderr: "expenses: line 2: what was charged has to be an amount, one space and a currency, like 98.71 GBP\n",
     }
 
-    rows: [Str] = ["2024-03-04,35,GBP,Train,36.05 GBP", "2024-03-08,-35,GBP,Refund,34.00 GBP"]
-    expect claim_charged(rows) == CommandResult {
+    rows: [Text] = ["2024-03-04,35,GBP,Train,36.05 GBP", "2024-03-08,-35,GBP,Refund,34.00 GBP"]
+    expect run_claim(file_of(rows, with_charges), key: good_key) == CommandResult {
       exit_code: 2,
       stderr: "expenses: line 3: what was charged and the amount have to be both positive, both negative or both zero\n",
     }
@@ -663,7 +669,7 @@ test "a bare number or a charge of the other sign is listed as a mistake" {
 
 test "a charge over its limit is cut, and so is a refund that falls short" {
   with_providers(() => {
-    rows: [Str] = [
+    rows: [Text] = [
       "2024-03-04,100,GBP,Equal,102.50 GBP",
       "2024-03-04,100,GBP,Over,110 GBP",
       "2024-03-04,0.20,GBP,Half,0.25 GBP",
@@ -671,7 +677,7 @@ test "a charge over its limit is cut, and so is a refund that falls short" {
       "2024-03-05,-100,GBP,Fair refund,-99 GBP",
       "2024-03-06,40,GBP,Cash,",
     ]
-    run = claim_charged(rows, "--max-markup 2.5")
+    run = run_claim(file_of(rows, with_charges), "--to GBP --max-markup 2.5", key: good_key)
     expect run.stdout.lines() == [
       "Line  Date        Description         Spent     Claimed  Status  Source",
       "   2  2024-03-04  Equal          100.00 GBP  102.50 GBP  final   charged 102.50 GBP; within limit 102.50 GBP",
@@ -690,12 +696,12 @@ test "a charge over its limit is cut, and so is a refund that falls short" {
 
 test "the largest markup doubles an expense's limit, and takes a refund's to zero" {
   with_providers(() => {
-    rows: [Str] = [
+    rows: [Text] = [
       "2024-03-04,10,GBP,Taxi,25 GBP",
       "2024-03-05,-10,GBP,Refund,-4 GBP",
       "2024-03-06,0,GBP,Free bus,0 GBP",
     ]
-    run = claim_charged(rows, "--max-markup 100")
+    run = run_claim(file_of(rows, with_charges), "--to GBP --max-markup 100", key: good_key)
     expect run.stdout.lines() == [
       "Line  Date        Description       Spent    Claimed  Status  Source",
       "   2  2024-03-04  Taxi          10.00 GBP  20.00 GBP  final   charged 25.00 GBP; cut to limit 20.00 GBP",
@@ -711,12 +717,12 @@ test "the largest markup doubles an expense's limit, and takes a refund's to zer
 
 test "a line is incomplete if its charge or its limit has no rate" {
   with_providers(() => {
-    rows: [Str] = [
+    rows: [Text] = [
       "1998-06-01,150,CHF,Hotel,61.00 GBP",
       "1998-06-02,9000,JPY,Dinner,65.00 USD",
       "1998-06-03,10,GBP,Taxi,10.30 GBP",
     ]
-    run = claim_charged(rows, "--max-markup 0")
+    run = run_claim(file_of(rows, with_charges), "--to GBP --max-markup 0", key: good_key)
     expect run.stdout.lines() == [
       "Line  Date        Description       Spent    Claimed  Status      Source",
       "   2  1998-06-01  Hotel        150.00 CHF          -  incomplete  charged 61.00 GBP; no rate is published from CHF to GBP",
@@ -735,8 +741,9 @@ test "a limit is rounded once, and takes one request" {
   with_providers(() => {
     set_rates(:frankfurter, [steady(:frankfurter)])
     start = scenarios.checkpoint()
-    run = claim_charged(["2026-12-03,18501,JPY,,98.71 GBP"], "--max-markup 3")
-    expect figure_in(run, 1)
+    file = file_of(["2026-12-03,18501,JPY,,98.71 GBP"], with_charges)
+    run = run_claim(file, "--to GBP --max-markup 3", key: good_key)
+    expect row_in(run, 1)
       == "2026-12-03 18501 JPY 95.28 GBP final charged 98.71 GBP; cut to limit 95.28 GBP at {yen_rates}"
     expect run.stdout.ends_with("final\n\nCUT: the limit takes 3.43 GBP off 1 charge.\n")
     expect run.exit_code == 0 and start.outgoing_calls("GET").size == 1
@@ -746,16 +753,16 @@ test "a limit is rounded once, and takes one request" {
 test "a charge and its limit each choose their own provider" {
   with_providers(() => {
     for provider in Provider.all { set_rates(provider, [steady(provider)]) }
-    rows: [Str] = ["2026-12-03,450000,VND,,18.00 USD"]
+    file = file_of(["2026-12-03,450000,VND,,18.00 USD"], with_charges)
     start = scenarios.checkpoint()
-    run = claim_charged(rows, "--max-markup 3")
-    expect figure_in(run, 1)
+    run = run_claim(file, "--to GBP --max-markup 3", key: good_key)
+    expect row_in(run, 1)
       == "2026-12-03 450000 VND 11.52 GBP final charged 18.00 USD at {dollar_rates}; within limit 11.87 GBP at {dong_rates}"
     expect run.exit_code == 0
     expect start.outgoing_calls("GET").size == 2
       and start.outgoing_calls("GET /timeframe").size == 1
 
-    keyless = run_command("- --to GBP --max-markup 3", input: charged_file(rows))
+    keyless = run_claim(file, "--to GBP --max-markup 3")
     expect reason_in(keyless) == "charged 18.00 USD; no rate without CURRENCY_DATA_KEY"
   })
 }
@@ -763,8 +770,9 @@ test "a charge and its limit each choose their own provider" {
 test "a charge that's within a provisional limit is provisional" {
   with_providers(() => {
     set_rates(:frankfurter, [steady(:frankfurter), "2026-12-03 none"])
-    run = claim_charged(["2026-12-03,18501,JPY,,90.00 GBP"], "--max-markup 3")
-    expect figure_in(run, 1).starts_with(
+    file = file_of(["2026-12-03,18501,JPY,,90.00 GBP"], with_charges)
+    run = run_claim(file, "--to GBP --max-markup 3", key: good_key)
+    expect row_in(run, 1).starts_with(
       "2026-12-03 18501 JPY 90.00 GBP provisional charged 90.00 GBP; within limit 95.28 GBP at Frankfurter 2026-12-02: "
     )
     expect run.exit_code == 3
@@ -773,12 +781,13 @@ test "a charge that's within a provisional limit is provisional" {
 
 test "a limit changes nothing for a file with no charges" {
   with_providers(() => {
-    rows: [Str] = [
+    rows: [Text] = [
       "2026-06-01,1,EUR", "2027-02-10,250100,VND", "2027-03-01,5,JPY", "2027-03-01,5,GBP",
     ]
-    plain = claim_with_key(rows)
+    plain = run_claim(file_of(rows), key: good_key)
     asked = Peers.asked
-    expect claim_charged(rows.map(row => "{row},,").map(row => row[..]), "--max-markup 3") == plain
+    file = file_of(rows.map(row => "{row},,"), with_charges)
+    expect run_claim(file, "--to GBP --max-markup 3", key: good_key) == plain
     expect Peers.asked[asked.size..].sorted() == asked.sorted()
   })
 }
@@ -786,7 +795,8 @@ test "a limit changes nothing for a file with no charges" {
 test "a limit that isn't a percentage stops the run before any request" {
   with_providers(() => {
     percent = each("-1", "100.01", "2.505", "3%", "")
-    run = claim_charged(["2026-12-03,18501,JPY,,98.71 GBP"], "--max-markup={percent}")
+    file = file_of(["2026-12-03,18501,JPY,,98.71 GBP"], with_charges)
+    run = run_claim(file, "--to GBP --max-markup={percent}", key: good_key)
     expect run.exit_code == 2 and run.stdout == "" and run.stderr.contains("from 0 to 100")
     expect Peers.asked.is_empty()
   })
@@ -804,15 +814,8 @@ test "a final charged line stays in a later run" {
   with_providers(() => {
     amounts = each("1000,JPY,,90000 VND", "90000,VND,,1000 JPY", "1000,JPY,,1 GBP")
     row = "{each("2027-02-28", "2027-03-01")},{amounts}"
-    var settled: Text? = none
-    for pause in [7h, 17h, 7h, 17h, 7h] {
-      figure = figure_in(claim_charged([row], "--max-markup 3"), 1)
-      if settled is some(earlier) { expect figure == earlier }
-      if figure.contains(" final ") { settled = figure }
-      scenarios.wait(pause)
-    }
-
-    expect settled is not none
+    files = List.filled(5, file_of([row], with_charges))
+    expect_final_row_stays(files, row: 1, options: "--to GBP --max-markup 3")
   })
 }
 
@@ -820,12 +823,12 @@ test "a final charged line stays in a later run" {
 
 test "the last day is the first remark, and changes no line that needs no conversion" {
   with_providers(() => {
-    rows: [Str] = [
+    rows: [Text] = [
       "2024-03-04,35,GBP,Train,",
       "2024-03-06,18500,JPY,Hotel,98.71 GBP",
       "2024-03-07,12.50,GBP,Taxi,",
     ]
-    run = claim_charged(rows, "--rates-until 2024-03-05")
+    run = run_claim(file_of(rows, with_charges), "--to GBP --rates-until 2024-03-05", key: good_key)
     expect run.stdout.lines() == [
       "Line  Date        Description      Spent     Claimed  Status  Source",
       "   2  2024-03-04  Train        35.00 GBP   35.00 GBP  final   no conversion",
@@ -837,10 +840,9 @@ test "the last day is the first remark, and changes no line that needs no conver
     ]
     expect run.exit_code == 0 and run.stderr == ""
 
-    cut = claim_charged(
-      ["1998-06-01,150,CHF,Hotel,", "2024-03-06,100,GBP,Dinner,110 GBP"],
-      "--max-markup 3 --rates-until 2024-03-05",
-    )
+    mixed =
+      file_of(["1998-06-01,150,CHF,Hotel,", "2024-03-06,100,GBP,Dinner,110 GBP"], with_charges)
+    cut = run_claim(mixed, "--to GBP --max-markup 3 --rates-until 2024-03-05", key: good_key)
     expect cut.stdout.lines() == [
       "Line  Date        Description       Spent     Claimed  Status      Source",
       "   2  1998-06-01  Hotel        150.00 CHF           -  incomplete  no rate is published from CHF to GBP",
@@ -858,7 +860,7 @@ test "the last day is the first remark, and changes no line that needs no conver
 test "a last day that's more than the gap before a receipt only leaves out a foreign one" {
   with_providers(() => {
     file = "date,amount,currency,description\n2024-03-10,16000,JPY,Taxi\n2024-03-10,4,GBP,Bus\n"
-    run = run_command("- --to GBP --rates-until 2024-03-05", input: file)
+    run = run_claim(file, "--to GBP --rates-until 2024-03-05")
     expect run.stdout.lines() == [
       "Line  Date        Description      Spent   Claimed  Status      Source",
       "   2  2024-03-10  Taxi         16000 JPY         -  incomplete  no rate, since --rates-until is earlier than --max-gap allows",
@@ -874,8 +876,8 @@ test "a last day that's more than the gap before a receipt only leaves out a for
 
 test "a last day in the future only adds its remark" {
   with_providers(() => {
-    file = charged_file(["2024-03-04,5,EUR,Coffee,"])
-    run = run_command("- --to EUR --rates-until 2099-12-31", input: file)
+    file = file_of(["2024-03-04,5,EUR,Coffee,"], with_charges)
+    run = run_claim(file, "--to EUR --rates-until 2099-12-31")
     expect run.stdout.lines() == [
       "Line  Date        Description     Spent   Claimed  Status  Source",
       "   2  2024-03-04  Coffee       5.00 EUR  5.00 EUR  final   no conversion",
@@ -885,11 +887,11 @@ test "a last day in the future only adds its remark" {
     ]
     expect run.exit_code == 0
 
-    rows: [Str] = ["2027-02-10,250100,VND", "2027-03-02,5,JPY"]
-    plain = claim_with_key(rows)
+    foreign = file_of(["2027-02-10,250100,VND", "2027-03-02,5,JPY"])
+    plain = run_claim(foreign, key: good_key)
     asked = Peers.asked
     stdout = plain.stdout.replace("\n\n", "\n\nRATES: no day after 9999-12-31 is used.\n")
-    expect claim_with_key(rows, "--to GBP --rates-until 9999-12-31")
+    expect run_claim(foreign, "--to GBP --rates-until 9999-12-31", key: good_key)
       == CommandResult { ..plain, stdout }
     expect Peers.asked[asked.size..] == asked
   })
@@ -898,7 +900,7 @@ test "a last day in the future only adds its remark" {
 test "a last day that isn't a real date, written like a receipt's, stops the run" {
   with_providers(() => {
     date = each("2023-02-29", "2026-12-8", "20261208", "08/12/2026", "2026-12-08T00:00:00Z", "")
-    run = claim_for(["2026-12-03,5,EUR"], "--to GBP --rates-until={date}")
+    run = run_claim(file_of(["2026-12-03,5,EUR"]), "--to GBP --rates-until={date}")
     expect run.exit_code == 2 and run.stdout == "" and run.stderr.contains("--rates-until")
     expect Peers.asked.is_empty()
   })
@@ -910,25 +912,21 @@ const thursday = "2026-12-10"
 const euro_moves: List<Text> = [steady(:frankfurter), "2026-12-09 JPY 200", "{thursday} none"]
 const dollar_moves: List<Text> = [steady(:currency_data), "2026-12-09..{thursday} VND 20000"]
 
-fn requests_since(start: scenarios.Checkpoint) -> List<Text> {
-  start.outgoing_calls("GET").map(call => call.text.words().list()[1])
-}
-
 test "today's receipt is final at once at the last day's rate" {
   with_providers(today: thursday, () => {
     set_rates(:frankfurter, euro_moves)
-    rows: [Str] = ["2026-12-10,16000,JPY"]
-    waiting = claim_with_key(rows)
-    expect waiting.exit_code == 3 and figure_in(waiting, 1).contains("64.00 GBP provisional")
+    file = file_of(["2026-12-10,16000,JPY"])
+    waiting = run_claim(file, key: good_key)
+    expect waiting.exit_code == 3 and row_in(waiting, 1).contains("64.00 GBP provisional")
 
     start = scenarios.checkpoint()
-    tuesday = claim_with_key(rows, "--to GBP --rates-until 2026-12-08")
-    expect figure_in(tuesday, 1)
+    tuesday = run_claim(file, "--to GBP --rates-until 2026-12-08", key: good_key)
+    expect row_in(tuesday, 1)
       == "2026-12-10 16000 JPY 80.00 GBP final Frankfurter 2026-12-08: 1 EUR = 160 JPY, 1 EUR = 0.8 GBP (via EUR)"
     expect tuesday.exit_code == 0 and requests_since(start) == ["/2026-12-06..2026-12-08"]
 
-    wednesday = claim_with_key(rows, "--to GBP --rates-until 2026-12-09")
-    expect wednesday.exit_code == 0 and figure_in(wednesday, 1).contains("64.00 GBP final")
+    wednesday = run_claim(file, "--to GBP --rates-until 2026-12-09", key: good_key)
+    expect wednesday.exit_code == 0 and row_in(wednesday, 1).contains("64.00 GBP final")
   })
 }
 
@@ -937,12 +935,10 @@ test "a charge and its limit both use the last day, and neither provider is aske
     set_rates(:frankfurter, euro_moves)
     set_rates(:currency_data, dollar_moves)
     start = scenarios.checkpoint()
-    run = claim_charged(
-      ["2026-12-09,450000,VND,,18.00 USD"],
-      "--max-markup 3 --rates-until 2026-12-08",
-    )
+    file = file_of(["2026-12-09,450000,VND,,18.00 USD"], with_charges)
+    run = run_claim(file, "--to GBP --max-markup 3 --rates-until 2026-12-08", key: good_key)
     source = "charged 18.00 USD at {dollar_rates}; within limit 11.87 GBP at {dong_rates}"
-    expect figure_in(run, 1)
+    expect row_in(run, 1)
       == "2026-12-09 450000 VND 11.52 GBP final {source.replace("2026-12-03", "2026-12-08")}"
     expect run.exit_code == 0
       and requests_since(start) == [
@@ -956,11 +952,11 @@ test "a last day that's a Sunday gives Friday's rate, and an earlier receipt kee
   with_providers(today: thursday, () => {
     set_rates(:frankfurter, euro_moves)
     start = scenarios.checkpoint()
-    rows: [Str] = ["2026-12-03,16000,JPY", "2026-12-07,16000,JPY"]
-    run = claim_with_key(rows, "--to GBP --rates-until 2026-12-06")
-    expect figure_in(run, 1).contains("final Frankfurter 2026-12-03: ")
-    expect figure_in(run, 2).contains("final Frankfurter 2026-12-04: ")
-    expect figure_in(run, 3) == "160.00 GBP final"
+    file = file_of(["2026-12-03,16000,JPY", "2026-12-07,16000,JPY"])
+    run = run_claim(file, "--to GBP --rates-until 2026-12-06", key: good_key)
+    expect row_in(run, 1).contains("final Frankfurter 2026-12-03: ")
+    expect row_in(run, 2).contains("final Frankfurter 2026-12-04: ")
+    expect row_in(run, 3) == "160.00 GBP final"
     expect run.exit_code == 0 and requests_since(start) == ["/2026-11-29..2026-12-06"]
   })
 }
@@ -968,8 +964,9 @@ test "a last day that's a Sunday gives Friday's rate, and an earlier receipt kee
 test "a line is still provisional while the last day is missing" {
   with_providers(today: thursday, () => {
     set_rates(:frankfurter, euro_moves + ["2026-12-08 none"])
-    run = claim_with_key(["2026-12-10,16000,JPY"], "--to GBP --rates-until 2026-12-08")
-    expect figure_in(run, 1).contains("80.00 GBP provisional Frankfurter 2026-12-07: ")
+    file = file_of(["2026-12-10,16000,JPY"])
+    run = run_claim(file, "--to GBP --rates-until 2026-12-08", key: good_key)
+    expect row_in(run, 1).contains("80.00 GBP provisional Frankfurter 2026-12-07: ")
     expect run.exit_code == 3
       and run.stdout.lines().last_items(2) == [
         "RATES: no day after 2026-12-08 is used.",
@@ -982,18 +979,18 @@ test "a last day never gives a receipt a rate that's older than the gap" {
   with_providers(today: thursday, () => {
     set_rates(:frankfurter, euro_moves)
     set_rates(:currency_data, dollar_moves)
-    rows: [Str] = ["2026-12-10,16000,JPY"]
+    file = file_of(["2026-12-10,16000,JPY"])
     start = scenarios.checkpoint()
-    run = claim_with_key(rows, "--to GBP --rates-until 2026-12-04")
+    run = run_claim(file, "--to GBP --rates-until 2026-12-04", key: good_key)
     expect reason_in(run) == "no rate, since --rates-until is earlier than --max-gap allows"
     expect run.stderr == "" and requests_since(start).is_empty()
 
     // Sunday is within the gap, but Friday's rate isn't.
-    sunday = claim_with_key(rows, "--to GBP --rates-until 2026-12-06")
+    sunday = run_claim(file, "--to GBP --rates-until 2026-12-06", key: good_key)
     expect reason_in(sunday) == "no rate is published from JPY to GBP"
 
-    wider = claim_with_key(rows, "--to GBP --rates-until 2026-12-04 --max-gap 6")
-    expect wider.exit_code == 0 and figure_in(wider, 1).contains("final Frankfurter 2026-12-04: ")
+    wider = run_claim(file, "--to GBP --rates-until 2026-12-04 --max-gap 6", key: good_key)
+    expect wider.exit_code == 0 and row_in(wider, 1).contains("final Frankfurter 2026-12-04: ")
   })
 }
 
@@ -1002,8 +999,8 @@ test "a last day never gives a receipt a rate that's older than the gap" {
 test "an invisible space doesn't hide the column of charges" {
   with_providers(() => {
     file = "date,amount,currency,description,charged\u{a0}\n2026-12-03,100,EUR,Hotel,90 GBP\n"
-    run = run_command("- --to GBP", input: file)
-    expect figure_in(run, 1) == "2026-12-03 Hotel 100.00 EUR 90.00 GBP final charged 90.00 GBP"
+    run = run_claim(file)
+    expect row_in(run, 1) == "2026-12-03 Hotel 100.00 EUR 90.00 GBP final charged 90.00 GBP"
     expect run.exit_code == 0 and run.stderr == ""
   })
 }
@@ -1012,7 +1009,7 @@ test "a misnamed column of charges is named on standard error" {
   with_providers(() => {
     name = each("card_charge", "charge")
     file = "date,amount,currency,description,{name}\n2026-12-03,100,GBP,Hotel,103 GBP\n"
-    run = run_command("- --to GBP", input: file)
+    run = run_claim(file)
     expect run.stdout.lines() == [
       "Line  Date        Description       Spent     Claimed  Status  Source",
       "   2  2026-12-03  Hotel        100.00 GBP  100.00 GBP  final   no conversion",
@@ -1058,7 +1055,7 @@ test "in any claim, each column that has a name is either read or named" (headin
     // The claim is final, provisional or incomplete, and no request fails.
     receipt = each("2026-12-03,100,EUR", "2027-03-01,100,EUR", "1998-06-01,100,EUR")
     header = "\u{200b}date, amount\u{a0},currency{headings.map(h => ",{h.typed()}").join("")}"
-    run = run_command("- --to GBP", input: "{header}\n{receipt}{",90 GBP".repeat(headings.size)}")
+    run = run_claim("{header}\n{receipt}{",90 GBP".repeat(headings.size)}")
 
     read = headings.filter(heading => heading.name() == "Charged")
     if read.size > 1 {
@@ -1068,7 +1065,8 @@ test "in any claim, each column that has a name is either read or named" (headin
 
     ignored = headings.filter(heading => heading.word != :nameless and not read.has(heading))
     stderr = ignored.map(heading => "expenses: the column \"{heading.name()}\" is ignored\n")
-    plain = claim_charged(["{receipt},,{if read.is_empty() { "" } else { "90 GBP" }}"])
+    charge = if read.is_empty() { "" } else { "90 GBP" }
+    plain = run_claim(file_of(["{receipt},,{charge}"], with_charges), key: good_key)
     expect run == CommandResult { ..plain, stderr: stderr.join("") }
   })
 }
@@ -1079,7 +1077,7 @@ test "a tab in a description is printed as a space" {
   with_providers(() => {
     file = "date,amount,currency,\u{200b}description,charged\u{a0}\n"
       + "2026-12-03,100,EUR,\"Hotel,\ttwo nights\",90 GBP\n2026-12-04,120,GBP,\"24\"\" screen\",\n"
-    run = run_command("- --to GBP", input: file)
+    run = run_claim(file)
     expect run.stdout.lines() == [
       "Line  Date        Description             Spent     Claimed  Status  Source",
       "   2  2026-12-03  Hotel, two nights  100.00 EUR   90.00 GBP  final   charged 90.00 GBP",
@@ -1093,7 +1091,7 @@ test "a tab in a description is printed as a space" {
 test "a control character is printed as U+FFFD, and a repeated ignored column is named twice" {
   with_providers(() => {
     file = "date,amount,currency,description,VAT,VAT,\n2024-03-04,3.2,EUR,Café\u{1b}[2J,20%,0.53,\n"
-    run = run_command("- --to EUR", input: file)
+    run = run_claim(file, "--to EUR")
     expect run.stdout.lines() == [
       "Line  Date        Description     Spent   Claimed  Status  Source",
       "   2  2024-03-04  Café\u{fffd}[2J     3.20 EUR  3.20 EUR  final   no conversion",
@@ -1130,13 +1128,12 @@ test "an unusable rate for the kip doesn't lose the receipts in dong" {
     set_rates(:frankfurter, [steady(:frankfurter)])
     set_rates(:currency_data, [steady(:currency_data), "{date else autumn} LAK {sent}"])
     start = scenarios.checkpoint()
-    run = claim_with_key([
-      "2026-10-20,450000,VND", "2026-11-20,210000,LAK", "2026-12-03,450000,VND",
-    ])
-    expect figure_in(run, 1).contains("11.52 GBP final Currency Data 2026-10-20:")
-    expect figure_in(run, 2).contains(kip)
-    expect figure_in(run, 3).contains("11.52 GBP final Currency Data 2026-12-03:")
-    expect figure_in(run, 4) == total and run.exit_code == exit_code
+    file = file_of(["2026-10-20,450000,VND", "2026-11-20,210000,LAK", "2026-12-03,450000,VND"])
+    run = run_claim(file, key: good_key)
+    expect row_in(run, 1).contains("11.52 GBP final Currency Data 2026-10-20:")
+    expect row_in(run, 2).contains(kip)
+    expect row_in(run, 3).contains("11.52 GBP final Currency Data 2026-12-03:")
+    expect row_in(run, 4) == total and run.exit_code == exit_code
     expect run.stdout.ends_with(failed_request_remark) == (exit_code == 3)
     expect run.stderr.starts_with(
       "expenses: Currency Data gave no LAK rate for {date else "2026-10-16"}"
@@ -1154,10 +1151,10 @@ test "an unusable rate's day is missing for just the conversions that need its c
   with_providers(today: thursday, () => {
     set_rates(:frankfurter, [steady(:frankfurter), "2026-12-03 {code} {sent}"])
     start = scenarios.checkpoint()
-    run = claim_with_key(["2026-12-03,16000,JPY", "2026-12-03,125,USD"])
-    expect figure_in(run, 1)
+    run = run_claim(file_of(["2026-12-03,16000,JPY", "2026-12-03,125,USD"]), key: good_key)
+    expect row_in(run, 1)
       == "2026-12-03 16000 JPY 80.00 GBP provisional {yen_rates.replace("12-03", "12-02")}"
-    expect figure_in(run, 2)
+    expect row_in(run, 2)
       == "2026-12-03 125.00 USD 80.00 GBP {dollar_status} {dollar_rates.replace("2026-12-03", dollar_date)}"
     expect run.exit_code == 3 and run.stdout.ends_with(failed_request_remark)
     expect run.stderr
@@ -1169,14 +1166,14 @@ test "an unusable rate's day is missing for just the conversions that need its c
 test "a due day whose only rate is unusable is missing for everyone" {
   with_providers(() => {
     set_rates(:frankfurter, ["2027-02-10 GBP {each("0", `"high"`)}"])
-    run = claim_for(["2027-02-10,1,EUR"], "--to GBP --max-gap 0")
+    run = run_claim(file_of(["2027-02-10,1,EUR"]), "--to GBP --max-gap 0")
     expect reason_in(run) == "no rate, since a provider failed"
     expect run.stderr.lines()[..2] == [
       "expenses: Frankfurter gave no rates for 2027-02-10: they're due, but missing",
       "expenses: Frankfurter gave no GBP rate for 2027-02-10: what it sent isn't a usable number",
     ]
 
-    other = claim_for(["2027-02-10,1,EUR"], "--to JPY --max-gap 0")
+    other = run_claim(file_of(["2027-02-10,1,EUR"]), "--to JPY --max-gap 0")
     expect reason_in(other) == "no rate, since a provider failed"
     expect not other.stderr.contains("GBP")
   })
@@ -1186,8 +1183,8 @@ test "an unusable rate counts on a weekend or a recent day, since it would be us
   with_providers(() => {
     (friday, date) = each(("2026-12-04", "2026-12-05"), ("2027-02-26", "2027-03-01"))
     set_rates(:frankfurter, ["{friday} GBP 0.8", "{date} GBP 0"])
-    run = claim_for(["{date},100,EUR"])
-    expect figure_in(run, 1).contains("80.00 GBP provisional Frankfurter {friday}")
+    run = run_claim(file_of(["{date},100,EUR"]))
+    expect row_in(run, 1).contains("80.00 GBP provisional Frankfurter {friday}")
     expect run.stdout.ends_with(failed_request_remark)
   })
 }
@@ -1203,8 +1200,8 @@ test "an unusable rate that no conversion would ask that provider for changes no
     other: Provider = if provider == :frankfurter { :currency_data } else { :frankfurter }
     set_rates(provider, [steady(provider), "{autumn} {code} 0"])
     set_rates(other, [steady(other)])
-    rows: [Str] = ["2026-12-03,1,EUR", "2026-12-03,1,JPY", "2026-12-03,1,VND"]
-    run = claim_with_key(rows, "--to USD")
+    file = file_of(["2026-12-03,1,EUR", "2026-12-03,1,JPY", "2026-12-03,1,VND"])
+    run = run_claim(file, "--to USD", key: good_key)
     expect run.exit_code == 0 and run.stderr == ""
   })
 }
@@ -1213,8 +1210,8 @@ test "Currency Data stands in provisionally while Frankfurter's rate is unusable
   with_providers(today: thursday, () => {
     set_rates(:frankfurter, [steady(:frankfurter), "{autumn} USD 0"])
     set_rates(:currency_data, [steady(:currency_data)])
-    run = claim_with_key(["2026-12-01,125,USD"])
-    expect figure_in(run, 1).contains("80.00 GBP provisional Currency Data 2026-12-01")
+    run = run_claim(file_of(["2026-12-01,125,USD"]), key: good_key)
+    expect row_in(run, 1).contains("80.00 GBP provisional Currency Data 2026-12-01")
     expect run.stderr.lines() == [
       "expenses: Frankfurter gave no USD rate for 2026-11-27, 2026-11-30: what it sent isn't a usable number",
       "expenses: Frankfurter gave no USD rate for 2026-12-01: what it sent isn't a usable number",
@@ -1257,18 +1254,16 @@ test "an unusable rate harms only lines that need it, and correcting it changes 
 
     codes: [Str] = ["JPY", "USD", "VND", "LAK", "EUR"]
     rows = codes.map(code => "2026-12-{day.zero_pad(2)},1000,{code}")
-    run = claim_with_key(rows.map(row => row[..]))
+    run = run_claim(file_of(rows), key: good_key)
     for provider in Provider.all { set_rates(provider, [steady(provider)]) }
-    corrected = claim_with_key(rows.map(row => row[..]))
+    corrected = run_claim(file_of(rows), key: good_key)
 
     for at, code in codes {
-      figure = figure_in(run, at + 1)
+      figure = row_in(run, at + 1)
       needs_slip = slips.any(
         slip => slip.currency() != slip.provider.base_code and [code, "GBP"].has(slip.currency())
       )
-      if figure.contains(" final ") or not needs_slip {
-        expect figure == figure_in(corrected, at + 1)
-      }
+      if figure.contains(" final ") or not needs_slip { expect figure == row_in(corrected, at + 1) }
     }
   })
 }
