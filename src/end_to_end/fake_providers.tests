@@ -3,7 +3,7 @@
 import json
 import time
 import server/scenarios { Behavior, FakeResponse, PeerRequest, Peers, set_peer_behavior }
-import ./history { Provider }
+import /src/history { Provider }
 
 pub const good_key = "placeholder-key"
 
@@ -75,7 +75,9 @@ pub fn set_reply(provider: Provider, body: Str, status: Int = 200) {
   set_peer_behavior(peer, Behavior { response: :status(status), body })
 }
 
-pub const autumn = "2026-10-01..2026-12-10"
+// A range of days for `set_rates`, and the last of them.
+pub const autumn = "2026-10-01..{thursday}"
+pub const thursday = "2026-12-10"
 
 // A line for `set_rates`, with the same rates all autumn.
 pub table steady(provider: Provider) -> Text {
@@ -83,7 +85,7 @@ pub table steady(provider: Provider) -> Text {
   :currency_data => "{autumn} VND 25000 LAK 21000 GBP 0.64"
 }
 
-// How a claim shows those rates for 2026-12-03, a Thursday.
+// How a claim shows those rates for 2026-12-03, a week before that.
 pub const yen_rates = "Frankfurter 2026-12-03: 1 EUR = 160 JPY, 1 EUR = 0.8 GBP (via EUR)"
 pub const dollar_rates = "Frankfurter 2026-12-03: 1 EUR = 1.25 USD, 1 EUR = 0.8 GBP (via EUR)"
 pub const dong_rates = "Currency Data 2026-12-03: 1 USD = 25000 VND, 1 USD = 0.64 GBP (via USD)"
