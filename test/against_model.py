@@ -1,10 +1,12 @@
 #!/usr/bin/env python3
-# Runs the built program over real sockets, and compares what it prints and what it asks for with a
-# plain model in exact fractions. There's one run of 100,000 receipts from ten years, and many small
-# ones around today. The providers' days and currencies have random holes, and some requests fail.
-# All of them are made again with charges, with and without a limit, and then with a last day for rates.
-# In the last ones, some rates are unusable.
+# Runs the built program against fake providers over real sockets, and compares what it prints and
+# what it asks for with a plain model in exact fractions.
+#
+# Each trial makes up a file, options and rates, with random holes in the providers' days and
+# currencies. There are three trials of 100,000 receipts from ten years, a few of 2,000 and some
+# 1,400 of a dozen or fewer. Together they have to meet each case in `wanted_cases`.
 import collections
+import dataclasses
 import datetime
 import functools
 import http.server
@@ -38,6 +40,33 @@ def day_of(text):
     return (datetime.date.fromisoformat(text) - today).days
 
 
+# Defines a record that's built by its fields' names, and never equals one of another class.
+record = dataclasses.dataclass(frozen=True, kw_only=True)
+
+
+@record
+class Trial:
+    """What one run's file, options and rates are made up from."""
+
+    count: int  # how many receipts there are
+    days: int  # they're dated from this many days ago until tomorrow
+    home: str  # --to
+    gap: int  # --max-gap
+    markup: str | None = None  # --max-markup
+    until: int | None = None  # --rates-until
+    has_key: bool = True
+    charged: float = 0  # the share of the receipts that have a charge
+    unusable: float = 0  # the share of the rates that are unusable
+    outages: int = 0  # each provider fails the requests for up to this many days
+
+
+# `charge` is None, or else units and a code.
+Receipt = collections.namedtuple("Receipt", "day units code charge")
+
+
+# ## The fake providers
+
+
 @functools.cache
 def easter(year):
     """By Gauss's method, which isn't the program's. Its constants hold from 1900 to 2099."""
@@ -63,6 +92,9 @@ class Provider:
     def __init__(self, name, base, codes, max_days, is_live, is_due):
         self.name, self.base, self.codes, self.max_days = name, base, codes, max_days
         self.is_live, self.is_due = is_live, is_due
+
+    def __repr__(self):
+        return self.name
 
     def publish(self, days, outages):
         """Makes up rates for most of these days. A request fails if it includes one of the outages."""
@@ -146,6 +178,9 @@ class Handler(http.server.BaseHTTPRequestHandler):
         pass
 
 
+# ## The model
+
+
 def amount(units, code):
     whole, part = divmod(abs(units), 10 ** PLACES[code])
     return "-" * (units < 0) + str(whole) + (f".{part:0{PLACES[code]}}" if PLACES[code] else "") + f" {code}"
@@ -165,9 +200,15 @@ def quotes_text(base, sheet, code, home):
 FAILED, RECENT = "a request for rates failed", "recent rates aren't settled"
 TOO_EARLY = "no rate, since --rates-until is earlier than --max-gap allows"
 
+# An amount to be valued on a day, with a percentage to add.
+Conversion = collections.namedtuple("Conversion", "day units code percent")
+
 # `doubts` has the reasons why a later run could give another figure, and `cause` is the one that's counted.
-Figure = collections.namedtuple("Figure", "units provider source doubts cause", defaults=[set(), None])
-Line = collections.namedtuple("Line", "claimed source cause cut", defaults=[None, 0])
+# `passed_over` has the provider and day of each unusable rate that it would have preferred.
+Figure = collections.namedtuple(
+    "Figure", "conversion source units provider doubts cause passed_over", defaults=[None, None, (), None, ()]
+)
+Line = collections.namedtuple("Line", "receipt figures source claimed cause cut", defaults=[None, None, 0])
 
 
 def first_cause(causes):
@@ -196,28 +237,30 @@ def as_if_dated(date, until):
     return until if until is not None and date > until else date
 
 
-def allowed_days(date, gap, until):
+def allowed_days(date, trial):
     """Those of the date that it's converted at, newest first, but for any too old for the receipt itself."""
-    as_if = as_if_dated(date, until)
-    return [day for day in range(as_if, as_if - gap - 1, -1) if date - day <= gap]
+    as_if = as_if_dated(date, trial.until)
+    return [day for day in range(as_if, as_if - trial.gap - 1, -1) if date - day <= trial.gap]
 
 
-def value(date, units, code, percent, home, gap, has_key, until):
+def value(conversion, trial):
     """Tries each provider's days in the order of preference, and notes any that could yet differ."""
+    date, units, code, percent = conversion
+    home = trial.home
     if code == home:
-        return Figure(rounded(units, percent), None, "no conversion")
-    days = allowed_days(date, gap, until)
+        return Figure(conversion, "no conversion", rounded(units, percent))
+    days = allowed_days(date, trial)
     if not days:
-        return Figure(None, None, TOO_EARLY)
-    doubts = set()
-    for provider in (FIRST, SECOND) if has_key else (FIRST,):
+        return Figure(conversion, TOO_EARLY)
+    doubts, passed_over = set(), []
+    for provider in (FIRST, SECOND) if trial.has_key else (FIRST,):
         earlier_cause = first_cause(doubts)
         for day in days:
             sheet = {**provider.sheets.get(day, {}), provider.base: 1}
             is_unusable = provider.is_unusable(day, code) or provider.is_unusable(day, home)
             has_rates = code in sheet and home in sheet and day not in provider.failed_days
             if is_unusable:
-                seen.add(("unusable", provider, provider.is_due(date_of(day)), day >= -1))
+                passed_over.append((provider, day))
             if day in provider.failed_days or is_unusable:
                 doubts.add(FAILED)
             if day >= -1 and (provider.is_live or not has_rates):
@@ -225,50 +268,114 @@ def value(date, units, code, percent, home, gap, has_key, until):
             if has_rates:
                 exact = worth_of_unit(code, sheet[code], home, sheet[home]) * units
                 source = f"{provider.name} {date_of(day)}: {quotes_text(provider.base, sheet, code, home)}"
-                return Figure(rounded(exact, percent), provider, source, doubts, earlier_cause or first_cause(doubts))
+                cause = earlier_cause or first_cause(doubts)
+                return Figure(conversion, source, rounded(exact, percent), provider, doubts, cause, passed_over)
+    return Figure(conversion, why_no_rate(conversion, doubts, trial), passed_over=passed_over)
+
+
+def why_no_rate(conversion, doubts, trial):
     if FAILED in doubts:
-        return Figure(None, None, "no rate, since a provider failed")
-    if not has_key and date - gap <= 0:
-        return Figure(None, None, "no rate without CURRENCY_DATA_KEY")
-    if as_if_dated(date, until) >= -1:
-        return Figure(None, None, "no rate yet")
-    return Figure(None, None, f"no rate is published from {code} to {home}")
+        return "no rate, since a provider failed"
+    if not trial.has_key and conversion.day - trial.gap <= 0:
+        return "no rate without CURRENCY_DATA_KEY"
+    if as_if_dated(conversion.day, trial.until) >= -1:
+        return "no rate yet"
+    return f"no rate is published from {conversion.code} to {trial.home}"
 
 
 def conversions_for(receipt, markup):
-    """Gives the date, units, currency and percentage of each figure, with the charge's first."""
+    """The charge's comes before the limit's."""
     day, units, code, charge = receipt
     if charge is None:
-        return [(day, units, code, 0)]
-    return [(day, *charge, 0)] + ([] if markup is None else [(day, units, code, markup)])
+        return [Conversion(day, units, code, 0)]
+    return [Conversion(day, *charge, 0)] + ([] if markup is None else [Conversion(day, units, code, markup)])
 
 
-def line_of(charge, figures, home):
+def line_for(receipt, trial):
+    figures = [value(conversion, trial) for conversion in conversions_for(receipt, trial.markup)]
     cost, *limits = figures
-    if charge is None:
-        return Line(cost.units, cost.source, cost.cause)
+    if receipt.charge is None:
+        return Line(receipt, figures, cost.source, cost.units, cost.cause)
 
-    source = f"charged {amount(*charge)}"
+    source = f"charged {amount(*receipt.charge)}"
     for figure in figures:
         if figure.units is None:
-            return Line(None, f"{source}; {figure.source}")
+            return Line(receipt, figures, f"{source}; {figure.source}")
 
     def rates(figure):
         return f" at {figure.source}" if figure.provider else ""
 
     source += rates(cost)
     for limit in limits:
-        source += f"; {'cut to' if cost.units > limit.units else 'within'} limit {amount(limit.units, home)}{rates(limit)}"
+        verdict = "cut to" if cost.units > limit.units else "within"
+        source += f"; {verdict} limit {amount(limit.units, trial.home)}{rates(limit)}"
     claimed = min(figure.units for figure in figures)
-    return Line(claimed, source, first_cause([figure.cause for figure in figures]), cost.units - claimed)
+    cause = first_cause([figure.cause for figure in figures])
+    return Line(receipt, figures, source, claimed, cause, cut=cost.units - claimed)
 
 
 def status_of(line):
     return "incomplete" if line.claimed is None else "provisional" if line.cause else "final"
 
 
-def check_requests(provider, dates, gap, until):
-    needed = {day for date in set(dates) for day in allowed_days(date, gap, until) if day <= 0}
+def worst_status(lines):
+    return max(map(status_of, lines), key=["final", "provisional", "incomplete"].index)
+
+
+def conversions_by_provider(lines, home):
+    """Those that each has to be asked about."""
+    foreign = [figure for line in lines for figure in line.figures if figure.conversion.code != home]
+    gaps = [figure for figure in foreign if figure.provider is not FIRST]
+    return {FIRST: [figure.conversion for figure in foreign], SECOND: [figure.conversion for figure in gaps]}
+
+
+# ## Comparing a run with the model
+
+
+def check_run(run, lines, trial):
+    printed = [" ".join(row.split()) for row in run.stdout.splitlines()]
+    check_table(printed, lines, trial.home)
+    check_remarks(printed[len(lines) + 2 :], lines, trial)
+    assert run.returncode == {"final": 0, "incomplete": 1, "provisional": 3}[worst_status(lines)], run.returncode
+    if trial.until is not None:
+        check_last_day(run, trial.until)
+
+    # With no key nothing is sent, and the warnings have to name what would have been.
+    if not trial.has_key:
+        assert not SECOND.asked, SECOND.asked
+        unsent = re.findall(r"for (\S+) to (\S+): CURRENCY_DATA_KEY isn't set", run.stderr)
+        SECOND.asked = SECOND.failed = [(day_of(first), day_of(last)) for first, last in unsent]
+
+    needing = conversions_by_provider(lines, trial.home)
+    check_warnings(run.stderr.splitlines(), needing, trial.home)
+    for provider, conversions in needing.items():
+        check_requests(provider, conversions, trial)
+
+
+def check_table(printed, lines, home):
+    for number, line in enumerate(lines, 2):
+        day, units, code, _ = line.receipt
+        claimed = "-" if line.claimed is None else amount(line.claimed, home)
+        expected = f"{number} {date_of(day)} {amount(units, code)} {claimed} {status_of(line)} {line.source}"
+        assert printed[number - 1] == expected, (printed[number - 1], expected)
+
+    total = sum(line.claimed or 0 for line in lines)
+    last_row = printed[len(lines) + 1]
+    assert last_row == f"Total {amount(total, home)} {worst_status(lines)}", last_row
+
+
+def check_last_day(run, until):
+    """Whatever the model says, nothing reaches past the last day, and an old one keeps nobody waiting."""
+    used = re.findall(r"(?:Frankfurter|Currency Data) (\S+):", run.stdout)
+    assert all(day_of(date) <= until for date in set(used)), until
+    assert all(last <= until for _, last in FIRST.asked + SECOND.asked), until
+    has_faults = FIRST.failed_days or SECOND.failed_days or "usable number" in run.stderr
+    assert until >= -1 or has_faults or "provisional" not in run.stdout, until
+
+
+def check_requests(provider, conversions, trial):
+    dates = {conversion.day for conversion in conversions}
+    needed = {day for date in dates for day in allowed_days(date, trial) if day <= 0}
     asked = [day for first, last in provider.asked for day in range(first, last + 1)]
     assert needed <= set(asked) and len(asked) == len(set(asked)), (provider.name, provider.asked)
     for first, last in provider.asked:
@@ -282,22 +389,22 @@ def check_requests(provider, dates, gap, until):
     assert len(provider.asked) == fewest, (provider.name, provider.asked, fewest)
 
 
-def check_remarks(remarks, lines, home, until):
+def check_remarks(remarks, lines, trial):
     def counted(count, noun):
         return f"{count:,} {noun}{'s' * (count != 1)}"
 
-    expected = [] if until is None else [f"RATES: no day after {date_of(until)} is used."]
+    expected = [] if trial.until is None else [f"RATES: no day after {date_of(trial.until)} is used."]
     if count := sum(line.claimed is None for line in lines):
         expected.append(f"INCOMPLETE: the total leaves out {counted(count, 'receipt')}.")
     for cause, when in [(RECENT, "in a few days"), (FAILED, "once it works")]:
         if count := sum(line.cause == cause for line in lines):
             expected.append(f"PROVISIONAL: {counted(count, 'amount')} may change, since {cause}. Run this again {when}.")
     if cuts := [line.cut for line in lines if line.cut]:
-        expected.append(f"CUT: the limit takes {amount(sum(cuts), home)} off {counted(len(cuts), 'charge')}.")
+        expected.append(f"CUT: the limit takes {amount(sum(cuts), trial.home)} off {counted(len(cuts), 'charge')}.")
     assert list(filter(None, remarks)) == expected, (remarks, expected)
 
 
-def check_warnings(warnings, needed):
+def check_warnings(warnings, needing, home):
     """They name each request that failed, each day that's missing and each unusable rate for a needed currency, once."""
     named = []
     for warning in warnings:
@@ -309,27 +416,167 @@ def check_warnings(warnings, needed):
         expected += [(provider.name, None, f"{date_of(first)} to {date_of(last)}") for first, last in sorted(provider.failed)]
         expected += [(provider.name, None, str(date_of(day))) for day in sorted(provider.missing)]
         answered = [day for first, last in sorted(set(provider.asked) - set(provider.failed)) for day in range(first, last + 1)]
-        for code in sorted(needed[provider]):
+        for code in sorted({home} | {conversion.code for conversion in needing[provider]}):
             expected += [(provider.name, code, str(date_of(day))) for day in answered if provider.is_unusable(day, code)]
     assert named == expected, warnings
 
 
-def run_program(receipts, home, gap, has_key, markup, until):
+# ## The cases that the trials have to meet
+# A provider is None for a figure that has no rate, or needs none.
+
+
+@record
+class ClaimStatus:
+    status: str
+
+
+@record
+class Uncharged:
+    provider: Provider | None
+    doubts: int
+    is_recent: bool
+
+
+@record
+class NoRate:
+    reason: str
+
+
+@record
+class LimitSources:
+    charge: Provider | None
+    limit: Provider | None
+
+
+@record
+class LimitStatus:
+    status: str
+    is_cut: bool
+
+
+@record
+class JustAtLimit:
+    pass
+
+
+@record
+class AfterLastDay:
+    provider: Provider | None
+    cause: str | None
+
+
+@record
+class UnusableRate:
+    provider: Provider
+    is_due: bool
+    is_recent: bool
+
+
+def cases_in(lines, trial):
+    yield ClaimStatus(status=worst_status(lines))
+    for line in lines:
+        receipt, cost = line.receipt, line.figures[0]
+        for figure in line.figures:
+            if as_if_dated(receipt.day, trial.until) != receipt.day:
+                yield AfterLastDay(provider=figure.provider, cause=figure.cause)
+            for provider, day in figure.passed_over:
+                yield UnusableRate(provider=provider, is_due=provider.is_due(date_of(day)), is_recent=day >= -1)
+
+        if receipt.charge is None:
+            yield Uncharged(provider=cost.provider, doubts=len(cost.doubts), is_recent=receipt.day >= -1)
+            if line.claimed is None:
+                yield NoRate(reason=line.source.split(" from ")[0])
+        elif trial.markup is not None and line.claimed is not None:
+            limit = line.figures[1]
+            yield LimitSources(charge=cost.provider, limit=limit.provider)
+            yield LimitStatus(status=status_of(line), is_cut=line.cut > 0)
+            if cost.units == limit.units:
+                yield JustAtLimit()
+
+
+def wanted_cases():
+    for status in ("final", "provisional", "incomplete"):
+        yield ClaimStatus(status=status)
+
+    yield NoRate(reason=TOO_EARLY)
+    yield NoRate(reason="no rate, since a provider failed")
+    yield NoRate(reason="no rate without CURRENCY_DATA_KEY")
+    yield NoRate(reason="no rate yet")
+    yield NoRate(reason="no rate is published")
+
+    yield Uncharged(provider=FIRST, doubts=0, is_recent=True)
+    yield Uncharged(provider=SECOND, doubts=2, is_recent=True)
+    for provider in (FIRST, SECOND):
+        yield Uncharged(provider=provider, doubts=0, is_recent=False)
+        yield Uncharged(provider=provider, doubts=1, is_recent=False)
+        yield Uncharged(provider=provider, doubts=1, is_recent=True)
+        for cause in (None, FAILED, RECENT):
+            yield AfterLastDay(provider=provider, cause=cause)
+
+    yield JustAtLimit()
+    for charge in (None, FIRST, SECOND):
+        for limit in (None, FIRST, SECOND):
+            yield LimitSources(charge=charge, limit=limit)
+    for status in ("final", "provisional"):
+        for is_cut in (False, True):
+            yield LimitStatus(status=status, is_cut=is_cut)
+
+    yield UnusableRate(provider=FIRST, is_due=True, is_recent=False)
+    yield UnusableRate(provider=FIRST, is_due=False, is_recent=False)
+    yield UnusableRate(provider=SECOND, is_due=True, is_recent=False)
+    yield UnusableRate(provider=SECOND, is_due=True, is_recent=True)
+
+
+# ## The trials
+
+
+def draw_rates(trial):
+    past = range(-trial.days - trial.gap, 1)
+    for provider in (FIRST, SECOND):
+        provider.publish(past, outages=rng.sample(past, rng.randint(0, trial.outages)))
+    for provider in (FIRST, SECOND):
+        provider.make_unusable(trial.unusable)
+
+
+def draw_receipt(trial):
+    day, code = rng.randint(-trial.days, 1), rng.choice(list(PLACES))
+    units = rng.randrange(-10**4, 10**6)
+    if rng.random() >= trial.charged:
+        return Receipt(day, units, code, charge=None)
+
+    # Many charges are in the receipt's own currency and within a unit of its limit.
+    units = rng.choice([units, units, -units, rng.randint(-20, 20)])
+    sign = (units > 0) - (units < 0)
+    near = abs(rounded(units, trial.markup or 0)) + rng.randint(-1, 1)
+    size, card = rng.choice([(near, code), (rng.randrange(10**6), rng.choice([trial.home, *PLACES]))])
+    return Receipt(day, units, code, charge=(sign * max(size, 1), card))
+
+
+def write_receipts(receipts):
+    with open("receipts.csv", "w") as file:
+        has_charges = any(receipt.charge for receipt in receipts)
+        file.write("date,amount,currency" + ",charged" * has_charges + "\n")
+        for day, units, code, charge in receipts:
+            cell = f",{amount(*charge) if charge else ''}" * has_charges
+            file.write(f"{date_of(day)},{amount(units, code).replace(' ', ',')}{cell}\n")
+
+
+def run_program(receipts, trial, url):
     global today
     while True:
         today = utc_date()
         FIRST.forget_requests()
         SECOND.forget_requests()
-        with open("receipts.csv", "w") as file:
-            has_charges = any(charge for *_, charge in receipts)
-            file.write("date,amount,currency" + ",charged" * has_charges + "\n")
-            for day, units, code, charge in receipts:
-                cell = f",{amount(*charge) if charge else ''}" * has_charges
-                file.write(f"{date_of(day)},{amount(units, code).replace(' ', ',')}{cell}\n")
-        command = [os.environ["PROGRAM"], "receipts.csv", "--to", home, "--max-gap", str(gap)]
-        command += [] if markup is None else ["--max-markup", markup]
-        command += [] if until is None else ["--rates-until", str(date_of(until))]
-        env = {**os.environ, **settings, "CURRENCY_DATA_KEY": "placeholder-key" if has_key else ""}
+        write_receipts(receipts)
+        command = [os.environ["PROGRAM"], "receipts.csv", "--to", trial.home, "--max-gap", str(trial.gap)]
+        command += [] if trial.markup is None else ["--max-markup", trial.markup]
+        command += [] if trial.until is None else ["--rates-until", str(date_of(trial.until))]
+        env = {
+            **os.environ,
+            "FRANKFURTER_URL": f"{url}/first",
+            "CURRENCY_DATA_URL": f"{url}/second",
+            "CURRENCY_DATA_KEY": "placeholder-key" if trial.has_key else "",
+        }
         run = subprocess.run(command, env=env, capture_output=True, text=True, timeout=100)
 
         # If midnight has passed, there's no telling which day the program saw.
@@ -337,146 +584,90 @@ def run_program(receipts, home, gap, has_key, markup, until):
             return run
 
 
-seen = set()
+def small_trials(*, with_key, without_key, days, gap, charged=[0], markup=[None], until_share=0, unusable=[0]):
+    """With few receipts, a request too many or too few shows. Each list has the choices for that field."""
+    for has_key in [True] * with_key + [False] * without_key:
+        period = rng.choice(days)
+        yield Trial(
+            count=rng.randint(1, 12),
+            days=period,
+            home=rng.choice(list(PLACES)),
+            gap=rng.choice(gap),
+            markup=rng.choice(markup),
+            until=rng.randint(-period, 2) if rng.random() < until_share else None,
+            has_key=has_key,
+            charged=rng.choice(charged),
+            unusable=rng.choice(unusable),
+            outages=rng.choice([0, 0, 2]),
+        )
 
 
-def draw_receipt(days, home, charged, markup):
-    day, code = rng.randint(-days, 1), rng.choice(list(PLACES))
-    units = rng.randrange(-10**4, 10**6)
-    if rng.random() >= charged:
-        return day, units, code, None
+def trials():
+    ten_years = functools.partial(Trial, days=3650)
 
-    # Many charges are in the receipt's own currency and within a unit of its limit.
-    units = rng.choice([units, units, -units, rng.randint(-20, 20)])
-    sign = (units > 0) - (units < 0)
-    near = abs(rounded(units, markup or 0)) + rng.randint(-1, 1)
-    size, card = rng.choice([(near, code), (rng.randrange(10**6), rng.choice([home, *PLACES]))])
-    return day, units, code, (sign * max(size, 1), card)
+    # Receipts with no charges.
+    yield ten_years(count=RECEIPTS, home="GBP", gap=4)
+    for home, gap in [("EUR", 0), ("USD", 1), ("JPY", 2), ("KWD", 100)]:
+        for outages in (0, 8):
+            yield ten_years(count=2_000, home=home, gap=gap, outages=outages)
+    yield from small_trials(with_key=300, without_key=100, days=[3, 8, 200, 1000], gap=[0, 1, 2, 4, 30, 120])
 
+    # Charges, with and without a limit.
+    yield ten_years(count=RECEIPTS, home="GBP", gap=4, charged=0.8, markup="2.5")
+    for home, gap, markup in [("EUR", 0, "0"), ("USD", 1, "100"), ("JPY", 2, "33.33"), ("KWD", 100, None)]:
+        for outages in (0, 8):
+            yield ten_years(count=2_000, home=home, gap=gap, outages=outages, charged=0.8, markup=markup)
+    yield from small_trials(
+        with_key=300,
+        without_key=100,
+        days=[3, 8, 200, 1000],
+        gap=[0, 1, 2, 4, 30, 120],
+        charged=[0, 0.5, 1, 1],
+        markup=[None, None, "0", "0.01", "2.5", "50", "100"],
+    )
 
-def check(count, days, home, gap, outages=0, has_key=True, charged=0, markup=None, until=None, unusable=0):
-    """Claims for `count` receipts from the last `days` days or tomorrow. `charged` is the share with a charge."""
-    past = range(-days - gap, 1)
-    FIRST.publish(past, rng.sample(past, rng.randint(0, outages)))
-    SECOND.publish(past, rng.sample(past, rng.randint(0, outages)))
-    FIRST.make_unusable(unusable)
-    SECOND.make_unusable(unusable)
-    receipts = [draw_receipt(days, home, charged, markup) for _ in range(count)]
-    run = run_program(receipts, home, gap, has_key, markup, until)
+    # A last day for rates.
+    yield ten_years(count=2_000, home="GBP", gap=100, outages=8, charged=0.5, markup="2.5", until=-1000)
+    yield from small_trials(
+        with_key=200,
+        without_key=50,
+        days=[3, 8, 8, 200],
+        gap=[0, 1, 2, 4, 4, 30, 120],
+        charged=[0, 0.5, 1],
+        markup=[None, "2.5"],
+        until_share=1,
+    )
 
-    printed = [" ".join(line.split()) for line in run.stdout.splitlines()]
-    lines, foreign = [], []
-    for number, receipt in enumerate(receipts, 2):
-        day, units, code, charge = receipt
-        conversions = conversions_for(receipt, markup)
-        figures = [value(*conversion, home, gap, has_key, until) for conversion in conversions]
-        foreign += [(day, of, figure) for (_, _, of, _), figure in zip(conversions, figures) if of != home]
-        line = line_of(charge, figures, home)
-        lines.append(line)
+    # A last day around today, which those above rarely have a receipt after.
+    yield from small_trials(with_key=50, without_key=0, days=[1], gap=[4, 30], until_share=1)
 
-        claimed = "-" if line.claimed is None else amount(line.claimed, home)
-        expected = f"{number} {date_of(day)} {amount(units, code)} {claimed} {status_of(line)} {line.source}"
-        assert printed[number - 1] == expected, (printed[number - 1], expected)
-        if as_if_dated(day, until) != day:
-            seen.update(("after the last day", figure.provider, figure.cause) for figure in figures)
-        if charge is None:
-            seen.add((figures[0].provider, len(figures[0].doubts), day >= -1))
-            if line.claimed is None:
-                seen.add(line.source.split(" from ")[0])
-        elif markup is not None and line.claimed is not None:
-            cost, limit = figures
-            seen.update([(cost.provider, limit.provider), (status_of(line), line.cut > 0)])
-            if cost.units == limit.units:
-                seen.add("at the limit")
-
-    status = max(map(status_of, lines), key=["final", "provisional", "incomplete"].index)
-    total = sum(line.claimed or 0 for line in lines)
-    assert printed[count + 1] == f"Total {amount(total, home)} {status}", printed[count + 1]
-    assert run.returncode == {"final": 0, "incomplete": 1, "provisional": 3}[status], run.returncode
-    seen.add(status)
-    check_remarks(printed[count + 2 :], lines, home, until)
-
-    # Whatever the model says, nothing reaches past the last day, and an old one keeps nobody waiting.
-    if until is not None:
-        used = re.findall(r"(?:Frankfurter|Currency Data) (\S+):", run.stdout)
-        assert all(day_of(date) <= until for date in set(used)), until
-        assert all(last <= until for _, last in FIRST.asked + SECOND.asked), until
-        has_failures = FIRST.failed_days or SECOND.failed_days or "usable number" in run.stderr
-        assert until >= -1 or has_failures or "provisional" not in run.stdout, until
-
-    # With no key nothing is sent, and the warnings have to name what would have been.
-    if not has_key:
-        assert not SECOND.asked, SECOND.asked
-        unsent = re.findall(r"for (\S+) to (\S+): CURRENCY_DATA_KEY isn't set", run.stderr)
-        SECOND.asked = SECOND.failed = [(day_of(first), day_of(last)) for first, last in unsent]
-
-    asked_for = {FIRST: foreign, SECOND: [(day, of, figure) for day, of, figure in foreign if figure.provider is not FIRST]}
-    needed = {provider: {home} | {of for _, of, _ in conversions} for provider, conversions in asked_for.items()}
-    check_warnings(run.stderr.splitlines(), needed)
-    for provider, conversions in asked_for.items():
-        check_requests(provider, [day for day, _, _ in conversions], gap, until)
+    # Unusable rates.
+    yield ten_years(count=RECEIPTS, home="GBP", gap=4, charged=0.5, markup="2.5", unusable=0.1)
+    yield from small_trials(
+        with_key=250,
+        without_key=50,
+        days=[3, 8, 8, 200],
+        gap=[0, 1, 2, 4, 4, 30],
+        charged=[0, 0.5, 1],
+        markup=[None, "2.5"],
+        until_share=1 / 3,
+        unusable=[0.03, 0.1, 0.5],
+    )
 
 
-server = http.server.ThreadingHTTPServer(("127.0.0.1", int(os.environ["PORT"])), Handler)
-threading.Thread(target=server.serve_forever, daemon=True).start()
-url = f"http://127.0.0.1:{server.server_port}"
-settings = {
-    "FRANKFURTER_URL": f"{url}/first",
-    "CURRENCY_DATA_URL": f"{url}/second",
-}
+def main():
+    server = http.server.ThreadingHTTPServer(("127.0.0.1", int(os.environ["PORT"])), Handler)
+    threading.Thread(target=server.serve_forever, daemon=True).start()
 
-check(RECEIPTS, 3650, "GBP", 4)
-for home, gap in [("EUR", 0), ("USD", 1), ("JPY", 2), ("KWD", 100)]:
-    check(2_000, 3650, home, gap)
-    check(2_000, 3650, home, gap, outages=8)
+    unmet = set(wanted_cases())
+    for trial in trials():
+        draw_rates(trial)
+        receipts = [draw_receipt(trial) for _ in range(trial.count)]
+        run = run_program(receipts, trial, url=f"http://127.0.0.1:{server.server_port}")
+        lines = [line_for(receipt, trial) for receipt in receipts]
+        check_run(run, lines, trial)
+        unmet.difference_update(cases_in(lines, trial))
+    assert not unmet, unmet
 
-# With few receipts, a request too many or too few shows. Those of the last days may be provisional.
-for has_key in [True] * 300 + [False] * 100:
-    count, days = rng.randint(1, 12), rng.choice([3, 8, 200, 1000])
-    home, gap = rng.choice(list(PLACES)), rng.choice([0, 1, 2, 4, 30, 120])
-    check(count, days, home, gap, outages=rng.choice([0, 0, 2]), has_key=has_key)
 
-check(RECEIPTS, 3650, "GBP", 4, charged=0.8, markup="2.5")
-for home, gap, markup in [("EUR", 0, "0"), ("USD", 1, "100"), ("JPY", 2, "33.33"), ("KWD", 100, None)]:
-    check(2_000, 3650, home, gap, charged=0.8, markup=markup)
-    check(2_000, 3650, home, gap, outages=8, charged=0.8, markup=markup)
-
-for has_key in [True] * 300 + [False] * 100:
-    count, days = rng.randint(1, 12), rng.choice([3, 8, 200, 1000])
-    home, gap = rng.choice(list(PLACES)), rng.choice([0, 1, 2, 4, 30, 120])
-    charged, markup = rng.choice([0, 0.5, 1, 1]), rng.choice([None, None, "0", "0.01", "2.5", "50", "100"])
-    check(count, days, home, gap, rng.choice([0, 0, 2]), has_key, charged, markup)
-
-check(2_000, 3650, "GBP", 100, outages=8, charged=0.5, markup="2.5", until=-1000)
-for has_key in [True] * 200 + [False] * 50:
-    count, days = rng.randint(1, 12), rng.choice([3, 8, 8, 200])
-    home, gap = rng.choice(list(PLACES)), rng.choice([0, 1, 2, 4, 4, 30, 120])
-    charged, markup = rng.choice([0, 0.5, 1]), rng.choice([None, "2.5"])
-    check(count, days, home, gap, rng.choice([0, 0, 2]), has_key, charged, markup, until=rng.randint(-days, 2))
-
-check(RECEIPTS, 3650, "GBP", 4, charged=0.5, markup="2.5", unusable=0.1)
-for has_key in [True] * 250 + [False] * 50:
-    count, days = rng.randint(1, 12), rng.choice([3, 8, 8, 200])
-    home, gap = rng.choice(list(PLACES)), rng.choice([0, 1, 2, 4, 4, 30])
-    charged, markup = rng.choice([0, 0.5, 1]), rng.choice([None, "2.5"])
-    until, unusable = rng.choice([None, None, rng.randint(-days, 2)]), rng.choice([0.03, 0.1, 0.5])
-    check(count, days, home, gap, rng.choice([0, 0, 2]), has_key, charged, markup, until, unusable)
-
-# The runs have to have met each status and reason, and each provider's rates with and without each doubt.
-wanted = {"final", "provisional", "incomplete", (FIRST, 0, True), (SECOND, 2, True)}
-wanted |= {"no rate, since a provider failed", "no rate without CURRENCY_DATA_KEY", "no rate yet", "no rate is published"}
-for provider in (FIRST, SECOND):
-    wanted |= {(provider, 0, False), (provider, 1, False), (provider, 1, True)}
-
-# So do those with a limit, for each pair of sources, and each status with and without a cut.
-wanted |= {(cost, limit) for cost in (None, FIRST, SECOND) for limit in (None, FIRST, SECOND)}
-wanted |= {"at the limit"} | {(status, is_cut) for status in ("final", "provisional") for is_cut in (False, True)}
-
-# And so do the receipts from after a last day, for each provider and cause.
-wanted |= {TOO_EARLY}
-wanted |= {("after the last day", provider, cause) for provider in (FIRST, SECOND) for cause in (None, FAILED, RECENT)}
-
-# Conversions have to have met unusable rates on old and recent days, and on one when the bank is closed.
-wanted |= {("unusable", FIRST, True, False), ("unusable", FIRST, False, False)}
-wanted |= {("unusable", SECOND, True, False), ("unusable", SECOND, True, True)}
-assert wanted <= seen, wanted - seen
+main()
