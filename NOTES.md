@@ -27,32 +27,15 @@ None.
 12. No line is left out or made provisional by an unusable rate for a currency that it doesn't need.
 
 ## Other rules
-- For a receipt from after `--rates-until`, the days that rule 1 rules out don't count. They aren't asked about for it,
-  and can't make it provisional. If that leaves Frankfurter with no rate, it's a gap.
-- A gap is a needed conversion for which Frankfurter has no rate within the allowed calendar days. So a Saturday receipt takes
-  Frankfurter's Friday rate, even if Currency Data has one for Saturday.
-- The file is comma-separated, with a header. Columns may be in any order and case, other columns and blank rows are
-  ignored, and a byte that isn't UTF-8 is shown as U+FFFD. A column that's read can't be there twice, and a receipt has
-  to have as many cells as the header.
 - Ignored columns are named as they were written, one to a line, before any other warning. A name that's only
   whitespace, of any kind, is no name. None is named if the file has a mistake.
 - Each tab in a description is printed as one space, and any other control character as U+FFFD.
-- A mistake in the file stops the run before any request. All are listed, up to the first break in the CSV itself.
 - A line break in a cell is a mistake even in a blank row, and is the only one listed for a receipt's row. If the CSV
   breaks on a later line of that row, both are listed. A quotation mark that's never closed, or a lone CR outside
   quotation marks, is a break in the CSV.
 - Spaces and quotation marks around the two cells don't keep an amount from being suspected of a split (see README.md).
-- A receipt may be dated up to tomorrow in UTC, to allow for time zones. A later date is a mistake.
-- An amount has a point, no separators or exponent, and no more decimal places than ISO 4217 gives its currency. A
-  negative one is a refund. Any three letters are a currency, and an unknown one just gets no rate.
-- A charge and a percentage are written like an amount, so `--max-markup 2.500` and `--max-markup 1e1` are refused.
 - A converted figure is too large if it doesn't fit in 64 bits, which for a limit is judged with the percentage added. A
   limit that needs no conversion is never too large.
-- Half of a smallest unit is rounded away from zero, so a refund at the same rate cancels its expense.
-- The third currency is the provider's base, which is EUR for Frankfurter and USD for Currency Data. Neither has rates
-  from before 1999.
-- A line is provisional if a better rate could still come from yesterday or later (in UTC), or from a day whose request
-  failed. Frankfurter's rate for the receipt's own day is final at once, while Currency Data's moves during its day.
 - The PROVISIONAL sentences count a line once, under a failed request if either of its conversions would be counted
   there by itself. An incomplete line isn't counted there or in the CUT remark, but a provisional one that's cut is in both.
 - If Currency Data stands in for a recent receipt and lacks a newer day, that conversion has both causes. It's counted
@@ -63,9 +46,9 @@ None.
   again. Standard error names each one, a month to a line, even if it can't change any figure.
 - A provider that can't be reached has failed. With no key, nothing is sent to Currency Data, so it hasn't failed,
   though standard error names the days that it would have been asked about.
-- A null rate is a day without a quote. A day sent as `[]` has no rates, like `{}`. Any other list fails its request.
-- A reply counts as failed if it has two rates, usable or not, for a needed currency on one day, or if its rates are for
-  another base, or for an `amount` of the base other than 1.
+- A day sent as `[]` has no rates, like `{}`. Any other list fails its request.
+- A reply counts as failed if its rates are for another base, or for an `amount` of the base other than 1. Two rates for
+  a needed currency on one day (see README.md) fail it even if one or both are unusable.
 - At Currency Data, the needed currencies are just the claim's and those of the gaps. A provider's own base needs no
   rate, so an unusable one for it is ignored. Standard error names any other needed currency's unusable rates, a month to
   a line, on each day that was asked for, even if they can't change any figure.

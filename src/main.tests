@@ -22,6 +22,26 @@ pub fn with_providers(today: Str = "2027-03-01", scene: fn()) {
 
 // ## A whole claim
 
+test "README.md's first claim needs no key and no request" {
+  with_providers(() => {
+    file = """
+      date,amount,currency,description,charged
+      2026-12-03,18500,JPY,Hotel,98.71 GBP
+      2026-12-04,450000,VND,Dinner,14.20 GBP
+      2026-12-06,35,GBP,Train home,
+      """
+    run = run_claim(file)
+    expect run.stdout.lines() == [
+      "Line  Date        Description       Spent     Claimed  Status  Source",
+      "   2  2026-12-03  Hotel         18500 JPY   98.71 GBP  final   charged 98.71 GBP",
+      "   3  2026-12-04  Dinner       450000 VND   14.20 GBP  final   charged 14.20 GBP",
+      "   4  2026-12-06  Train home    35.00 GBP   35.00 GBP  final   no conversion",
+      "                  Total                    147.91 GBP  final",
+    ]
+    expect run.exit_code == 0 and run.stderr == "" and Peers.asked.is_empty()
+  })
+}
+
 test "a trip takes one request, and a receipt in the home currency takes none" {
   with_providers(() => {
     scenarios.write_file(
